@@ -1,0 +1,43 @@
+// Shares a width among tabs. The widest give way first, so a short title stays readable for as long
+// as it can.
+import ./span { Pixels, max_pixels }
+
+// The narrowest that a tab may be, and the width that it would like.
+pub data Need { least: Pixels, most: Pixels } where least <= most
+
+// The width that this need gets when tabs are cut down to `level`.
+pub fn Need.at(self, level: Int) -> Pixels { level.clamp(@least, @most) }
+
+pub data Shares { widths: List<Pixels>, level: Pixels }
+
+// Gives each need a width. They overflow the room only if they would at their narrowest.
+pub fn share(needs: [Need], room: Int) -> Shares {
+  level = find_level(needs, room)
+
+  // There isn't room to raise every tab by a pixel, so the first few get what's left.
+  var spare = room - total_at(needs, level), widths = List<Pixels>()
+  for need in needs {
+    width = if spare > 0 { need.at(level + 1) } else { need.at(level) }
+    spare -= width - need.at(level)
+    widths.push(width)
+  }
+
+  Shares { widths, level }
+}
+
+// Returns the highest level at which the needs fit, or 0 if there's none.
+fn find_level(needs: [Need], room: Int) -> Pixels {
+  if total_at(needs, max_pixels) <= room { return max_pixels }
+
+  var fits = 0, too_high = max_pixels
+  while too_high - fits > 1 {
+    decreases too_high - fits
+
+    middle = (fits + too_high) / 2
+    if total_at(needs, middle) <= room { fits = middle } else { too_high = middle }
+  }
+
+  fits
+}
+
+fn total_at(needs: [Need], level: Int) -> Int { needs.sum(need => Int(need.at(level))) }
