@@ -1,0 +1,67 @@
+// Lays a row of pieces along a lane, and piles up what doesn't fit at the lane's two ends.
+//
+// Some pieces have room reserved: the active one all of its width, and the outermost few a sliver
+// each. Each edge between two pieces goes where scrolling would put it, unless that would take room
+// that's reserved on either side of it. So edges never cross, and move smoothly as the row scrolls.
+import ./span { Pixels, Placement, Span }
+
+pub data Lane {
+  span: Span,
+  // The position in the row of the piece to keep in view.
+  active: Size? = none,
+  // How far the row is moved toward the start. If it's negative, there's a gap before the row.
+  scroll: Int = 0,
+  // The room for each pile, and how much of each piece in it shows.
+  pile_width: Pixels,
+  sliver_width: Pixels,
+}
+
+pub fn arrange(widths: [Pixels], lane: Lane) -> List<Placement> {
+  reserved = reserve(widths, lane)
+
+  // The current edge would be at `natural` in an endless lane, and has to be in `low..=high`.
+  var natural = lane.span.start - lane.scroll
+  var low = lane.span.start, high = lane.span.end - reserved.sum()
+  var placements = List<Placement>()
+  for at, width in widths {
+    start = natural.clamp(low, high)
+    is_in_start_pile = natural < start
+    natural += width
+    low += reserved[at]
+    high += reserved[at]
+    end = natural.clamp(low, high)
+
+    // A piece in a pile shows its outer end.
+    frame_start = if is_in_start_pile { start } else { end - width }
+    placements.push(Placement {
+      frame: Span { start: frame_start, end: frame_start + width },
+      visible: Span { start, end },
+    })
+  }
+
+  placements
+}
+
+// Returns how much of each piece shows however the row is scrolled. The active piece comes first,
+// and the piles split what it leaves.
+fn reserve(widths: [Pixels], lane: Lane) -> List<Int> {
+  var reserved = List.filled(widths.size, 0), spare = lane.span.width()
+  if lane.active is some(active) {
+    reserved[active] = min(widths[active], spare)
+    spare -= reserved[active]
+  }
+
+  pile_width = min(lane.pile_width, spare / 2)
+  for is_from_end in [false, true] {
+    var left = pile_width
+    for step in 0..widths.size {
+      if left == 0 { break }
+      at = if is_from_end { widths.size - 1 - step } else { step }
+      if reserved[at] > 0 { continue }
+      reserved[at] = min(min(widths[at], lane.sliver_width), left)
+      left -= reserved[at]
+    }
+  }
+
+  reserved
+}
