@@ -17,18 +17,22 @@ pub data Lane {
 }
 
 pub fn arrange(widths: [Pixels], lane: Lane) -> List<Placement> {
-  reserved = reserve(widths, lane)
+  // The active piece comes first, and the piles split what it leaves.
+  active_width = if lane.active is some(at) { min(widths[at], lane.span.width()) } else { 0 }
+  pile_width = min(lane.pile_width, (lane.span.width() - active_width) / 2)
+  start_slivers = slivers(widths, lane, pile_width, :start)
+  end_slivers = slivers(widths, lane, pile_width, :end)
 
   // The current edge would be at `natural` in an endless lane, and has to be in `low..=high`.
   var natural = lane.span.start - lane.scroll
-  var low = lane.span.start, high = lane.span.end - reserved.sum()
+  var low = lane.span.start, high = lane.span.end - active_width - end_slivers.sum()
   var placements = List<Placement>()
   for at, width in widths {
     start = natural.clamp(low, high)
     is_in_start_pile = natural < start
     natural += width
-    low += reserved[at]
-    high += reserved[at]
+    low += if at == lane.active { active_width } else { start_slivers[at] }
+    high += if at == lane.active { active_width } else { end_slivers[at] }
     end = natural.clamp(low, high)
 
     // A piece in a pile shows its outer end.
@@ -42,26 +46,17 @@ pub fn arrange(widths: [Pixels], lane: Lane) -> List<Placement> {
   placements
 }
 
-// Returns how much of each piece shows however the row is scrolled. The active piece comes first,
-// and the piles split what it leaves.
-fn reserve(widths: [Pixels], lane: Lane) -> List<Int> {
-  var reserved = List.filled(widths.size, 0), spare = lane.span.width()
-  if lane.active is some(active) {
-    reserved[active] = min(widths[active], spare)
-    spare -= reserved[active]
+type Side = start | end
+
+// Returns how much of each piece shows when it's in the pile at one side.
+fn slivers(widths: [Pixels], lane: Lane, pile_width: Int, side: Side) -> List<Int> {
+  var shown = List.filled(widths.size, 0), spare = pile_width
+  for step in 0..widths.size {
+    at = if side is :start { step } else { widths.size - 1 - step }
+    if at == lane.active { continue }
+    shown[at] = min(min(widths[at], lane.sliver_width), spare)
+    spare -= shown[at]
   }
 
-  pile_width = min(lane.pile_width, spare / 2)
-  for is_from_end in [false, true] {
-    var left = pile_width
-    for step in 0..widths.size {
-      if left == 0 { break }
-      at = if is_from_end { widths.size - 1 - step } else { step }
-      if reserved[at] > 0 { continue }
-      reserved[at] = min(min(widths[at], lane.sliver_width), left)
-      left -= reserved[at]
-    }
-  }
-
-  reserved
+  shown
 }

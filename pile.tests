@@ -17,6 +17,10 @@ test "the excess piles up at whichever ends it's scrolled past" {
   expect shown(lane_of(34, 46)) == [2, 2, 0, 0, 0, 10, 10, 10]
 }
 
+test "a piece that has a sliver in one pile doesn't add it to the other" {
+  expect shown(lane_of(14, 0)) == [10, 0, 0, 0, 0, 0, 2, 2]
+}
+
 test "the active piece stays whole when the row scrolls past it" {
   expect shown(lane_of(34, 46, 3)) == [2, 2, 0, 10, 0, 0, 10, 10]
 }

@@ -1,0 +1,28 @@
+// The measurements of a strip.
+import ./span { Pixels }
+
+// The defaults suit a desktop window, in pixels.
+pub data Style {
+  pinned_width: Pixels = 36,
+  // Other tabs shrink as far as `min_width`, and then pile up.
+  min_width: Pixels = 36,
+  max_width: Pixels = 240,
+  // The active tab stops shrinking here, unless the strip is narrower than that.
+  active_min_width: Pixels = 72,
+  // The most room that the pile at each end takes, and how much of each tab in it shows.
+  pile_width: Pixels = 18,
+  sliver_width: Pixels = 6,
+  // The space inside each end of a tab, and the space between its icon, title and close button.
+  padding: Pixels = 8,
+  gap: Pixels = 6,
+  icon_width: Pixels = 16,
+  close_width: Pixels = 16,
+}
+  where 0 < pinned_width and 0 < min_width <= max_width,
+    0 < close_width <= min_width - 2 * padding  // Any tab may have to show a close button.
+
+// The width at which a tab shows everything, within the style's limits.
+pub fn Style.natural_width(self, title_width: Pixels, has_icon: Bool) -> Pixels {
+  icon = if has_icon { @icon_width + @gap } else { 0 }
+  (2 * @padding + icon + title_width + @gap + @close_width).clamp(@min_width, @max_width)
+}
