@@ -17,12 +17,19 @@ pub data Style {
   gap: Pixels = 6,
   icon_width: Pixels = 16,
   close_width: Pixels = 16,
+  // A tab that isn't active drops its close button if that would leave less of its title than this.
+  min_title_width: Pixels = 32,
 }
   where 0 < pinned_width and 0 < min_width <= max_width,
     0 < close_width <= min_width - 2 * padding  // Any tab may have to show a close button.
 
 // The width at which a tab shows everything, within the style's limits.
 pub fn Style.natural_width(self, title_width: Pixels, has_icon: Bool) -> Pixels {
+  (2 * @padding + @content_width(title_width, has_icon)).clamp(@min_width, @max_width)
+}
+
+// The width of an icon, a title and a close button side by side.
+pub fn Style.content_width(self, title_width: Pixels, has_icon: Bool) -> Int {
   icon = if has_icon { @icon_width + @gap } else { 0 }
-  (2 * @padding + icon + title_width + @gap + @close_width).clamp(@min_width, @max_width)
+  icon + title_width + @gap + @close_width
 }

@@ -3,6 +3,7 @@
 
 pub module
 
+import ./face
 import ./layout
 import ./row { Row }
 import ./span
@@ -17,8 +18,10 @@ pub type Tab = tab.Tab
 pub type Problem = tab.Problem
 pub type Span = span.Span
 pub type Placement = span.Placement
+pub type Face = face.Face
 pub type TabBox = layout.TabBox
 pub type Layout = layout.Layout
+pub type Hit = layout.Hit
 
 // Keep one of these for each strip on the screen. The tabs themselves stay with the caller.
 pub type Strip { pub readonly style: Style }
@@ -29,5 +32,15 @@ pub fn Strip.new(style: Style = Style {}) -> Strip { Strip { style } }
 pub fn Strip.lay_out(edit self, tabs: [Tab], active: TabId?, width: Pixels) -> Layout
     fails Problem {
   places = Row.new(@style, tabs, active, width).place(0)
-  Layout { tabs: List.filled_by(tabs.size, at => TabBox { id: tabs[at].id, place: places[at] }) }
+  var boxes = List<TabBox>()
+  for at, each_tab in tabs {
+    place = places[at]
+    boxes.push(TabBox {
+      id: each_tab.id,
+      place,
+      face: face.face_of(@style, each_tab, place, each_tab.id == active),
+    })
+  }
+
+  Layout { tabs: boxes }
 }

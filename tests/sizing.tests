@@ -1,10 +1,5 @@
-import tabstrip { Layout, Strip, Tab, TabId }
-import ./helpers { numbered, shown, span, widths }
-
-fn laid_out(tabs: [Tab], active: TabId?, width: Int) -> Layout {
-  var strip = Strip.new()
-  strip.lay_out(tabs, active, width)
-}
+import tabstrip { Tab }
+import ./helpers { laid_out, numbered, shown, span, widths }
 
 test "a strip may have no tabs, or no width" {
   expect laid_out([], none, 500).tabs.is_empty()

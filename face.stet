@@ -1,0 +1,44 @@
+// Decides which of a tab's icon, title and close button it has room to show, and where.
+import ./span { Placement, Span }
+import ./style { Style }
+import ./tab { Tab }
+
+// Each part is none if it doesn't show. Those that do are inside the visible part of the tab.
+pub data Face { icon: Span? = none, title: Span? = none, close: Span? = none }
+
+// As a tab narrows it loses its close button, then its title and then its icon. One that
+// `keeps_close` loses its close button last. A pinned tab has only its icon, or else its title.
+pub fn face_of(style: Style, tab: Tab, place: Placement, keeps_close: Bool) -> Face {
+  var start = place.frame.start + style.padding, end = place.frame.end - style.padding
+  var face = Face {}
+
+  close_room = if keeps_close { style.close_width } else { room_for_everything(style, tab) }
+  if not tab.is_pinned() and end - start >= close_room {
+    face.close = if_uncovered(Span { start: end - style.close_width, end }, place)
+    end -= style.close_width + style.gap
+  }
+
+  if tab.has_icon and tab.is_pinned() and style.icon_width <= place.frame.width() {
+    start = place.frame.start + (place.frame.width() - style.icon_width) / 2
+    return Face { icon: if_uncovered(Span { start, end: start + style.icon_width }, place) }
+  }
+
+  if tab.has_icon and end - start >= style.icon_width {
+    face.icon = if_uncovered(Span { start, end: start + style.icon_width }, place)
+    start += style.icon_width + style.gap
+  }
+
+  start = max(start, place.visible.start)
+  end = min(end, place.visible.end)
+  if start < end { face.title = Span { start, end } }
+  face
+}
+
+fn room_for_everything(style: Style, tab: Tab) -> Int {
+  style.content_width(min(tab.title_width, style.min_title_width), tab.has_icon)
+}
+
+// An icon or a button shows whole or not at all.
+fn if_uncovered(part: Span, place: Placement) -> Span? {
+  if place.visible.contains(part) and not part.is_empty() { part } else { none }
+}

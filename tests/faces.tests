@@ -1,0 +1,46 @@
+import tabstrip { Face, Tab }
+import ./helpers { laid_out, numbered, span }
+
+// The face of a tab that has a strip of this width to itself.
+fn face_at(width: Int, is_active: Bool) -> Face {
+  laid_out(numbered(1), if is_active { 0 } else { none }, width).tabs[0].face
+}
+
+test "a tab loses its close button first, and then its title" {
+  expect face_at(92, false) == Face { icon: span(8, 24), title: span(30, 62), close: span(68, 84) }
+  expect face_at(91, false) == Face { icon: span(8, 24), title: span(30, 83) }
+  expect face_at(38, false) == Face { icon: span(8, 24) }
+}
+
+test "the active tab keeps its close button longest" {
+  expect face_at(72, true) == Face { icon: span(8, 24), title: span(30, 42), close: span(48, 64) }
+  expect face_at(54, true) == Face { icon: span(8, 24), close: span(30, 46) }
+  expect face_at(36, true) == Face { close: span(12, 28) }
+}
+
+test "a short title doesn't cost a tab its close button" {
+  layout = laid_out([Tab { id: 0, title_width: 5, has_icon: false }], none, 500)
+  expect layout.tabs[0].face == Face { title: span(8, 13), close: span(19, 35) }
+}
+
+test "a pinned tab shows its icon, or its title if it has none, and never a close button" {
+  var tabs = numbered(2, pinned: 2)
+  tabs[1].has_icon = false
+  layout = laid_out(tabs, each(0, 1), 500)
+  expect layout.tabs.map(box => box.face)
+    == [Face { icon: span(10, 26) }, Face { title: span(44, 64) }]
+}
+
+test "an icon or a button that's partly covered isn't shown" {
+  expect face_at(35, false).icon is not none
+  expect face_at(27, false).icon is none
+  expect face_at(23, true).close is none
+}
+
+test "a click finds the tab or the button that shows there" {
+  layout = laid_out(numbered(2), 0, 500)
+  expect layout.hit(-1) is none and layout.hit(320) is none
+  expect layout.hit(135) == :tab(0) and layout.hit(152) == :tab(0) and layout.hit(160) == :tab(1)
+  expect layout.hit(136) == :close(0) and layout.hit(151) == :close(0)
+  expect laid_out(numbered(20), 0, 200).hit(195) == :tab(19)
+}
