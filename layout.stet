@@ -1,21 +1,30 @@
 // What the caller gets back to draw.
 import ./face { Face }
-import ./span { Placement }
-import ./tab { TabId }
+import ./span { Placement, Span }
+import ./tab { GroupId, TabId }
 
-pub data TabBox { id: TabId, place: Placement, face: Face }
+// A tab that `is_folded` is hidden in a collapsed group. Like one that's deep in a pile, it still
+// has a width, but none of it is visible.
+pub data TabBox { id: TabId, place: Placement, face: Face, is_folded: Bool }
 
 pub fn TabBox.width(self) -> Int { @place.frame.width() }
 
-// There's a box for each tab that was passed in, in the same order.
-pub data Layout { tabs: List<TabBox> }
+// `extent` covers what's visible of the label and the group's tabs, as an underline would.
+pub data GroupBox { id: GroupId, label: Placement, extent: Span }
+
+// There's a box for each tab that was passed in, and for each group that has a tab, in their order.
+pub data Layout { tabs: List<TabBox>, groups: List<GroupBox> }
 
 pub fn Layout.tab(self, id: TabId) -> TabBox? { try @tabs.first_where(box => box.id == id) }
 
-pub type Hit = tab(TabId) | close(TabId)
+pub type Hit = tab(TabId) | close(TabId) | label(GroupId)
 
 // Returns what's under the pointer.
 pub fn Layout.hit(self, x: Int) -> Hit? {
+  if @groups.first_where(group => group.label.visible.has(x)) is some(group) {
+    return :label(group.id)
+  }
+
   box = try @tabs.first_where(box => box.place.visible.has(x))
   if box.face.close is some(button) and button.has(x) { :close(box.id) } else { :tab(box.id) }
 }

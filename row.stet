@@ -1,12 +1,18 @@
-// A row of tabs that has been checked and sized, and can be placed at any scroll position.
+// A row of tabs that has been checked and sized, and can be laid out at any scroll position.
+import ./face { face_of }
+import ./layout { GroupBox, Layout, TabBox }
 import ./pile { Lane }
 import ./shrink { Need }
 import ./span { Pixels, Placement, Span }
 import ./style { Style }
-import ./tab { Problem, Tab, TabId, check_ids, count_pinned, position_of }
+import ./tab as input { Group, Problem, Tab, TabId }
+
+// A tab, and the width of the label before it. That's 0 unless the tab is the first of a group.
+data Cell { tab: Tab, label_width: Pixels = 0, is_folded: Bool = false }
 
 pub type Row {
   style: Style,
+  cells: List<Cell>,
   widths: List<Pixels>,
   pinned_count: Size,
   active: Size?,
@@ -14,14 +20,37 @@ pub type Row {
   lane: Span,
 }
 
-pub fn Row.new(style: Style, tabs: [Tab], active_id: TabId?, width: Pixels) -> Row fails Problem {
-  check_ids(tabs)
-  pinned_count = count_pinned(tabs)
-  active: Size? = if active_id is some(id) { position_of(tabs, id) } else { none }
+pub fn Row.new(style: Style, tabs: [Tab], groups: [Group], active_id: TabId?, width: Pixels) -> Row
+    fails Problem {
+  input.check_ids(tabs)
+  input.check_contiguous(tabs)
+  pinned_count = input.count_pinned(tabs)
+  active: Size? = if active_id is some(id) { input.position_of(tabs, id) } else { none }
+  cells = cells_of(style, tabs, groups, active)
 
   lane = Span { start: min(pinned_count * style.pinned_width, width), end: width }
   needs = tabs.map(tab => need_of(style, tab, tab.id == active_id, lane.width()))
-  Row { style, widths: shrink.share(needs, width).widths, pinned_count, active, lane }
+  Row { style, widths: fit(cells, needs, width), cells, pinned_count, active, lane }
+}
+
+fn cells_of(style: Style, tabs: [Tab], groups: [Group], active: Size?) -> List<Cell> fails Problem {
+  groups_by_id = input.index_groups(groups)
+  var cells = List<Cell>()
+  for at, tab in tabs {
+    var cell = Cell { tab }
+    if tab.section is :group(id) {
+      group = groups_by_id.get(id) else fail :unknown_group(id)
+      if input.starts_section(tabs, at) {
+        cell.label_width = style.padded_label_width(group.label_width)
+      }
+
+      cell.is_folded = group.is_collapsed and at != active
+    }
+
+    cells.push(cell)
+  }
+
+  cells
 }
 
 fn need_of(style: Style, tab: Tab, is_active: Bool, room: Int) -> Need {
@@ -39,19 +68,81 @@ fn need_of(style: Style, tab: Tab, is_active: Bool, room: Int) -> Need {
   Need { least, most }
 }
 
-// The pinned tabs have a lane of their own, which never scrolls. It piles up only if they overflow
-// the whole strip.
-pub fn Row.place(self, scroll: Int) -> List<Placement> {
-  pinned = @place_part(0, @pinned_count, Span { start: 0, end: @lane.start }, 0)
-  pinned + @place_part(@pinned_count, @widths.size, @lane, scroll)
+// A folded tab takes no room, but is given the width of the tabs that show.
+fn fit(cells: [Cell], needs: [Need], width: Pixels) -> List<Pixels> {
+  showing = List.filled_by(cells.size, at => if cells[at].is_folded {
+    Need { least: 0, most: 0 }
+  } else {
+    needs[at]
+  })
+
+  shares = shrink.share(showing, width - cells.sum(cell => Int(cell.label_width)))
+  List.filled_by(cells.size, at => if cells[at].is_folded {
+    needs[at].at(shares.level)
+  } else {
+    shares.widths[at]
+  })
 }
 
-fn Row.place_part(self, from: Size, to: Size, span: Span, scroll: Int) -> List<Placement> {
-  pile.arrange(@widths[from..to], Lane {
+pub fn Row.layout(self, scroll: Int) -> Layout {
+  // The pinned tabs have a lane of their own, which never scrolls. It piles up only if they
+  // overflow the whole strip.
+  pinned = @arrange(0, @pinned_count, Span { start: 0, end: @lane.start }, 0)
+  places = pinned + @arrange(@pinned_count, @cells.size, @lane, scroll)
+  Layout { tabs: @tab_boxes(places), groups: @group_boxes(places) }
+}
+
+// Each cell is two pieces to the lane, its label and then its tab, and either may have no width.
+fn label_piece(at: Int) -> Int { 2 * at }
+
+fn tab_piece(at: Int) -> Int { 2 * at + 1 }
+
+fn Row.piece_width(self, piece: Size) -> Pixels {
+  at = piece / 2
+  if piece == label_piece(at) {
+    @cells[at].label_width
+  } else if @cells[at].is_folded {
+    0
+  } else {
+    @widths[at]
+  }
+}
+
+fn Row.arrange(self, from: Size, to: Size, span: Span, scroll: Int) -> List<Placement> {
+  pieces = List.filled_by(2 * (to - from), piece => @piece_width(label_piece(from) + piece))
+  pile.arrange(pieces, Lane {
     span,
-    active: if @active is some(at) and from <= at < to { at - from } else { none },
+    active: if @active is some(at) and from <= at < to { tab_piece(at - from) } else { none },
     scroll,
     pile_width: @style.pile_width,
     sliver_width: @style.sliver_width,
   })
+}
+
+fn Row.tab_boxes(self, places: [Placement]) -> List<TabBox> {
+  List.filled_by(@cells.size, at => @tab_box(at, places[tab_piece(at)]))
+}
+
+fn Row.tab_box(self, at: Size, piece: Placement) -> TabBox {
+  cell = @cells[at]
+  frame = Span { start: piece.frame.start, end: piece.frame.start + @widths[at] }
+  place = Placement { frame, visible: piece.visible }
+  face = face_of(@style, cell.tab, place, keeps_close: at == @active)
+  TabBox { id: cell.tab.id, place, face, is_folded: cell.is_folded }
+}
+
+fn Row.group_boxes(self, places: [Placement]) -> List<GroupBox> {
+  var boxes = List<GroupBox>()
+  for at, cell in @cells {
+    :group(id) = cell.tab.section else continue
+    end = places[tab_piece(at)].visible.end
+    if boxes.last()?.id == id {
+      boxes[boxes.size - 1].extent.end = end
+    } else {
+      label = places[label_piece(at)]
+      boxes.push(GroupBox { id, label, extent: Span { start: label.visible.start, end } })
+    }
+  }
+
+  boxes
 }

@@ -33,3 +33,8 @@ pub fn Style.content_width(self, title_width: Pixels, has_icon: Bool) -> Int {
   icon = if has_icon { @icon_width + @gap } else { 0 }
   icon + title_width + @gap + @close_width
 }
+
+// The width of a group's label, with its padding. Labels don't shrink.
+pub fn Style.padded_label_width(self, label_width: Pixels) -> Pixels {
+  min(label_width + 2 * @padding, @max_width)
+}

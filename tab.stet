@@ -4,7 +4,9 @@ import ./span { Pixels }
 // Any number that stays with a tab while it's open.
 pub type TabId = Int
 
-pub type Section = pinned | ungrouped
+pub type GroupId = Int
+
+pub type Section = pinned | ungrouped | group(GroupId)
 
 pub data Tab {
   id: TabId,
@@ -15,7 +17,16 @@ pub data Tab {
 
 pub fn Tab.is_pinned(self) -> Bool { @section is :pinned }
 
-pub type Problem = duplicate_tab(TabId) | unknown_tab(TabId) | pinned_after_unpinned(TabId)
+// A group is drawn as a label before its tabs. Collapsing it hides all of them but the active one.
+pub data Group { id: GroupId, label_width: Pixels, is_collapsed: Bool = false }
+
+pub type Problem =
+  | duplicate_tab(TabId)
+  | unknown_tab(TabId)
+  | pinned_after_unpinned(TabId)
+  | duplicate_group(GroupId)
+  | unknown_group(GroupId)
+  | split_group(GroupId)
 
 Problem is Shown {
   fn text(self) -> Text {
@@ -23,6 +34,9 @@ Problem is Shown {
       :duplicate_tab(id) => "two tabs have the id {id}"
       :unknown_tab(id) => "the strip has no tab {id}"
       :pinned_after_unpinned(id) => "tab {id} is pinned, but comes after a tab that isn't"
+      :duplicate_group(id) => "two groups have the id {id}"
+      :unknown_group(id) => "a tab is in group {id}, which wasn't passed in"
+      :split_group(id) => "the tabs of group {id} aren't next to each other"
     }
   }
 }
@@ -48,4 +62,29 @@ pub fn count_pinned(tabs: [Tab]) -> Size fails Problem {
 
 pub fn position_of(tabs: [Tab], id: TabId) -> Size fails Problem {
   tabs.find_where(tab => tab.id == id) else fail :unknown_tab(id)
+}
+
+// Gathering a group that's in two pieces would change the caller's order too.
+pub fn check_contiguous(tabs: [Tab]) fails Problem {
+  var started = Set<GroupId>()
+  for at, tab in tabs {
+    if tab.section is :group(id) and starts_section(tabs, at) {
+      if started.has(id) { fail :split_group(id) }
+      started.add(id)
+    }
+  }
+}
+
+pub fn starts_section(tabs: [Tab], at: Size) -> Bool {
+  at == 0 or tabs[at - 1].section != tabs[at].section
+}
+
+pub fn index_groups(groups: [Group]) -> Map<GroupId, Group> fails Problem {
+  var by_id = Map<GroupId, Group>()
+  for group in groups {
+    if by_id.has(group.id) { fail :duplicate_group(group.id) }
+    by_id[group.id] = group
+  }
+
+  by_id
 }

@@ -15,11 +15,14 @@ pub type Style = style.Style
 pub type TabId = tab.TabId
 pub type Section = tab.Section
 pub type Tab = tab.Tab
+pub type GroupId = tab.GroupId
+pub type Group = tab.Group
 pub type Problem = tab.Problem
 pub type Span = span.Span
 pub type Placement = span.Placement
 pub type Face = face.Face
 pub type TabBox = layout.TabBox
+pub type GroupBox = layout.GroupBox
 pub type Layout = layout.Layout
 pub type Hit = layout.Hit
 
@@ -29,18 +32,12 @@ pub type Strip { pub readonly style: Style }
 pub fn Strip.new(style: Style = Style {}) -> Strip { Strip { style } }
 
 // Works out where everything goes. Call it again whenever anything changes.
-pub fn Strip.lay_out(edit self, tabs: [Tab], active: TabId?, width: Pixels) -> Layout
-    fails Problem {
-  places = Row.new(@style, tabs, active, width).place(0)
-  var boxes = List<TabBox>()
-  for at, each_tab in tabs {
-    place = places[at]
-    boxes.push(TabBox {
-      id: each_tab.id,
-      place,
-      face: face.face_of(@style, each_tab, place, each_tab.id == active),
-    })
-  }
-
-  Layout { tabs: boxes }
+pub fn Strip.lay_out(
+  edit self,
+  tabs: [Tab],
+  groups: [Group],
+  active: TabId?,
+  width: Pixels,
+) -> Layout fails Problem {
+  Row.new(@style, tabs, groups, active, width).layout(0)
 }

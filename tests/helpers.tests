@@ -1,4 +1,4 @@
-import tabstrip { Layout, Span, Strip, Tab, TabId }
+import tabstrip { Group, Layout, Span, Strip, Tab, TabId }
 
 // Tabs with the ids 0, 1, 2 and so on. By default each would like to be 160 wide.
 pub fn numbered(count: Int, pinned: Int = 0, title_width: Int = 100) -> List<Tab> {
@@ -13,7 +13,7 @@ pub fn shown(layout: Layout) -> List<Int> { layout.tabs.map(box => box.place.vis
 
 pub fn span(start: Int, end: Int) -> Span { Span { start, end } }
 
-pub fn laid_out(tabs: [Tab], active: TabId?, width: Int) -> Layout {
+pub fn laid_out(tabs: [Tab], active: TabId?, width: Int, groups: [Group] = []) -> Layout {
   var strip = Strip.new()
-  strip.lay_out(tabs, active, width)
+  strip.lay_out(tabs, groups, active, width)
 }
