@@ -84,6 +84,30 @@ fn fit(cells: [Cell], needs: [Need], width: Pixels) -> List<Pixels> {
   })
 }
 
+// Returns the nearest scroll position that leaves no needless gap at either end.
+pub fn Row.limit_scroll(self, scroll: Int) -> Int {
+  scroll.clamp(0, max(@offset_of(label_piece(@cells.size)) - @lane.width(), 0))
+}
+
+// Returns the nearest scroll position that has the active tab between the piles, with enough of
+// each neighbor showing to click on.
+pub fn Row.scroll_to_active(self, scroll: Int) -> Int {
+  active = @active else return scroll
+  if active < @pinned_count { return scroll }
+
+  start = @offset_of(tab_piece(active))
+  spare = max(@lane.width() - @widths[active], 0)
+  margin = min(@style.pile_width + @style.min_width / 2, spare / 2)
+  scroll.clamp(start - spare + margin, start - margin)
+}
+
+// The total width of the unpinned pieces before this one.
+fn Row.offset_of(self, piece: Size) -> Int {
+  var offset = 0
+  for earlier in label_piece(@pinned_count)..piece { offset += @piece_width(earlier) }
+  offset
+}
+
 pub fn Row.layout(self, scroll: Int) -> Layout {
   // The pinned tabs have a lane of their own, which never scrolls. It piles up only if they
   // overflow the whole strip.

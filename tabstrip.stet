@@ -27,7 +27,13 @@ pub type Layout = layout.Layout
 pub type Hit = layout.Hit
 
 // Keep one of these for each strip on the screen. The tabs themselves stay with the caller.
-pub type Strip { pub readonly style: Style }
+pub type Strip {
+  pub readonly style: Style,
+  scroll: Int = 0,
+  // The view follows the active tab, except from when the user scrolls until another is active.
+  is_following: Bool = true,
+  last_active: TabId? = none,
+}
 
 pub fn Strip.new(style: Style = Style {}) -> Strip { Strip { style } }
 
@@ -39,5 +45,19 @@ pub fn Strip.lay_out(
   active: TabId?,
   width: Pixels,
 ) -> Layout fails Problem {
-  Row.new(@style, tabs, groups, active, width).layout(0)
+  sized = Row.new(@style, tabs, groups, active, width)
+  if active != @last_active { @is_following = true }
+  @last_active = active
+
+  if @is_following { @scroll = sized.scroll_to_active(@scroll) }
+  @scroll = sized.limit_scroll(@scroll)
+  sized.layout(@scroll)
+}
+
+// Moves the view toward the last tab, or toward the first if the distance is negative, as a mouse
+// wheel would. The active tab stops at a pile and stays in view.
+pub fn Strip.scroll_by(edit self, distance: Int) {
+  // No row is as long as an Int, so a distance that's too large just reaches the end.
+  @scroll = @scroll.saturating_add(distance)
+  @is_following = false
 }
