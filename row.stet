@@ -1,5 +1,6 @@
 // A row of tabs that has been checked and sized, and can be laid out at any scroll position.
 import ./face { face_of }
+import ./hold { Hold }
 import ./layout { GroupBox, Layout, TabBox }
 import ./pile { Lane }
 import ./shrink { Need }
@@ -10,8 +11,11 @@ import ./tab as input { Group, Problem, Tab, TabId }
 // A tab, and the width of the label before it. That's 0 unless the tab is the first of a group.
 data Cell { tab: Tab, label_width: Pixels = 0, is_folded: Bool = false }
 
+// The tab whose close button the pointer is waiting for, and where that tab should end.
+pub data Target { at: Size, end: Int }
+
 pub type Row {
-  style: Style,
+  pub readonly style: Style,
   cells: List<Cell>,
   widths: List<Pixels>,
   pinned_count: Size,
@@ -20,16 +24,23 @@ pub type Row {
   lane: Span,
 }
 
-pub fn Row.new(style: Style, tabs: [Tab], groups: [Group], active_id: TabId?, width: Pixels) -> Row
-    fails Problem {
+pub fn Row.new(
+  style: Style,
+  tabs: [Tab],
+  groups: [Group],
+  active_id: TabId?,
+  width: Pixels,
+  hold: Hold,
+) -> Row fails Problem {
   input.check_ids(tabs)
   input.check_contiguous(tabs)
   pinned_count = input.count_pinned(tabs)
   active: Size? = if active_id is some(id) { input.position_of(tabs, id) } else { none }
   cells = cells_of(style, tabs, groups, active)
 
-  lane = Span { start: min(pinned_count * style.pinned_width, width), end: width }
-  needs = tabs.map(tab => need_of(style, tab, tab.id == active_id, lane.width()))
+  pinned_width = tabs[..pinned_count].sum(tab => Int(hold.width_of(tab.id) else style.pinned_width))
+  lane = Span { start: min(pinned_width, width), end: width }
+  needs = tabs.map(tab => need_of(style, tab, tab.id == active_id, lane.width(), hold))
   Row { style, widths: fit(cells, needs, width), cells, pinned_count, active, lane }
 }
 
@@ -53,7 +64,8 @@ fn cells_of(style: Style, tabs: [Tab], groups: [Group], active: Size?) -> List<C
   cells
 }
 
-fn need_of(style: Style, tab: Tab, is_active: Bool, room: Int) -> Need {
+fn need_of(style: Style, tab: Tab, is_active: Bool, room: Int, hold: Hold) -> Need {
+  if hold.width_of(tab.id) is some(held) { return Need { least: held, most: held } }
   if tab.is_pinned() {
     return Need { least: style.pinned_width, most: style.pinned_width }
   }
@@ -101,6 +113,21 @@ pub fn Row.scroll_to_active(self, scroll: Int) -> Int {
   scroll.clamp(start - spare + margin, start - margin)
 }
 
+// Returns the scroll position that has the target end where it should, even if that leaves a gap.
+pub fn Row.scroll_to(self, target: Target) -> Int {
+  @lane.start + @offset_of(tab_piece(target.at) + 1) - target.end
+}
+
+// Returns the position of the first of these tabs that's in the row and can show a close button.
+pub fn Row.first_closable(self, ids: [TabId]) -> Size? {
+  var positions = Map<TabId, Size>()
+  for at in @pinned_count..@cells.size {
+    if not @cells[at].is_folded { positions[@cells[at].tab.id] = at }
+  }
+
+  try positions.get(try ids.first_where(id => positions.has(id)))
+}
+
 // The total width of the unpinned pieces before this one.
 fn Row.offset_of(self, piece: Size) -> Int {
   var offset = 0
@@ -108,12 +135,12 @@ fn Row.offset_of(self, piece: Size) -> Int {
   offset
 }
 
-pub fn Row.layout(self, scroll: Int) -> Layout {
+pub fn Row.layout(self, scroll: Int, pile_width: Pixels, target: Target? = none) -> Layout {
   // The pinned tabs have a lane of their own, which never scrolls. It piles up only if they
   // overflow the whole strip.
-  pinned = @arrange(0, @pinned_count, Span { start: 0, end: @lane.start }, 0)
-  places = pinned + @arrange(@pinned_count, @cells.size, @lane, scroll)
-  Layout { tabs: @tab_boxes(places), groups: @group_boxes(places) }
+  pinned = @arrange(0, @pinned_count, Span { start: 0, end: @lane.start }, 0, @style.pile_width)
+  places = pinned + @arrange(@pinned_count, @cells.size, @lane, scroll, pile_width)
+  Layout { tabs: @tab_boxes(places, target), groups: @group_boxes(places) }
 }
 
 // Each cell is two pieces to the lane, its label and then its tab, and either may have no width.
@@ -132,26 +159,40 @@ fn Row.piece_width(self, piece: Size) -> Pixels {
   }
 }
 
-fn Row.arrange(self, from: Size, to: Size, span: Span, scroll: Int) -> List<Placement> {
+fn Row.arrange(
+  self,
+  from: Size,
+  to: Size,
+  span: Span,
+  scroll: Int,
+  pile_width: Pixels,
+) -> List<Placement> {
   pieces = List.filled_by(2 * (to - from), piece => @piece_width(label_piece(from) + piece))
   pile.arrange(pieces, Lane {
     span,
     active: if @active is some(at) and from <= at < to { tab_piece(at - from) } else { none },
     scroll,
-    pile_width: @style.pile_width,
+    pile_width,
     sliver_width: @style.sliver_width,
   })
 }
 
-fn Row.tab_boxes(self, places: [Placement]) -> List<TabBox> {
-  List.filled_by(@cells.size, at => @tab_box(at, places[tab_piece(at)]))
+fn Row.tab_boxes(self, places: [Placement], target: Target?) -> List<TabBox> {
+  List.filled_by(@cells.size, at => @tab_box(at, places[tab_piece(at)], target))
 }
 
-fn Row.tab_box(self, at: Size, piece: Placement) -> TabBox {
+fn Row.tab_box(self, at: Size, piece: Placement, target: Target?) -> TabBox {
   cell = @cells[at]
-  frame = Span { start: piece.frame.start, end: piece.frame.start + @widths[at] }
+  var frame = Span { start: piece.frame.start, end: piece.frame.start + @widths[at] }
+
+  // A target that's too wide for its place slides under what's before it, to show its button.
+  if target is some(aimed) and aimed.at == at {
+    aimed_frame = Span { start: aimed.end - @widths[at], end: aimed.end }
+    if aimed_frame.contains(piece.visible) { frame = aimed_frame }
+  }
+
   place = Placement { frame, visible: piece.visible }
-  face = face_of(@style, cell.tab, place, keeps_close: at == @active)
+  face = face_of(@style, cell.tab, place, keeps_close: at == @active or at == target?.at)
   TabBox { id: cell.tab.id, place, face, is_folded: cell.is_folded }
 }
 

@@ -3,7 +3,9 @@
 
 pub module
 
+import ./aim { Aim }
 import ./face
+import ./hold { Hold }
 import ./layout
 import ./row { Row }
 import ./span
@@ -26,13 +28,22 @@ pub type GroupBox = layout.GroupBox
 pub type Layout = layout.Layout
 pub type Hit = layout.Hit
 
+// What decides the scroll position.
+type View =
+  | following   // It follows the active tab.
+  | resting     // It stays where the user left it, until another tab is active.
+  | held(Aim?)  // It moves only to bring a close button to the pointer.
+
 // Keep one of these for each strip on the screen. The tabs themselves stay with the caller.
 pub type Strip {
   pub readonly style: Style,
   scroll: Int = 0,
-  // The view follows the active tab, except from when the user scrolls until another is active.
-  is_following: Bool = true,
+  view: View = :following,
   last_active: TabId? = none,
+  last_layout: Layout = Layout { tabs: [], groups: [] },
+  // Whether a run of closes is under way.
+  pub readonly is_holding: Bool = false,
+  hold: Hold = Hold.new(),
 }
 
 pub fn Strip.new(style: Style = Style {}) -> Strip { Strip { style } }
@@ -45,13 +56,41 @@ pub fn Strip.lay_out(
   active: TabId?,
   width: Pixels,
 ) -> Layout fails Problem {
-  sized = Row.new(@style, tabs, groups, active, width)
-  if active != @last_active { @is_following = true }
+  sized = Row.new(@style, tabs, groups, active, width, @hold)
+  if active != @last_active and @view is :resting { @view = :following }
   @last_active = active
 
-  if @is_following { @scroll = sized.scroll_to_active(@scroll) }
-  @scroll = sized.limit_scroll(@scroll)
-  sized.layout(@scroll)
+  if @view is :held(some(aimed)) and aimed.land(sized) is some(landing) {
+    @scroll = landing.scroll
+    @last_layout = landing.layout
+  } else {
+    @scroll = match @view {
+      :following => sized.limit_scroll(sized.scroll_to_active(@scroll))
+      :resting => sized.limit_scroll(@scroll)
+      :held(_) => @scroll
+    }
+
+    @last_layout = sized.layout(@scroll, @style.pile_width)
+  }
+
+  if @is_holding { @hold.add(@last_layout) }
+  @last_layout
+}
+
+// Call this when the pointer closes a tab, before the next `lay_out`. Every tab then keeps its
+// width until `pointer_left`, whatever else changes. If the pointer is on a close button, the row
+// slides so that the next tab's button takes its place.
+pub fn Strip.hold_for_close(edit self, pointer: Int) {
+  @view = :held(Aim.at(@last_layout, pointer))
+  @is_holding = true
+  @hold.add(@last_layout)
+}
+
+// Ends a run of closes, so that the next `lay_out` sizes the tabs afresh.
+pub fn Strip.pointer_left(edit self) {
+  if @view is :held(_) { @view = :resting }
+  @is_holding = false
+  @hold = Hold.new()
 }
 
 // Moves the view toward the last tab, or toward the first if the distance is negative, as a mouse
@@ -59,5 +98,5 @@ pub fn Strip.lay_out(
 pub fn Strip.scroll_by(edit self, distance: Int) {
   // No row is as long as an Int, so a distance that's too large just reaches the end.
   @scroll = @scroll.saturating_add(distance)
-  @is_following = false
+  @view = :resting
 }

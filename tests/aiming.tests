@@ -1,0 +1,118 @@
+import tabstrip { Group, Layout, Strip, Tab, TabId }
+import ./helpers { numbered, shown, span }
+
+// A caller, whose tabs are closed by clicking.
+data Window {
+  strip: Strip = Strip.new(),
+  tabs: List<Tab>,
+  groups: List<Group> = [],
+  active: TabId?,
+  width: Int,
+}
+
+fn Window.draw(edit self) -> Layout { @strip.lay_out(@tabs, @groups, @active, @width) }
+
+// Closing the active tab activates the next one, or else the one before.
+fn Window.close(edit self, id: TabId, pointer: Int) {
+  @strip.hold_for_close(pointer)
+  at = @tabs.find_where(tab => tab.id == id) else panic("no such tab")
+  _ = @tabs.remove(at)
+  if @active == id { @active = @tabs.get(min(at, @tabs.size - 1))?.id }
+}
+
+// Clicks without moving for as long as there's a close button, and returns what was closed.
+fn Window.click_away(edit self, pointer: Int) -> List<TabId> {
+  var closed = List<TabId>()
+  while @draw().hit(pointer) is some(:close(id)) {
+    @close(id, pointer)
+    closed.push(id)
+  }
+
+  closed
+}
+
+fn with_widths(widths: [Int]) -> List<Tab> {
+  List.filled_by(widths.size, id => Tab { id, title_width: widths[id] - 60 })
+}
+
+test "clicks in one place close the tabs after it, then those before, and no pinned one" {
+  var window = Window { tabs: numbered(7, pinned: 1), active: each(1, 3, 6), width: 636 }
+  expect window.click_away(320) == [3, 4, 5, 6, 2, 1]
+}
+
+test "that works for tabs of different widths" {
+  var window = Window {
+    tabs: with_widths([100, 200, 70, 240, 130]),
+    active: each(0, 1),
+    width: 900,
+  }
+
+  expect window.click_away(285) == [1, 2, 3, 4, 0]
+}
+
+test "it works through both piles, where tabs are too narrow to have shown a button" {
+  var window = Window { tabs: numbered(60), active: 30, width: 400 }
+  button = window.draw().tabs[30].face.close else panic("the active tab has a button")
+  expect window.click_away(button.start)
+    == List.filled_by(60, n => if n < 30 { 30 + n } else { 59 - n })
+}
+
+test "it steps over labels and collapsed groups" {
+  var tabs = numbered(6)
+  for at in 2..6 { tabs[at].section = :group(at / 2) }
+  groups = [Group { id: 1, label_width: 30, is_collapsed: true }, Group { id: 2, label_width: 50 }]
+  var window = Window { tabs, groups, active: 0, width: 900 }
+
+  // The folded tabs come last, when each in turn becomes active and so shows.
+  expect window.click_away(305) == [1, 4, 5, 0, 2, 3]
+}
+
+test "a wider tab slides under the pinned ones to show its button" {
+  var window = Window { tabs: with_widths([100, 100, 200, 100]), active: 0, width: 900 }
+  window.tabs[0].section = :pinned
+  _ = window.draw()
+  window.close(1, 120)
+  layout = window.draw()
+  expect layout.hit(120) == :close(2) and layout.tabs[1].place.frame == span(-64, 136)
+  expect shown(layout) == [36, 100, 100]
+}
+
+test "but if it's active it stays whole, and the button misses the pointer" {
+  var window = Window { tabs: with_widths([100, 200, 100]), active: 0, width: 900 }
+  expect window.click_away(85) == [0]
+  expect shown(window.draw()) == [200, 100]
+}
+
+test "a pile's slivers make way for the button" {
+  var window = Window { tabs: with_widths([60, 100, 100, 100, 100]), active: none, width: 900 }
+  window.tabs[0].has_icon = false  // It's now 38 wide, with its button at 14.
+  for at in 1..4 {
+    window.tabs[at].section = :group(at)
+    window.groups.push(Group { id: at, label_width: 20, is_collapsed: true })
+  }
+
+  expect window.click_away(20) == [0, 4]
+}
+
+test "nothing moves if the caller doesn't close the tab after all" {
+  var window = Window { tabs: with_widths([100, 200, 70]), active: 0, width: 900 }
+  before = window.draw()
+  window.strip.hold_for_close(285)
+  expect window.draw() == before
+}
+
+test "after a middle click, the next tab slides in even at the end of the row" {
+  var window = Window { tabs: numbered(30), active: 29, width: 400 }
+  expect window.draw().hit(200) == :tab(25)
+  window.close(25, 200)
+  expect window.draw().hit(200) == :tab(26)
+}
+
+test "the gap closes when the pointer leaves" {
+  var window = Window { tabs: numbered(3), active: 0, width: 900 }
+  _ = window.draw()
+  window.close(2, 465)
+  expect window.draw().tabs[0].place.visible == span(160, 320)
+  window.strip.pointer_left()
+  expect window.draw().tabs[0].place.visible == span(0, 160)
+}
