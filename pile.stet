@@ -17,6 +17,16 @@ pub data Lane {
 }
 
 pub fn arrange(widths: [Pixels], lane: Lane) -> List<Placement> {
+  claim result.size == widths.size
+  claim every at, place in result {
+    place.frame.width() == widths[at]
+      and place.frame.contains(place.visible)
+      and lane.span.contains(place.visible)
+  }
+
+  claim every at in 1..result.size { result[at - 1].visible.end == result[at].visible.start }
+  claim if lane.active is some(at) and widths[at] <= lane.span.width() { result[at].is_whole() }
+
   // The active piece comes first, and the piles split what it leaves.
   active_width = if lane.active is some(at) { min(widths[at], lane.span.width()) } else { 0 }
   pile_width = min(lane.pile_width, (lane.span.width() - active_width) / 2)
@@ -28,6 +38,17 @@ pub fn arrange(widths: [Pixels], lane: Lane) -> List<Placement> {
   var low = lane.span.start, high = lane.span.end - active_width - end_slivers.sum()
   var placements = List<Placement>()
   for at, width in widths {
+    invariant placements.size == at
+    invariant low
+      == lane.span.start
+        + start_slivers[..at].sum()
+        + if lane.active is some(active) and active < at { active_width } else { 0 }
+    invariant high
+      == lane.span.end
+        - end_slivers[at..].sum()
+        - if lane.active is some(active) and active >= at { active_width } else { 0 }
+    invariant at == 0 or placements[at - 1].visible.end == max(low, min(natural, high))
+
     start = natural.clamp(low, high)
     is_in_start_pile = natural < start
     natural += width
@@ -50,6 +71,11 @@ type Side = start | end
 
 // Returns how much of each piece shows when it's in the pile at one side.
 fn slivers(widths: [Pixels], lane: Lane, pile_width: Int, side: Side) -> List<Int> {
+  require pile_width >= 0
+  claim result.size == widths.size and result.sum() <= pile_width
+  claim every at, sliver in result { 0 <= sliver <= widths[at] }
+  claim if lane.active is some(at) and at < widths.size { result[at] == 0 }
+
   var shown = List.filled(widths.size, 0), spare = pile_width
   for step in 0..widths.size {
     at = if side is :start { step } else { widths.size - 1 - step }

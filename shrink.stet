@@ -12,11 +12,23 @@ pub data Shares { widths: List<Pixels>, level: Pixels }
 
 // Gives each need a width. They overflow the room only if they would at their narrowest.
 pub fn share(needs: [Need], room: Int) -> Shares {
+  claim result.widths.size == needs.size
+  claim every at, need in needs { need.least <= result.widths[at] <= need.most }
+
+  // The room is filled to the pixel, whenever the needs allow that.
+  claim result.widths.sum() == max(min(room, total(needs, max_pixels)), total(needs, 0))
+
   level = find_level(needs, room)
 
   // There isn't room to raise every tab by a pixel, so the first few get what's left.
   var spare = room - total_at(needs, level), widths = List<Pixels>()
-  for need in needs {
+  spec left_over = spare
+  for at, need in needs {
+    invariant widths.size == at
+    invariant widths.sum() == total(needs[..at], level) + left_over - spare
+    invariant left_over - spare
+      == min(max(left_over, 0), total(needs[..at], level + 1) - total(needs[..at], level))
+
     width = if spare > 0 { need.at(level + 1) } else { need.at(level) }
     spare -= width - need.at(level)
     widths.push(width)
@@ -27,6 +39,10 @@ pub fn share(needs: [Need], room: Int) -> Shares {
 
 // Returns the highest level at which the needs fit, or 0 if there's none.
 fn find_level(needs: [Need], room: Int) -> Pixels {
+  claim result == 0 or total(needs, result) <= room
+  claim result == max_pixels or total(needs, result + 1) > room
+  claim result == max_pixels or total(needs, max_pixels) > room
+
   if total_at(needs, max_pixels) <= room { return max_pixels }
 
   var fits = 0, too_high = max_pixels
@@ -40,4 +56,13 @@ fn find_level(needs: [Need], room: Int) -> Pixels {
   fits
 }
 
-fn total_at(needs: [Need], level: Int) -> Int { needs.sum(need => Int(need.at(level))) }
+fn total_at(needs: [Need], level: Int) -> Int {
+  claim result == total(needs, level)
+
+  needs.sum(need => Int(need.at(level)))
+}
+
+// At level 0 this is the sum of the least widths, and at `max_pixels` the sum of the most.
+spec fn total(needs: [Need], level: Int) -> Int {
+  needs.sum(need => max(Int(need.least), min(level, Int(need.most))))
+}
