@@ -32,6 +32,8 @@ pub fn Row.new(
   width: Pixels,
   hold: Hold,
 ) -> Row fails Problem {
+  claim succeeds == input.is_consistent(tabs, groups, active_id)
+
   input.check_ids(tabs)
   input.check_contiguous(tabs)
   pinned_count = input.count_pinned(tabs)
@@ -45,9 +47,13 @@ pub fn Row.new(
 }
 
 fn cells_of(style: Style, tabs: [Tab], groups: [Group], active: Size?) -> List<Cell> fails Problem {
+  claim succeeds == (input.has_distinct_group_ids(groups) and input.has_known_groups(tabs, groups))
+
   groups_by_id = input.index_groups(groups)
   var cells = List<Cell>()
   for at, tab in tabs {
+    invariant input.has_known_groups(tabs[..at], groups)
+
     var cell = Cell { tab }
     if tab.section is :group(id) {
       group = groups_by_id.get(id) else fail :unknown_group(id)

@@ -43,8 +43,15 @@ Problem is Shown {
 
 // With two tabs under one id, a click on either might close the other.
 pub fn check_ids(tabs: [Tab]) fails Problem {
+  claim succeeds == has_distinct_ids(tabs)
+
   var seen = Set<TabId>()
-  for tab in tabs {
+  for at, tab in tabs {
+    invariant has_distinct_ids(tabs[..at])
+    invariant every id: TabId {
+      seen.has(id) == any earlier in 0..at { tabs[earlier].id == id }
+    }
+
     if seen.has(tab.id) { fail :duplicate_tab(tab.id) }
     seen.add(tab.id)
   }
@@ -52,6 +59,11 @@ pub fn check_ids(tabs: [Tab]) fails Problem {
 
 // Pinned tabs have to come first, since moving them there would change the caller's order.
 pub fn count_pinned(tabs: [Tab]) -> Size fails Problem {
+  claim succeeds == has_pinned_first(tabs)
+  claim if succeeds {
+    result <= tabs.size and every at, tab in tabs { tab.is_pinned() == (at < result) }
+  }
+
   count = tabs.find_where(tab => not tab.is_pinned()) else tabs.size
   if tabs[count..].first_where(tab => tab.is_pinned()) is some(stray) {
     fail :pinned_after_unpinned(stray.id)
@@ -66,8 +78,15 @@ pub fn position_of(tabs: [Tab], id: TabId) -> Size fails Problem {
 
 // Gathering a group that's in two pieces would change the caller's order too.
 pub fn check_contiguous(tabs: [Tab]) fails Problem {
+  claim succeeds == has_contiguous_groups(tabs)
+
   var started = Set<GroupId>()
   for at, tab in tabs {
+    invariant has_contiguous_groups(tabs[..at])
+    invariant every id: GroupId {
+      started.has(id) == any earlier in 0..at { tabs[earlier].section == :group(id) }
+    }
+
     if tab.section is :group(id) and starts_section(tabs, at) {
       if started.has(id) { fail :split_group(id) }
       started.add(id)
@@ -80,11 +99,72 @@ pub fn starts_section(tabs: [Tab], at: Size) -> Bool {
 }
 
 pub fn index_groups(groups: [Group]) -> Map<GroupId, Group> fails Problem {
+  claim succeeds == has_distinct_group_ids(groups)
+  claim if succeeds {
+    every id: GroupId {
+      result.has(id) == any group in groups { group.id == id }
+    }
+  }
+
   var by_id = Map<GroupId, Group>()
-  for group in groups {
+  for at, group in groups {
+    invariant has_distinct_group_ids(groups[..at])
+    invariant every id: GroupId {
+      by_id.has(id) == any earlier in 0..at { groups[earlier].id == id }
+    }
+
     if by_id.has(group.id) { fail :duplicate_group(group.id) }
     by_id[group.id] = group
   }
 
   by_id
+}
+
+// Exactly the input that a strip accepts.
+pub spec fn is_consistent(tabs: [Tab], groups: [Group], active: TabId?) -> Bool {
+  has_distinct_ids(tabs)
+    and has_pinned_first(tabs)
+    and has_contiguous_groups(tabs)
+    and has_distinct_group_ids(groups)
+    and has_known_groups(tabs, groups)
+    and (active is none or any tab in tabs { tab.id == active })
+}
+
+pub spec fn has_distinct_ids(tabs: [Tab]) -> Bool {
+  every at in 0..tabs.size {
+    every earlier in 0..at { tabs[earlier].id != tabs[at].id }
+  }
+}
+
+pub spec fn has_pinned_first(tabs: [Tab]) -> Bool {
+  every at in 0..tabs.size {
+    every earlier in 0..at {
+      if tabs[at].section is :pinned { tabs[earlier].section is :pinned }
+    }
+  }
+}
+
+// Any tab between two tabs of a group is in that group.
+pub spec fn has_contiguous_groups(tabs: [Tab]) -> Bool {
+  every last in 0..tabs.size {
+    every first in 0..last {
+      if tabs[last].section is :group(_) and tabs[first].section == tabs[last].section {
+        every between in first..last { tabs[between].section == tabs[last].section }
+      }
+    }
+  }
+}
+
+pub spec fn has_distinct_group_ids(groups: [Group]) -> Bool {
+  every at in 0..groups.size {
+    every earlier in 0..at { groups[earlier].id != groups[at].id }
+  }
+}
+
+pub spec fn has_known_groups(tabs: [Tab], groups: [Group]) -> Bool {
+  every tab in tabs {
+    if tab.section is :group(id) {
+      any group in groups { group.id == id }
+    }
+  }
 }

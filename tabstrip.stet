@@ -56,6 +56,9 @@ pub fn Strip.lay_out(
   active: TabId?,
   width: Pixels,
 ) -> Layout fails Problem {
+  claim succeeds == tab.is_consistent(tabs, groups, active)
+  claim if fails { identical(self, old self) }
+
   sized = Row.new(@style, tabs, groups, active, width, @hold)
   if active != @last_active and @view is :resting { @view = :following }
   @last_active = active
