@@ -26,6 +26,8 @@ pub data Landing { layout: Layout, scroll: Int }
 
 // Returns none if no tab is left to close, or the active tab needs the room.
 pub fn Aim.land(self, row: Row) -> Landing? {
+  claim if result is some(landing) { row.is_drawn_by(landing.layout) }
+
   at = try row.first_closable(@candidates)
   target = Target { at, end: @button.end + row.style.padding }
   scroll = row.scroll_to(target)

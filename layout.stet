@@ -28,3 +28,15 @@ pub fn Layout.hit(self, x: Int) -> Hit? {
   box = try @tabs.first_where(box => box.place.visible.has(x))
   if box.face.close is some(button) and button.has(x) { :close(box.id) } else { :tab(box.id) }
 }
+
+// The visible parts of the tabs follow one another inside the strip, and don't overlap.
+pub spec fn Layout.is_in_order(self, width: Int) -> Bool {
+  (every box in @tabs {
+    0 <= box.place.visible.start and box.place.visible.end <= width
+  })
+    and every at in 0..@tabs.size {
+      every earlier in 0..at {
+        @tabs[earlier].place.visible.end <= @tabs[at].place.visible.start
+      }
+    }
+}

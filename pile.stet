@@ -25,6 +25,7 @@ pub fn arrange(widths: [Pixels], lane: Lane) -> List<Placement> {
   }
 
   claim every at in 1..result.size { result[at - 1].visible.end == result[at].visible.start }
+  claim is_in_order(result)
   claim if lane.active is some(at) and widths[at] <= lane.span.width() { result[at].is_whole() }
 
   // The active piece comes first, and the piles split what it leaves.
@@ -38,7 +39,8 @@ pub fn arrange(widths: [Pixels], lane: Lane) -> List<Placement> {
   var low = lane.span.start, high = lane.span.end - active_width - end_slivers.sum()
   var placements = List<Placement>()
   for at, width in widths {
-    invariant placements.size == at
+    invariant placements.size == at and is_in_order(placements)
+    invariant every done in placements { done.visible.end <= max(low, min(natural, high)) }
     invariant low
       == lane.span.start
         + start_slivers[..at].sum()
@@ -85,4 +87,10 @@ fn slivers(widths: [Pixels], lane: Lane, pile_width: Int, side: Side) -> List<In
   }
 
   shown
+}
+
+pub spec fn is_in_order(places: [Placement]) -> Bool {
+  every at in 0..places.size {
+    every earlier in 0..at { places[earlier].visible.end <= places[at].visible.start }
+  }
 }

@@ -3,6 +3,7 @@ import ./face { face_of }
 import ./hold { Hold }
 import ./layout { GroupBox, Layout, TabBox }
 import ./pile { Lane }
+import ./rules
 import ./shrink { Need }
 import ./span { Pixels, Placement, Span }
 import ./style { Style }
@@ -23,6 +24,8 @@ pub type Row {
   // The part of the strip that the pinned tabs leave for the others.
   lane: Span,
 }
+  claim @widths.size == @cells.size and @pinned_count <= @cells.size and @lane.start >= 0
+  claim if @active is some(at) { at < @cells.size and not @cells[at].is_folded }
 
 pub fn Row.new(
   style: Style,
@@ -33,6 +36,15 @@ pub fn Row.new(
   hold: Hold,
 ) -> Row fails Problem {
   claim succeeds == input.is_consistent(tabs, groups, active_id)
+  claim if succeeds {
+    every drawn: Layout {
+      if result.is_drawn_by(drawn) {
+        rules.keeps_order(drawn, tabs, width)
+          and rules.keeps_widths(drawn, hold)
+          and rules.shows_active(drawn, tabs, active_id, width, style, hold)
+      }
+    }
+  }
 
   input.check_ids(tabs)
   input.check_contiguous(tabs)
@@ -40,14 +52,18 @@ pub fn Row.new(
   active: Size? = if active_id is some(id) { input.position_of(tabs, id) } else { none }
   cells = cells_of(style, tabs, groups, active)
 
-  pinned_width = tabs[..pinned_count].sum(tab => Int(hold.width_of(tab.id) else style.pinned_width))
-  lane = Span { start: min(pinned_width, width), end: width }
+  lane = Span { start: min(pinned_room(style, tabs, hold), width), end: width }
   needs = tabs.map(tab => need_of(style, tab, tab.id == active_id, lane.width(), hold))
   Row { style, widths: fit(cells, needs, width), cells, pinned_count, active, lane }
 }
 
 fn cells_of(style: Style, tabs: [Tab], groups: [Group], active: Size?) -> List<Cell> fails Problem {
   claim succeeds == (input.has_distinct_group_ids(groups) and input.has_known_groups(tabs, groups))
+  claim if succeeds {
+    result.size == tabs.size and every at, cell in result {
+      cell.tab == tabs[at] and not (cell.is_folded and at == active)
+    }
+  }
 
   groups_by_id = input.index_groups(groups)
   var cells = List<Cell>()
@@ -70,6 +86,19 @@ fn cells_of(style: Style, tabs: [Tab], groups: [Group], active: Size?) -> List<C
   cells
 }
 
+fn pinned_room(style: Style, tabs: [Tab], hold: Hold) -> Int {
+  claim result == rules.pinned_room(tabs, style, hold)
+  claim every tab in tabs {
+    if tab.is_pinned() { rules.narrowest(tab, style, hold) <= result }
+  }
+
+  tabs.sum(tab => if tab.is_pinned() {
+    Int(hold.width_of(tab.id) else style.pinned_width)
+  } else {
+    0
+  })
+}
+
 fn need_of(style: Style, tab: Tab, is_active: Bool, room: Int, hold: Hold) -> Need {
   if hold.width_of(tab.id) is some(held) { return Need { least: held, most: held } }
   if tab.is_pinned() {
@@ -88,6 +117,10 @@ fn need_of(style: Style, tab: Tab, is_active: Bool, room: Int, hold: Hold) -> Ne
 
 // A folded tab takes no room, but is given the width of the tabs that show.
 fn fit(cells: [Cell], needs: [Need], width: Pixels) -> List<Pixels> {
+  require needs.size == cells.size
+  claim result.size == needs.size
+  claim every at, need in needs { need.least <= result[at] <= need.most }
+
   showing = List.filled_by(cells.size, at => if cells[at].is_folded {
     Need { least: 0, most: 0 }
   } else {
@@ -142,6 +175,8 @@ fn Row.offset_of(self, piece: Size) -> Int {
 }
 
 pub fn Row.layout(self, scroll: Int, pile_width: Pixels, target: Target? = none) -> Layout {
+  claim @is_drawn_by(result)
+
   // The pinned tabs have a lane of their own, which never scrolls. It piles up only if they
   // overflow the whole strip.
   pinned = @arrange(0, @pinned_count, Span { start: 0, end: @lane.start }, 0, @style.pile_width)
@@ -216,4 +251,14 @@ fn Row.group_boxes(self, places: [Placement]) -> List<GroupBox> {
   }
 
   boxes
+}
+
+// What holds of each of the row's layouts, however it's scrolled.
+pub spec fn Row.is_drawn_by(self, drawn: Layout) -> Bool {
+  drawn.tabs.size == @cells.size and drawn.is_in_order(@lane.end) and every at, box in drawn.tabs {
+    room = if at < @pinned_count { @lane.start } else { @lane.end - @lane.start }
+    box.id == @cells[at].tab.id
+      and box.place.frame.end - box.place.frame.start == @widths[at]
+      and if at == @active and @widths[at] <= room { box.place.visible == box.place.frame }
+  }
 }

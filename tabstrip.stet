@@ -8,6 +8,7 @@ import ./face
 import ./hold { Hold }
 import ./layout
 import ./row { Row }
+import ./rules
 import ./span
 import ./style
 import ./tab
@@ -58,6 +59,12 @@ pub fn Strip.lay_out(
 ) -> Layout fails Problem {
   claim succeeds == tab.is_consistent(tabs, groups, active)
   claim if fails { identical(self, old self) }
+  claim if succeeds { rules.keeps_order(result, tabs, width) }
+  claim if succeeds {
+    rules.shows_active(result, tabs, active, width, @style, old @hold)
+  }
+
+  claim if succeeds { rules.keeps_widths(result, old @hold) }
 
   sized = Row.new(@style, tabs, groups, active, width, @hold)
   if active != @last_active and @view is :resting { @view = :following }

@@ -1,0 +1,45 @@
+// The rules that every layout is proved to follow. None of this is compiled.
+import ./hold { Hold }
+import ./layout { Layout }
+import ./style { Style }
+import ./tab { Tab, TabId }
+
+// Every tab is there, in the order given, and inside the strip. No two show in the same place.
+pub spec fn keeps_order(drawn: Layout, tabs: [Tab], width: Int) -> Bool {
+  drawn.tabs.size == tabs.size
+    and drawn.is_in_order(width)
+    and every at, tab in tabs { drawn.tabs[at].id == tab.id }
+}
+
+// The active tab is whole if the strip can hold it, at its narrowest, beside the pinned tabs. If
+// it's pinned itself, the strip only has to hold that one.
+pub spec fn shows_active(
+  drawn: Layout,
+  tabs: [Tab],
+  active: TabId?,
+  width: Int,
+  style: Style,
+  hold: Hold,
+) -> Bool {
+  drawn.tabs.size == tabs.size and every at, tab in tabs {
+    beside = if tab.section is :pinned { 0 } else { pinned_room(tabs, style, hold) }
+    if tab.id == active and beside + narrowest(tab, style, hold) <= width {
+      drawn.tabs[at].place.visible == drawn.tabs[at].place.frame
+    }
+  }
+}
+
+pub spec fn pinned_room(tabs: [Tab], style: Style, hold: Hold) -> Int {
+  tabs.sum(tab => if tab.section is :pinned { narrowest(tab, style, hold) } else { 0 })
+}
+
+pub spec fn narrowest(tab: Tab, style: Style, hold: Hold) -> Int {
+  hold.width_of(tab.id)
+    else if tab.section is :pinned { style.pinned_width } else { style.min_width }
+}
+
+pub spec fn keeps_widths(drawn: Layout, hold: Hold) -> Bool {
+  every box in drawn.tabs {
+    if hold.width_of(box.id) is some(held) { box.place.frame.end - box.place.frame.start == held }
+  }
+}
