@@ -39,6 +39,8 @@ type View =
 pub type Strip {
   pub readonly style: Style,
   scroll: Int = 0,
+  // What `scroll_by` has asked for since the last layout.
+  pending_scroll: Int = 0,
   view: View = :following,
   last_active: TabId? = none,
   last_layout: Layout = Layout { tabs: [], groups: [] },
@@ -69,6 +71,7 @@ pub fn Strip.lay_out(
   sized = Row.new(@style, tabs, groups, active, width, @hold)
   if active != @last_active and @view is :resting { @view = :following }
   @last_active = active
+  @scroll = @scroll.saturating_add(replace(edit @pending_scroll, 0))
 
   if @view is :held(some(aimed)) and aimed.land(sized) is some(landing) {
     @scroll = landing.scroll
@@ -92,6 +95,7 @@ pub fn Strip.lay_out(
 // slides so that the next tab's button takes its place.
 pub fn Strip.hold_for_close(edit self, pointer: Int) {
   @view = :held(Aim.at(@last_layout, pointer))
+  @pending_scroll = 0  // The click was on what was drawn.
   @is_holding = true
   @hold.add(@last_layout)
 }
@@ -107,6 +111,6 @@ pub fn Strip.pointer_left(edit self) {
 // wheel would. The active tab stops at a pile and stays in view.
 pub fn Strip.scroll_by(edit self, distance: Int) {
   // No row is as long as an Int, so a distance that's too large just reaches the end.
-  @scroll = @scroll.saturating_add(distance)
+  @pending_scroll = @pending_scroll.saturating_add(distance)
   @view = :resting
 }

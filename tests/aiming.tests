@@ -116,3 +116,11 @@ test "the gap closes when the pointer leaves" {
   window.strip.pointer_left()
   expect window.draw().tabs[0].place.visible == span(0, 160)
 }
+
+test "a scroll that hasn't been drawn yet is dropped by a click on what was" {
+  var window = Window { tabs: numbered(30), active: 29, width: 400 }
+  _ = window.draw()
+  window.strip.scroll_by(each(5000, Int.max_value(), Int.min_value()))
+  window.close(25, 200)
+  expect window.draw().hit(200) == :tab(26)
+}
