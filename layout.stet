@@ -40,3 +40,9 @@ pub spec fn Layout.is_in_order(self, width: Int) -> Bool {
       }
     }
 }
+
+pub spec fn Layout.has_distinct_ids(self) -> Bool {
+  every at in 0..@tabs.size {
+    every earlier in 0..at { @tabs[earlier].id != @tabs[at].id }
+  }
+}

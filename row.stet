@@ -40,7 +40,7 @@ pub fn Row.new(
     every drawn: Layout {
       if result.is_drawn_by(drawn) {
         rules.keeps_order(drawn, tabs, width)
-          and rules.keeps_widths(drawn, hold)
+          and hold.agrees_with(drawn)
           and rules.shows_active(drawn, tabs, active_id, width, style, hold)
       }
     }

@@ -38,8 +38,12 @@ pub spec fn narrowest(tab: Tab, style: Style, hold: Hold) -> Int {
     else if tab.section is :pinned { style.pinned_width } else { style.min_width }
 }
 
-pub spec fn keeps_widths(drawn: Layout, hold: Hold) -> Bool {
-  every box in drawn.tabs {
-    if hold.width_of(box.id) is some(held) { box.place.frame.end - box.place.frame.start == held }
+pub proof fn pinned_room_outside_a_run(tabs: [Tab], style: Style, hold: Hold) {
+  require hold.is_empty()
+  claim pinned_room(tabs, style, hold)
+    == tabs.count(tab => tab.section is :pinned) * style.pinned_width
+
+  if tabs.size > 0 {
+    pinned_room_outside_a_run(tabs[..tabs.size - 1], style, hold)
   }
 }

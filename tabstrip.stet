@@ -43,13 +43,31 @@ pub type Strip {
   pending_scroll: Int = 0,
   view: View = :following,
   last_active: TabId? = none,
-  last_layout: Layout = Layout { tabs: [], groups: [] },
+  pub readonly last_layout: Layout = Layout { tabs: [], groups: [] },
   // Whether a run of closes is under way.
   pub readonly is_holding: Bool = false,
   hold: Hold = Hold.new(),
 }
+  claim every pub method {
+    if (old self).is_valid() { @is_valid() }
+  }
+  claim every pub method except [pointer_left] { @keeps_holding(old self) }
 
-pub fn Strip.new(style: Style = Style {}) -> Strip { Strip { style } }
+// Widths are held only during a run, and then they're those of the latest layout.
+pub spec fn Strip.is_valid(self) -> Bool {
+  @last_layout.has_distinct_ids()
+    and if @is_holding { @hold.has_all_of(@last_layout) } else { @hold.is_empty() }
+}
+
+pub spec fn Strip.keeps_holding(self, earlier: Strip) -> Bool {
+  @hold.extends(earlier.hold) and if earlier.is_holding { @is_holding }
+}
+
+pub fn Strip.new(style: Style = Style {}) -> Strip {
+  claim result.is_valid() and not result.is_holding
+
+  Strip { style }
+}
 
 // Works out where everything goes. Call it again whenever anything changes.
 pub fn Strip.lay_out(
@@ -66,8 +84,20 @@ pub fn Strip.lay_out(
     rules.shows_active(result, tabs, active, width, @style, old @hold)
   }
 
-  claim if succeeds { rules.keeps_widths(result, old @hold) }
+  claim if succeeds { (old @hold).agrees_with(result) and result == @last_layout }
 
+  // Outside a run, nothing that happened before can hide the active tab.
+  spec pinned_room = tabs.count(each => each.section is :pinned) * old @style.pinned_width
+  claim if succeeds
+      and (old self).is_valid()
+      and not old @is_holding
+      and pinned_room + @style.min_width <= width {
+    every box in result.tabs {
+      if box.id == active { box.place.is_whole() }
+    }
+  }
+
+  proof if @hold.is_empty() { rules.pinned_room_outside_a_run(tabs, @style, @hold) }
   sized = Row.new(@style, tabs, groups, active, width, @hold)
   if active != @last_active and @view is :resting { @view = :following }
   @last_active = active
@@ -94,6 +124,8 @@ pub fn Strip.lay_out(
 // width until `pointer_left`, whatever else changes. If the pointer is on a close button, the row
 // slides so that the next tab's button takes its place.
 pub fn Strip.hold_for_close(edit self, pointer: Int) {
+  claim @is_holding and @last_layout == old @last_layout
+
   @view = :held(Aim.at(@last_layout, pointer))
   @pending_scroll = 0  // The click was on what was drawn.
   @is_holding = true
@@ -102,6 +134,8 @@ pub fn Strip.hold_for_close(edit self, pointer: Int) {
 
 // Ends a run of closes, so that the next `lay_out` sizes the tabs afresh.
 pub fn Strip.pointer_left(edit self) {
+  claim not @is_holding
+
   if @view is :held(_) { @view = :resting }
   @is_holding = false
   @hold = Hold.new()

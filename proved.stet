@@ -1,0 +1,32 @@
+// Laws about several calls, which are only here to be proved. Users can't import this file.
+import ./tabstrip { Group, Pixels, Strip, Tab, TabId }
+
+pub data Contents { tabs: List<Tab>, groups: List<Group>, active: TabId?, width: Pixels }
+
+// Everything that a caller can do, apart from saying that the pointer has left.
+pub type Call = lay_out(Contents) | hold_for_close(Int) | scroll_by(Int)
+
+// Once a close begins, no tab changes width, whatever calls follow. The run may be under way
+// already, so this covers tabs that were opened during it too.
+pub fn run_of_closes(edit strip: Strip, pointer: Int, calls: [Call]) {
+  proved require strip.is_valid()
+  claim every before in (old strip).last_layout.tabs {
+    every after in strip.last_layout.tabs {
+      if after.id == before.id { after.width() == before.width() }
+    }
+  }
+
+  strip.hold_for_close(pointer)
+  spec at_start = strip
+  for call in calls {
+    invariant strip.is_valid() and strip.keeps_holding(at_start)
+
+    match call {
+      :lay_out(now) => _ = strip.lay_out(now.tabs, now.groups, now.active, now.width) catch _ {
+        continue
+      }
+      :hold_for_close(x) => strip.hold_for_close(x)
+      :scroll_by(distance) => strip.scroll_by(distance)
+    }
+  }
+}
