@@ -1,0 +1,110 @@
+// Draws an editor's tabs in terminal cells, as its window narrows and as someone closes them.
+import tabstrip { Group, Layout, Span, Strip, Style, Tab, TabId }
+
+// A tab's id is its position here.
+const titles: List<Text> = [
+  "Inbox", "Chat", "main.c", "parser.c", "io.h", "guide.md", "faq.md", "Makefile", "test_parser.c",
+  "notes", "lexer.c", "eval.c", "gc.c", "vm.c",
+]
+
+const group_name = "docs"
+
+const cells = Style {
+  pinned_width: 3,
+  min_width: 6,
+  max_width: 20,
+  active_min_width: 12,
+  pile_width: 3,
+  sliver_width: 1,
+  padding: 1,
+  gap: 1,
+  icon_width: 1,
+  close_width: 1,
+  min_title_width: 4,
+}
+
+// The program owns its tabs, and the Strip only remembers how they were last shown.
+type Editor { strip: Strip, tabs: List<Tab>, group: Group, active: TabId?, width: Int }
+
+fn main() {
+  var editor = Editor {
+    strip: Strip.new(cells),
+    tabs: List.filled_by(7, tab_for),
+    group: Group { id: 1, label_width: group_name.size },
+    active: 3,
+    width: 84,
+  }
+
+  editor.show("Two pinned tabs, three files and a group. The active tab is in brackets.")
+  editor.width = 56
+  editor.show("In a narrower window they shrink, and some lose their close buttons.")
+  editor.group.is_collapsed = true
+  editor.show("The group collapses.")
+  for id in 7..titles.size { editor.tabs.push(tab_for(id)) }
+  editor.active = 9
+  editor.show("With more files, the excess piles up.")
+  editor.strip.scroll_by(100)
+  editor.show("The wheel scrolls to the other end.")
+
+  pointer = editor.strip.last_layout.tab(9)?.face.close?.start else panic("it's the active tab")
+  for _ in 0..3 {
+    editor.click(pointer)
+    editor.show("A click closes a tab, and the next button arrives.", pointer)
+  }
+
+  editor.strip.pointer_left()
+  editor.show("The pointer leaves, and the tabs are sized afresh.")
+}
+
+fn tab_for(id: TabId) -> Tab {
+  section: tabstrip.Section = match id {
+    0 | 1 => :pinned
+    5 | 6 => :group(1)
+    else => :ungrouped
+  }
+
+  Tab { id, title_width: titles[id].size, section, has_icon: section is :pinned }
+}
+
+fn Editor.click(edit self, x: Int) {
+  match @strip.last_layout.hit(x) else return {
+    :tab(id) => @active = id
+    :label(_) => @group.is_collapsed = not @group.is_collapsed
+    :close(id) => {
+      @strip.hold_for_close(x)
+      at = @tabs.find_where(tab => tab.id == id) else panic("only open tabs are drawn")
+      _ = @tabs.remove(at)
+      if @active == id { @active = @tabs.get(min(at, @tabs.size - 1))?.id }
+    }
+  }
+}
+
+fn Editor.show(edit self, caption: Str, pointer: Int? = none) {
+  layout = @strip.lay_out(@tabs, [@group], @active, @width)
+  Console.print("{caption}\n{draw(layout, @active, @width)}")
+  Console.print(if pointer is some(x) { "^".pad_start(x + 1) } else { "" })
+}
+
+fn draw(layout: Layout, active: TabId?, width: Int) -> Text {
+  var line = List.filled(width, u8(' '))
+  for group in layout.groups {
+    paint(edit line, "<{group_name}>", group.label.frame.start, group.label.visible)
+  }
+
+  for box in layout.tabs {
+    inside = " ".repeat(box.width() - 2)
+    outline = if box.id == active { "[{inside}]" } else { "/{inside}\\" }
+    paint(edit line, outline, box.place.frame.start, box.place.visible)
+    if box.face.icon is some(icon) { paint(edit line, titles[box.id], icon.start, icon) }
+    if box.face.title is some(title) { paint(edit line, titles[box.id], title.start, title) }
+    if box.face.close is some(close) { paint(edit line, "x", close.start, close) }
+  }
+
+  line.utf8_lossy().trim_end()
+}
+
+fn paint(edit line: [u8], text: Str, start: Int, clip: Span) {
+  for offset, letter in text.bytes {
+    if clip.has(start + offset) { line[start + offset] = letter }
+  }
+}
