@@ -36,7 +36,7 @@ fn main() {
   }
 
   editor.show("Two pinned tabs, three files and a group. The active tab is in brackets.")
-  editor.width = 56
+  editor.width = 53
   editor.show("In a narrower window they shrink, and some lose their close buttons.")
   editor.group.is_collapsed = true
   editor.show("The group collapses.")
