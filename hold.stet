@@ -14,9 +14,7 @@ pub fn Hold.add(edit self, layout: Layout) {
   claim @extends(old self)
   claim if layout.has_distinct_ids() and (old self).agrees_with(layout) { @has_all_of(layout) }
 
-  for at, box in layout.tabs {
-    invariant @extends(old self)
-    invariant every done in 0..at { @widths.has(layout.tabs[done].id) }
+  for box in layout.tabs {
     invariant if layout.has_distinct_ids() and (old self).agrees_with(layout) {
       @agrees_with(layout)
     }

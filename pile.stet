@@ -39,8 +39,7 @@ pub fn arrange(widths: [Pixels], lane: Lane) -> List<Placement> {
   var low = lane.span.start, high = lane.span.end - active_width - end_slivers.sum()
   var placements = List<Placement>()
   for at, width in widths {
-    invariant placements.size == at and is_in_order(placements)
-    invariant every done in placements { done.visible.end <= max(low, min(natural, high)) }
+    // `low` and `high` leave exactly the room that's reserved before and after this edge.
     invariant low
       == lane.span.start
         + start_slivers[..at].sum()

@@ -68,8 +68,6 @@ fn cells_of(style: Style, tabs: [Tab], groups: [Group], active: Size?) -> List<C
   groups_by_id = input.index_groups(groups)
   var cells = List<Cell>()
   for at, tab in tabs {
-    invariant input.has_known_groups(tabs[..at], groups)
-
     var cell = Cell { tab }
     if tab.section is :group(id) {
       group = groups_by_id.get(id) else fail :unknown_group(id)

@@ -24,7 +24,6 @@ pub fn share(needs: [Need], room: Int) -> Shares {
   var spare = room - total_at(needs, level), widths = List<Pixels>()
   spec left_over = spare
   for at, need in needs {
-    invariant widths.size == at
     invariant widths.sum() == total(needs[..at], level) + left_over - spare
     invariant left_over - spare
       == min(max(left_over, 0), total(needs[..at], level + 1) - total(needs[..at], level))

@@ -47,7 +47,6 @@ pub fn check_ids(tabs: [Tab]) fails Problem {
 
   var seen = Set<TabId>()
   for at, tab in tabs {
-    invariant has_distinct_ids(tabs[..at])
     invariant every id: TabId {
       seen.has(id) == any earlier in 0..at { tabs[earlier].id == id }
     }
@@ -82,7 +81,6 @@ pub fn check_contiguous(tabs: [Tab]) fails Problem {
 
   var started = Set<GroupId>()
   for at, tab in tabs {
-    invariant has_contiguous_groups(tabs[..at])
     invariant every id: GroupId {
       started.has(id) == any earlier in 0..at { tabs[earlier].section == :group(id) }
     }
@@ -108,7 +106,6 @@ pub fn index_groups(groups: [Group]) -> Map<GroupId, Group> fails Problem {
 
   var by_id = Map<GroupId, Group>()
   for at, group in groups {
-    invariant has_distinct_group_ids(groups[..at])
     invariant every id: GroupId {
       by_id.has(id) == any earlier in 0..at { groups[earlier].id == id }
     }
