@@ -24,17 +24,17 @@ pub data Style {
     0 < close_width <= min_width - 2 * padding  // Any tab may have to show a close button.
 
 // The width at which a tab shows everything, within the style's limits.
-pub fn Style.natural_width(self, title_width: Pixels, has_icon: Bool) -> Pixels {
+internal fn Style.natural_width(self, title_width: Pixels, has_icon: Bool) -> Pixels {
   (2 * @padding + @content_width(title_width, has_icon)).clamp(@min_width, @max_width)
 }
 
 // The width of an icon, a title and a close button side by side.
-pub fn Style.content_width(self, title_width: Pixels, has_icon: Bool) -> Int {
+internal fn Style.content_width(self, title_width: Pixels, has_icon: Bool) -> Int {
   icon = if has_icon { @icon_width + @gap } else { 0 }
   icon + title_width + @gap + @close_width
 }
 
 // The width of a group's label, with its padding. Labels don't shrink.
-pub fn Style.padded_label_width(self, label_width: Pixels) -> Pixels {
+internal fn Style.padded_label_width(self, label_width: Pixels) -> Pixels {
   min(label_width + 2 * @padding, @max_width)
 }
