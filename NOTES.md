@@ -16,6 +16,28 @@
 2. My tabs stay in the order I gave, and none is lost.
 3. Nothing ever comes between the tabs of a group.
 4. While I close tabs one after another, no other tab changes width until my pointer has left.
-5. When I close a tab, the next close button is under my pointer, unless the active tab needs the room.
-6. Nothing shows outside the strip, and no pixel belongs to two tabs, so a click can't close the wrong one.
-7. Tabs pile up only when shrinking them isn't enough, or to bring a close button to my pointer.
+5. When I click a close button, the next one comes under my pointer, unless the active tab needs the
+   room.
+6. Nothing shows outside the strip, and no pixel belongs to two tabs, so a click can't close the
+   wrong one.
+7. Outside a run of closes, tabs pile up only when shrinking them isn't enough.
+
+## Other rules
+- The widest tabs shrink first, and odd pixels go to the first of them. Pinned tabs and labels don't
+  shrink, and the active tab stops at `active_min_width`.
+- As a tab narrows it loses its close button, then its title, then its icon. The active tab, and the
+  one that's brought to the pointer, keep their close buttons.
+- A pinned tab shows its icon, or its title if it has no icon. It has no close button and no group.
+- Pinned tabs get their room before an unpinned active tab does. If they overflow the whole strip,
+  they pile up too, and don't scroll.
+- A pile shows slivers of its outermost tabs, and hides the rest. It gives way to the active tab.
+- The view follows the active tab, and shows enough of its neighbors to click on if there's room.
+  After a scroll or a run of closes, it stays put until another tab is active.
+- An active tab that's scrolled away stops at the pile. Clicking its close button scrolls back to it.
+- The next tab to close is the one after, or at the end of the row the one before. Folded and pinned
+  tabs are skipped.
+- Sliding the row to the pointer may leave a gap before the first unpinned tab, until the run ends.
+- A close that isn't on a button, such as a middle click, holds the widths and doesn't slide the row.
+- Held widths survive a new title, pinning and resizing. A tab that opens during a run gets the room
+  that's left, and is then held too.
+- A group with no tabs isn't shown.
