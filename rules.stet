@@ -12,7 +12,7 @@ pub spec fn keeps_order(drawn: Layout, tabs: [Tab], width: Int) -> Bool {
 }
 
 // The active tab is whole if the strip can hold it, at its narrowest, beside the pinned tabs. If
-// it's pinned itself, the strip only has to hold that one.
+// it's pinned itself, the strip only has to hold that one. Shrinking it further doesn't count.
 pub spec fn shows_active(
   drawn: Layout,
   tabs: [Tab],
@@ -24,7 +24,9 @@ pub spec fn shows_active(
   drawn.tabs.size == tabs.size and every at, tab in tabs {
     beside = if tab.section is :pinned { 0 } else { pinned_room(tabs, style, hold) }
     if tab.id == active and beside + narrowest(tab, style, hold) <= width {
-      drawn.tabs[at].place.visible == drawn.tabs[at].place.frame
+      place = drawn.tabs[at].place
+      place.visible == place.frame
+        and place.frame.end - place.frame.start >= narrowest(tab, style, hold)
     }
   }
 }
