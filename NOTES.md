@@ -7,6 +7,9 @@
 - **What if holding widths isn't enough to bring the next close button to the pointer?** Titles
   differ, so tabs do. The row slides to make up the difference, but never at the active tab's
   expense. If the active tab needs that room, the button misses the pointer.
+- **What if the button misses, and another tab's lies under the pointer?** One more click would
+  close the wrong tab, so that button is hidden, even if it's the active tab's. It comes back when
+  the pointer leaves, the strip is scrolled, or a tab is closed somewhere else.
 - **What if the list has a group in two pieces, or a pinned tab after an unpinned one?** Mending it
   would change the tabs' order, so it's refused.
 - **What if the active tab is in a collapsed group?** It's shown, alone, after the group's label.
@@ -17,7 +20,7 @@
 3. Nothing ever comes between the tabs of a group.
 4. While I close tabs one after another, no other tab changes width until my pointer has left.
 5. When I click a close button, the next one comes under my pointer, unless the active tab needs the
-   room.
+   room. No other tab's button ever takes its place.
 6. Nothing shows outside the strip, and no pixel belongs to two tabs, so a click can't close the
    wrong one.
 7. Outside a run of closes, tabs pile up only when shrinking them isn't enough.
@@ -26,7 +29,7 @@
 - The widest tabs shrink first, and odd pixels go to the first of them. Pinned tabs and labels don't
   shrink, and the active tab stops at `active_min_width`.
 - As a tab narrows it loses its close button, then its title, then its icon. The active tab, and the
-  one that's brought to the pointer, keep their close buttons.
+  one that's brought to the pointer, keep their close buttons however narrow they are.
 - A pinned tab shows its icon, or its title if it has no icon. It has no close button and no group.
 - Pinned tabs get their room before an unpinned active tab does. If they overflow the whole strip,
   they pile up too, and don't scroll.

@@ -1,6 +1,6 @@
 // Brings the next close button to where the last one was clicked. Holding widths isn't enough for
 // that, since the next tab may be wider or narrower, or have a label before it, or not exist.
-import ./layout { Layout }
+import ./layout { Layout, TabBox }
 import ./row { Row, Target }
 import ./span { Span }
 import ./tab { TabId }
@@ -24,11 +24,32 @@ pub fn Aim.at(layout: Layout, pointer: Int) -> Aim? {
 
 pub data Landing { layout: Layout, scroll: Int }
 
-// Returns none if no tab is left to close, or the active tab needs the room.
-pub fn Aim.land(self, row: Row) -> Landing? {
+// Slides the row to bring the next tab's button to the pointer. If that can't be done, the row
+// stays at `scroll`, and any other tab's button that lies there is hidden, or one more click would
+// close the wrong tab.
+pub fn Aim.land(self, row: Row, scroll: Int) -> Landing {
+  claim row.is_drawn_by(result.layout)
+
+  next = row.first_closable(@candidates)
+  if next is some(at) and @slide_to(row, at) is some(landing) { return landing }
+
+  var layout = row.layout(scroll, row.style.pile_width)
+  @hide_other_buttons(edit layout.tabs, next)
+  Landing { layout, scroll }
+}
+
+fn Aim.hide_other_buttons(self, edit boxes: [TabBox], next: Size?) {
+  for at, edit box in boxes {
+    if at != next and box.face.close is some(button) and button.overlaps(@button) {
+      box.face.close = none
+    }
+  }
+}
+
+// Returns none if there's no room for this tab's button there, as when the active tab needs it.
+fn Aim.slide_to(self, row: Row, at: Size) -> Landing? {
   claim if result is some(landing) { row.is_drawn_by(landing.layout) }
 
-  at = try row.first_closable(@candidates)
   target = Target { at, end: @button.end + row.style.padding }
   scroll = row.scroll_to(target)
 

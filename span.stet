@@ -17,6 +17,10 @@ pub fn Span.has(self, x: Int) -> Bool { @start <= x < @end }
 
 pub fn Span.contains(self, inner: Span) -> Bool { @start <= inner.start and inner.end <= @end }
 
+internal fn Span.overlaps(self, other: Span) -> Bool {
+  max(@start, other.start) < min(@end, other.end)
+}
+
 // Where something is. Draw it in `frame`, clipped to `visible`. Its neighbors cover the rest.
 pub data Placement { frame: Span, visible: Span }
 

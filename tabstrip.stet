@@ -103,7 +103,8 @@ pub fn Strip.lay_out(
   @last_active = active
   @scroll = @scroll.saturating_add(replace(edit @pending_scroll, 0))
 
-  if @view is :held(some(aimed)) and aimed.land(sized) is some(landing) {
+  if @view is :held(some(aimed)) {
+    landing = aimed.land(sized, @scroll)
     @scroll = landing.scroll
     @last_layout = landing.layout
   } else {

@@ -83,6 +83,28 @@ test "but if it's active it stays whole, and the button misses the pointer" {
   expect shown(window.draw()) == [200, 100]
 }
 
+test "when the next button misses the pointer, no other tab's takes its place" {
+  titles = [170, 40, 180, 170]
+  tabs = List.filled_by(4, at => Tab { id: at + 1, title_width: titles[at] })
+  var window = Window { tabs, active: 2, width: 110 }
+  expect window.draw().hit(75) == :close(2)
+  window.close(2, 75)
+  window.active = 4
+  layout = window.draw()
+  expect layout.hit(75) == :tab(4)
+  expect layout.tabs[2].place.is_whole() and layout.tabs[2].face.close is none
+
+  window.strip.pointer_left()
+  expect window.draw().tabs[2].face.close is not none
+}
+
+test "a tab that opens in place of the last one isn't closed by a second click" {
+  var window = Window { tabs: numbered(1), active: 0, width: 900 }
+  expect window.click_away(145) == [0]
+  window.tabs.push(Tab { id: 9, title_width: 100 })
+  expect window.draw().hit(145) == :tab(9)
+}
+
 test "a pile's slivers make way for the button" {
   var window = Window { tabs: with_widths([60, 100, 100, 100, 100]), active: none, width: 900 }
   window.tabs[0].has_icon = false  // It's now 38 wide, with its button at 14.

@@ -224,20 +224,29 @@ fn Session.check_crowding(self) {
 
 fn labels_width(layout: Layout) -> Int { layout.groups.sum(group => group.label.frame.width()) }
 
-// The next tab's button is where the clicked one was, unless the active tab has no other room.
+// The next tab's button is where the clicked one was, unless the active tab has no other room. No
+// other tab's button is ever there.
 fn Session.check_next_button(self, closed_at: Size, button: Span) {
   closable = List
     .filled_by(@tabs.size, at => at)
     .filter(at => at >= @pinned_count() and not @layout.tabs[at].is_folded)
-  next = closable.first_where(at => at >= closed_at) else closable.last() else return
-  box = @layout.tabs[next]
-  end = button.end + @strip.style.padding
-  if @tabs.find_where(tab => tab.id == @active) is some(active) and active >= @pinned_count() {
-    active_width = @layout.tabs[active].width()
-    if active < next and @pinned_width() + active_width > button.start { return }
-    if active > next and button.end + active_width > @width { return }
-    if active == next and (@pinned_width() + active_width > end or end > @width) { return }
+  next = closable.first_where(at => at >= closed_at) else closable.last()
+  for x in button.start..button.end {
+    if @layout.hit(x) is some(:close(id)) { expect next is some(at) and id == @tabs[at].id }
   }
 
-  expect box.face.close == button
+  if next is some(at) and not @active_needs_room(at, button) {
+    expect @layout.tabs[at].face.close == button
+  }
+}
+
+fn Session.active_needs_room(self, next: Size, button: Span) -> Bool {
+  active = @tabs.find_where(tab => tab.id == @active) else return false
+  if active < @pinned_count() { return false }
+
+  active_width = @layout.tabs[active].width()
+  if active < next { return @pinned_width() + active_width > button.start }
+  if active > next { return button.end + active_width > @width }
+  end = button.end + @strip.style.padding
+  @pinned_width() + active_width > end or end > @width
 }
