@@ -159,7 +159,10 @@ pub fn Row.scroll_to(self, target: Target) -> Int {
 pub fn Row.first_closable(self, ids: [TabId]) -> Size? {
   var positions = Map<TabId, Size>()
   for at in @pinned_count..@cells.size {
-    if not @cells[at].is_folded { positions[@cells[at].tab.id] = at }
+    // A tab that's unpinned during a run keeps its pinned width, which may not hold a button.
+    if not @cells[at].is_folded and @style.has_room_for_close(@widths[at]) {
+      positions[@cells[at].tab.id] = at
+    }
   }
 
   try positions.get(try ids.first_where(id => positions.has(id)))

@@ -34,6 +34,10 @@ internal fn Style.content_width(self, title_width: Pixels, has_icon: Bool) -> In
   icon + title_width + @gap + @close_width
 }
 
+internal fn Style.has_room_for_close(self, tab_width: Pixels) -> Bool {
+  @close_width + 2 * @padding <= tab_width
+}
+
 // The width of a group's label, with its padding. Labels don't shrink.
 internal fn Style.padded_label_width(self, label_width: Pixels) -> Pixels {
   min(label_width + 2 * @padding, @max_width)

@@ -1,4 +1,4 @@
-import tabstrip { Group, Layout, Strip, Tab, TabId }
+import tabstrip { Group, Layout, Strip, Style, Tab, TabId }
 import ./helpers { numbered, shown, span }
 
 // A caller, whose tabs are closed by clicking.
@@ -65,6 +65,17 @@ test "it steps over labels and collapsed groups" {
 
   // The folded tabs come last, when each in turn becomes active and so shows.
   expect window.click_away(305) == [1, 4, 5, 0, 2, 3]
+}
+
+test "it steps over a tab that was unpinned during the run, if that's too narrow for a button" {
+  strip = Strip.new(Style { pinned_width: each(31, 32) })
+  var window = Window { strip, tabs: numbered(4, pinned: 1), active: none, width: 900 }
+  _ = window.draw()
+  window.close(1, 175)
+  window.tabs[0].section = :ungrouped
+  window.tabs.swap(0, 1)
+  expected: List<TabId> = if strip.style.pinned_width == 31 { [2, 3] } else { [2, 0, 3] }
+  expect window.click_away(175) == expected
 }
 
 test "a wider tab slides under the pinned ones to show its button" {

@@ -1,7 +1,7 @@
 // Plays random sessions in random styles, and checks every rule in NOTES.md on each frame. The
 // checks use only what a caller can see.
 import random
-import tabstrip { Group, Layout, Section, Span, Strip, Style, Tab, TabId }
+import tabstrip { Group, Hit, Layout, Section, Span, Strip, Style, Tab, TabId }
 
 data Session {
   rng: random.Rng,
@@ -14,15 +14,23 @@ data Session {
   layout: Layout = Layout { tabs: [], groups: [] },
   // The widths that have been seen since a run of closes began.
   held: Map<TabId, Int>? = none,
+  // The latest close, if it was on a button and the strip hasn't been scrolled or left since.
+  click: Click? = none,
 }
+
+// `ids` are the tabs that were drawn at the time, and `at` is the one that was clicked.
+data Click { button: Span, ids: List<TabId>, at: Size }
 
 test "the rules hold throughout a session" (seed: u32) {
   var session = Session.new(seed)
   for _ in 0..session.rng.below(25) { session.open() }
   session.resize()
-  for _ in 0..40 {
-    session.draw()
+  session.draw()
+  for _ in 0..60 {
     session.act()
+
+    // Several things may happen between two frames.
+    if session.rng.below(5) > 0 { session.draw() }
   }
 }
 
@@ -51,11 +59,14 @@ fn Session.new(seed: u32) -> Session {
 }
 
 fn Session.act(edit self) {
-  match @rng.below(14) {
+  match @rng.below(18) {
     0 | 1 => @open()
     2 => @resize()
     3 => @active = @tabs.get(@rng.below(@tabs.size + 1))?.id
-    4 => @strip.scroll_by(@rng.below(101) - 50)
+    4 => {
+      @strip.scroll_by(@rng.below(101) - 50)
+      @click = none
+    }
     5 => @groups[@rng.below(3)].is_collapsed = @rng.below(3) > 0
     6 => if edit @tabs.get(@rng.below(@tabs.size + 1)) is some(tab) {
       tab.title_width = @rng.below(25)
@@ -66,8 +77,14 @@ fn Session.act(edit self) {
     8 | 9 => {
       @strip.pointer_left()
       @held = none
+      @click = none
     }
     10 => @middle_click(@rng.below(@width + 1))
+    11 => if edit @tabs.last_where(tab => tab.section is :pinned) is some(tab) {
+      tab.section = :ungrouped
+    }
+    12 => @swap_two()
+    13 => @pass_a_bad_list()
     else => @click_a_button()
   }
 }
@@ -100,9 +117,36 @@ fn Session.open(edit self) {
   @next_id += 1
 }
 
-fn Session.close(edit self, at: Size, pointer: Int) {
+// Each takes the other's place and section.
+fn Session.swap_two(edit self) {
+  if @tabs.is_empty() { return }
+
+  one = @rng.below(@tabs.size)
+  other = @rng.below(@tabs.size)
+  moved = @tabs[one]
+  @tabs[one] = Tab { ..@tabs[other], section: moved.section }
+  @tabs[other] = Tab { ..moved, section: @tabs[other].section }
+}
+
+fn Session.pass_a_bad_list(edit self) {
+  expect @strip.lay_out(@tabs, @groups, @next_id, @rng.below(250)) fails :unknown_tab(_)
+  expect @strip.last_layout == @layout
+}
+
+// Closes the tab that was drawn at this position. It may have gone since.
+fn Session.close(edit self, drawn_at: Size, pointer: Int) {
   @strip.hold_for_close(pointer)
   if @held is none { @held = Map.of(@layout.tabs, box => (box.id, box.width())) }
+  clicked = @layout.tabs[drawn_at]
+  @click = if clicked.face.close is some(button) and button.start <= pointer < button.end {
+    Click { button, ids: @layout.tabs.map(box => box.id), at: drawn_at }
+  } else {
+    none
+  }
+
+  // Now and then the caller keeps the tab, as it would to ask about unsaved work.
+  if @rng.below(10) == 0 { return }
+  at = @tabs.find_where(tab => tab.id == clicked.id) else return
   if @tabs.remove(at).id == @active {
     @active = @tabs.get(if @rng.below(2) == 0 { at } else { @rng.below(@tabs.size + 1) })?.id
   }
@@ -121,10 +165,7 @@ fn Session.click_a_button(edit self) {
   pointer = button.start + @rng.below(button.width())
   expect @layout.hit(pointer) == :close(box.id)
 
-  at = @tabs.find_where(tab => tab.id == box.id) else panic("it was just drawn")
-  @close(at, pointer)
-  @draw()
-  @check_next_button(at, button)
+  @close(@layout.tabs.find(box) else panic("it came from there"), pointer)
 }
 
 fn Session.draw(edit self) {
@@ -132,7 +173,9 @@ fn Session.draw(edit self) {
   expect @layout.tabs.map(box => box.id) == @tabs.map(tab => tab.id)
   @check_order()
   @check_faces()
+  @check_hits()
   @check_active()
+  if @click is some(click) { @check_next_button(click) }
   if edit @held is some(held) {
     for box in @layout.tabs {
       expect held.get_or_insert(box.id, box.width()) == box.width()
@@ -191,6 +234,23 @@ fn Session.check_faces(self) {
   }
 }
 
+// Paints each pixel with its owner, and expects a click there to find the same one.
+fn Session.check_hits(self) {
+  var owners: List<Hit?> = List.filled(@width, none)
+  for group in @layout.groups { paint(edit owners, group.label.visible, :label(group.id)) }
+  for box in @layout.tabs {
+    paint(edit owners, box.place.visible, :tab(box.id))
+    if box.face.close is some(button) { paint(edit owners, button, :close(box.id)) }
+  }
+
+  expect List.filled_by(@width, x => @layout.hit(x)) == owners
+  expect @layout.hit(-1) is none and @layout.hit(@width) is none
+}
+
+fn paint(edit owners: [Hit?], span: Span, owner: Hit) {
+  for x in span.start..span.end { owners[x] = owner }
+}
+
 fn Session.pinned_count(self) -> Size { @tabs.count(tab => tab.section is :pinned) }
 
 fn Session.pinned_width(self) -> Int { @layout.tabs[..@pinned_count()].sum(box => box.width()) }
@@ -226,18 +286,37 @@ fn labels_width(layout: Layout) -> Int { layout.groups.sum(group => group.label.
 
 // The next tab's button is where the clicked one was, unless the active tab has no other room. No
 // other tab's button is ever there.
-fn Session.check_next_button(self, closed_at: Size, button: Span) {
-  closable = List
-    .filled_by(@tabs.size, at => at)
-    .filter(at => at >= @pinned_count() and not @layout.tabs[at].is_folded)
-  next = closable.first_where(at => at >= closed_at) else closable.last()
+fn Session.check_next_button(self, click: Click) {
+  button = click.button
+  next = @next_to_close(click)
   for x in button.start..button.end {
     if @layout.hit(x) is some(:close(id)) { expect next is some(at) and id == @tabs[at].id }
   }
 
+  // Since the click, the strip may have narrowed or more tabs may have been pinned.
+  if button.start < @pinned_width() or button.end > @width { return }
   if next is some(at) and not @active_needs_room(at, button) {
     expect @layout.tabs[at].face.close == button
   }
+}
+
+fn Session.next_to_close(self, click: Click) -> Size? {
+  for at in click.at..click.ids.size {
+    if @find_closable(click.ids[at]) is some(found) { return found }
+  }
+
+  for at in reverse 0..click.at {
+    if @find_closable(click.ids[at]) is some(found) { return found }
+  }
+
+  none
+}
+
+fn Session.find_closable(self, id: TabId) -> Size? {
+  at = try @tabs.find_where(tab => tab.id == id and tab.section is not :pinned)
+  box = @layout.tabs[at]
+  is_too_narrow = box.width() - 2 * @strip.style.padding < @strip.style.close_width
+  if box.is_folded or is_too_narrow { none } else { at }
 }
 
 fn Session.active_needs_room(self, next: Size, button: Span) -> Bool {
