@@ -9,6 +9,9 @@ pub data Face { icon: Span? = none, title: Span? = none, close: Span? = none }
 // As a tab narrows it loses its close button, then its title and then its icon. One that
 // `keeps_close` loses its close button last. A pinned tab has only its icon, or else its title.
 pub fn face_of(style: Style, tab: Tab, place: Placement, keeps_close: Bool) -> Face {
+  claim result.fits_in(place.visible)
+  claim if tab.section is :pinned { result.close is none }
+
   var start = place.frame.start + style.padding, end = place.frame.end - style.padding
   var face = Face {}
 
@@ -41,4 +44,22 @@ fn room_for_everything(style: Style, tab: Tab) -> Int {
 // An icon or a button shows whole or not at all.
 fn if_uncovered(part: Span, place: Placement) -> Span? {
   if place.visible.contains(part) and not part.is_empty() { part } else { none }
+}
+
+// The parts that show are inside `visible`, in the order icon, title and button, with no overlap.
+pub spec fn Face.fits_in(self, visible: Span) -> Bool {
+  is_inside(@icon, visible)
+    and is_inside(@title, visible)
+    and is_inside(@close, visible)
+    and is_before(@icon, @title)
+    and is_before(@title, @close)
+    and is_before(@icon, @close)
+}
+
+spec fn is_inside(part: Span?, visible: Span) -> Bool {
+  if part is some(span) { visible.start <= span.start < span.end <= visible.end }
+}
+
+spec fn is_before(first: Span?, second: Span?) -> Bool {
+  if first is some(left) and second is some(right) { left.end <= right.start }
 }

@@ -29,6 +29,13 @@ pub fn Layout.hit(self, x: Int) -> Hit? {
   if box.face.close is some(button) and button.has(x) { :close(box.id) } else { :tab(box.id) }
 }
 
+// The visible part is inside the frame, and the face is inside the visible part.
+pub spec fn TabBox.is_nested(self) -> Bool {
+  @place.frame.start <= @place.visible.start
+    and @place.visible.end <= @place.frame.end
+    and @face.fits_in(@place.visible)
+}
+
 // The visible parts of the tabs follow one another inside the strip, and don't overlap.
 pub spec fn Layout.is_in_order(self, width: Int) -> Bool {
   (every box in @tabs {

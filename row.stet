@@ -40,6 +40,8 @@ pub fn Row.new(
     every drawn: Layout {
       if result.is_drawn_by(drawn) {
         rules.keeps_order(drawn, tabs, width)
+          and rules.keeps_faces_inside(drawn, tabs)
+          and rules.folds_collapsed(drawn, tabs, groups, active_id)
           and hold.agrees_with(drawn)
           and rules.shows_active(drawn, tabs, active_id, width, style, hold)
       }
@@ -50,18 +52,19 @@ pub fn Row.new(
   input.check_contiguous(tabs)
   pinned_count = input.count_pinned(tabs)
   active: Size? = if active_id is some(id) { input.position_of(tabs, id) } else { none }
-  cells = cells_of(style, tabs, groups, active)
+  cells = cells_of(style, tabs, groups, active_id)
 
   lane = Span { start: min(pinned_room(style, tabs, hold), width), end: width }
   needs = tabs.map(tab => need_of(style, tab, tab.id == active_id, lane.width(), hold))
   Row { style, widths: fit(cells, needs, width), cells, pinned_count, active, lane }
 }
 
-fn cells_of(style: Style, tabs: [Tab], groups: [Group], active: Size?) -> List<Cell> fails Problem {
+fn cells_of(style: Style, tabs: [Tab], groups: [Group], active: TabId?) -> List<Cell>
+    fails Problem {
   claim succeeds == (input.has_distinct_group_ids(groups) and input.has_known_groups(tabs, groups))
   claim if succeeds {
     result.size == tabs.size and every at, cell in result {
-      cell.tab == tabs[at] and not (cell.is_folded and at == active)
+      cell.tab == tabs[at] and cell.is_folded == rules.is_folded(tabs[at], groups, active)
     }
   }
 
@@ -75,7 +78,7 @@ fn cells_of(style: Style, tabs: [Tab], groups: [Group], active: Size?) -> List<C
         cell.label_width = style.padded_label_width(group.label_width)
       }
 
-      cell.is_folded = group.is_collapsed and at != active
+      cell.is_folded = group.is_collapsed and tab.id != active
     }
 
     cells.push(cell)
@@ -260,6 +263,10 @@ pub spec fn Row.is_drawn_by(self, drawn: Layout) -> Bool {
     room = if at < @pinned_count { @lane.start } else { @lane.end - @lane.start }
     box.id == @cells[at].tab.id
       and box.place.frame.end - box.place.frame.start == @widths[at]
+      and box.is_nested()
+      and (if @cells[at].tab.section is :pinned { box.face.close is none })
+      and box.is_folded == @cells[at].is_folded
+      and (if box.is_folded { box.place.visible.start == box.place.visible.end })
       and if at == @active and @widths[at] <= room { box.place.visible == box.place.frame }
   }
 }

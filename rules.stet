@@ -2,13 +2,33 @@
 import ./hold { Hold }
 import ./layout { Layout }
 import ./style { Style }
-import ./tab { Tab, TabId }
+import ./tab { Group, Tab, TabId }
 
 // Every tab is there, in the order given, and inside the strip. No two show in the same place.
 pub spec fn keeps_order(drawn: Layout, tabs: [Tab], width: Int) -> Bool {
   drawn.tabs.size == tabs.size
     and drawn.is_in_order(width)
     and every at, tab in tabs { drawn.tabs[at].id == tab.id }
+}
+
+// Nothing of a tab shows outside its own place, and a pinned one has no close button.
+pub spec fn keeps_faces_inside(drawn: Layout, tabs: [Tab]) -> Bool {
+  drawn.tabs.size == tabs.size and every at, box in drawn.tabs {
+    box.is_nested() and if tabs[at].section is :pinned { box.face.close is none }
+  }
+}
+
+// A tab is folded exactly when its group is collapsed and it isn't active. Then none of it shows.
+pub spec fn folds_collapsed(drawn: Layout, tabs: [Tab], groups: [Group], active: TabId?) -> Bool {
+  drawn.tabs.size == tabs.size and every at, box in drawn.tabs {
+    box.is_folded == is_folded(tabs[at], groups, active)
+      and if box.is_folded { box.place.visible.start == box.place.visible.end }
+  }
+}
+
+pub spec fn is_folded(tab: Tab, groups: [Group], active: TabId?) -> Bool {
+  tab.id != active
+    and any group in groups { tab.section == :group(group.id) and group.is_collapsed }
 }
 
 // The active tab is whole if the strip can hold it, at its narrowest, beside the pinned tabs. If

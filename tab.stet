@@ -104,6 +104,10 @@ pub fn index_groups(groups: [Group]) -> Map<GroupId, Group> fails Problem {
     }
   }
 
+  claim if succeeds {
+    every group in groups { result.get(group.id) == group }
+  }
+
   var by_id = Map<GroupId, Group>()
   for at, group in groups {
     invariant every id: GroupId {
