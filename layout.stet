@@ -1,7 +1,7 @@
 // What the caller gets back to draw.
 import ./face { Face }
 import ./span { Placement, Span }
-import ./tab { GroupId, TabId }
+import ./tab { GroupId, Section, TabId }
 
 // A tab that `is_folded` is hidden in a collapsed group. Like one that's deep in a pile, it still
 // has a width, but none of it is visible.
@@ -46,6 +46,33 @@ pub spec fn Layout.is_in_order(self, width: Int) -> Bool {
         @tabs[earlier].place.visible.end <= @tabs[at].place.visible.start
       }
     }
+}
+
+// The groups follow one another inside the strip, each once, and each begins with its label.
+pub spec fn are_in_order(groups: [GroupBox], width: Int) -> Bool {
+  (every group in groups {
+    0 <= group.extent.start
+      and group.extent.end <= width
+      and group.label.visible.start == group.extent.start
+      and group.label.visible.end <= group.extent.end
+      and group.label.frame.start <= group.label.visible.start
+      and group.label.visible.end <= group.label.frame.end
+  })
+    and every at in 0..groups.size {
+      every earlier in 0..at {
+        groups[earlier].id != groups[at].id
+          and groups[earlier].extent.end <= groups[at].extent.start
+      }
+    }
+}
+
+// A tab of this group shows between the label and the group's end, and any other shows outside it.
+pub spec fn GroupBox.sets_apart(self, section: Section, visible: Span) -> Bool {
+  if section == :group(@id) {
+    @label.visible.end <= visible.start and visible.end <= @extent.end
+  } else {
+    visible.end <= @extent.start or @extent.end <= visible.start
+  }
 }
 
 pub spec fn Layout.has_distinct_ids(self) -> Bool {

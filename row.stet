@@ -26,6 +26,9 @@ pub type Row {
 }
   claim @widths.size == @cells.size and @pinned_count <= @cells.size and @lane.start >= 0
   claim if @active is some(at) { at < @cells.size and not @cells[at].is_folded }
+  claim input.has_contiguous_groups(tabs_of(@cells))
+
+spec fn tabs_of(cells: [Cell]) -> [Tab] { cells.map(cell => cell.tab) }
 
 pub fn Row.new(
   style: Style,
@@ -40,6 +43,7 @@ pub fn Row.new(
     every drawn: Layout {
       if result.is_drawn_by(drawn) {
         rules.keeps_order(drawn, tabs, width)
+          and rules.keeps_groups_together(drawn, tabs, width)
           and rules.keeps_faces_inside(drawn, tabs)
           and rules.folds_collapsed(drawn, tabs, groups, active_id)
           and hold.agrees_with(drawn)
@@ -53,6 +57,7 @@ pub fn Row.new(
   pinned_count = input.count_pinned(tabs)
   active: Size? = if active_id is some(id) { input.position_of(tabs, id) } else { none }
   cells = cells_of(style, tabs, groups, active_id)
+  prove tabs_of(cells) == tabs
 
   lane = Span { start: min(pinned_room(style, tabs, hold), width), end: width }
   needs = tabs.map(tab => need_of(style, tab, tab.id == active_id, lane.width(), hold))
@@ -242,8 +247,23 @@ fn Row.tab_box(self, at: Size, piece: Placement, target: Target?) -> TabBox {
 }
 
 fn Row.group_boxes(self, places: [Placement]) -> List<GroupBox> {
+  proved require places.size == 2 * @cells.size and pile.is_in_order(places)
+  proved require every place in places {
+    0 <= place.visible.start
+      and place.visible.end <= @lane.end
+      and place.frame.contains(place.visible)
+  }
+
+  claim @are_groups_up_to(@cells.size, result, places)
+
   var boxes = List<GroupBox>()
   for at, cell in @cells {
+    invariant @are_groups_up_to(at, boxes, places)
+    invariant every box in boxes { at > 0 and box.extent.end <= places[2 * at - 1].visible.end }
+    invariant if at > 0 and @cells[at - 1].tab.section is :group(id) {
+      boxes.size > 0 and boxes[boxes.size - 1].id == id
+    }
+
     :group(id) = cell.tab.section else continue
     end = places[tab_piece(at)].visible.end
     if boxes.last()?.id == id {
@@ -257,16 +277,41 @@ fn Row.group_boxes(self, places: [Placement]) -> List<GroupBox> {
   boxes
 }
 
+// Whether these are the boxes for the groups of the first `count` cells.
+spec fn Row.are_groups_up_to(self, count: Int, boxes: [GroupBox], places: [Placement]) -> Bool {
+  count <= @cells.size
+    and places.size == 2 * @cells.size
+    and layout.are_in_order(boxes, @lane.end)
+    and (every at in 0..count {
+      if @cells[at].tab.section is :group(id) {
+        any box in boxes { box.id == id }
+      }
+    })
+    and every box in boxes {
+      (any at in 0..count {
+        @cells[at].tab.section == :group(box.id)
+          and (at == 0 or @cells[at - 1].tab.section != :group(box.id))
+          and box.label == places[2 * at]
+      })
+        and every at in 0..count {
+          box.sets_apart(@cells[at].tab.section, places[2 * at + 1].visible)
+        }
+    }
+}
+
 // What holds of each of the row's layouts, however it's scrolled.
 pub spec fn Row.is_drawn_by(self, drawn: Layout) -> Bool {
-  drawn.tabs.size == @cells.size and drawn.is_in_order(@lane.end) and every at, box in drawn.tabs {
-    room = if at < @pinned_count { @lane.start } else { @lane.end - @lane.start }
-    box.id == @cells[at].tab.id
-      and box.place.frame.end - box.place.frame.start == @widths[at]
-      and box.is_nested()
-      and (if @cells[at].tab.section is :pinned { box.face.close is none })
-      and box.is_folded == @cells[at].is_folded
-      and (if box.is_folded { box.place.visible.start == box.place.visible.end })
-      and if at == @active and @widths[at] <= room { box.place.visible == box.place.frame }
-  }
+  drawn.tabs.size == @cells.size
+    and drawn.is_in_order(@lane.end)
+    and rules.keeps_groups_together(drawn, tabs_of(@cells), @lane.end)
+    and every at, box in drawn.tabs {
+      room = if at < @pinned_count { @lane.start } else { @lane.end - @lane.start }
+      box.id == @cells[at].tab.id
+        and box.place.frame.end - box.place.frame.start == @widths[at]
+        and box.is_nested()
+        and (if @cells[at].tab.section is :pinned { box.face.close is none })
+        and box.is_folded == @cells[at].is_folded
+        and (if box.is_folded { box.place.visible.start == box.place.visible.end })
+        and if at == @active and @widths[at] <= room { box.place.visible == box.place.frame }
+    }
 }

@@ -11,6 +11,22 @@ pub spec fn keeps_order(drawn: Layout, tabs: [Tab], width: Int) -> Bool {
     and every at, tab in tabs { drawn.tabs[at].id == tab.id }
 }
 
+// Each group that has a tab is one stretch of the strip, which holds its label and then its tabs.
+// No other tab or label shows there.
+pub spec fn keeps_groups_together(drawn: Layout, tabs: [Tab], width: Int) -> Bool {
+  drawn.tabs.size == tabs.size
+    and layout.are_in_order(drawn.groups, width)
+    and (every tab in tabs {
+      if tab.section is :group(id) {
+        any group in drawn.groups { group.id == id }
+      }
+    })
+    and every group in drawn.groups {
+      (any tab in tabs { tab.section == :group(group.id) })
+        and every at, tab in tabs { group.sets_apart(tab.section, drawn.tabs[at].place.visible) }
+    }
+}
+
 // Nothing of a tab shows outside its own place, and a pinned one has no close button.
 pub spec fn keeps_faces_inside(drawn: Layout, tabs: [Tab]) -> Bool {
   drawn.tabs.size == tabs.size and every at, box in drawn.tabs {

@@ -80,6 +80,7 @@ pub fn Strip.lay_out(
   claim succeeds == tab.is_consistent(tabs, groups, active)
   claim if fails { identical(self, old self) }
   claim if succeeds { rules.keeps_order(result, tabs, width) }
+  claim if succeeds { rules.keeps_groups_together(result, tabs, width) }
   claim if succeeds { rules.keeps_faces_inside(result, tabs) }
   claim if succeeds { rules.folds_collapsed(result, tabs, groups, active) }
   claim if succeeds {
