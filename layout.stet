@@ -29,6 +29,21 @@ pub fn Layout.hit(self, x: Int) -> Hit? {
   if box.face.close is some(button) and button.has(x) { :close(box.id) } else { :tab(box.id) }
 }
 
+// Whether this is what someone sees at `x`.
+pub spec fn Layout.shows(self, hit: Hit, x: Int) -> Bool {
+  match hit {
+    :label(id) => any group in @groups { group.id == id and covers(group.label.visible, x) }
+    :close(id) => any box in @tabs { box.id == id and covers(box.face.close, x) }
+    :tab(id) => any box in @tabs {
+      box.id == id and covers(box.place.visible, x) and not covers(box.face.close, x)
+    }
+  }
+}
+
+pub spec fn covers(part: Span?, x: Int) -> Bool {
+  part is some(span) and span.start <= x < span.end
+}
+
 // The visible part is inside the frame, and the face is inside the visible part.
 pub spec fn TabBox.is_nested(self) -> Bool {
   @place.frame.start <= @place.visible.start

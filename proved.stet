@@ -1,7 +1,16 @@
 // Laws about several calls, which are only here to be proved. Users can't import this file.
-import ./tabstrip { Group, Pixels, Strip, Tab, TabId }
+import ./tabstrip { Group, Hit, Pixels, Strip, Tab, TabId }
 
 pub data Contents { tabs: List<Tab>, groups: List<Group>, active: TabId?, width: Pixels }
+
+// A click finds exactly what's drawn under it. So no pixel belongs to two things.
+pub fn click(edit strip: Strip, now: Contents, x: Int) -> Hit? {
+  claim if succeeds {
+    every hit: Hit { (result == hit) == strip.last_layout.shows(hit, x) }
+  }
+
+  strip.lay_out(now.tabs, now.groups, now.active, now.width).hit(x)
+}
 
 // Everything that a caller can do, apart from saying that the pointer has left.
 pub type Call = lay_out(Contents) | hold_for_close(Int) | scroll_by(Int)
