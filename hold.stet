@@ -13,6 +13,11 @@ pub fn Hold.width_of(self, id: TabId) -> Pixels? { try @widths.get(id) }
 pub fn Hold.add(edit self, layout: Layout) {
   claim @extends(old self)
   claim if layout.has_distinct_ids() and (old self).agrees_with(layout) { @has_all_of(layout) }
+  claim every id: TabId {
+    if @width_of(id) is some(held) and (old self).width_of(id) != held {
+      any box in layout.tabs { box.place.frame.end - box.place.frame.start == held }
+    }
+  }
 
   for box in layout.tabs {
     invariant if layout.has_distinct_ids() and (old self).agrees_with(layout) {

@@ -1,6 +1,7 @@
 // The rules that every layout is proved to follow. None of this is compiled.
 import ./hold { Hold }
 import ./layout { Layout }
+import ./span { Placement }
 import ./style { Style }
 import ./tab { Group, Tab, TabId }
 
@@ -46,6 +47,31 @@ pub spec fn is_folded(tab: Tab, groups: [Group], active: TabId?) -> Bool {
   tab.id != active
     and any group in groups { tab.section == :group(group.id) and group.is_collapsed }
 }
+
+// A tab that isn't held has the pinned width if it's pinned, and is otherwise within the limits.
+pub spec fn keeps_width_limits(drawn: Layout, tabs: [Tab], style: Style, hold: Hold) -> Bool {
+  drawn.tabs.size == tabs.size and every at, tab in tabs {
+    width = frame_width(drawn.tabs[at].place)
+    if hold.width_of(tab.id) is none {
+      if tab.section is :pinned {
+        width == style.pinned_width
+      } else {
+        style.min_width <= width <= style.max_width
+      }
+    }
+  }
+}
+
+// A held tab may have been pinned or unpinned since it got its width.
+pub spec fn is_tab_width(width: Int, style: Style) -> Bool {
+  width == style.pinned_width or style.min_width <= width <= style.max_width
+}
+
+pub spec fn has_tab_widths(drawn: Layout, style: Style) -> Bool {
+  every box in drawn.tabs { is_tab_width(frame_width(box.place), style) }
+}
+
+pub spec fn frame_width(place: Placement) -> Int { place.frame.end - place.frame.start }
 
 // The active tab is whole if the strip can hold it, at its narrowest, beside the pinned tabs. If
 // it's pinned itself, the strip only has to hold that one. Shrinking it further doesn't count.

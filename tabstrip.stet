@@ -51,11 +51,16 @@ pub type Strip {
   claim every pub method {
     if (old self).is_valid() { @is_valid() }
   }
+  claim every pub method { @style == old @style }
   claim every pub method except [pointer_left] { @keeps_holding(old self) }
 
 // Widths are held only during a run, and then they're those of the latest layout.
 pub spec fn Strip.is_valid(self) -> Bool {
   @last_layout.has_distinct_ids()
+    and rules.has_tab_widths(@last_layout, @style)
+    and (every id: TabId {
+      if @hold.width_of(id) is some(held) { rules.is_tab_width(held, @style) }
+    })
     and if @is_holding { @hold.has_all_of(@last_layout) } else { @hold.is_empty() }
 }
 
@@ -64,7 +69,7 @@ pub spec fn Strip.keeps_holding(self, earlier: Strip) -> Bool {
 }
 
 pub fn Strip.new(style: Style = Style {}) -> Strip {
-  claim result.is_valid() and not result.is_holding
+  claim result.is_valid() and not result.is_holding and result.style == style
 
   Strip { style }
 }
@@ -87,6 +92,8 @@ pub fn Strip.lay_out(
     rules.shows_active(result, tabs, active, width, @style, old @hold)
   }
 
+  claim if succeeds { rules.keeps_width_limits(result, tabs, @style, old @hold) }
+  claim if succeeds and (old self).is_valid() { rules.has_tab_widths(result, @style) }
   claim if succeeds { (old @hold).agrees_with(result) and result == @last_layout }
 
   // Outside a run, nothing that happened before can hide the active tab.
