@@ -27,6 +27,18 @@ pub fn arrange(widths: [Pixels], lane: Lane) -> List<Placement> {
   claim every at in 1..result.size { result[at - 1].visible.end == result[at].visible.start }
   claim is_in_order(result)
   claim if lane.active is some(at) and widths[at] <= lane.span.width() { result[at].is_whole() }
+  claim if lane.scroll == 0 and widths.sum() <= lane.span.end - lane.span.start {
+    every place in result { place.is_whole() }
+  }
+
+  // Unless it's scrolled past its start, the row covers all of the lane that it reaches.
+  claim if lane.scroll >= 0 {
+    are_all_covered(
+      result,
+      lane.span.start,
+      min(lane.span.start - lane.scroll + widths.sum(), lane.span.end),
+    )
+  }
 
   // The active piece comes first, and the piles split what it leaves.
   active_width = if lane.active is some(at) { min(widths[at], lane.span.width()) } else { 0 }
@@ -37,6 +49,7 @@ pub fn arrange(widths: [Pixels], lane: Lane) -> List<Placement> {
   // The current edge would be at `natural` in an endless lane, and has to be in `low..=high`.
   var natural = lane.span.start - lane.scroll
   var low = lane.span.start, high = lane.span.end - active_width - end_slivers.sum()
+  proof reserves_no_more_than_is_left(widths, end_slivers, lane.active, active_width, 0)
   var placements = List<Placement>()
   for at, width in widths {
     // `low` and `high` leave exactly the room that's reserved before and after this edge.
@@ -49,7 +62,17 @@ pub fn arrange(widths: [Pixels], lane: Lane) -> List<Placement> {
         - end_slivers[at..].sum()
         - if lane.active is some(active) and active >= at { active_width } else { 0 }
     invariant at == 0 or placements[at - 1].visible.end == max(low, min(natural, high))
+    invariant natural == lane.span.start - lane.scroll + widths[..at].sum()
+    invariant start_slivers[..at].sum() <= widths[..at].sum() and low <= natural + lane.scroll
+    invariant if lane.scroll == 0 and widths.sum() <= lane.span.end - lane.span.start {
+      natural <= high and every place in placements { place.is_whole() }
+    }
 
+    invariant if lane.scroll >= 0 {
+      are_all_covered(placements, lane.span.start, max(low, min(natural, high)))
+    }
+
+    proof reserves_no_more_than_is_left(widths, end_slivers, lane.active, active_width, at + 1)
     start = natural.clamp(low, high)
     is_in_start_pile = natural < start
     natural += width
@@ -91,5 +114,35 @@ fn slivers(widths: [Pixels], lane: Lane, pile_width: Int, side: Side) -> List<In
 pub spec fn is_in_order(places: [Placement]) -> Bool {
   every at in 0..places.size {
     every earlier in 0..at { places[earlier].visible.end <= places[at].visible.start }
+  }
+}
+
+pub spec fn are_all_covered(places: [Placement], from: Int, to: Int) -> Bool {
+  every x in from..to { is_covered(places, x) }
+}
+
+pub spec fn is_covered(places: [Placement], x: Int) -> Bool {
+  any place in places { place.visible.start <= x < place.visible.end }
+}
+
+proof fn reserves_no_more_than_is_left(
+  widths: [Pixels],
+  shown: [Int],
+  active: Size?,
+  active_width: Int,
+  from: Int,
+) {
+  require shown.size == widths.size, 0 <= from <= widths.size
+  require every at, sliver in shown {
+    sliver + (if at == active { active_width } else { 0 }) <= widths[at]
+  }
+
+  claim shown[from..].sum()
+      + (if active is some(at) and from <= at < widths.size { active_width } else { 0 })
+    <= widths[from..].sum()
+  decreases widths.size - from
+
+  if from < widths.size {
+    reserves_no_more_than_is_left(widths, shown, active, active_width, from + 1)
   }
 }

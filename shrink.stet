@@ -17,6 +17,10 @@ pub fn share(needs: [Need], room: Int) -> Shares {
 
   // The room is filled to the pixel, whenever the needs allow that.
   claim result.widths.sum() == max(min(room, total(needs, max_pixels)), total(needs, 0))
+  claim every at, need in needs {
+    (if result.widths.sum() > room { result.widths[at] == need.least })
+      and if result.widths.sum() < room { result.widths[at] == need.most }
+  }
 
   level = find_level(needs, room)
 
@@ -33,6 +37,7 @@ pub fn share(needs: [Need], room: Int) -> Shares {
     widths.push(width)
   }
 
+  proof only_at_the_limits(needs, widths)
   Shares { widths, level }
 }
 
@@ -64,4 +69,19 @@ fn total_at(needs: [Need], level: Int) -> Int {
 // At level 0 this is the sum of the least widths, and at `max_pixels` the sum of the most.
 spec fn total(needs: [Need], level: Int) -> Int {
   needs.sum(need => max(Int(need.least), min(level, Int(need.most))))
+}
+
+// Widths add up to the least, or the most, only if each of them is at that limit.
+proof fn only_at_the_limits(needs: [Need], widths: [Pixels]) {
+  require widths.size == needs.size,
+    every at, need in needs { need.least <= widths[at] <= need.most }
+  claim total(needs, 0) <= widths.sum() <= total(needs, max_pixels)
+  claim every at, need in needs {
+    widths[at] - need.least <= widths.sum() - total(needs, 0)
+      and need.most - widths[at] <= total(needs, max_pixels) - widths.sum()
+  }
+
+  if needs.size > 0 {
+    only_at_the_limits(needs[..needs.size - 1], widths[..needs.size - 1])
+  }
 }
