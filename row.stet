@@ -1,4 +1,6 @@
 // A row of tabs that has been checked and sized, and can be laid out at any scroll position.
+part proofs/row
+
 import ./face { face_of }
 import ./hold { Hold }
 import ./layout { GroupBox, Layout, TabBox }
@@ -27,8 +29,7 @@ pub type Row {
   claim @widths.size == @cells.size and @pinned_count <= @cells.size and @lane.start >= 0
   claim if @active is some(at) { at < @cells.size and not @cells[at].is_folded }
   claim input.has_contiguous_groups(tabs_of(@cells))
-
-spec fn tabs_of(cells: [Cell]) -> [Tab] { cells.map(cell => cell.tab) }
+  claim has_labels_only_before_groups(@cells)
 
 pub fn Row.new(
   style: Style,
@@ -46,8 +47,17 @@ pub fn Row.new(
           and rules.keeps_groups_together(drawn, tabs, width)
           and rules.keeps_faces_inside(drawn, tabs)
           and rules.folds_collapsed(drawn, tabs, groups, active_id)
+          and rules.sizes_labels(drawn, groups, style)
           and hold.agrees_with(drawn)
           and rules.shows_active(drawn, tabs, active_id, width, style, hold)
+      }
+    }
+  }
+
+  claim if succeeds and hold.is_empty() {
+    every drawn: Layout {
+      if result.is_drawn_by(drawn) {
+        rules.shrinks_before_piling(drawn, tabs, active_id, width, style)
       }
     }
   }
@@ -61,7 +71,9 @@ pub fn Row.new(
 
   lane = Span { start: min(pinned_room(style, tabs, hold), width), end: width }
   needs = tabs.map(tab => need_of(style, tab, tab.id == active_id, lane.width(), hold))
-  Row { style, widths: fit(cells, needs, width), cells, pinned_count, active, lane }
+  widths = fit(cells, needs, width)
+  proof pinned_room_is_part_of_the_length(cells, widths, tabs, style, hold, pinned_count, tabs.size)
+  Row { style, widths, cells, pinned_count, active, lane }
 }
 
 fn cells_of(style: Style, tabs: [Tab], groups: [Group], active: TabId?) -> List<Cell>
@@ -70,6 +82,17 @@ fn cells_of(style: Style, tabs: [Tab], groups: [Group], active: TabId?) -> List<
   claim if succeeds {
     result.size == tabs.size and every at, cell in result {
       cell.tab == tabs[at] and cell.is_folded == rules.is_folded(tabs[at], groups, active)
+    }
+  }
+
+  claim if succeeds { has_labels_only_before_groups(result) }
+  claim if succeeds {
+    every at, cell in result {
+      every group in groups {
+        if cell.tab.section == :group(group.id) and starts_group(result, at) {
+          cell.label_width == rules.label_width(group, style)
+        }
+      }
     }
   }
 
@@ -126,6 +149,12 @@ fn fit(cells: [Cell], needs: [Need], width: Pixels) -> List<Pixels> {
   require needs.size == cells.size
   claim result.size == needs.size
   claim every at, need in needs { need.least <= result[at] <= need.most }
+  claim every at, need in needs {
+    if not cells[at].is_folded {
+      (if length_of(cells, result, cells.size) > width { result[at] == need.least })
+        and if length_of(cells, result, cells.size) < width { result[at] == need.most }
+    }
+  }
 
   showing = List.filled_by(cells.size, at => if cells[at].is_folded {
     Need { least: 0, most: 0 }
@@ -134,11 +163,14 @@ fn fit(cells: [Cell], needs: [Need], width: Pixels) -> List<Pixels> {
   })
 
   shares = shrink.share(showing, width - cells.sum(cell => Int(cell.label_width)))
-  List.filled_by(cells.size, at => if cells[at].is_folded {
+  widths = List.filled_by(cells.size, at => if cells[at].is_folded {
     needs[at].at(shares.level)
   } else {
     shares.widths[at]
   })
+
+  proof length_by_shares(cells, widths, shares.widths, cells.size)
+  widths
 }
 
 // Returns the nearest scroll position that leaves no needless gap at either end.
@@ -190,7 +222,9 @@ pub fn Row.layout(self, scroll: Int, pile_width: Pixels, target: Target? = none)
   // overflow the whole strip.
   pinned = @arrange(0, @pinned_count, Span { start: 0, end: @lane.start }, 0, @style.pile_width)
   places = pinned + @arrange(@pinned_count, @cells.size, @lane, scroll, pile_width)
-  Layout { tabs: @tab_boxes(places, target), groups: @group_boxes(places) }
+  tabs = @tab_boxes(places, target)
+  proof length_by_boxes(@cells, @widths, tabs, @cells.size)
+  Layout { tabs, groups: @group_boxes(places) }
 }
 
 // Each cell is two pieces to the lane, its label and then its tab, and either may have no width.
@@ -254,11 +288,14 @@ fn Row.group_boxes(self, places: [Placement]) -> List<GroupBox> {
       and place.frame.contains(place.visible)
   }
 
+  proved require every at, cell in @cells { rules.frame_width(places[2 * at]) == cell.label_width }
   claim @are_groups_up_to(@cells.size, result, places)
+  claim rules.labels_length(result) == labels_length(@cells)
 
   var boxes = List<GroupBox>()
   for at, cell in @cells {
     invariant @are_groups_up_to(at, boxes, places)
+    invariant rules.labels_length(boxes) == labels_length(@cells[..at])
     invariant every box in boxes { at > 0 and box.extent.end <= places[2 * at - 1].visible.end }
     invariant if at > 0 and @cells[at - 1].tab.section is :group(id) {
       boxes.size > 0 and boxes[boxes.size - 1].id == id
@@ -290,7 +327,7 @@ spec fn Row.are_groups_up_to(self, count: Int, boxes: [GroupBox], places: [Place
     and every box in boxes {
       (any at in 0..count {
         @cells[at].tab.section == :group(box.id)
-          and (at == 0 or @cells[at - 1].tab.section != :group(box.id))
+          and starts_group(@cells, at)
           and box.label == places[2 * at]
       })
         and every at in 0..count {
@@ -304,6 +341,14 @@ pub spec fn Row.is_drawn_by(self, drawn: Layout) -> Bool {
   drawn.tabs.size == @cells.size
     and drawn.is_in_order(@lane.end)
     and rules.keeps_groups_together(drawn, tabs_of(@cells), @lane.end)
+    and rules.length(drawn) == length_of(@cells, @widths, @cells.size)
+    and (every box in drawn.groups {
+      any at, cell in @cells {
+        cell.tab.section == :group(box.id)
+          and starts_group(@cells, at)
+          and rules.frame_width(box.label) == cell.label_width
+      }
+    })
     and every at, box in drawn.tabs {
       room = if at < @pinned_count { @lane.start } else { @lane.end - @lane.start }
       box.id == @cells[at].tab.id
@@ -314,4 +359,29 @@ pub spec fn Row.is_drawn_by(self, drawn: Layout) -> Bool {
         and (if box.is_folded { box.place.visible.start == box.place.visible.end })
         and if at == @active and @widths[at] <= room { box.place.visible == box.place.frame }
     }
+}
+
+spec fn tabs_of(cells: [Cell]) -> [Tab] { cells.map(cell => cell.tab) }
+
+spec fn starts_group(cells: [Cell], at: Int) -> Bool {
+  0 <= at < cells.size
+    and cells[at].tab.section is :group(_)
+    and (at == 0 or cells[at - 1].tab.section != cells[at].tab.section)
+}
+
+spec fn has_labels_only_before_groups(cells: [Cell]) -> Bool {
+  every at, cell in cells { cell.label_width == 0 or starts_group(cells, at) }
+}
+
+spec fn labels_length(cells: [Cell]) -> Int { cells.sum(cell => Int(cell.label_width)) }
+
+// The room that the first `count` cells take, side by side.
+spec fn length_of(cells: [Cell], widths: [Pixels], count: Int) -> Int {
+  claim result >= 0
+
+  if not (0 < count <= min(cells.size, widths.size)) { return 0 }
+  last = count - 1
+  length_of(cells, widths, last)
+    + cells[last].label_width
+    + if cells[last].is_folded { 0 } else { Int(widths[last]) }
 }

@@ -1,6 +1,6 @@
 // The rules that every layout is proved to follow. None of this is compiled.
 import ./hold { Hold }
-import ./layout { Layout }
+import ./layout { GroupBox, Layout, TabBox }
 import ./span { Placement }
 import ./style { Style }
 import ./tab { Group, Tab, TabId }
@@ -60,6 +60,53 @@ pub spec fn keeps_width_limits(drawn: Layout, tabs: [Tab], style: Style, hold: H
       }
     }
   }
+}
+
+// A label has the width that was given and its padding, up to the widest that a tab may be.
+pub spec fn sizes_labels(drawn: Layout, groups: [Group], style: Style) -> Bool {
+  every box in drawn.groups {
+    every group in groups {
+      if group.id == box.id { frame_width(box.label) == label_width(group, style) }
+    }
+  }
+}
+
+pub spec fn label_width(group: Group, style: Style) -> Int {
+  min(group.label_width + 2 * style.padding, style.max_width)
+}
+
+// The room that the labels and the tabs that aren't folded would take, side by side.
+pub spec fn length(drawn: Layout) -> Int { labels_length(drawn.groups) + tabs_length(drawn.tabs) }
+
+pub spec fn labels_length(boxes: [GroupBox]) -> Int { boxes.sum(box => frame_width(box.label)) }
+
+pub spec fn tabs_length(boxes: [TabBox]) -> Int {
+  boxes.sum(box => if box.is_folded { 0 } else { frame_width(box.place) })
+}
+
+// The row overflows the strip only if its tabs are at their narrowest. If it has room to spare,
+// none of them is shrunk.
+pub spec fn shrinks_before_piling(
+  drawn: Layout,
+  tabs: [Tab],
+  active: TabId?,
+  width: Int,
+  style: Style,
+) -> Bool {
+  drawn.tabs.size == tabs.size and every at, tab in tabs {
+    tab_width = frame_width(drawn.tabs[at].place)
+    least = max(style.min_width, if tab.id == active { style.active_min_width } else { 0 })
+    if tab.section is not :pinned and not drawn.tabs[at].is_folded {
+      (if length(drawn) > width { tab_width <= least })
+        and if length(drawn) < width { tab_width == full_width(tab, style) }
+    }
+  }
+}
+
+pub spec fn full_width(tab: Tab, style: Style) -> Int {
+  icon = if tab.has_icon { style.icon_width + style.gap } else { 0 }
+  wanted = style.padding + icon + tab.title_width + style.gap + style.close_width + style.padding
+  max(style.min_width, min(wanted, style.max_width))
 }
 
 // A held tab may have been pinned or unpinned since it got its width.

@@ -94,14 +94,17 @@ pub fn Strip.lay_out(
 
   claim if succeeds { rules.keeps_width_limits(result, tabs, @style, old @hold) }
   claim if succeeds and (old self).is_valid() { rules.has_tab_widths(result, @style) }
+  claim if succeeds { rules.sizes_labels(result, groups, @style) }
   claim if succeeds { (old @hold).agrees_with(result) and result == @last_layout }
 
-  // Outside a run, nothing that happened before can hide the active tab.
+  // Outside a run, nothing that happened before can waste room or hide the active tab.
+  spec is_outside_a_run = (old self).is_valid() and not old @is_holding
+  claim if succeeds and is_outside_a_run {
+    rules.shrinks_before_piling(result, tabs, active, width, @style)
+  }
+
   spec pinned_room = tabs.count(each => each.section is :pinned) * old @style.pinned_width
-  claim if succeeds
-      and (old self).is_valid()
-      and not old @is_holding
-      and pinned_room + @style.min_width <= width {
+  claim if succeeds and is_outside_a_run and pinned_room + @style.min_width <= width {
     every box in result.tabs {
       if box.id == active { box.place.is_whole() }
     }
