@@ -24,12 +24,13 @@ pub type Row {
   pinned_count: Size,
   active: Size?,
   // The part of the strip that the pinned tabs leave for the others.
-  lane: Span,
+  pub readonly lane: Span,
 }
   claim @widths.size == @cells.size and @pinned_count <= @cells.size and @lane.start >= 0
   claim if @active is some(at) { at < @cells.size and not @cells[at].is_folded }
   claim input.has_contiguous_groups(tabs_of(@cells))
   claim has_labels_only_before_groups(@cells)
+  claim @lane.start == min(length_of(@cells, @widths, @pinned_count), @lane.end)
 
 pub fn Row.new(
   style: Style,
@@ -40,6 +41,7 @@ pub fn Row.new(
   hold: Hold,
 ) -> Row fails Problem {
   claim succeeds == input.is_consistent(tabs, groups, active_id)
+  claim if succeeds { result.lane.end == width }
   claim if succeeds {
     every drawn: Layout {
       if result.is_drawn_by(drawn) {
@@ -175,6 +177,8 @@ fn fit(cells: [Cell], needs: [Need], width: Pixels) -> List<Pixels> {
 
 // Returns the nearest scroll position that leaves no needless gap at either end.
 pub fn Row.limit_scroll(self, scroll: Int) -> Int {
+  claim @is_within_limits(result)
+
   scroll.clamp(0, max(@offset_of(label_piece(@cells.size)) - @lane.width(), 0))
 }
 
@@ -210,21 +214,44 @@ pub fn Row.first_closable(self, ids: [TabId]) -> Size? {
 
 // The total width of the unpinned pieces before this one.
 fn Row.offset_of(self, piece: Size) -> Int {
+  claim if piece >= 2 * @pinned_count { result == @edge(piece) - @edge(2 * @pinned_count) }
+
   var offset = 0
-  for earlier in label_piece(@pinned_count)..piece { offset += @piece_width(earlier) }
+  for earlier in label_piece(@pinned_count)..piece {
+    invariant offset == @edge(earlier) - @edge(2 * @pinned_count)
+
+    offset += @piece_width(earlier)
+  }
+
   offset
 }
 
 pub fn Row.layout(self, scroll: Int, pile_width: Pixels, target: Target? = none) -> Layout {
   claim @is_drawn_by(result)
+  claim if @is_within_limits(scroll) { rules.wastes_no_room(result, @lane.end) }
+
+  places = @place_pieces(scroll, pile_width)
+  tabs = @tab_boxes(places, target)
+  proof length_by_boxes(@cells, @widths, tabs, @cells.size)
+  drawn = Layout { tabs, groups: @group_boxes(places) }
+  proof shows_what_is_covered(drawn, places)
+  drawn
+}
+
+fn Row.place_pieces(self, scroll: Int, pile_width: Pixels) -> List<Placement> {
+  spec length = length_of(@cells, @widths, @cells.size)
+  claim @is_placed_by(result)
+  claim if @is_within_limits(scroll) { pile.are_all_covered(result, 0, min(length, @lane.end)) }
+  claim if @is_within_limits(scroll) and length <= @lane.end {
+    every place in result { place.is_whole() }
+  }
+
+  proof length_grows(@cells, @widths, @pinned_count, @cells.size)
 
   // The pinned tabs have a lane of their own, which never scrolls. It piles up only if they
   // overflow the whole strip.
   pinned = @arrange(0, @pinned_count, Span { start: 0, end: @lane.start }, 0, @style.pile_width)
-  places = pinned + @arrange(@pinned_count, @cells.size, @lane, scroll, pile_width)
-  tabs = @tab_boxes(places, target)
-  proof length_by_boxes(@cells, @widths, tabs, @cells.size)
-  Layout { tabs, groups: @group_boxes(places) }
+  pinned + @arrange(@pinned_count, @cells.size, @lane, scroll, pile_width)
 }
 
 // Each cell is two pieces to the lane, its label and then its tab, and either may have no width.
@@ -251,7 +278,10 @@ fn Row.arrange(
   scroll: Int,
   pile_width: Pixels,
 ) -> List<Placement> {
+  proved require from <= to <= @cells.size
+
   pieces = List.filled_by(2 * (to - from), piece => @piece_width(label_piece(from) + piece))
+  proof edge_by_pieces(self, pieces, 2 * from, pieces.size)
   pile.arrange(pieces, Lane {
     span,
     active: if @active is some(at) and from <= at < to { tab_piece(at - from) } else { none },
@@ -262,6 +292,16 @@ fn Row.arrange(
 }
 
 fn Row.tab_boxes(self, places: [Placement], target: Target?) -> List<TabBox> {
+  proved require @is_placed_by(places)
+  claim result.size == @cells.size
+  claim every at, box in result {
+    box.place.visible == places[2 * at + 1].visible and @has_box(at, box)
+  }
+
+  claim every at, box in result {
+    if places[2 * at + 1].is_whole() and not box.is_folded { box.place.is_whole() }
+  }
+
   List.filled_by(@cells.size, at => @tab_box(at, places[tab_piece(at)], target))
 }
 
@@ -281,14 +321,7 @@ fn Row.tab_box(self, at: Size, piece: Placement, target: Target?) -> TabBox {
 }
 
 fn Row.group_boxes(self, places: [Placement]) -> List<GroupBox> {
-  proved require places.size == 2 * @cells.size and pile.is_in_order(places)
-  proved require every place in places {
-    0 <= place.visible.start
-      and place.visible.end <= @lane.end
-      and place.frame.contains(place.visible)
-  }
-
-  proved require every at, cell in @cells { rules.frame_width(places[2 * at]) == cell.label_width }
+  proved require @is_placed_by(places)
   claim @are_groups_up_to(@cells.size, result, places)
   claim rules.labels_length(result) == labels_length(@cells)
 
@@ -324,6 +357,11 @@ spec fn Row.are_groups_up_to(self, count: Int, boxes: [GroupBox], places: [Place
         any box in boxes { box.id == id }
       }
     })
+    and (every at in 0..count {
+      if starts_group(@cells, at) {
+        any box in boxes { box.label == places[2 * at] }
+      }
+    })
     and every box in boxes {
       (any at in 0..count {
         @cells[at].tab.section == :group(box.id)
@@ -349,16 +387,50 @@ pub spec fn Row.is_drawn_by(self, drawn: Layout) -> Bool {
           and rules.frame_width(box.label) == cell.label_width
       }
     })
-    and every at, box in drawn.tabs {
-      room = if at < @pinned_count { @lane.start } else { @lane.end - @lane.start }
-      box.id == @cells[at].tab.id
-        and box.place.frame.end - box.place.frame.start == @widths[at]
-        and box.is_nested()
-        and (if @cells[at].tab.section is :pinned { box.face.close is none })
-        and box.is_folded == @cells[at].is_folded
-        and (if box.is_folded { box.place.visible.start == box.place.visible.end })
-        and if at == @active and @widths[at] <= room { box.place.visible == box.place.frame }
+    and every at, box in drawn.tabs { @has_box(at, box) }
+}
+
+spec fn Row.has_box(self, at: Int, box: TabBox) -> Bool {
+  0 <= at < @cells.size
+    and box.id == @cells[at].tab.id
+    and rules.frame_width(box.place) == @widths[at]
+    and box.is_nested()
+    and (if @cells[at].tab.section is :pinned { box.face.close is none })
+    and box.is_folded == @cells[at].is_folded
+    and (if box.is_folded { box.place.visible.start == box.place.visible.end })
+    and if @is_active_and_fits(at) { box.place.visible == box.place.frame }
+}
+
+spec fn Row.is_active_and_fits(self, at: Int) -> Bool {
+  at == @active
+    and @widths[at] <= if at < @pinned_count { @lane.start } else { @lane.end - @lane.start }
+}
+
+spec fn Row.is_placed_by(self, places: [Placement]) -> Bool {
+  places.size == 2 * @cells.size
+    and pile.is_in_order(places)
+    and (every place in places {
+      max(place.frame.start, 0) <= place.visible.start
+        and place.visible.end <= min(place.frame.end, @lane.end)
+    })
+    and every at, cell in @cells {
+      place = places[2 * at + 1]
+      rules.frame_width(places[2 * at]) == cell.label_width
+        and rules.frame_width(place) == (if cell.is_folded { 0 } else { Int(@widths[at]) })
+        and if @is_active_and_fits(at) { place.visible == place.frame }
     }
+}
+
+pub spec fn Row.is_within_limits(self, scroll: Int) -> Bool {
+  unpinned = @edge(2 * @cells.size) - @edge(2 * @pinned_count)
+  0 <= scroll <= max(unpinned - (@lane.end - @lane.start), 0)
+}
+
+// Where this piece would start in an endless strip.
+spec fn Row.edge(self, piece: Int) -> Int {
+  at = piece / 2
+  length_of(@cells, @widths, at)
+    + if piece == 2 * at + 1 and at < @cells.size { Int(@cells[at].label_width) } else { 0 }
 }
 
 spec fn tabs_of(cells: [Cell]) -> [Tab] { cells.map(cell => cell.tab) }

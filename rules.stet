@@ -84,6 +84,20 @@ pub spec fn tabs_length(boxes: [TabBox]) -> Int {
   boxes.sum(box => if box.is_folded { 0 } else { frame_width(box.place) })
 }
 
+// If the row fits, all of it shows. Either way it starts at 0, and leaves no gap as far as it
+// reaches.
+pub spec fn wastes_no_room(drawn: Layout, width: Int) -> Bool {
+  (if length(drawn) <= width {
+    (every box in drawn.tabs { box.is_folded or box.place.visible == box.place.frame })
+      and every box in drawn.groups { box.label.visible == box.label.frame }
+  }) and every x in 0..min(length(drawn), width) { shows_something(drawn, x) }
+}
+
+pub spec fn shows_something(drawn: Layout, x: Int) -> Bool {
+  (any box in drawn.tabs { layout.covers(box.place.visible, x) })
+    or any box in drawn.groups { layout.covers(box.label.visible, x) }
+}
+
 // The row overflows the strip only if its tabs are at their narrowest. If it has room to spare,
 // none of them is shrunk.
 pub spec fn shrinks_before_piling(

@@ -61,7 +61,11 @@ pub spec fn Strip.is_valid(self) -> Bool {
     and (every id: TabId {
       if @hold.width_of(id) is some(held) { rules.is_tab_width(held, @style) }
     })
-    and if @is_holding { @hold.has_all_of(@last_layout) } else { @hold.is_empty() }
+    and if @is_holding {
+      @hold.has_all_of(@last_layout)
+    } else {
+      @hold.is_empty() and @view is not :held(_)
+    }
 }
 
 pub spec fn Strip.keeps_holding(self, earlier: Strip) -> Bool {
@@ -102,6 +106,8 @@ pub fn Strip.lay_out(
   claim if succeeds and is_outside_a_run {
     rules.shrinks_before_piling(result, tabs, active, width, @style)
   }
+
+  claim if succeeds and is_outside_a_run { rules.wastes_no_room(result, width) }
 
   spec pinned_room = tabs.count(each => each.section is :pinned) * old @style.pinned_width
   claim if succeeds and is_outside_a_run and pinned_room + @style.min_width <= width {

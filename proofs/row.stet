@@ -1,5 +1,4 @@
-// Lemmas that the row's length comes out the same, however it's added up. Each is about the first
-// `count` cells.
+// Lemmas for row.stet. Most show that a length comes out the same, however it's added up.
 part of row
 
 proof fn length_by_shares(cells: [Cell], widths: [Pixels], shares: [Pixels], count: Int) {
@@ -53,5 +52,40 @@ proof fn pinned_room_is_part_of_the_length(
 
   if count > 0 {
     pinned_room_is_part_of_the_length(cells, widths, tabs, style, hold, pinned_count, count - 1)
+  }
+}
+
+proof fn length_grows(cells: [Cell], widths: [Pixels], fewer: Int, count: Int) {
+  require 0 <= fewer <= count <= cells.size, widths.size == cells.size
+  claim length_of(cells, widths, fewer) <= length_of(cells, widths, count)
+
+  if count > fewer { length_grows(cells, widths, fewer, count - 1) }
+}
+
+proof fn edge_by_pieces(row: Row, pieces: [Pixels], first: Int, count: Int) {
+  require 0 <= count <= pieces.size, 0 <= first, first + pieces.size <= 2 * row.cells.size
+  require every at, width in pieces { width == row.edge(first + at + 1) - row.edge(first + at) }
+  claim pieces[..count].sum() == row.edge(first + count) - row.edge(first)
+
+  if count > 0 { edge_by_pieces(row, pieces, first, count - 1) }
+}
+
+proof fn shows_what_is_covered(drawn: Layout, places: [Placement]) {
+  require places.size == 2 * drawn.tabs.size
+  require every at, box in drawn.tabs {
+    label = places[2 * at]
+    box.place.visible == places[2 * at + 1].visible
+      and (label.visible.start == label.visible.end
+        or any group in drawn.groups { group.label == label })
+  }
+
+  claim every x: Int {
+    if pile.is_covered(places, x) { rules.shows_something(drawn, x) }
+  }
+
+  prove every piece, place in places {
+    place.visible.start == place.visible.end
+      or drawn.tabs[piece / 2].place.visible == place.visible
+      or any group in drawn.groups { group.label == place }
   }
 }
