@@ -1,15 +1,16 @@
 // Brings the next close button to where the last one was clicked. Holding widths isn't enough for
 // that, since the next tab may be wider or narrower, or have a label before it, or not exist.
 import ./layout { Layout, TabBox }
-import ./row { Row, Target }
+import ./row { Row, Target, next_is_the_first_closable }
+import ./rules
 import ./span { Span }
 import ./tab { TabId }
 
 pub type Aim {
-  button: Span,
+  pub readonly button: Span,
   // The tabs that might take the place, best first. The clicked one leads, since the caller may
   // not remove it at once, or at all.
-  candidates: List<TabId>,
+  pub readonly candidates: List<TabId>,
 }
 
 // Returns none if there's no close button under the pointer.
@@ -29,6 +30,9 @@ pub data Landing { layout: Layout, scroll: Int }
 // close the wrong tab.
 pub fn Aim.land(self, row: Row, scroll: Int) -> Landing {
   claim row.is_drawn_by(result.layout)
+  claim rules.offers_only_the_next(result.layout, row.tabs(), @button, @candidates, row.style) by {
+    next_is_the_first_closable(row, result.layout, @candidates)
+  }
 
   next = row.first_closable(@candidates)
   if next is some(at) and @slide_to(row, at) is some(landing) { return landing }

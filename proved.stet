@@ -1,4 +1,5 @@
 // Laws about several calls, which are only here to be proved. Users can't import this file.
+import ./rules
 import ./tabstrip { Group, Hit, Pixels, Strip, Tab, TabId }
 
 pub data Contents { tabs: List<Tab>, groups: List<Group>, active: TabId?, width: Pixels }
@@ -39,3 +40,41 @@ pub fn run_of_closes(edit strip: Strip, pointer: Int, calls: [Call]) {
     }
   }
 }
+
+// The pointer clicks a close button at `x`, and stays there while the caller lays out whatever it
+// likes. Then it clicks again.
+pub fn second_click(
+  edit strip: Strip,
+  before: Contents,
+  clicked: Size,
+  x: Int,
+  between: [Contents],
+  now: Contents,
+) -> Hit? {
+  require clicked < before.tabs.size
+
+  // The next tab is the clicked one if it's still there, or else one after it, or else one before.
+  spec ids = before.tabs.map(tab => tab.id)
+  spec order = ids[clicked..] + ids[..clicked].reversed()
+
+  // That closes no tab but the next one.
+  claim if succeeds and result is some(:close(id)) {
+    any at, tab in now.tabs {
+      tab.id == id and rules.is_next(strip.last_layout, now.tabs, at, order, strip.style)
+    }
+  }
+
+  if click(edit strip, before, x) != :close(before.tabs[clicked].id) { fail NotOnItsButton {} }
+  strip.hold_for_close(x)
+  spec aim = strip.aim()
+  prove aim is some(aimed) and aimed.button.has(x) and aimed.candidates == order
+  for each in between {
+    invariant strip.aim() == aim
+
+    _ = strip.lay_out(each.tabs, each.groups, each.active, each.width) catch _ { continue }
+  }
+
+  click(edit strip, now, x)
+}
+
+pub type NotOnItsButton {}

@@ -28,7 +28,8 @@ pub type Row {
 }
   claim @widths.size == @cells.size and @pinned_count <= @cells.size and @lane.start >= 0
   claim if @active is some(at) { at < @cells.size and not @cells[at].is_folded }
-  claim input.has_contiguous_groups(tabs_of(@cells))
+  claim input.has_distinct_ids(tabs_of(@cells)) and input.has_contiguous_groups(tabs_of(@cells))
+  claim every at, cell in @cells { (cell.tab.section is :pinned) == (at < @pinned_count) }
   claim has_labels_only_before_groups(@cells)
   claim @lane.start == min(length_of(@cells, @widths, @pinned_count), @lane.end)
 
@@ -41,7 +42,10 @@ pub fn Row.new(
   hold: Hold,
 ) -> Row fails Problem {
   claim succeeds == input.is_consistent(tabs, groups, active_id)
-  claim if succeeds { result.lane.end == width }
+  claim if succeeds {
+    result.tabs() == tabs and result.style == style and result.lane.end == width
+  }
+
   claim if succeeds {
     every drawn: Layout {
       if result.is_drawn_by(drawn) {
@@ -201,8 +205,18 @@ pub fn Row.scroll_to(self, target: Target) -> Int {
 
 // Returns the position of the first of these tabs that's in the row and can show a close button.
 pub fn Row.first_closable(self, ids: [TabId]) -> Size? {
+  claim every at: Int { (result == at) == @is_first_closable(at, ids) }
+
   var positions = Map<TabId, Size>()
   for at in @pinned_count..@cells.size {
+    invariant every id, found in positions {
+      found < at and @can_close(found) and @cells[found].tab.id == id
+    }
+
+    invariant every earlier in 0..at {
+      if @can_close(earlier) { positions.get(@cells[earlier].tab.id) == earlier }
+    }
+
     // A tab that's unpinned during a run keeps its pinned width, which may not hold a button.
     if not @cells[at].is_folded and @style.has_room_for_close(@widths[at]) {
       positions[@cells[at].tab.id] = at
@@ -432,6 +446,24 @@ spec fn Row.edge(self, piece: Int) -> Int {
   length_of(@cells, @widths, at)
     + if piece == 2 * at + 1 and at < @cells.size { Int(@cells[at].label_width) } else { 0 }
 }
+
+pub spec fn Row.is_first_closable(self, at: Int, ids: [TabId]) -> Bool {
+  @can_close(at) and any rank, id in ids {
+    @cells[at].tab.id == id and every other, cell in @cells {
+      if @can_close(other) {
+        every better in 0..rank { ids[better] != cell.tab.id }
+      }
+    }
+  }
+}
+
+pub spec fn Row.can_close(self, at: Int) -> Bool {
+  @pinned_count <= at < @cells.size
+    and not @cells[at].is_folded
+    and @widths[at] - 2 * @style.padding >= @style.close_width
+}
+
+pub spec fn Row.tabs(self) -> [Tab] { tabs_of(@cells) }
 
 spec fn tabs_of(cells: [Cell]) -> [Tab] { cells.map(cell => cell.tab) }
 

@@ -1,7 +1,7 @@
 // The rules that every layout is proved to follow. None of this is compiled.
 import ./hold { Hold }
 import ./layout { GroupBox, Layout, TabBox }
-import ./span { Placement }
+import ./span { Placement, Span }
 import ./style { Style }
 import ./tab { Group, Tab, TabId }
 
@@ -150,6 +150,46 @@ pub spec fn shows_active(
       place = drawn.tabs[at].place
       place.visible == place.frame
         and place.frame.end - place.frame.start >= narrowest(tab, style, hold)
+    }
+  }
+}
+
+// Whether the tab at this position is the first of `candidates` that can be closed by its button.
+pub spec fn is_next(
+  drawn: Layout,
+  tabs: [Tab],
+  at: Int,
+  candidates: [TabId],
+  style: Style,
+) -> Bool {
+  can_close(drawn, tabs, at, style) and any rank, id in candidates {
+    tabs[at].id == id and every other, tab in tabs {
+      if can_close(drawn, tabs, other, style) {
+        every better in 0..rank { candidates[better] != tab.id }
+      }
+    }
+  }
+}
+
+pub spec fn can_close(drawn: Layout, tabs: [Tab], at: Int, style: Style) -> Bool {
+  0 <= at < min(tabs.size, drawn.tabs.size)
+    and tabs[at].section is not :pinned
+    and not drawn.tabs[at].is_folded
+    and frame_width(drawn.tabs[at].place) - 2 * style.padding >= style.close_width
+}
+
+// No tab but the next one has any of its close button where the clicked one was.
+pub spec fn offers_only_the_next(
+  drawn: Layout,
+  tabs: [Tab],
+  clicked: Span,
+  candidates: [TabId],
+  style: Style,
+) -> Bool {
+  every at, box in drawn.tabs {
+    if box.face.close is some(button)
+        and max(button.start, clicked.start) < min(button.end, clicked.end) {
+      is_next(drawn, tabs, at, candidates, style)
     }
   }
 }

@@ -72,6 +72,10 @@ pub spec fn Strip.keeps_holding(self, earlier: Strip) -> Bool {
   @hold.extends(earlier.hold) and if earlier.is_holding { @is_holding }
 }
 
+internal spec fn Strip.aim(self) -> Aim? {
+  if @view is :held(aimed) { aimed } else { none }
+}
+
 pub fn Strip.new(style: Style = Style {}) -> Strip {
   claim result.is_valid() and not result.is_holding and result.style == style
 
@@ -100,6 +104,11 @@ pub fn Strip.lay_out(
   claim if succeeds and (old self).is_valid() { rules.has_tab_widths(result, @style) }
   claim if succeeds { rules.sizes_labels(result, groups, @style) }
   claim if succeeds { (old @hold).agrees_with(result) and result == @last_layout }
+
+  claim @aim() == (old self).aim()
+  claim if succeeds and @aim() is some(aimed) {
+    rules.offers_only_the_next(result, tabs, aimed.button, aimed.candidates, @style)
+  }
 
   // Outside a run, nothing that happened before can waste room or hide the active tab.
   spec is_outside_a_run = (old self).is_valid() and not old @is_holding
@@ -145,6 +154,7 @@ pub fn Strip.lay_out(
 // slides so that the next tab's button takes its place.
 pub fn Strip.hold_for_close(edit self, pointer: Int) {
   claim @is_holding and @last_layout == old @last_layout
+  claim @aim() == Aim.at(@last_layout, pointer)
 
   @view = :held(Aim.at(@last_layout, pointer))
   @pending_scroll = 0  // The click was on what was drawn.

@@ -89,3 +89,14 @@ proof fn shows_what_is_covered(drawn: Layout, places: [Placement]) {
       or any group in drawn.groups { group.label == place }
   }
 }
+
+pub proof fn next_is_the_first_closable(row: Row, drawn: Layout, ids: [TabId]) {
+  require row.is_drawn_by(drawn)
+  claim every at: Int {
+    rules.is_next(drawn, row.tabs(), at, ids, row.style) == row.is_first_closable(at, ids)
+  }
+
+  prove every at: Int {
+    rules.can_close(drawn, row.tabs(), at, row.style) == row.can_close(at)
+  }
+}
