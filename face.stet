@@ -9,7 +9,7 @@ pub data Face { icon: Span? = none, title: Span? = none, close: Span? = none }
 // As a tab narrows it loses its close button, then its title and then its icon. One that
 // `keeps_close` loses its close button last. A pinned tab has only its icon, or else its title.
 pub fn face_of(style: Style, tab: Tab, place: Placement, keeps_close: Bool) -> Face {
-  claim result.fits_in(place.visible)
+  claim result.fits_in(place.visible) and result.ends_with_button(place.frame, style)
   claim if tab.section is :pinned { result.close is none }
 
   var start = place.frame.start + style.padding, end = place.frame.end - style.padding
@@ -54,6 +54,13 @@ pub spec fn Face.fits_in(self, visible: Span) -> Bool {
     and is_before(@icon, @title)
     and is_before(@title, @close)
     and is_before(@icon, @close)
+}
+
+// A close button that shows is whole, and at the end of the frame.
+pub spec fn Face.ends_with_button(self, frame: Span, style: Style) -> Bool {
+  if @close is some(button) {
+    button.end == frame.end - style.padding and button.start == button.end - style.close_width
+  }
 }
 
 spec fn is_inside(part: Span?, visible: Span) -> Bool {

@@ -31,6 +31,8 @@ pub fn arrange(widths: [Pixels], lane: Lane) -> List<Placement> {
     every place in result { place.is_whole() }
   }
 
+  claim if lane.pile_width == 0 { are_placed_without_piles(result, widths, lane) }
+
   // Unless it's scrolled past its start, the row covers all of the lane that it reaches.
   claim if lane.scroll >= 0 {
     are_all_covered(
@@ -62,6 +64,7 @@ pub fn arrange(widths: [Pixels], lane: Lane) -> List<Placement> {
         - end_slivers[at..].sum()
         - if lane.active is some(active) and active >= at { active_width } else { 0 }
     invariant at == 0 or placements[at - 1].visible.end == max(low, min(natural, high))
+    invariant if lane.pile_width == 0 { are_placed_without_piles(placements, widths, lane) }
     invariant natural == lane.span.start - lane.scroll + widths[..at].sum()
     invariant start_slivers[..at].sum() <= widths[..at].sum() and low <= natural + lane.scroll
     invariant if lane.scroll == 0 and widths.sum() <= lane.span.end - lane.span.start {
@@ -115,6 +118,25 @@ pub spec fn is_in_order(places: [Placement]) -> Bool {
   every at in 0..places.size {
     every earlier in 0..at { places[earlier].visible.end <= places[at].visible.start }
   }
+}
+
+spec fn are_placed_without_piles(places: [Placement], widths: [Pixels], lane: Lane) -> Bool {
+  every at, place in places {
+    place.visible.start == edge_without_piles(widths, lane, at)
+      and place.visible.end == edge_without_piles(widths, lane, at + 1)
+  }
+}
+
+// With no piles, only the lane's ends and the active piece keep an edge from where it's scrolled
+// to.
+spec fn edge_without_piles(widths: [Pixels], lane: Lane, at: Int) -> Int {
+  var low = lane.span.start, high = lane.span.end
+  if lane.active is some(active) and widths.get(active) is some(width) {
+    reserved = min(width, high - low)
+    if active < at { low += reserved } else { high -= reserved }
+  }
+
+  max(low, min(lane.span.start - lane.scroll + widths[..max(0, min(at, widths.size))].sum(), high))
 }
 
 pub spec fn are_all_covered(places: [Placement], from: Int, to: Int) -> Bool {

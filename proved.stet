@@ -1,6 +1,6 @@
 // Laws about several calls, which are only here to be proved. Users can't import this file.
 import ./rules
-import ./tabstrip { Group, Hit, Pixels, Strip, Tab, TabId }
+import ./tabstrip { Group, Hit, Pixels, Span, Strip, Tab, TabId }
 
 pub data Contents { tabs: List<Tab>, groups: List<Group>, active: TabId?, width: Pixels }
 
@@ -47,6 +47,7 @@ pub fn second_click(
   edit strip: Strip,
   before: Contents,
   clicked: Size,
+  button: Span,
   x: Int,
   between: [Contents],
   now: Contents,
@@ -64,17 +65,44 @@ pub fn second_click(
     }
   }
 
-  if click(edit strip, before, x) != :close(before.tabs[clicked].id) { fail NotOnItsButton {} }
+  // And it does close the next one, if there's room for its button.
+  claim if succeeds {
+    every at, tab in now.tabs {
+      if rules.is_next(strip.last_layout, now.tabs, at, order, strip.style)
+          and rules.has_room_for_button(
+            strip.last_layout, now.tabs, now.active, now.width, at, button, strip.style,
+          ) {
+        result == :close(tab.id)
+      }
+    }
+  }
+
+  first = strip.lay_out(before.tabs, before.groups, before.active, before.width)
+  if first.tabs[clicked].face.close != button or not button.has(x) { fail NotOnItsButton {} }
   strip.hold_for_close(x)
   spec aim = strip.aim()
-  prove aim is some(aimed) and aimed.button.has(x) and aimed.candidates == order
+  prove aim is some(aimed)
+    and aimed.button == button
+    and aimed.is_sized_for(strip.style)
+    and aimed.candidates == order
   for each in between {
     invariant strip.aim() == aim
 
     _ = strip.lay_out(each.tabs, each.groups, each.active, each.width) catch _ { continue }
   }
 
-  click(edit strip, now, x)
+  found = click(edit strip, now, x)
+  prove rules.offers_only_the_next(strip.last_layout, now.tabs, button, order, strip.style)
+  prove rules.brings_the_next(
+    strip.last_layout, now.tabs, now.active, now.width, button, order, strip.style,
+  )
+  prove every box in strip.last_layout.tabs {
+    if box.face.close == button {
+      strip.last_layout.shows(:close(box.id), x) and found == :close(box.id)
+    }
+  }
+
+  found
 }
 
 pub type NotOnItsButton {}

@@ -43,7 +43,10 @@ pub fn Row.new(
 ) -> Row fails Problem {
   claim succeeds == input.is_consistent(tabs, groups, active_id)
   claim if succeeds {
-    result.tabs() == tabs and result.style == style and result.lane.end == width
+    result.tabs() == tabs
+      and result.active_id() == active_id
+      and result.style == style
+      and result.lane.end == width
   }
 
   claim if succeeds {
@@ -51,7 +54,7 @@ pub fn Row.new(
       if result.is_drawn_by(drawn) {
         rules.keeps_order(drawn, tabs, width)
           and rules.keeps_groups_together(drawn, tabs, width)
-          and rules.keeps_faces_inside(drawn, tabs)
+          and rules.keeps_faces_inside(drawn, tabs, style)
           and rules.folds_collapsed(drawn, tabs, groups, active_id)
           and rules.sizes_labels(drawn, groups, style)
           and hold.agrees_with(drawn)
@@ -200,6 +203,8 @@ pub fn Row.scroll_to_active(self, scroll: Int) -> Int {
 
 // Returns the scroll position that has the target end where it should, even if that leaves a gap.
 pub fn Row.scroll_to(self, target: Target) -> Int {
+  claim if @can_close(target.at) { @brings(target, result) }
+
   @lane.start + @offset_of(tab_piece(target.at) + 1) - target.end
 }
 
@@ -243,6 +248,12 @@ fn Row.offset_of(self, piece: Size) -> Int {
 pub fn Row.layout(self, scroll: Int, pile_width: Pixels, target: Target? = none) -> Layout {
   claim @is_drawn_by(result)
   claim if @is_within_limits(scroll) { rules.wastes_no_room(result, @lane.end) }
+  claim if target is some(aimed)
+      and pile_width == 0
+      and @brings(aimed, scroll)
+      and @has_room_for(aimed) {
+    result.tabs[aimed.at].face.close is some(button) and button.end == aimed.end - @style.padding
+  }
 
   places = @place_pieces(scroll, pile_width)
   tabs = @tab_boxes(places, target)
@@ -258,6 +269,12 @@ fn Row.place_pieces(self, scroll: Int, pile_width: Pixels) -> List<Placement> {
   claim if @is_within_limits(scroll) { pile.are_all_covered(result, 0, min(length, @lane.end)) }
   claim if @is_within_limits(scroll) and length <= @lane.end {
     every place in result { place.is_whole() }
+  }
+
+  claim every target: Target {
+    if pile_width == 0 and @brings(target, scroll) and @has_room_for(target) {
+      @uncovers_button(target, result)
+    }
   }
 
   proof length_grows(@cells, @widths, @pinned_count, @cells.size)
@@ -296,6 +313,12 @@ fn Row.arrange(
 
   pieces = List.filled_by(2 * (to - from), piece => @piece_width(label_piece(from) + piece))
   proof edge_by_pieces(self, pieces, 2 * from, pieces.size)
+  prove every count in 0..=pieces.size {
+    pieces[..count].sum() == @edge(2 * from + count) - @edge(2 * from)
+  } by {
+    edge_by_pieces(self, pieces, 2 * from, count)
+  }
+
   pile.arrange(pieces, Lane {
     span,
     active: if @active is some(at) and from <= at < to { tab_piece(at - from) } else { none },
@@ -314,6 +337,10 @@ fn Row.tab_boxes(self, places: [Placement], target: Target?) -> List<TabBox> {
 
   claim every at, box in result {
     if places[2 * at + 1].is_whole() and not box.is_folded { box.place.is_whole() }
+  }
+
+  claim if target is some(aimed) and @uncovers_button(aimed, places) {
+    result[aimed.at].face.close is some(button) and button.end == aimed.end - @style.padding
   }
 
   List.filled_by(@cells.size, at => @tab_box(at, places[tab_piece(at)], target))
@@ -409,6 +436,7 @@ spec fn Row.has_box(self, at: Int, box: TabBox) -> Bool {
     and box.id == @cells[at].tab.id
     and rules.frame_width(box.place) == @widths[at]
     and box.is_nested()
+    and box.face.ends_with_button(box.place.frame, @style)
     and (if @cells[at].tab.section is :pinned { box.face.close is none })
     and box.is_folded == @cells[at].is_folded
     and (if box.is_folded { box.place.visible.start == box.place.visible.end })
@@ -462,6 +490,39 @@ pub spec fn Row.can_close(self, at: Int) -> Bool {
     and not @cells[at].is_folded
     and @widths[at] - 2 * @style.padding >= @style.close_width
 }
+
+// Whether this scroll position has the target end where it should.
+pub spec fn Row.brings(self, target: Target, scroll: Int) -> Bool {
+  @can_close(target.at)
+    and @lane.start - scroll + @edge(2 * target.at + 2) - @edge(2 * @pinned_count) == target.end
+}
+
+pub spec fn Row.has_room_for(self, target: Target) -> Bool {
+  end = target.end - @style.padding
+  start = end - @style.close_width
+  @lane.start <= start
+    and end <= @lane.end
+    and if @active is some(active) and active >= @pinned_count {
+      if active < target.at {
+        @lane.start + @widths[active] <= start
+      } else if active > target.at {
+        end + @widths[active] <= @lane.end
+      } else {
+        @lane.start + @widths[active] <= target.end <= @lane.end
+      }
+    }
+}
+
+spec fn Row.uncovers_button(self, target: Target, places: [Placement]) -> Bool {
+  if not @can_close(target.at) or places.size != 2 * @cells.size { return false }
+
+  visible = places[2 * target.at + 1].visible
+  end = target.end - @style.padding
+  target.end - @widths[target.at] <= visible.start <= end - @style.close_width
+    and end <= visible.end <= target.end
+}
+
+pub spec fn Row.active_id(self) -> TabId? { @cells[try @active].tab.id }
 
 pub spec fn Row.tabs(self) -> [Tab] { tabs_of(@cells) }
 

@@ -29,9 +29,11 @@ pub spec fn keeps_groups_together(drawn: Layout, tabs: [Tab], width: Int) -> Boo
 }
 
 // Nothing of a tab shows outside its own place, and a pinned one has no close button.
-pub spec fn keeps_faces_inside(drawn: Layout, tabs: [Tab]) -> Bool {
+pub spec fn keeps_faces_inside(drawn: Layout, tabs: [Tab], style: Style) -> Bool {
   drawn.tabs.size == tabs.size and every at, box in drawn.tabs {
-    box.is_nested() and if tabs[at].section is :pinned { box.face.close is none }
+    box.is_nested()
+      and box.face.ends_with_button(box.place.frame, style)
+      and if tabs[at].section is :pinned { box.face.close is none }
   }
 }
 
@@ -192,6 +194,56 @@ pub spec fn offers_only_the_next(
       is_next(drawn, tabs, at, candidates, style)
     }
   }
+}
+
+// The next tab's close button is exactly where the clicked one was, if there's room for it.
+pub spec fn brings_the_next(
+  drawn: Layout,
+  tabs: [Tab],
+  active: TabId?,
+  width: Int,
+  clicked: Span,
+  candidates: [TabId],
+  style: Style,
+) -> Bool {
+  every at, box in drawn.tabs {
+    if is_next(drawn, tabs, at, candidates, style)
+        and has_room_for_button(drawn, tabs, active, width, at, clicked, style) {
+      box.face.close == clicked
+    }
+  }
+}
+
+// Whether the tab at `next` could have its button there: beside the pinned tabs and inside the
+// strip, with the active tab whole.
+pub spec fn has_room_for_button(
+  drawn: Layout,
+  tabs: [Tab],
+  active: TabId?,
+  width: Int,
+  next: Int,
+  button: Span,
+  style: Style,
+) -> Bool {
+  if drawn.tabs.size != tabs.size { return false }
+
+  pinned = tabs_length(drawn.tabs[..pinned_count(tabs)])
+  pinned <= button.start and button.end <= width and every at, tab in tabs {
+    needed = frame_width(drawn.tabs[at].place)
+    if tab.id == active and tab.section is not :pinned {
+      if at < next {
+        pinned + needed <= button.start
+      } else if at > next {
+        button.end + needed <= width
+      } else {
+        pinned + needed <= button.end + style.padding <= width
+      }
+    }
+  }
+}
+
+pub spec fn pinned_count(tabs: [Tab]) -> Int {
+  tabs.find_where(tab => tab.section is not :pinned) else tabs.size
 }
 
 pub spec fn pinned_room(tabs: [Tab], style: Style, hold: Hold) -> Int {

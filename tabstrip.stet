@@ -94,7 +94,7 @@ pub fn Strip.lay_out(
   claim if fails { identical(self, old self) }
   claim if succeeds { rules.keeps_order(result, tabs, width) }
   claim if succeeds { rules.keeps_groups_together(result, tabs, width) }
-  claim if succeeds { rules.keeps_faces_inside(result, tabs) }
+  claim if succeeds { rules.keeps_faces_inside(result, tabs, @style) }
   claim if succeeds { rules.folds_collapsed(result, tabs, groups, active) }
   claim if succeeds {
     rules.shows_active(result, tabs, active, width, @style, old @hold)
@@ -108,6 +108,10 @@ pub fn Strip.lay_out(
   claim @aim() == (old self).aim()
   claim if succeeds and @aim() is some(aimed) {
     rules.offers_only_the_next(result, tabs, aimed.button, aimed.candidates, @style)
+  }
+
+  claim if succeeds and @aim() is some(aimed) and aimed.is_sized_for(@style) {
+    rules.brings_the_next(result, tabs, active, width, aimed.button, aimed.candidates, @style)
   }
 
   // Outside a run, nothing that happened before can waste room or hide the active tab.

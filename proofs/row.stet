@@ -100,3 +100,27 @@ pub proof fn next_is_the_first_closable(row: Row, drawn: Layout, ids: [TabId]) {
     rules.can_close(drawn, row.tabs(), at, row.style) == row.can_close(at)
   }
 }
+
+pub proof fn room_in_a_layout_is_room_in_the_row(row: Row, drawn: Layout, button: Span) {
+  require row.is_drawn_by(drawn)
+  claim every target: Target {
+    if target.end == button.end + row.style.padding
+        and button.start == button.end - row.style.close_width
+        and rules.has_room_for_button(
+          drawn,
+          row.tabs(),
+          row.active_id(),
+          row.lane.end,
+          target.at,
+          button,
+          row.style,
+        ) {
+      row.has_room_for(target)
+    }
+  }
+
+  prove rules.pinned_count(row.tabs()) == row.pinned_count
+  prove labels_length(row.cells[..row.pinned_count]) == 0
+
+  length_by_boxes(row.cells, row.widths, drawn.tabs, row.pinned_count)
+}
