@@ -247,6 +247,7 @@ fn Row.offset_of(self, piece: Size) -> Int {
 
 pub fn Row.layout(self, scroll: Int, pile_width: Pixels, target: Target? = none) -> Layout {
   claim @is_drawn_by(result)
+  claim rules.shows_active_button(result, @tabs(), @active_id(), @style)
   claim if @is_within_limits(scroll) { rules.wastes_no_room(result, @lane.end) }
   claim if target is some(aimed)
       and pile_width == 0

@@ -156,6 +156,17 @@ pub spec fn shows_active(
   }
 }
 
+// If the active tab is whole and can be closed, it has its close button.
+pub spec fn shows_active_button(drawn: Layout, tabs: [Tab], active: TabId?, style: Style) -> Bool {
+  every at, box in drawn.tabs {
+    if box.id == active
+        and box.place.visible == box.place.frame
+        and can_close(drawn, tabs, at, style) {
+      box.face.close is not none
+    }
+  }
+}
+
 // Whether the tab at this position is the first of `candidates` that can be closed by its button.
 pub spec fn is_next(
   drawn: Layout,

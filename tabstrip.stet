@@ -121,6 +121,7 @@ pub fn Strip.lay_out(
   }
 
   claim if succeeds and is_outside_a_run { rules.wastes_no_room(result, width) }
+  claim if succeeds and is_outside_a_run { rules.shows_active_button(result, tabs, active, @style) }
 
   spec pinned_room = tabs.count(each => each.section is :pinned) * old @style.pinned_width
   claim if succeeds and is_outside_a_run and pinned_room + @style.min_width <= width {
