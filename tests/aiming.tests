@@ -157,3 +157,38 @@ test "a scroll that hasn't been drawn yet is dropped by a click on what was" {
   window.close(25, 200)
   expect window.draw().hit(200) == :tab(26)
 }
+
+test "a middle click beside the button doesn't slide the row" {
+  var window = Window { tabs: with_widths([100, 200, 70]), active: 0, width: 900 }
+  _ = window.draw()
+  window.close(1, each(275, 292))  // The button is between those two.
+  expect window.draw().tabs.map(box => box.place.visible) == [span(0, 100), span(100, 170)]
+}
+
+test "closing an active tab that had stopped at a pile scrolls back to it, for good" {
+  var window = Window { tabs: numbered(30), active: 10, width: 400 }
+  _ = window.draw()
+  window.strip.scroll_by(5000)
+  expect window.draw().hit(70) == :close(10)
+  window.close(10, 70)
+  expect window.draw().hit(100) == :tab(12)
+  window.strip.pointer_left()
+  expect window.draw().tab(12)?.place.visible == span(126, 162)
+}
+
+test "the piles keep their slivers during a run, whether the button arrives or misses" {
+  var window = Window { tabs: numbered(30), active: 15, width: 400 }
+  expect window.draw().hit(345) == :close(15)
+  window.close(15, 345)
+  window.width = each(400, 300)
+  visible = shown(window.draw())
+  expect visible.first_items(3) == [6, 6, 6] and visible.last_items(3) == [6, 6, 6]
+}
+
+test "another tab's button is hidden only if it overlaps the one that was clicked" {
+  var window = Window { tabs: with_widths([100]), active: 0, width: 900 }
+  expect window.click_away(80) == [0]  // Its button ended at 92.
+  width = each(115, 116)
+  window.tabs.push(Tab { id: 9, title_width: width - 60 })
+  expect (window.draw().tabs[0].face.close is none) == (width == 115)
+}

@@ -1,4 +1,4 @@
-import tabstrip { Face, Tab }
+import tabstrip { Face, Strip, Style, Tab }
 import ./helpers { laid_out, numbered, span }
 
 // The face of a tab that has a strip of this width to itself.
@@ -9,6 +9,7 @@ fn face_at(width: Int, is_active: Bool) -> Face {
 test "a tab loses its close button first, and then its title" {
   expect face_at(92, false) == Face { icon: span(8, 24), title: span(30, 62), close: span(68, 84) }
   expect face_at(91, false) == Face { icon: span(8, 24), title: span(30, 83) }
+  expect face_at(39, false) == Face { icon: span(8, 24), title: span(30, 31) }
   expect face_at(38, false) == Face { icon: span(8, 24) }
 }
 
@@ -29,6 +30,17 @@ test "a pinned tab shows its icon, or its title if it has none, and never a clos
   layout = laid_out(tabs, each(0, 1), 500)
   expect layout.tabs.map(box => box.face)
     == [Face { icon: span(10, 26) }, Face { title: span(44, 64) }]
+}
+
+test "a pinned tab's icon needs no padding" {
+  var strip = Strip.new(Style { pinned_width: 16 })
+  expect strip.lay_out(numbered(1, pinned: 1), [], 0, 500).tabs[0].face
+    == Face { icon: span(0, 16) }
+}
+
+test "a title that's partly covered is cut short" {
+  layout = laid_out([Tab { id: 0, title_width: 100, has_icon: false }], none, 20)
+  expect layout.tabs[0].face == Face { title: span(0, 12) }
 }
 
 test "an icon or a button that's partly covered isn't shown" {

@@ -47,3 +47,39 @@ test "widening the strip takes the piles apart" {
   _ = strip.lay_out(numbered(30), [], 29, 300)
   expect strip.lay_out(numbered(30), [], 29, 1116).tabs.all(box => box.place.is_whole())
 }
+
+test "scrolls between two layouts add up" {
+  var strip = Strip.new()
+  strip.scroll_by(50)
+  strip.scroll_by(-20)
+  expect strip.lay_out(numbered(30), [], none, 300).tabs[4].place.visible == span(114, 150)
+}
+
+test "with little room, the active tab's neighbors get half of it each" {
+  expect laid_out(numbered(30), 15, 120).tabs[15].place.visible == span(24, 96)
+}
+
+test "activating a pinned tab, or none, doesn't scroll" {
+  var strip = Strip.new()
+  _ = strip.lay_out(numbered(30, pinned: 1), [], 29, 300)
+  layout = strip.lay_out(numbered(30, pinned: 1), [], each(some(0), none), 300)
+  expect layout.tabs[29].place.visible == span(264, 300)
+}
+
+test "after a run of closes the view stays put, until another tab is active" {
+  var strip = Strip.new()
+  _ = strip.lay_out(numbered(30), [], 0, 400)
+  strip.scroll_by(300)
+  before = strip.lay_out(numbered(30), [], 0, 400)
+  strip.hold_for_close(200)
+  strip.pointer_left()
+  expect strip.lay_out(numbered(30), [], 0, 400) == before
+  expect strip.lay_out(numbered(30), [], 1, 400).tabs[0].place.is_whole()
+}
+
+test "a pointer that leaves without closing anything doesn't stop the view from following" {
+  var strip = Strip.new()
+  _ = strip.lay_out(numbered(30), [], 29, 400)
+  strip.pointer_left()
+  expect strip.lay_out(numbered(30), [], 29, 200).tabs[28].place.visible == span(92, 128)
+}

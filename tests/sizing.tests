@@ -1,4 +1,4 @@
-import tabstrip { Tab }
+import tabstrip { Problem, Tab }
 import ./helpers { laid_out, numbered, shown, span, widths }
 
 test "a strip may have no tabs, or no width" {
@@ -50,4 +50,13 @@ test "a list that contradicts itself is refused" {
   expect laid_out(numbered(2) + numbered(1), none, 500) fails :duplicate_tab(0)
   expect laid_out(numbered(2), 5, 500) fails :unknown_tab(5)
   expect laid_out(numbered(2, pinned: 1).reversed(), 1, 500) fails :pinned_after_unpinned(0)
+}
+
+test "a refusal says what's wrong, and with which id" {
+  expect "{Problem.duplicate_tab(1)}" == "two tabs have the id 1"
+  expect "{Problem.unknown_tab(2)}" == "the strip has no tab 2"
+  expect "{Problem.pinned_after_unpinned(3)}" == "tab 3 is pinned, but comes after a tab that isn't"
+  expect "{Problem.duplicate_group(4)}" == "two groups have the id 4"
+  expect "{Problem.unknown_group(5)}" == "a tab is in group 5, which wasn't passed in"
+  expect "{Problem.split_group(6)}" == "the tabs of group 6 aren't next to each other"
 }
