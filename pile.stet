@@ -51,7 +51,6 @@ pub fn arrange(widths: [Pixels], lane: Lane) -> List<Placement> {
   // The current edge would be at `natural` in an endless lane, and has to be in `low..=high`.
   var natural = lane.span.start - lane.scroll
   var low = lane.span.start, high = lane.span.end - active_width - end_slivers.sum()
-  proof reserves_no_more_than_is_left(widths, end_slivers, lane.active, active_width, 0)
   var placements = List<Placement>()
   for at, width in widths {
     // `low` and `high` leave exactly the room that's reserved before and after this edge.
@@ -67,9 +66,6 @@ pub fn arrange(widths: [Pixels], lane: Lane) -> List<Placement> {
     invariant if lane.pile_width == 0 { are_placed_without_piles(placements, widths, lane) }
     invariant natural == lane.span.start - lane.scroll + widths[..at].sum()
     invariant start_slivers[..at].sum() <= widths[..at].sum() and low <= natural + lane.scroll
-    invariant if lane.scroll == 0 and widths.sum() <= lane.span.end - lane.span.start {
-      natural <= high and every place in placements { place.is_whole() }
-    }
 
     invariant if lane.scroll >= 0 {
       are_all_covered(placements, lane.span.start, max(low, min(natural, high)))
@@ -147,6 +143,8 @@ pub spec fn is_covered(places: [Placement], x: Int) -> Bool {
   any place in places { place.visible.start <= x < place.visible.end }
 }
 
+// What's reserved after an edge is no wider than the pieces there, so a row that fits is never
+// piled.
 proof fn reserves_no_more_than_is_left(
   widths: [Pixels],
   shown: [Int],

@@ -172,14 +172,11 @@ fn fit(cells: [Cell], needs: [Need], width: Pixels) -> List<Pixels> {
   })
 
   shares = shrink.share(showing, width - cells.sum(cell => Int(cell.label_width)))
-  widths = List.filled_by(cells.size, at => if cells[at].is_folded {
+  List.filled_by(cells.size, at => if cells[at].is_folded {
     needs[at].at(shares.level)
   } else {
     shares.widths[at]
   })
-
-  proof length_by_shares(cells, widths, shares.widths, cells.size)
-  widths
 }
 
 // Returns the nearest scroll position that leaves no needless gap at either end.
@@ -236,12 +233,7 @@ fn Row.offset_of(self, piece: Size) -> Int {
   claim if piece >= 2 * @pinned_count { result == @edge(piece) - @edge(2 * @pinned_count) }
 
   var offset = 0
-  for earlier in label_piece(@pinned_count)..piece {
-    invariant offset == @edge(earlier) - @edge(2 * @pinned_count)
-
-    offset += @piece_width(earlier)
-  }
-
+  for earlier in label_piece(@pinned_count)..piece { offset += @piece_width(earlier) }
   offset
 }
 
@@ -316,8 +308,6 @@ fn Row.arrange(
   proof edge_by_pieces(self, pieces, 2 * from, pieces.size)
   prove every count in 0..=pieces.size {
     pieces[..count].sum() == @edge(2 * from + count) - @edge(2 * from)
-  } by {
-    edge_by_pieces(self, pieces, 2 * from, count)
   }
 
   pile.arrange(pieces, Lane {

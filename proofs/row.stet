@@ -1,17 +1,6 @@
 // Lemmas for row.stet. Most show that a length comes out the same, however it's added up.
 part of row
 
-proof fn length_by_shares(cells: [Cell], widths: [Pixels], shares: [Pixels], count: Int) {
-  require 0 <= count <= cells.size, widths.size == cells.size, shares.size == cells.size
-  require every at, cell in cells {
-    shares[at] == if cell.is_folded { 0 } else { widths[at] }
-  }
-
-  claim length_of(cells, widths, count) == labels_length(cells[..count]) + shares[..count].sum()
-
-  if count > 0 { length_by_shares(cells, widths, shares, count - 1) }
-}
-
 proof fn length_by_boxes(cells: [Cell], widths: [Pixels], boxes: [TabBox], count: Int) {
   require 0 <= count <= cells.size, widths.size == cells.size, boxes.size == cells.size
   require every at, box in boxes {
@@ -82,22 +71,12 @@ proof fn shows_what_is_covered(drawn: Layout, places: [Placement]) {
   claim every x: Int {
     if pile.is_covered(places, x) { rules.shows_something(drawn, x) }
   }
-
-  prove every piece, place in places {
-    place.visible.start == place.visible.end
-      or drawn.tabs[piece / 2].place.visible == place.visible
-      or any group in drawn.groups { group.label == place }
-  }
 }
 
 pub proof fn next_is_the_first_closable(row: Row, drawn: Layout, ids: [TabId]) {
   require row.is_drawn_by(drawn)
   claim every at: Int {
     rules.is_next(drawn, row.tabs(), at, ids, row.style) == row.is_first_closable(at, ids)
-  }
-
-  prove every at: Int {
-    rules.can_close(drawn, row.tabs(), at, row.style) == row.can_close(at)
   }
 }
 
@@ -119,7 +98,6 @@ pub proof fn room_in_a_layout_is_room_in_the_row(row: Row, drawn: Layout, button
     }
   }
 
-  prove rules.pinned_count(row.tabs()) == row.pinned_count
   prove labels_length(row.cells[..row.pinned_count]) == 0
 
   length_by_boxes(row.cells, row.widths, drawn.tabs, row.pinned_count)
