@@ -68,25 +68,53 @@ A layout of 100 tabs takes about 15 µs, one of 10,000 takes 1.5 ms, and one of 
 a second.
 
 ## What's proved
-These hold for every style and input, in each call that returns.
+These hold for every style and input, in each call that returns. The claims are on `lay_out` and in
+proved.stet, and rules.stet defines their terms.
+
+**In every layout**
 - The active tab is fully visible whenever the strip can hold it beside the pinned tabs. That means
   at `min_width`, or during a run of closes at its held width. A pinned active tab only has to fit
   the strip.
-- Every tab comes back in the order given, with its visible part inside the strip and overlapping no
-  other tab's.
-- A list is refused for exactly the reasons above. So no other tab ever comes between those of a
-  group.
-- From `hold_for_close` until `pointer_left`, no tab changes width, whatever is called in between
-  (proved.stet).
+- Every tab comes back in the order given. Its visible part is inside its frame and the strip, and
+  overlaps no other tab or label.
+- Each group that has a tab is one stretch of the strip, with its label and then its tabs. No other
+  tab or label shows there.
+- A tab is folded exactly when its group is collapsed and it isn't active, and then none of it shows.
+- A pinned tab is `pinned_width` wide, and any other is from `min_width` to `max_width`. A held tab
+  has one of those widths, but may have been pinned or unpinned since. A label has the width given
+  and its padding, up to `max_width`.
+- An icon, title or close button that shows is inside the visible part of its tab, and they don't
+  overlap. A pinned tab has no close button.
+- `hit` finds exactly the label, button or tab that shows at that pixel, or none if nothing does.
+- A list is refused for exactly the reasons above, and that changes nothing.
+
+**Outside a run of closes**
+- If the row fits the strip, every label and every tab that isn't folded is fully visible. Fitting
+  or not, it starts at 0 and leaves no gap, up to its own end or the strip's.
+- It fails to fit only when its unpinned tabs are down to `min_width`, or for the active one,
+  `active_min_width`. With room to spare, none of them is shrunk. Folded tabs aren't counted.
+- An unpinned active tab that's fully visible has its close button.
+
+**During a run of closes**
+- From `hold_for_close` until `pointer_left`, no tab changes width, whatever is called in between.
+- After a click on a close button, the next tab's button is in the same place, if there's room.
+  There isn't if the active tab needs it, or the place is now under pinned tabs or past the strip's
+  end. NOTES.md says which tab is next.
+- Even then, no other tab's button is in that place, so a second click can't close the wrong tab.
+  One that would be there is hidden. This rule and the last hold through any number of layouts, until
+  the next `hold_for_close`, `scroll_by` or `pointer_left`.
 
 ## What's only tested
-The tests check these by example, and on every frame of random sessions in random styles.
-- The next close button arrives under the pointer, unless the active tab needs that room.
-- Labels overlap nothing, and collapsed groups hide their tabs.
-- Icons, titles and buttons are inside the visible part of their tab, and a click on a close button
-  finds that tab.
-- Outside a run of closes, tabs pile up only once they're at their narrowest.
+These are checked on every frame of random sessions in random styles, along with most of the above:
+- During a run of closes, the only gap in the row is before the first unpinned tab.
 
-Scrolling, and the order in which a tab loses its parts, are tested by example. Indexes and
-arithmetic are checked at run time where they aren't proved. NOTES.md has the choices made where the
-spec is silent.
+These are tested by example:
+- Where the view scrolls to, and which tabs have slivers in a pile.
+- Whether a tab shows its icon and title, and whether it shows a close button if it's neither active
+  nor next. During a run, that goes for the active tab's button too.
+- That the widest tabs shrink first, which is also compared with a slow model.
+- That a group's `extent` stops at its last tab.
+
+It isn't proved that a call never panics. Indexes and arithmetic are checked at run time where they
+aren't proved, and tested at the largest measurements. NOTES.md has the choices made where the spec
+is silent.
