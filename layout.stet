@@ -7,7 +7,11 @@ import ./tab { GroupId, Section, TabId }
 // has a width, but none of it is visible.
 pub data TabBox { id: TabId, place: Placement, face: Face, is_folded: Bool }
 
-pub fn TabBox.width(self) -> Int { @place.frame.width() }
+pub fn TabBox.width(self) -> Int {
+  claim result == @place.frame.end - @place.frame.start
+
+  @place.frame.width()
+}
 
 // `extent` covers what's visible of the label and the group's tabs, as an underline would.
 pub data GroupBox { id: GroupId, label: Placement, extent: Span }
