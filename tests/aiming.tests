@@ -116,6 +116,15 @@ test "a tab that opens in place of the last one isn't closed by a second click" 
   expect window.draw().hit(145) == :tab(9)
 }
 
+test "nor is one that opens with the id of the tab that was closed" {
+  var window = Window { tabs: numbered(3), active: 0, width: 900 }
+  _ = window.draw()
+  window.close(1, 305)
+  _ = window.draw()
+  window.tabs.push(Tab { id: 1, title_width: 100 })
+  expect window.draw().hit(305) == :close(2)
+}
+
 test "a pile's slivers make way for the button" {
   var window = Window { tabs: with_widths([60, 100, 100, 100, 100]), active: none, width: 900 }
   window.tabs[0].has_icon = false  // It's now 38 wide, with its button at 14.

@@ -32,6 +32,14 @@ test "a tab that opens during a run gets the room that's left, and is then held 
   expect widths(strip.lay_out(tabs[2..], [], 9, 520)) == [100, 100, 120]
 }
 
+test "a tab that opens with a closed tab's id doesn't get its width" {
+  var strip = holding()
+  _ = strip.lay_out(numbered(4), [], 0, 500)
+  tabs = [Tab { id: 4, title_width: 100, section: :pinned }] + numbered(4)
+  layout = strip.lay_out(tabs, [], 0, 150)
+  expect widths(layout) == [36, 100, 100, 100, 100] and layout.tabs[1].place.is_whole()
+}
+
 test "a folded tab that becomes active during a run has the width of the others" {
   var strip = Strip.new(), tabs = numbered(4)
   tabs[2].section = :group(1)
