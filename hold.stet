@@ -45,3 +45,11 @@ pub spec fn Hold.agrees_with(self, layout: Layout) -> Bool {
 pub spec fn Hold.has_all_of(self, layout: Layout) -> Bool {
   @agrees_with(layout) and every box in layout.tabs { @width_of(box.id) is not none }
 }
+
+pub spec fn Hold.has_only_tabs_of(self, layout: Layout) -> Bool {
+  every id: TabId {
+    if @width_of(id) is not none {
+      any box in layout.tabs { box.id == id }
+    }
+  }
+}

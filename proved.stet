@@ -1,8 +1,14 @@
 // Laws about several calls, which are only here to be proved. Users can't import this file.
 import ./rules
+import ./tab as input
 import ./tabstrip { Group, Hit, Pixels, Span, Strip, Tab, TabId }
 
 pub data Contents { tabs: List<Tab>, groups: List<Group>, active: TabId?, width: Pixels }
+
+// Whether this is a list that a strip accepts, and the tab isn't in it.
+spec fn Contents.closes(self, id: TabId) -> Bool {
+  input.is_consistent(@tabs, @groups, @active) and not rules.is_open(id, @tabs)
+}
 
 // A click finds exactly what's drawn under it. So no pixel belongs to two things.
 pub fn click(edit strip: Strip, now: Contents, x: Int) -> Hit? {
@@ -63,6 +69,11 @@ pub fn second_click(
     any at, tab in now.tabs {
       tab.id == id and rules.is_next(strip.last_layout, now.tabs, at, order, strip.style)
     }
+  }
+
+  // It never closes a tab that has opened since the first click, whatever id that was given.
+  claim if succeeds and result is some(:close(id)) {
+    rules.is_open(id, before.tabs) and every each in between { not each.closes(id) }
   }
 
   // And it does close the next one, if there's room for its button.

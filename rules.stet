@@ -167,6 +167,10 @@ pub spec fn shows_active_button(drawn: Layout, tabs: [Tab], active: TabId?, styl
   }
 }
 
+pub spec fn is_open(id: TabId, tabs: [Tab]) -> Bool {
+  any tab in tabs { tab.id == id }
+}
+
 // Whether the tab at this position is the first of `candidates` that can be closed by its button.
 pub spec fn is_next(
   drawn: Layout,

@@ -62,7 +62,7 @@ pub spec fn Strip.is_valid(self) -> Bool {
       if @hold.width_of(id) is some(held) { rules.is_tab_width(held, @style) }
     })
     and if @is_holding {
-      @hold.has_all_of(@last_layout)
+      @hold.has_all_of(@last_layout) and @hold.has_only_tabs_of(@last_layout)
     } else {
       @hold.is_empty() and @view is not :held(_)
     }

@@ -12,14 +12,15 @@ data Session {
   width: Int = 0,
   next_id: Int = 0,
   layout: Layout = Layout { tabs: [], groups: [] },
-  // The widths that have been seen since a run of closes began.
+  // The widths that the open tabs have had since a run of closes began.
   held: Map<TabId, Int>? = none,
   // The latest close, if it was on a button and the strip hasn't been scrolled or left since.
   click: Click? = none,
 }
 
-// `ids` are the tabs that were drawn at the time, and `at` is the one that was clicked.
-data Click { button: Span, ids: List<TabId>, at: Size }
+// `ids` are the tabs that were drawn at the time, and `at` is the one that was clicked. Those in
+// `closed` have been missing from a frame since.
+data Click { button: Span, ids: List<TabId>, at: Size, closed: Set<TabId> = Set() }
 
 test "the rules hold throughout a session" (seed: u32) {
   var session = Session.new(seed)
@@ -106,15 +107,20 @@ fn Session.open(edit self) {
   }
 
   section = if after == Section.pinned { Section.pinned } else { choices[@rng.below(choices.size)] }
-  @tabs.insert(at, Tab {
-    id: @next_id,
-    title_width: @rng.below(25),
-    section,
-    has_icon: @rng.below(4) > 0,
-  })
+  id = @free_id()
+  @tabs.insert(at, Tab { id, title_width: @rng.below(25), section, has_icon: @rng.below(4) > 0 })
 
-  if @rng.below(2) == 0 { @active = @next_id }
+  if @rng.below(2) == 0 { @active = id }
+}
+
+// Half of the time it's one that a closed tab had, if there is one that's no longer drawn.
+fn Session.free_id(edit self) -> TabId {
+  used_before = List.filled_by(@next_id, id => id)
+  free = used_before.filter(id => @layout.tab(id) is none and not @tabs.any(tab => tab.id == id))
+  if @rng.below(2) == 0 and @rng.choice(free) is some(id) { return id }
+
   @next_id += 1
+  @next_id - 1
 }
 
 // Each takes the other's place and section.
@@ -171,7 +177,9 @@ fn Session.click_a_button(edit self) {
 fn Session.draw(edit self) {
   @layout = @strip.lay_out(@tabs, @groups, @active, @width)
   expect @layout.tabs.map(box => box.id) == @tabs.map(tab => tab.id)
+  @forget_closed_tabs()
   @check_order()
+  @check_widths()
   @check_faces()
   @check_hits()
   @check_active()
@@ -182,6 +190,29 @@ fn Session.draw(edit self) {
     }
   } else {
     @check_crowding()
+  }
+}
+
+fn Session.forget_closed_tabs(edit self) {
+  open = Set.of(@tabs.map(tab => tab.id))
+  if edit @held is some(held) { held.retain((id, _) => open.has(id)) }
+  if edit @click is some(click) {
+    click.closed.extend(click.ids.filter(id => not open.has(id)))
+  }
+}
+
+fn Session.is_held(self, id: TabId) -> Bool { @held is some(held) and held.has(id) }
+
+fn Session.check_widths(self) {
+  style = @strip.style
+  for at, box in @layout.tabs {
+    if @is_held(box.id) { continue }
+
+    if @tabs[at].section is :pinned {
+      expect box.width() == style.pinned_width
+    } else {
+      expect style.min_width <= box.width() <= style.max_width
+    }
   }
 }
 
@@ -261,7 +292,7 @@ fn Session.check_active(self) {
   needed = if at < @pinned_count() {
     box.width()
   } else {
-    @pinned_width() + if @held is none { @strip.style.min_width } else { box.width() }
+    @pinned_width() + if @is_held(box.id) { box.width() } else { @strip.style.min_width }
   }
 
   if needed <= @width { expect box.place.is_whole() }
@@ -302,17 +333,19 @@ fn Session.check_next_button(self, click: Click) {
 
 fn Session.next_to_close(self, click: Click) -> Size? {
   for at in click.at..click.ids.size {
-    if @find_closable(click.ids[at]) is some(found) { return found }
+    if @find_closable(click, click.ids[at]) is some(found) { return found }
   }
 
   for at in reverse 0..click.at {
-    if @find_closable(click.ids[at]) is some(found) { return found }
+    if @find_closable(click, click.ids[at]) is some(found) { return found }
   }
 
   none
 }
 
-fn Session.find_closable(self, id: TabId) -> Size? {
+fn Session.find_closable(self, click: Click, id: TabId) -> Size? {
+  if click.closed.has(id) { return none }
+
   at = try @tabs.find_where(tab => tab.id == id and tab.section is not :pinned)
   box = @layout.tabs[at]
   is_too_narrow = box.width() - 2 * @strip.style.padding < @strip.style.close_width
