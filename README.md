@@ -61,6 +61,9 @@ way, and an `extent` to underline. For a right-to-left strip, mirror every x.
 browser, give them all the same `title_width`. A length out of range is a panic, and so is a style
 whose `min_width` can't hold a close button or exceeds its `max_width`.
 
+**A tab's id** may be used again once a layout has gone without it. The tab that has it then is a new
+one.
+
 **`lay_out` fails** with a `Problem`, and changes nothing, if an id is repeated or unknown, a pinned
 tab follows an unpinned one, or a group's tabs aren't next to each other.
 
@@ -96,7 +99,10 @@ proved.stet, and rules.stet defines their terms.
 - An unpinned active tab that's fully visible has its close button.
 
 **During a run of closes**
-- From `hold_for_close` until `pointer_left`, no tab changes width, whatever is called in between.
+- From `hold_for_close` until `pointer_left`, no tab that stays open changes width, whatever is
+  called in between.
+- A tab that opens is sized as a new one, and a second click can't close it, even if it has the id
+  of one that has closed.
 - After a click on a close button, the next tab's button is in the same place, if there's room.
   There isn't if the active tab needs it, or the place is now under pinned tabs or past the strip's
   end. NOTES.md says which tab is next.

@@ -6,7 +6,7 @@ import ./row { Row, Target, next_is_the_first_closable, room_in_a_layout_is_room
 import ./rules
 import ./span { Span }
 import ./style { Style }
-import ./tab { TabId }
+import ./tab { Tab, TabId }
 
 pub type Aim {
   pub readonly button: Span,
@@ -23,6 +23,15 @@ pub fn Aim.at(layout: Layout, pointer: Int) -> Aim? {
 
   ids = layout.tabs.map(box => box.id)
   Aim { button, candidates: ids[clicked..] + ids[..clicked].reversed() }
+}
+
+// A tab that opens later with the id of one that has closed isn't a candidate.
+pub fn Aim.forget_closed(edit self, tabs: [Tab]) {
+  claim @button == old @button and @candidates == rules.still_open(old @candidates, tabs)
+
+  open = Set.of(tabs.map(tab => tab.id))
+  proof filter_same(@candidates, id => open.has(id), id => rules.is_open(id, tabs))
+  @candidates.retain(id => open.has(id))
 }
 
 pub data Landing { layout: Layout, scroll: Int }

@@ -9,31 +9,17 @@ pub fn Hold.new() -> Hold { Hold { widths: Map() } }
 
 pub fn Hold.width_of(self, id: TabId) -> Pixels? { try @widths.get(id) }
 
-// Holds each tab that isn't held yet at the width that it has in this layout.
-pub fn Hold.add(edit self, layout: Layout) {
-  claim @extends(old self)
-  claim if layout.has_distinct_ids() and (old self).agrees_with(layout) { @has_all_of(layout) }
-  claim every id: TabId {
-    if @width_of(id) is some(held) and (old self).width_of(id) != held {
-      any box in layout.tabs { box.place.frame.end - box.place.frame.start == held }
-    }
-  }
+// Holds each tab in this layout at the width that it has there.
+pub fn Hold.of(layout: Layout) -> Hold {
+  claim if layout.has_distinct_ids() { result.has_all_of(layout) }
+  claim result.has_only_tabs_of(layout)
 
-  for box in layout.tabs {
-    invariant if layout.has_distinct_ids() and (old self).agrees_with(layout) {
-      @agrees_with(layout)
-    }
-
-    if not @widths.has(box.id) { @widths[box.id] = box.width() }
-  }
+  var widths = Map<TabId, Pixels>()
+  for box in layout.tabs { widths[box.id] = box.width() }
+  Hold { widths }
 }
 
 pub spec fn Hold.is_empty(self) -> Bool { @widths.size == 0 }
-
-// Whatever was held earlier is still held at the same width.
-pub spec fn Hold.extends(self, earlier: Hold) -> Bool {
-  every id, width in earlier.widths { @width_of(id) == width }
-}
 
 // Each tab in the layout that's held has its held width.
 pub spec fn Hold.agrees_with(self, layout: Layout) -> Bool {

@@ -5,10 +5,9 @@ import ./tabstrip { Group, Hit, Pixels, Span, Strip, Tab, TabId }
 
 pub data Contents { tabs: List<Tab>, groups: List<Group>, active: TabId?, width: Pixels }
 
-// Whether this is a list that a strip accepts, and the tab isn't in it.
-spec fn Contents.closes(self, id: TabId) -> Bool {
-  input.is_consistent(@tabs, @groups, @active) and not rules.is_open(id, @tabs)
-}
+spec fn Contents.is_accepted(self) -> Bool { input.is_consistent(@tabs, @groups, @active) }
+
+spec fn Contents.closes(self, id: TabId) -> Bool { @is_accepted() and not rules.is_open(id, @tabs) }
 
 // A click finds exactly what's drawn under it. So no pixel belongs to two things.
 pub fn click(edit strip: Strip, now: Contents, x: Int) -> Hit? {
@@ -22,20 +21,28 @@ pub fn click(edit strip: Strip, now: Contents, x: Int) -> Hit? {
 // Everything that a caller can do, apart from saying that the pointer has left.
 pub type Call = lay_out(Contents) | hold_for_close(Int) | scroll_by(Int)
 
-// Once a close begins, no tab changes width, whatever calls follow. The run may be under way
-// already, so this covers tabs that were opened during it too.
+spec fn stays_open(id: TabId, calls: [Call]) -> Bool {
+  every call in calls { not (call is :lay_out(now) and now.closes(id)) }
+}
+
+// Once a close begins, no tab that stays open changes width, whatever calls follow. The run may be
+// under way already, so this covers tabs that were opened during it too.
 pub fn run_of_closes(edit strip: Strip, pointer: Int, calls: [Call]) {
   proved require strip.is_valid()
   claim every before in (old strip).last_layout.tabs {
     every after in strip.last_layout.tabs {
-      if after.id == before.id { after.width() == before.width() }
+      if after.id == before.id and stays_open(before.id, calls) { after.width() == before.width() }
     }
   }
 
   strip.hold_for_close(pointer)
-  spec at_start = strip
-  for call in calls {
-    invariant strip.is_valid() and strip.keeps_holding(at_start)
+  for at, call in calls {
+    invariant strip.is_valid() and strip.is_holding
+    invariant every before in (old strip).last_layout.tabs {
+      if stays_open(before.id, calls[..at]) {
+        strip.held_width(before.id) == rules.frame_width(before.place)
+      }
+    }
 
     match call {
       :lay_out(now) => _ = strip.lay_out(now.tabs, now.groups, now.active, now.width) catch _ {
@@ -45,6 +52,17 @@ pub fn run_of_closes(edit strip: Strip, pointer: Int, calls: [Call]) {
       :scroll_by(distance) => strip.scroll_by(distance)
     }
   }
+}
+
+// Those of `ids` that none of these layouts has closed.
+spec fn survivors(ids: [TabId], layouts: [Contents]) -> [TabId] {
+  claim every id in result {
+    ids.has(id) and every each in layouts { not each.closes(id) }
+  }
+
+  last = layouts.last() else return ids
+  earlier = survivors(ids, layouts[..layouts.size - 1])
+  if last.is_accepted() { rules.still_open(earlier, last.tabs) } else { earlier }
 }
 
 // The pointer clicks a close button at `x`, and stays there while the caller lays out whatever it
@@ -62,7 +80,8 @@ pub fn second_click(
 
   // The next tab is the clicked one if it's still there, or else one after it, or else one before.
   spec ids = before.tabs.map(tab => tab.id)
-  spec order = ids[clicked..] + ids[..clicked].reversed()
+  spec at_click = ids[clicked..] + ids[..clicked].reversed()
+  spec order = survivors(at_click, between)
 
   // That closes no tab but the next one.
   claim if succeeds and result is some(:close(id)) {
@@ -91,13 +110,11 @@ pub fn second_click(
   first = strip.lay_out(before.tabs, before.groups, before.active, before.width)
   if first.tabs[clicked].face.close != button or not button.has(x) { fail NotOnItsButton {} }
   strip.hold_for_close(x)
-  spec aim = strip.aim()
-  prove aim is some(aimed)
-    and aimed.button == button
-    and aimed.is_sized_for(strip.style)
-    and aimed.candidates == order
-  for each in between {
-    invariant strip.aim() == aim
+  for at, each in between {
+    invariant strip.aim() is some(aimed)
+      and aimed.button == button
+      and aimed.is_sized_for(strip.style)
+      and aimed.candidates == survivors(at_click, between[..at])
 
     _ = strip.lay_out(each.tabs, each.groups, each.active, each.width) catch _ { continue }
   }

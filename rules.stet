@@ -171,6 +171,8 @@ pub spec fn is_open(id: TabId, tabs: [Tab]) -> Bool {
   any tab in tabs { tab.id == id }
 }
 
+pub spec fn still_open(ids: [TabId], tabs: [Tab]) -> [TabId] { ids.filter(id => is_open(id, tabs)) }
+
 // Whether the tab at this position is the first of `candidates` that can be closed by its button.
 pub spec fn is_next(
   drawn: Layout,

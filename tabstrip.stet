@@ -58,9 +58,6 @@ pub type Strip {
 pub spec fn Strip.is_valid(self) -> Bool {
   @last_layout.has_distinct_ids()
     and rules.has_tab_widths(@last_layout, @style)
-    and (every id: TabId {
-      if @hold.width_of(id) is some(held) { rules.is_tab_width(held, @style) }
-    })
     and if @is_holding {
       @hold.has_all_of(@last_layout) and @hold.has_only_tabs_of(@last_layout)
     } else {
@@ -69,8 +66,12 @@ pub spec fn Strip.is_valid(self) -> Bool {
 }
 
 pub spec fn Strip.keeps_holding(self, earlier: Strip) -> Bool {
-  @hold.extends(earlier.hold) and if earlier.is_holding { @is_holding }
+  if earlier.is_valid() and earlier.is_holding {
+    @is_holding and earlier.hold.agrees_with(@last_layout)
+  }
 }
+
+internal spec fn Strip.held_width(self, id: TabId) -> Pixels? { @hold.width_of(id) }
 
 internal spec fn Strip.aim(self) -> Aim? {
   if @view is :held(aimed) { aimed } else { none }
@@ -105,12 +106,19 @@ pub fn Strip.lay_out(
   claim if succeeds { rules.sizes_labels(result, groups, @style) }
   claim if succeeds { (old @hold).agrees_with(result) and result == @last_layout }
 
-  claim @aim() == (old self).aim()
-  claim if succeeds and @aim() is some(aimed) {
+  spec old_aim = (old self).aim()
+  claim if succeeds and old_aim is some(aimed) {
+    @aim() is some(kept)
+      and kept.button == aimed.button
+      and kept.candidates == rules.still_open(aimed.candidates, tabs)
+  }
+
+  claim if old_aim is none { @aim() is none }
+  claim if succeeds and old_aim is some(aimed) {
     rules.offers_only_the_next(result, tabs, aimed.button, aimed.candidates, @style)
   }
 
-  claim if succeeds and @aim() is some(aimed) and aimed.is_sized_for(@style) {
+  claim if succeeds and old_aim is some(aimed) and aimed.is_sized_for(@style) {
     rules.brings_the_next(result, tabs, active, width, aimed.button, aimed.candidates, @style)
   }
 
@@ -150,7 +158,8 @@ pub fn Strip.lay_out(
     @last_layout = sized.layout(@scroll, @style.pile_width)
   }
 
-  if @is_holding { @hold.add(@last_layout) }
+  if @is_holding { @hold = Hold.of(@last_layout) }
+  if edit @view is :held(some(aimed)) { aimed.forget_closed(tabs) }
   @last_layout
 }
 
@@ -164,7 +173,7 @@ pub fn Strip.hold_for_close(edit self, pointer: Int) {
   @view = :held(Aim.at(@last_layout, pointer))
   @pending_scroll = 0  // The click was on what was drawn.
   @is_holding = true
-  @hold.add(@last_layout)
+  @hold = Hold.of(@last_layout)
 }
 
 // Ends a run of closes, so that the next `lay_out` sizes the tabs afresh.
