@@ -94,6 +94,23 @@ test "but if it's active it stays whole, and the button misses the pointer" {
   expect shown(window.draw()) == [200, 100]
 }
 
+test "if the active tab leaves no room in exactly that place, the button still reaches the pointer" {
+  var window = Window { tabs: with_widths([200, 100, 202]), active: 0, width: 900 }
+
+  // The first button is from 176 to 192, and the last can't start before 178.
+  pointer = each(177, 178, 191)
+  expected: List<TabId> = if pointer == 177 { [0, 1] } else { [0, 1, 2] }
+  expect window.click_away(pointer) == expected
+}
+
+test "so it does if the strip has narrowed past the end of the button, but not past the pointer" {
+  var window = Window { tabs: with_widths([100, 100, 70]), active: none, width: 900 }
+  _ = window.draw()
+  window.close(1, 180)
+  window.width = 185
+  expect window.draw().tabs[1].face.close == span(169, 185)
+}
+
 test "when the next button misses the pointer, no other tab's takes its place" {
   titles = [170, 40, 180, 170]
   tabs = List.filled_by(4, at => Tab { id: at + 1, title_width: titles[at] })
