@@ -95,12 +95,12 @@ pub fn second_click(
     rules.is_open(id, before.tabs) and every each in between { not each.closes(id) }
   }
 
-  // And it does close the next one, if there's room for its button.
+  // And it does close the next one, if there's room for its button anywhere under the pointer.
   claim if succeeds {
     every at, tab in now.tabs {
       if rules.is_next(strip.last_layout, now.tabs, at, order, strip.style)
-          and rules.has_room_for_button(
-            strip.last_layout, now.tabs, now.active, now.width, at, button, strip.style,
+          and rules.has_room_under(
+            strip.last_layout, now.tabs, now.active, now.width, at, x, strip.style,
           ) {
         result == :close(tab.id)
       }

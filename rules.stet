@@ -231,6 +231,23 @@ pub spec fn brings_the_next(
   }
 }
 
+// Whether the tab at `next` could have some part of its button under the pointer.
+pub spec fn has_room_under(
+  drawn: Layout,
+  tabs: [Tab],
+  active: TabId?,
+  width: Int,
+  next: Int,
+  pointer: Int,
+  style: Style,
+) -> Bool {
+  any button: Span {
+    button.start == button.end - style.close_width
+      and button.start <= pointer < button.end
+      and has_room_for_button(drawn, tabs, active, width, next, button, style)
+  }
+}
+
 // Whether the tab at `next` could have its button there: beside the pinned tabs and inside the
 // strip, with the active tab whole.
 pub spec fn has_room_for_button(

@@ -20,7 +20,7 @@ data Session {
 
 // `ids` are the tabs that were drawn at the time, and `at` is the one that was clicked. Those in
 // `closed` have been missing from a frame since.
-data Click { button: Span, ids: List<TabId>, at: Size, closed: Set<TabId> = Set() }
+data Click { pointer: Int, button: Span, ids: List<TabId>, at: Size, closed: Set<TabId> = Set() }
 
 test "the rules hold throughout a session" (seed: u32) {
   var session = Session.new(seed)
@@ -145,7 +145,7 @@ fn Session.close(edit self, drawn_at: Size, pointer: Int) {
   if @held is none { @held = Map.of(@layout.tabs, box => (box.id, box.width())) }
   clicked = @layout.tabs[drawn_at]
   @click = if clicked.face.close is some(button) and button.start <= pointer < button.end {
-    Click { button, ids: @layout.tabs.map(box => box.id), at: drawn_at }
+    Click { pointer, button, ids: @layout.tabs.map(box => box.id), at: drawn_at }
   } else {
     none
   }
@@ -315,8 +315,8 @@ fn Session.check_crowding(self) {
 
 fn labels_width(layout: Layout) -> Int { layout.groups.sum(group => group.label.frame.width()) }
 
-// The next tab's button is where the clicked one was, unless the active tab has no other room. No
-// other tab's button is ever there.
+// The next tab's button is where the clicked one was, or else under the pointer, if there's room.
+// No other tab's button is ever there.
 fn Session.check_next_button(self, click: Click) {
   button = click.button
   next = @next_to_close(click)
@@ -324,11 +324,18 @@ fn Session.check_next_button(self, click: Click) {
     if @layout.hit(x) is some(:close(id)) { expect next is some(at) and id == @tabs[at].id }
   }
 
-  // Since the click, the strip may have narrowed or more tabs may have been pinned.
-  if button.start < @pinned_width() or button.end > @width { return }
-  if next is some(at) and not @active_needs_room(at, button) {
-    expect @layout.tabs[at].face.close == button
+  at = next else return
+  if @has_room(at, button) { expect @layout.tabs[at].face.close == button }
+  for end in click.pointer + 1..=click.pointer + button.width() {
+    if @has_room(at, Span { start: end - button.width(), end }) {
+      expect @layout.hit(click.pointer) == :close(@tabs[at].id)
+    }
   }
+}
+
+// Since the click, the strip may have narrowed or more tabs may have been pinned.
+fn Session.has_room(self, next: Size, button: Span) -> Bool {
+  @pinned_width() <= button.start and button.end <= @width and not @active_needs_room(next, button)
 }
 
 fn Session.next_to_close(self, click: Click) -> Size? {
