@@ -6,8 +6,10 @@
   during a run, "can hold it" means at its held width. Otherwise it means at `min_width`.
 - **What if holding widths isn't enough to bring the next close button to the pointer?** Titles
   differ, so tabs do. The row slides to make up the difference, but never at the active tab's
-  expense. If the active tab needs that room, the button misses the pointer. It also
-  has to miss if the strip has since narrowed past that spot, or newly pinned tabs cover it.
+  expense. If the active tab needs that room, the button misses the pointer. That's common: it
+  happens when you close the first tab, and the next is a good deal wider and becomes active. The
+  alternative is to let the start of the active tab be covered until the pointer leaves. The button
+  also has to miss if the strip has since narrowed past the pointer, or newly pinned tabs cover it.
 - **What if the button misses, and another tab's lies under the pointer?** One more click would
   close the wrong tab, so that button is hidden, even if it's the active tab's. It comes back when
   the pointer leaves, the strip is scrolled, or a tab is closed somewhere else.
@@ -40,6 +42,8 @@
 - An active tab that's scrolled away stops at the pile. Clicking its close button scrolls back to it.
 - The next tab to close is the one after, or at the end of the row the one before. Folded and pinned
   tabs are skipped, and so is one that has opened since the click or is held too narrow for a button.
+- The next button goes exactly where the last one was, or else as near as there's room for, if that's
+  still under the pointer.
 - Sliding the row to the pointer may leave a gap before the first unpinned tab, until the run ends.
 - A close that isn't on a button, such as a middle click, holds the widths and doesn't slide the row.
 - Held widths survive a new title, pinning and resizing. A tab that opens during a run gets the room

@@ -103,12 +103,13 @@ proved.stet, and rules.stet defines their terms.
   called in between.
 - A tab that opens is sized as a new one, and a second click can't close it, even if it has the id
   of one that has closed.
-- After a click on a close button, the next tab's button is in the same place, if there's room.
-  There isn't if the active tab needs it, or the place is now under pinned tabs or past the strip's
-  end. NOTES.md says which tab is next.
-- Even then, no other tab's button is in that place, so a second click can't close the wrong tab.
-  One that would be there is hidden. This rule and the last hold through any number of layouts, until
-  the next `hold_for_close`, `scroll_by` or `pointer_left`.
+- After a click on a close button, the next tab's button is in the same place if there's room, and
+  otherwise elsewhere under the pointer if there's room for that. A place has no room if the active
+  tab needs it, or it's now under pinned tabs or past the strip's end. NOTES.md says which tab is
+  next.
+- No other tab's button is ever where the clicked one was, so a second click can't close the wrong
+  tab. One that would be there is hidden. This rule and the last hold through any number of layouts,
+  until the next `hold_for_close`, `scroll_by` or `pointer_left`.
 
 ## What's only tested
 These are checked on every frame of random sessions in random styles, along with most of the above:

@@ -9,6 +9,7 @@ import ./style { Style }
 import ./tab { Tab, TabId }
 
 pub type Aim {
+  pub readonly pointer: Int,
   pub readonly button: Span,
   // The tabs that might take the place, best first. The clicked one leads, since the caller may
   // not remove it at once, or at all.
@@ -22,12 +23,13 @@ pub fn Aim.at(layout: Layout, pointer: Int) -> Aim? {
   if not button.has(pointer) { return none }
 
   ids = layout.tabs.map(box => box.id)
-  Aim { button, candidates: ids[clicked..] + ids[..clicked].reversed() }
+  Aim { pointer, button, candidates: ids[clicked..] + ids[..clicked].reversed() }
 }
 
 // A tab that opens later with the id of one that has closed isn't a candidate.
 pub fn Aim.forget_closed(edit self, tabs: [Tab]) {
-  claim @button == old @button and @candidates == rules.still_open(old @candidates, tabs)
+  claim @pointer == old @pointer and @button == old @button
+  claim @candidates == rules.still_open(old @candidates, tabs)
 
   open = Set.of(tabs.map(tab => tab.id))
   proof filter_same(@candidates, id => open.has(id), id => rules.is_open(id, tabs))
@@ -37,7 +39,7 @@ pub fn Aim.forget_closed(edit self, tabs: [Tab]) {
 pub data Landing { layout: Layout, scroll: Int }
 
 // Slides the row to bring the next tab's button to the pointer. If that can't be done, the row
-// stays at `scroll`, and any other tab's button that lies there is hidden, or one more click would
+// stays at `scroll`. Any other tab's button that lies there is hidden, or one more click would
 // close the wrong tab.
 pub fn Aim.land(self, row: Row, scroll: Int) -> Landing {
   claim row.is_drawn_by(result.layout)
@@ -45,29 +47,27 @@ pub fn Aim.land(self, row: Row, scroll: Int) -> Landing {
     next_is_the_first_closable(row, result.layout, @candidates)
   }
 
-  claim if @is_sized_for(row.style) {
+  claim if @is_on_a_button(row.style) {
     rules.brings_the_next(
       result.layout,
       row.tabs(),
       row.active_id(),
       row.lane.end,
       @button,
+      @pointer,
       @candidates,
       row.style,
     )
   } by {
-    room_in_a_layout_is_room_in_the_row(row, result.layout, @button)
+    next_is_the_first_closable(row, result.layout, @candidates)
+    room_in_a_layout_is_room_in_the_row(row, result.layout)
   }
 
   next = row.first_closable(@candidates)
-  if next is some(at) {
-    target = Target { at, end: @button.end + row.style.padding }
-    if @slide_to(row, target) is some(landing) { return landing }
-  }
-
-  var layout = row.layout(scroll, row.style.pile_width)
-  @hide_other_buttons(edit layout.tabs, next)
-  Landing { layout, scroll }
+  slid = if next is some(at) { @slide_to(row, at) } else { none }
+  var landing = slid else Landing { layout: row.layout(scroll, row.style.pile_width), scroll }
+  @hide_other_buttons(edit landing.layout.tabs, next)
+  landing
 }
 
 fn Aim.hide_other_buttons(self, edit boxes: [TabBox], next: Size?) {
@@ -84,32 +84,38 @@ fn Aim.hide_other_buttons(self, edit boxes: [TabBox], next: Size?) {
   }
 }
 
-// Returns none if there's no room for this tab's button there, as when the active tab needs it.
-fn Aim.slide_to(self, row: Row, target: Target) -> Landing? {
-  claim if result is some(landing) {
-    row.is_drawn_by(landing.layout)
-      and target.at < landing.layout.tabs.size
-      and landing.layout.tabs[target.at].face.close == @button
+// Brings this tab's button as near as there's room for. Returns none if that isn't under the
+// pointer, as when the active tab needs the room.
+fn Aim.slide_to(self, row: Row, at: Size) -> Landing? {
+  spec can_arrive = @is_on_a_button(row.style) and row.can_close(at)
+  claim if result is some(landing) { row.is_drawn_by(landing.layout) }
+  claim if can_arrive and row.has_room_for(at, @button.end) {
+    result is some(landing) and landing.layout.tabs[at].face.close == @button
   }
 
-  claim if @is_sized_for(row.style)
-      and target.end == @button.end + row.style.padding
-      and row.can_close(target.at)
-      and row.has_room_for(target) {
-    result is not none
+  claim every end in @pointer + 1..=@pointer + row.style.close_width {
+    if can_arrive and row.has_room_for(at, end) {
+      result is some(landing) and layout.covers(landing.layout.tabs[at].face.close, @pointer)
+    }
   }
 
+  end = row.nearest_room(at, @button.end)
+  button = Span { start: end - row.style.close_width, end }
+  if not button.has(@pointer) { return none }
+
+  target = Target { at, end: end + row.style.padding }
   scroll = row.scroll_to(target)
 
   // Near an end of the strip, the slivers of a pile may be all that's in the way.
   for pile_width in [row.style.pile_width, 0] {
-    layout = row.layout(scroll, pile_width, target)
-    if layout.tabs[target.at].face.close == @button { return Landing { layout, scroll } }
+    drawn = row.layout(scroll, pile_width, target)
+    if drawn.tabs[at].face.close == button { return Landing { layout: drawn, scroll } }
   }
 
   none
 }
 
-pub spec fn Aim.is_sized_for(self, style: Style) -> Bool {
-  @button.start == @button.end - style.close_width
+// Whether `button` is a whole close button in this style, with the pointer on it.
+pub spec fn Aim.is_on_a_button(self, style: Style) -> Bool {
+  @button.start == @button.end - style.close_width and @button.start <= @pointer < @button.end
 }

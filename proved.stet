@@ -1,4 +1,5 @@
 // Laws about several calls, which are only here to be proved. Users can't import this file.
+import ./layout
 import ./rules
 import ./tab as input
 import ./tabstrip { Group, Hit, Pixels, Span, Strip, Tab, TabId }
@@ -107,13 +108,21 @@ pub fn second_click(
     }
   }
 
+  // If there's room where the clicked button was, that's exactly where the next one is.
+  claim if succeeds {
+    rules.brings_the_next(
+      strip.last_layout, now.tabs, now.active, now.width, button, x, order, strip.style,
+    )
+  }
+
   first = strip.lay_out(before.tabs, before.groups, before.active, before.width)
   if first.tabs[clicked].face.close != button or not button.has(x) { fail NotOnItsButton {} }
   strip.hold_for_close(x)
   for at, each in between {
     invariant strip.aim() is some(aimed)
+      and aimed.pointer == x
       and aimed.button == button
-      and aimed.is_sized_for(strip.style)
+      and aimed.is_on_a_button(strip.style)
       and aimed.candidates == survivors(at_click, between[..at])
 
     _ = strip.lay_out(each.tabs, each.groups, each.active, each.width) catch _ { continue }
@@ -122,10 +131,10 @@ pub fn second_click(
   found = click(edit strip, now, x)
   prove rules.offers_only_the_next(strip.last_layout, now.tabs, button, order, strip.style)
   prove rules.brings_the_next(
-    strip.last_layout, now.tabs, now.active, now.width, button, order, strip.style,
+    strip.last_layout, now.tabs, now.active, now.width, button, x, order, strip.style,
   )
   prove every box in strip.last_layout.tabs {
-    if box.face.close == button {
+    if layout.covers(box.face.close, x) {
       strip.last_layout.shows(:close(box.id), x) and found == :close(box.id)
     }
   }

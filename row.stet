@@ -205,6 +205,30 @@ pub fn Row.scroll_to(self, target: Target) -> Int {
   @lane.start + @offset_of(tab_piece(target.at) + 1) - target.end
 }
 
+// Returns the nearest place to `end` where this tab's close button could end: inside the lane, with
+// the active tab whole. If there's no such place, it returns `end`.
+pub fn Row.nearest_room(self, at: Size, end: Int) -> Int {
+  claim every other: Int {
+    if @has_room_for(at, other) {
+      @has_room_for(at, result) and min(end, other) <= result <= max(end, other)
+    }
+  }
+
+  var first = @lane.start + @style.close_width, last = @lane.end
+  if @active is some(active) and active >= @pinned_count {
+    if active < at {
+      first += @widths[active]
+    } else if active > at {
+      last -= @widths[active]
+    } else {
+      first = max(first, @lane.start + @widths[active] - @style.padding)
+      last -= @style.padding
+    }
+  }
+
+  if first <= last { end.clamp(first, last) } else { end }
+}
+
 // Returns the position of the first of these tabs that's in the row and can show a close button.
 pub fn Row.first_closable(self, ids: [TabId]) -> Size? {
   claim every at: Int { (result == at) == @is_first_closable(at, ids) }
@@ -244,7 +268,7 @@ pub fn Row.layout(self, scroll: Int, pile_width: Pixels, target: Target? = none)
   claim if target is some(aimed)
       and pile_width == 0
       and @brings(aimed, scroll)
-      and @has_room_for(aimed) {
+      and @has_room_for(aimed.at, aimed.end - @style.padding) {
     result.tabs[aimed.at].face.close is some(button) and button.end == aimed.end - @style.padding
   }
 
@@ -265,7 +289,9 @@ fn Row.place_pieces(self, scroll: Int, pile_width: Pixels) -> List<Placement> {
   }
 
   claim every target: Target {
-    if pile_width == 0 and @brings(target, scroll) and @has_room_for(target) {
+    if pile_width == 0
+        and @brings(target, scroll)
+        and @has_room_for(target.at, target.end - @style.padding) {
       @uncovers_button(target, result)
     }
   }

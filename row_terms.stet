@@ -110,18 +110,18 @@ pub spec fn Row.brings(self, target: Target, scroll: Int) -> Bool {
     and @lane.start - scroll + @edge(2 * target.at + 2) - @edge(2 * @pinned_count) == target.end
 }
 
-pub spec fn Row.has_room_for(self, target: Target) -> Bool {
-  end = target.end - @style.padding
+// Whether the close button of the tab at `at` could end at `end`.
+pub spec fn Row.has_room_for(self, at: Int, end: Int) -> Bool {
   start = end - @style.close_width
   @lane.start <= start
     and end <= @lane.end
     and if @active is some(active) and active >= @pinned_count {
-      if active < target.at {
+      if active < at {
         @lane.start + @widths[active] <= start
-      } else if active > target.at {
+      } else if active > at {
         end + @widths[active] <= @lane.end
       } else {
-        @lane.start + @widths[active] <= target.end <= @lane.end
+        @lane.start + @widths[active] <= end + @style.padding <= @lane.end
       }
     }
 }

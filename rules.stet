@@ -213,20 +213,26 @@ pub spec fn offers_only_the_next(
   }
 }
 
-// The next tab's close button is exactly where the clicked one was, if there's room for it.
+// The next tab's close button is exactly where the clicked one was, if there's room for it. If
+// there isn't, it's still under the pointer, if there's room for that.
 pub spec fn brings_the_next(
   drawn: Layout,
   tabs: [Tab],
   active: TabId?,
   width: Int,
   clicked: Span,
+  pointer: Int,
   candidates: [TabId],
   style: Style,
 ) -> Bool {
   every at, box in drawn.tabs {
-    if is_next(drawn, tabs, at, candidates, style)
-        and has_room_for_button(drawn, tabs, active, width, at, clicked, style) {
-      box.face.close == clicked
+    if is_next(drawn, tabs, at, candidates, style) {
+      (if has_room_for_button(drawn, tabs, active, width, at, clicked, style) {
+        box.face.close == clicked
+      })
+        and if has_room_under(drawn, tabs, active, width, at, pointer, style) {
+          layout.covers(box.face.close, pointer)
+        }
     }
   }
 }

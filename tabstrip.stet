@@ -109,6 +109,7 @@ pub fn Strip.lay_out(
   spec old_aim = (old self).aim()
   claim if succeeds and old_aim is some(aimed) {
     @aim() is some(kept)
+      and kept.pointer == aimed.pointer
       and kept.button == aimed.button
       and kept.candidates == rules.still_open(aimed.candidates, tabs)
   }
@@ -118,8 +119,10 @@ pub fn Strip.lay_out(
     rules.offers_only_the_next(result, tabs, aimed.button, aimed.candidates, @style)
   }
 
-  claim if succeeds and old_aim is some(aimed) and aimed.is_sized_for(@style) {
-    rules.brings_the_next(result, tabs, active, width, aimed.button, aimed.candidates, @style)
+  claim if succeeds and old_aim is some(aimed) and aimed.is_on_a_button(@style) {
+    rules.brings_the_next(
+      result, tabs, active, width, aimed.button, aimed.pointer, aimed.candidates, @style,
+    )
   }
 
   // Outside a run, nothing that happened before can waste room or hide the active tab.

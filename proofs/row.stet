@@ -80,21 +80,20 @@ pub proof fn next_is_the_first_closable(row: Row, drawn: Layout, ids: [TabId]) {
   }
 }
 
-pub proof fn room_in_a_layout_is_room_in_the_row(row: Row, drawn: Layout, button: Span) {
+pub proof fn room_in_a_layout_is_room_in_the_row(row: Row, drawn: Layout) {
   require row.is_drawn_by(drawn)
-  claim every target: Target {
-    if target.end == button.end + row.style.padding
-        and button.start == button.end - row.style.close_width
+  claim every at: Int, button: Span {
+    if button.start == button.end - row.style.close_width
         and rules.has_room_for_button(
           drawn,
           row.tabs(),
           row.active_id(),
           row.lane.end,
-          target.at,
+          at,
           button,
           row.style,
         ) {
-      row.has_room_for(target)
+      row.has_room_for(at, button.end)
     }
   }
 
