@@ -184,6 +184,14 @@ test "a scroll that hasn't been drawn yet is dropped by a click on what was" {
   expect window.draw().hit(200) == :tab(26)
 }
 
+test "a scroll of no distance doesn't put another tab's button under the pointer" {
+  var window = Window { tabs: with_widths([200, 100, 100]), active: 0, width: 900 }
+  _ = window.draw()
+  window.close(0, 185)
+  window.strip.scroll_by(0)
+  expect window.draw().hit(185) == :close(1)
+}
+
 test "a middle click beside the button doesn't slide the row" {
   var window = Window { tabs: with_widths([100, 200, 70]), active: 0, width: 900 }
   _ = window.draw()

@@ -83,3 +83,10 @@ test "a pointer that leaves without closing anything doesn't stop the view from 
   strip.pointer_left()
   expect strip.lay_out(numbered(30), [], 29, 200).tabs[28].place.visible == span(92, 128)
 }
+
+test "nor does a scroll of no distance" {
+  var strip = Strip.new()
+  _ = strip.lay_out(numbered(30), [], 29, 400)
+  strip.scroll_by(0)
+  expect strip.lay_out(numbered(30), [], 29, 200).tabs[28].place.visible == span(92, 128)
+}
