@@ -191,6 +191,8 @@ pub fn Strip.pointer_left(edit self) {
 // Moves the view toward the last tab, or toward the first if the distance is negative, as a mouse
 // wheel would. The active tab stops at a pile and stays in view.
 pub fn Strip.scroll_by(edit self, distance: Int) {
+  claim if distance == 0 { identical(self, old self) }
+
   // No row is as long as an Int, so a distance that's too large just reaches the end.
   @pending_scroll = @pending_scroll.saturating_add(distance)
   @view = :resting

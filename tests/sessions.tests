@@ -65,8 +65,9 @@ fn Session.act(edit self) {
     2 => @resize()
     3 => @active = @tabs.get(@rng.below(@tabs.size + 1))?.id
     4 => {
-      @strip.scroll_by(@rng.below(101) - 50)
-      @click = none
+      distance = if @rng.below(3) == 0 { 0 } else { @rng.below(101) - 50 }
+      @strip.scroll_by(distance)
+      if distance != 0 { @click = none }
     }
     5 => @groups[@rng.below(3)].is_collapsed = @rng.below(3) > 0
     6 => if edit @tabs.get(@rng.below(@tabs.size + 1)) is some(tab) {
@@ -178,6 +179,7 @@ fn Session.draw(edit self) {
   @layout = @strip.lay_out(@tabs, @groups, @active, @width)
   expect @layout.tabs.map(box => box.id) == @tabs.map(tab => tab.id)
   @forget_closed_tabs()
+  @check_idle_frame()
   @check_order()
   @check_widths()
   @check_faces()
@@ -199,6 +201,13 @@ fn Session.forget_closed_tabs(edit self) {
   if edit @click is some(click) {
     click.closed.extend(click.ids.filter(id => not open.has(id)))
   }
+}
+
+// A frame in which the user has done nothing looks just like the last one.
+fn Session.check_idle_frame(self) {
+  var strip = copy @strip
+  strip.scroll_by(0)
+  expect strip.lay_out(@tabs, @groups, @active, @width) == @layout
 }
 
 fn Session.is_held(self, id: TabId) -> Bool { @held is some(held) and held.has(id) }
