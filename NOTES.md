@@ -13,6 +13,9 @@
 - **What if the button misses, and another tab's lies under the pointer?** One more click would
   close the wrong tab, so that button is hidden, even if it's the active tab's. It comes back when
   the pointer leaves, the strip is scrolled, or a tab is closed somewhere else.
+- **Should a scroll during a run give up the pointer's place?** It does here, even by one pixel or in
+  a row that fits. Widths stay held, but a row that had slid jumps back, and any tab's button may
+  then be under the pointer. The alternative is to ignore the wheel until the pointer leaves.
 - **What if the list has a group in two pieces, or a pinned tab after an unpinned one?** Mending it
   would change the tabs' order, so it's refused.
 - **What if the active tab is in a collapsed group?** It's shown, alone, after the group's label.
@@ -44,7 +47,8 @@
   tabs are skipped, and so is one that has opened since the click or is held too narrow for a button.
 - The next button goes exactly where the last one was, or else as near as there's room for, if that's
   still under the pointer.
-- Sliding the row to the pointer may leave a gap before the first unpinned tab, until the run ends.
+- Sliding the row to the pointer may leave a gap before the first unpinned tab, until the run ends or
+  the strip is scrolled.
 - A close that isn't on a button, such as a middle click, holds the widths and doesn't slide the row.
 - Held widths survive a new title, pinning and resizing. A tab that opens during a run gets the room
   that's left, and is then held too.

@@ -48,7 +48,7 @@ fn main() {
 | `lay_out(tabs, groups, active, width)` | Returns a `Layout`, and keeps it as `last_layout`. Call it whenever anything changes. `active` may be none. |
 | `hold_for_close(x)` | Starts or continues a run of closes. Call it when the pointer, at `x`, closes a tab. |
 | `pointer_left()` | Ends the run. Nothing else does. |
-| `scroll_by(distance)` | Scrolls through the piles, as a wheel would. |
+| `scroll_by(distance)` | Scrolls through the piles, as a wheel would. A distance of 0 does nothing. |
 | `layout.hit(x)` | Returns `:tab(id)`, `:close(id)`, `:label(group_id)` or none. |
 | `layout.tab(id)` | Returns one tab's box. |
 
@@ -109,10 +109,11 @@ proved.stet, and rules.stet defines their terms.
   next.
 - No other tab's button is ever where the clicked one was, so a second click can't close the wrong
   tab. One that would be there is hidden. This rule and the last hold through any number of layouts,
-  until the next `hold_for_close`, `scroll_by` or `pointer_left`.
+  until the next `hold_for_close`, `pointer_left`, or `scroll_by` of a distance other than 0.
 
 ## What's only tested
 These are checked on every frame of random sessions in random styles, along with most of the above:
+- Laying out the same input again gives the same layout.
 - During a run of closes, the only gap in the row is before the first unpinned tab.
 
 These are tested by example:

@@ -193,6 +193,8 @@ pub fn Strip.pointer_left(edit self) {
 pub fn Strip.scroll_by(edit self, distance: Int) {
   claim if distance == 0 { identical(self, old self) }
 
+  if distance == 0 { return }
+
   // No row is as long as an Int, so a distance that's too large just reaches the end.
   @pending_scroll = @pending_scroll.saturating_add(distance)
   @view = :resting
