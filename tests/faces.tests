@@ -19,6 +19,10 @@ test "the active tab keeps its close button longest" {
   expect face_at(36, true) == Face { close: span(12, 28) }
 }
 
+test "a title doesn't come back when the icon goes" {
+  expect face_at(53, true) == Face { close: span(29, 45) }
+}
+
 test "a short title doesn't cost a tab its close button" {
   layout = laid_out([Tab { id: 0, title_width: 5, has_icon: false }], none, 500)
   expect layout.tabs[0].face == Face { title: span(8, 13), close: span(19, 35) }
