@@ -12,6 +12,13 @@ pub fn face_of(style: Style, tab: Tab, place: Placement, keeps_close: Bool) -> F
   claim result.fits_in(place.visible) and result.ends_with_button(place.frame, style)
   claim if tab.section is :pinned { result.close is none }
 
+  // The title goes before the icon does, and a button that may go goes before either.
+  spec lacks_icon = tab.has_icon and style.icon_width > 0 and result.icon is none
+  claim if place.visible == place.frame and lacks_icon { result.title is none }
+  claim if place.visible == place.frame and not keeps_close and result.close is not none {
+    not lacks_icon and (result.title?.width() else 0) >= min(tab.title_width, style.min_title_width)
+  }
+
   var start = place.frame.start + style.padding, end = place.frame.end - style.padding
   var face = Face {}
 

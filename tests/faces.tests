@@ -23,6 +23,27 @@ test "a title doesn't come back when the icon goes" {
   expect face_at(53, true) == Face { close: span(29, 45) }
 }
 
+test "no part of a face comes back as its tab narrows" {
+  style = Style {
+    min_width: 18,
+    padding: each(0, 1),
+    gap: each(0, 6),
+    icon_width: each(1, 16, 40),
+    min_title_width: each(1, 32),
+  }
+
+  tab = Tab { id: 0, title_width: each(1, 100), has_icon: each(false, true) }
+  active = each(none, some(0))
+  var strip = Strip.new(style), wider = strip.lay_out([tab], [], active, 240).tabs[0].face
+  for width in reverse style.min_width..240 {
+    face = strip.lay_out([tab], [], active, width).tabs[0].face
+    expect face.icon is none or wider.icon is not none
+    expect face.title is none or wider.title is not none
+    expect face.close is none or wider.close is not none
+    wider = face
+  }
+}
+
 test "a short title doesn't cost a tab its close button" {
   layout = laid_out([Tab { id: 0, title_width: 5, has_icon: false }], none, 500)
   expect layout.tabs[0].face == Face { title: span(8, 13), close: span(19, 35) }
