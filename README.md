@@ -120,6 +120,7 @@ These are tested by example:
 - Where the view scrolls to, and which tabs have slivers in a pile.
 - Whether a tab shows its icon and title, and whether it shows a close button if it's neither active
   nor next. During a run, that goes for the active tab's button too.
+- That no part of a face comes back as its tab narrows.
 - That the widest tabs shrink first, which is also compared with a slow model.
 - That a group's `extent` stops at its last tab.
 

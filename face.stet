@@ -33,7 +33,9 @@ pub fn face_of(style: Style, tab: Tab, place: Placement, keeps_close: Bool) -> F
     return Face { icon: if_uncovered(Span { start, end: start + style.icon_width }, place) }
   }
 
-  if tab.has_icon and end - start >= style.icon_width {
+  if tab.has_icon {
+    if end - start < style.icon_width { return face }
+
     face.icon = if_uncovered(Span { start, end: start + style.icon_width }, place)
     start += style.icon_width + style.gap
   }
