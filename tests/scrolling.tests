@@ -1,4 +1,4 @@
-import tabstrip { Strip }
+import tabstrip { Group, Strip, Style }
 import ./helpers { laid_out, numbered, shown, span }
 
 test "the view opens on the active tab, with a pile at each end" {
@@ -18,6 +18,22 @@ test "clicking on the next tab each time walks through all of them, and back" {
     visible = shown(strip.lay_out(numbered(30), [], active, 300))
     expect visible[max(active - 1, 0)] >= 18 and visible[min(active + 1, 29)] >= 18
   }
+}
+
+test "a neighbor shows even if there's a label in between" {
+  var tabs = numbered(30)
+  for at in 15..20 { tabs[at].section = :group(1) }
+  groups = [Group { id: 1, label_width: 30 }]
+  expect shown(laid_out(tabs, 14, 400, groups))[15] == 18
+
+  var strip = Strip.new()
+  _ = strip.lay_out(tabs, groups, 29, 400)
+  expect shown(strip.lay_out(tabs, groups, 15, 400))[14] == 18
+}
+
+test "or if it's only one pixel wide" {
+  var strip = Strip.new(Style { min_width: 1, padding: 0, close_width: 1 })
+  expect shown(strip.lay_out(numbered(300), [], 150, 120))[151] == 1
 }
 
 test "scrolling stops at the ends, and the active tab stays in view" {
