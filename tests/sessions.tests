@@ -9,6 +9,7 @@ data Session {
   tabs: List<Tab> = [],
   groups: List<Group>,
   active: TabId? = none,
+  drawn_active: TabId? = none,
   width: Int = 0,
   next_id: Int = 0,
   layout: Layout = Layout { tabs: [], groups: [] },
@@ -192,7 +193,10 @@ fn Session.draw(edit self) {
     }
   } else {
     @check_crowding()
+    if @active != @drawn_active { @check_neighbors() }
   }
+
+  @drawn_active = @active
 }
 
 fn Session.forget_closed_tabs(edit self) {
@@ -320,6 +324,32 @@ fn Session.check_crowding(self) {
     expect box.width()
       <= max(style.min_width, if box.id == @active { style.active_min_width } else { 0 })
   }
+}
+
+// A tab that has just become active has half of a narrow tab to click on at each side, if the strip
+// can hold those, the piles and the labels in between.
+fn Session.check_neighbors(self) {
+  active = @tabs.find_where(tab => tab.id == @active and tab.section is not :pinned) else return
+  showing = List
+    .filled_by(@tabs.size, at => at)
+    .filter(at => { at >= @pinned_count() and not @layout.tabs[at].is_folded })
+
+  before = showing.last_where(at => at < active)
+  after = showing.first_where(at => at > active)
+  labels = @layout.groups.filter(group => {
+    first = @tabs.find_where(tab => tab.section == :group(group.id)) else panic("it has a tab")
+    (before else -1) < first <= (after else @tabs.size)
+  })
+
+  half = @strip.style.min_width.ceil_div(2)
+  needed = @pinned_width()
+    + @layout.tabs[active].width()
+    + labels.sum(group => group.label.frame.width())
+    + 2 * (half + @strip.style.pile_width)
+  if needed > @width { return }
+
+  if before is some(at) { expect @layout.tabs[at].place.visible.width() >= half }
+  if after is some(at) { expect @layout.tabs[at].place.visible.width() >= half }
 }
 
 fn labels_width(layout: Layout) -> Int { layout.groups.sum(group => group.label.frame.width()) }
