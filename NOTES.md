@@ -40,8 +40,8 @@
 - Pinned tabs get their room before an unpinned active tab does. If they overflow the whole strip,
   they pile up too, and don't scroll.
 - A pile shows slivers of its outermost tabs, and hides the rest. It gives way to the active tab.
-- The view follows the active tab, and shows enough of its neighbors to click on if there's room.
-  After a scroll or a run of closes, it stays put until another tab is active.
+- The view follows the active tab, and shows enough of its neighbors to click on if there's room,
+  even past a label. After a scroll or a run of closes, it stays put until another tab is active.
 - An active tab that's scrolled away stops at the pile. Clicking its close button scrolls back to it.
 - The next tab to close is the one after, or at the end of the row the one before. Folded and pinned
   tabs are skipped, and so is one that has opened since the click or is held too narrow for a button.

@@ -114,6 +114,8 @@ proved.stet, and rules.stet defines their terms.
 ## What's only tested
 These are checked on every frame of random sessions in random styles, along with most of the above:
 - Laying out the same input again gives the same layout.
+- A tab that becomes active outside a run has enough of each neighbor showing to click on, if
+  there's room.
 - During a run of closes, the only gap in the row is before the first unpinned tab.
 
 These are tested by example:

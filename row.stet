@@ -194,8 +194,36 @@ pub fn Row.scroll_to_active(self, scroll: Int) -> Int {
 
   start = @offset_of(tab_piece(active))
   spare = max(@lane.width() - @widths[active], 0)
-  margin = min(@style.pile_width + @style.min_width / 2, spare / 2)
-  scroll.clamp(start - spare + margin, start - margin)
+  reach = @style.pile_width + @style.min_width.ceil_div(2)
+  wanted_before = reach + @labels_before(active)
+  wanted_after = reach + @labels_after(active)
+
+  // If there isn't room for both, each side can count on half.
+  before = min(wanted_before, max(spare / 2, spare - wanted_after))
+  after = min(wanted_after, max(spare / 2, spare - wanted_before))
+  scroll.clamp(start - spare + after, start - before)
+}
+
+// The width of the labels between this tab and the one that shows before it.
+fn Row.labels_before(self, at: Size) -> Int {
+  var width = Int(@cells[at].label_width)
+  for _, cell in reverse @cells[..at] {
+    if not cell.is_folded { break }
+    width += cell.label_width
+  }
+
+  width
+}
+
+// The width of the labels between this tab and the one that shows after it.
+fn Row.labels_after(self, at: Size) -> Int {
+  var width = 0
+  for cell in @cells[at + 1..] {
+    width += cell.label_width
+    if not cell.is_folded { break }
+  }
+
+  width
 }
 
 // Returns the scroll position that has the target end where it should, even if that leaves a gap.

@@ -31,7 +31,14 @@ test "a neighbor shows even if there's a label in between" {
   expect shown(strip.lay_out(tabs, groups, 15, 400))[14] == 18
 }
 
-test "or if it's only one pixel wide" {
+test "a side with a label gets the room that the other side doesn't need" {
+  var tabs = numbered(30)
+  for at in 15..20 { tabs[at].section = :group(1) }
+  layout = laid_out(tabs, 14, 260, [Group { id: 1, label_width: 100 }])
+  expect shown(layout)[13..16] == [18, 72, 18]
+}
+
+test "a neighbor shows even if it's only one pixel wide" {
   var strip = Strip.new(Style { min_width: 1, padding: 0, close_width: 1 })
   expect shown(strip.lay_out(numbered(300), [], 150, 120))[151] == 1
 }
