@@ -91,7 +91,7 @@ proved.stet, and rules.stet defines their terms.
 - `hit` finds exactly the label, button or tab that shows at that pixel, or none if nothing does.
 - A list is refused for exactly the reasons above, and that changes nothing.
 
-**Outside a run of closes**
+**Outside a run of closes**, which only `hold_for_close` can start
 - If the row fits the strip, every label and every tab that isn't folded is fully visible. Fitting
   or not, it starts at 0 and leaves no gap, up to its own end or the strip's.
 - It fails to fit only when its unpinned tabs are down to `min_width`, or for the active one,

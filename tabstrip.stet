@@ -53,6 +53,9 @@ pub type Strip {
   }
   claim every pub method { @style == old @style }
   claim every pub method except [pointer_left] { @keeps_holding(old self) }
+  claim every pub method except [hold_for_close] {
+    if @is_holding { old @is_holding }
+  }
 
 // Widths are held only during a run, and then they're those of the latest layout.
 pub spec fn Strip.is_valid(self) -> Bool {
