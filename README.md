@@ -127,5 +127,5 @@ These are tested by example:
 - That a group's `extent` stops at its last tab.
 
 It isn't proved that a call never panics. Indexes and arithmetic are checked at run time where they
-aren't proved, and tested at the largest measurements. NOTES.md has the choices made where the spec
-is silent.
+aren't proved, and tested on random mixes of the smallest and largest measurements. NOTES.md has the
+choices made where the spec is silent.

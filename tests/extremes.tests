@@ -1,4 +1,5 @@
-import tabstrip { Group, Strip, Style, Tab }
+import random
+import tabstrip { Group, Section, Strip, Style, Tab }
 import ./helpers { numbered, shown, widths }
 
 const largest = 0x7fff_ffff
@@ -30,6 +31,71 @@ test "the largest measurements don't overflow" {
     held = strip.lay_out(tabs, groups, 4, largest)
     expect widths(held) == widths(layout) and shown(held) == shown(layout)
     expect held.tab(4) == layout.tab(4)
+  }
+}
+
+// A length at or near either end of the range, or anywhere in it.
+fn any_length(edit rng: random.Rng) -> Int {
+  match rng.below(4) {
+    0 => rng.below(3)
+    1 => rng.below(300)
+    2 => largest - rng.below(3)
+    else => rng.below(largest)
+  }
+}
+
+fn any_style(edit rng: random.Rng) -> Style {
+  min_width = max(any_length(edit rng), 1)
+  close_width = any_length(edit rng).clamp(1, min_width)
+  Style {
+    pinned_width: max(any_length(edit rng), 1),
+    min_width,
+    max_width: max(any_length(edit rng), min_width),
+    active_min_width: any_length(edit rng),
+    pile_width: any_length(edit rng),
+    sliver_width: any_length(edit rng),
+    padding: min(any_length(edit rng), (min_width - close_width) / 2),
+    gap: any_length(edit rng),
+    icon_width: any_length(edit rng),
+    close_width,
+    min_title_width: any_length(edit rng),
+  }
+}
+
+fn any_tabs(edit rng: random.Rng) -> List<Tab> {
+  pinned = rng.below(3)
+  var tabs = List<Tab>()
+  for id in 0..8 {
+    section: Section = if id < pinned {
+      :pinned
+    } else if id is 4 | 5 {
+      :group(1)
+    } else {
+      :ungrouped
+    }
+
+    tab = Tab { id, title_width: any_length(edit rng), section, has_icon: rng.below(2) == 0 }
+    if rng.below(4) > 0 { tabs.push(tab) }
+  }
+
+  tabs
+}
+
+test "no mix of tiny and huge measurements makes a call panic" (seed: u32) {
+  var rng = random.new(seed), strip = Strip.new(any_style(edit rng))
+  for _ in 0..40 {
+    tabs = any_tabs(edit rng)
+    group = Group { id: 1, label_width: any_length(edit rng), is_collapsed: rng.below(2) == 0 }
+    layout = strip.lay_out(tabs, [group], tabs.get(rng.below(9))?.id, any_length(edit rng))
+    buttons = layout.tabs.filter_map(box => box.face.close)
+    length = any_length(edit rng)
+    far = [Int.min_value(), -length, length, Int.max_value()][rng.below(4)]
+    match rng.below(6) {
+      0 => strip.pointer_left()
+      1 => strip.scroll_by(far)
+      2 => strip.hold_for_close(far)
+      else => if rng.choice(buttons) is some(button) { strip.hold_for_close(button.start) }
+    }
   }
 }
 
