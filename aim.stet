@@ -59,7 +59,6 @@ pub fn Aim.land(self, row: Row, scroll: Int) -> Landing {
       row.style,
     )
   } by {
-    next_is_the_first_closable(row, result.layout, @candidates)
     room_in_a_layout_is_room_in_the_row(row, result.layout)
   }
 

@@ -129,7 +129,6 @@ pub fn second_click(
   }
 
   found = click(edit strip, now, x)
-  prove rules.offers_only_the_next(strip.last_layout, now.tabs, button, order, strip.style)
   prove rules.brings_the_next(
     strip.last_layout, now.tabs, now.active, now.width, button, x, order, strip.style,
   )

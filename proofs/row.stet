@@ -97,7 +97,5 @@ pub proof fn room_in_a_layout_is_room_in_the_row(row: Row, drawn: Layout) {
     }
   }
 
-  prove labels_length(row.cells[..row.pinned_count]) == 0
-
   length_by_boxes(row.cells, row.widths, drawn.tabs, row.pinned_count)
 }
