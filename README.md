@@ -61,8 +61,8 @@ way, and an `extent` to underline. For a right-to-left strip, mirror every x.
 browser, give them all the same `title_width`. A length out of range is a panic, and so is a style
 whose `min_width` can't hold a close button or exceeds its `max_width`.
 
-**A tab's id** may be used again once a layout has gone without it. The tab that has it then is a new
-one.
+**A tab's id** may be used again once a layout has gone without it, and the tab that has it then is a
+new one. Any sooner, it's taken for the same tab, which you chose not to close.
 
 **`lay_out` fails** with a `Problem`, and changes nothing, if an id is repeated or unknown, a pinned
 tab follows an unpinned one, or a group's tabs aren't next to each other.
@@ -101,15 +101,15 @@ proved.stet, and rules.stet defines their terms.
 **During a run of closes**
 - From `hold_for_close` until `pointer_left`, no tab that stays open changes width, whatever is
   called in between.
-- A tab that opens is sized as a new one, and a second click can't close it, even if it has the id
-  of one that has closed.
+- A tab that wasn't in the last layout doesn't get an earlier tab's held width, whatever its id.
 - After a click on a close button, the next tab's button is in the same place if there's room, and
   otherwise elsewhere under the pointer if there's room for that. A place has no room if the active
   tab needs it, or it's now under pinned tabs or past the strip's end. NOTES.md says which tab is
   next.
-- No other tab's button is ever where the clicked one was, so a second click can't close the wrong
-  tab. One that would be there is hidden. This rule and the last hold through any number of layouts,
-  until the next `hold_for_close`, `pointer_left`, or `scroll_by` of a distance other than 0.
+- No other tab's button is ever where the clicked one was, so a second click there can't close the
+  wrong tab, or one that has opened since. A button that would be there is hidden. This rule and the
+  last hold through any number of layouts, until the next `hold_for_close`, `pointer_left`, or
+  `scroll_by` of a distance other than 0.
 
 ## What's only tested
 These are checked on every frame of random sessions in random styles, along with most of the above:
