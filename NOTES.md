@@ -1,32 +1,22 @@
 # Notes
 
 ## Open questions about the spec
-- **Which wins when the window narrows during a run of closes?** The spec holds widths until the
-  pointer has left, and also shows the active tab whenever the strip can hold it. Widths win here:
-  during a run, "can hold it" means at its held width. Otherwise it means at `min_width`.
-- **What if holding widths isn't enough to bring the next close button to the pointer?** Titles
-  differ, so tabs do. The row slides to make up the difference, but never at the active tab's
-  expense. If the active tab needs that room, the button misses the pointer. That's common: it
-  happens when you close the first tab, and the next is a good deal wider and becomes active. The
-  alternative is to let the start of the active tab be covered until the pointer leaves. The button
-  also has to miss if the strip has since narrowed past the pointer, or newly pinned tabs cover it.
-- **What if the button misses, and another tab's lies under the pointer?** One more click would
-  close the wrong tab, so that button is hidden, even if it's the active tab's. It comes back when
-  the pointer leaves, the strip is scrolled, or a tab is closed somewhere else.
 - **Should a scroll during a run give up the pointer's place?** It does here, even by one pixel or in
   a row that fits. Widths stay held, but a row that had slid jumps back, and any tab's button may
   then be under the pointer. The alternative is to ignore the wheel until the pointer leaves.
-- **What if the list has a group in two pieces, or a pinned tab after an unpinned one?** Mending it
-  would change the tabs' order, so it's refused.
-- **What if the active tab is in a collapsed group?** It's shown, alone, after the group's label.
 
 ## Rules that must always hold
-1. I can see all of my active tab whenever the strip can hold it beside the pinned ones.
-2. My tabs stay in the order I gave, and none is lost.
+1. I can see all of my active tab whenever the strip can hold it beside the pinned ones. That
+   means at `min_width`, or during a run of closes at its held width. If it's in a collapsed group,
+   it shows alone after the label.
+2. My tabs stay in the order I gave, and none is lost. So a list with a split group, or a pinned tab
+   after an unpinned one, is refused.
 3. Nothing ever comes between the tabs of a group.
-4. While I close tabs one after another, no other tab changes width until my pointer has left.
+4. While I close tabs one after another, no other tab changes width until my pointer has left. Held
+   widths win even when the window narrows.
 5. When I click a close button, the next one comes under my pointer, unless the active tab needs the
-   room. No other tab's button ever takes its place.
+   room, the strip has narrowed, or newly pinned tabs cover the spot. No other tab's button ever
+   takes its place. One that would is hidden, even if it's the active tab's.
 6. Nothing shows outside the strip, and no pixel belongs to two tabs, so a click can't close the
    wrong one.
 7. Outside a run of closes, tabs pile up only when shrinking them isn't enough.
