@@ -1,39 +1,5 @@
-import tabstrip { Group, Layout, Strip, Style, Tab, TabId }
-import ./helpers { numbered, shown, span }
-
-// A caller, whose tabs are closed by clicking.
-data Window {
-  strip: Strip = Strip.new(),
-  tabs: List<Tab>,
-  groups: List<Group> = [],
-  active: TabId?,
-  width: Int,
-}
-
-fn Window.draw(edit self) -> Layout { @strip.lay_out(@tabs, @groups, @active, @width) }
-
-// Closing the active tab activates the next one, or else the one before.
-fn Window.close(edit self, id: TabId, pointer: Int) {
-  @strip.hold_for_close(pointer)
-  at = @tabs.find_where(tab => tab.id == id) else panic("no such tab")
-  _ = @tabs.remove(at)
-  if @active == id { @active = @tabs.get(min(at, @tabs.size - 1))?.id }
-}
-
-// Clicks without moving for as long as there's a close button, and returns what was closed.
-fn Window.click_away(edit self, pointer: Int) -> List<TabId> {
-  var closed = List<TabId>()
-  while @draw().hit(pointer) is some(:close(id)) {
-    @close(id, pointer)
-    closed.push(id)
-  }
-
-  closed
-}
-
-fn with_widths(widths: [Int]) -> List<Tab> {
-  List.filled_by(widths.size, id => Tab { id, title_width: widths[id] - 60 })
-}
+import tabstrip { Group, Strip, Style, Tab, TabId }
+import ./helpers { Window, numbered, shown, span, with_widths }
 
 test "clicks in one place close the tabs after it, then those before, and no pinned one" {
   var window = Window { tabs: numbered(7, pinned: 1), active: each(1, 3, 6), width: 636 }

@@ -17,3 +17,37 @@ pub fn laid_out(tabs: [Tab], active: TabId?, width: Int, groups: [Group] = []) -
   var strip = Strip.new()
   strip.lay_out(tabs, groups, active, width)
 }
+
+// A caller, whose tabs are closed by clicking.
+pub data Window {
+  strip: Strip = Strip.new(),
+  tabs: List<Tab>,
+  groups: List<Group> = [],
+  active: TabId?,
+  width: Int,
+}
+
+pub fn Window.draw(edit self) -> Layout { @strip.lay_out(@tabs, @groups, @active, @width) }
+
+// Closing the active tab activates the next one, or else the one before.
+pub fn Window.close(edit self, id: TabId, pointer: Int) {
+  @strip.hold_for_close(pointer)
+  at = @tabs.find_where(tab => tab.id == id) else panic("no such tab")
+  _ = @tabs.remove(at)
+  if @active == id { @active = @tabs.get(min(at, @tabs.size - 1))?.id }
+}
+
+// Clicks without moving for as long as there's a close button, and returns what was closed.
+pub fn Window.click_away(edit self, pointer: Int) -> List<TabId> {
+  var closed = List<TabId>()
+  while @draw().hit(pointer) is some(:close(id)) {
+    @close(id, pointer)
+    closed.push(id)
+  }
+
+  closed
+}
+
+pub fn with_widths(widths: [Int]) -> List<Tab> {
+  List.filled_by(widths.size, id => Tab { id, title_width: widths[id] - 60 })
+}
