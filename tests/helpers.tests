@@ -1,4 +1,4 @@
-import tabstrip { Group, Layout, Span, Strip, Tab, TabId }
+import tabstrip { Group, Layout, Span, Strip, Style, Tab, TabId }
 
 // Tabs with the ids 0, 1, 2 and so on. By default each would like to be 160 wide.
 pub fn numbered(count: Int, pinned: Int = 0, title_width: Int = 100) -> List<Tab> {
@@ -50,4 +50,20 @@ pub fn Window.click_away(edit self, pointer: Int) -> List<TabId> {
 
 pub fn with_widths(widths: [Int]) -> List<Tab> {
   List.filled_by(widths.size, id => Tab { id, title_width: widths[id] - 60 })
+}
+
+// The default style, but for an active tab that shrinks to twice the narrowest width.
+pub const compact = Style { active_min_width: 72 }
+
+// A window in the compact style that has been drawn once. Its tabs are numbered from 1.
+pub fn Window.of_titles(titles: [Int], active: TabId?, width: Int) -> Window {
+  tabs = List.filled_by(titles.size, at => Tab { id: at + 1, title_width: titles[at] })
+  var window = Window { strip: Strip.new(compact), tabs, active, width }
+  _ = window.draw()
+  window
+}
+
+pub fn Window.scroll(edit self, distance: Int) -> Layout {
+  @strip.scroll_by(distance)
+  @draw()
 }
