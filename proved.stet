@@ -55,29 +55,38 @@ pub fn run_of_closes(edit strip: Strip, pointer: Int, calls: [Call]) {
   }
 }
 
-// Those of `ids` that none of these layouts has closed.
-spec fn survivors(ids: [TabId], layouts: [Contents]) -> [TabId] {
-  claim every id in result {
-    ids.has(id) and every each in layouts { not each.closes(id) }
-  }
+// Those of `ids` that none of these calls has closed.
+spec fn survivors(ids: [TabId], calls: [Call]) -> [TabId] {
+  claim every id in result { ids.has(id) and stays_open(id, calls) }
 
-  last = layouts.last() else return ids
-  earlier = survivors(ids, layouts[..layouts.size - 1])
-  if last.is_accepted() { rules.still_open(earlier, last.tabs) } else { earlier }
+  last = calls.last() else return ids
+  earlier = survivors(ids, calls[..calls.size - 1])
+  if last is :lay_out(now) and now.is_accepted() {
+    rules.still_open(earlier, now.tabs)
+  } else {
+    earlier
+  }
 }
 
-// The pointer clicks a close button at `x`, and stays there while the caller lays out whatever it
-// likes. Then it clicks again.
+spec fn has_no_scroll(calls: [Call]) -> Bool {
+  every call in calls {
+    if call is :scroll_by(distance) { distance == 0 }
+  }
+}
+
+// The pointer clicks a close button at `x`, and stays there while the caller scrolls and lays out
+// whatever it likes. Then it clicks again.
 pub fn second_click(
   edit strip: Strip,
   before: Contents,
   clicked: Size,
   button: Span,
   x: Int,
-  between: [Contents],
+  between: [Call],
   now: Contents,
 ) -> Hit? {
   require clicked < before.tabs.size
+  require every call in between { call is not :hold_for_close(_) }
 
   // The next tab is the clicked one if it's still there, or else one after it, or else one before.
   spec ids = before.tabs.map(tab => tab.id)
@@ -93,11 +102,11 @@ pub fn second_click(
 
   // It never closes a tab that has opened since the first click, whatever id that was given.
   claim if succeeds and result is some(:close(id)) {
-    rules.is_open(id, before.tabs) and every each in between { not each.closes(id) }
+    rules.is_open(id, before.tabs) and stays_open(id, between)
   }
 
-  // And it does close the next one, if there's room for its button anywhere under the pointer.
-  claim if succeeds {
+  // With no scroll, it does close the next one, if there's room for its button under the pointer.
+  claim if succeeds and has_no_scroll(between) {
     every at, tab in now.tabs {
       if rules.is_next(strip.last_layout, now.tabs, at, order, strip.style)
           and rules.has_room_under(
@@ -109,7 +118,7 @@ pub fn second_click(
   }
 
   // If there's room where the clicked button was, that's exactly where the next one is.
-  claim if succeeds {
+  claim if succeeds and has_no_scroll(between) {
     rules.brings_the_next(
       strip.last_layout, now.tabs, now.active, now.width, button, x, order, strip.style,
     )
@@ -118,20 +127,26 @@ pub fn second_click(
   first = strip.lay_out(before.tabs, before.groups, before.active, before.width)
   if first.tabs[clicked].face.close != button or not button.has(x) { fail NotOnItsButton {} }
   strip.hold_for_close(x)
-  for at, each in between {
+  for at, call in between {
     invariant strip.aim() is some(aimed)
       and aimed.pointer == x
       and aimed.button == button
       and aimed.is_on_a_button(strip.style)
       and aimed.candidates == survivors(at_click, between[..at])
 
-    _ = strip.lay_out(each.tabs, each.groups, each.active, each.width) catch _ { continue }
+    if call is :scroll_by(distance) { strip.scroll_by(distance) }
+    if call is :lay_out(each) {
+      _ = strip.lay_out(each.tabs, each.groups, each.active, each.width) catch _ { continue }
+    }
   }
 
   found = click(edit strip, now, x)
-  prove rules.brings_the_next(
-    strip.last_layout, now.tabs, now.active, now.width, button, x, order, strip.style,
-  )
+  prove if has_no_scroll(between) {
+    rules.brings_the_next(
+      strip.last_layout, now.tabs, now.active, now.width, button, x, order, strip.style,
+    )
+  }
+
   prove every box in strip.last_layout.tabs {
     if layout.covers(box.face.close, x) {
       strip.last_layout.shows(:close(box.id), x) and found == :close(box.id)

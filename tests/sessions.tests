@@ -15,13 +15,20 @@ data Session {
   layout: Layout = Layout { tabs: [], groups: [] },
   // The widths that the open tabs have had since a run of closes began.
   held: Map<TabId, Int>? = none,
-  // The latest close, if it was on a button and the strip hasn't been scrolled or left since.
+  // The latest close, if it was on a button and the pointer hasn't left since.
   click: Click? = none,
 }
 
 // `ids` are the tabs that were drawn at the time, and `at` is the one that was clicked. Those in
 // `closed` have been missing from a frame since.
-data Click { pointer: Int, button: Span, ids: List<TabId>, at: Size, closed: Set<TabId> = Set() }
+data Click {
+  pointer: Int,
+  button: Span,
+  ids: List<TabId>,
+  at: Size,
+  closed: Set<TabId> = Set(),
+  is_scrolled: Bool = false,
+}
 
 test "the rules hold throughout a session" (seed: u32) {
   var session = Session.new(seed)
@@ -68,7 +75,7 @@ fn Session.act(edit self) {
     4 => {
       distance = if @rng.below(3) == 0 { 0 } else { @rng.below(101) - 50 }
       @strip.scroll_by(distance)
-      if distance != 0 { @click = none }
+      if distance != 0 and edit @click is some(click) { click.is_scrolled = true }
     }
     5 => @groups[@rng.below(3)].is_collapsed = @rng.below(3) > 0
     6 => if edit @tabs.get(@rng.below(@tabs.size + 1)) is some(tab) {
@@ -187,6 +194,11 @@ fn Session.draw(edit self) {
   @check_hits()
   @check_active()
   if @click is some(click) { @check_next_button(click) }
+  if @held is not none {
+    @check_scroll(@rng.below(7) - 3)
+    @check_scroll(@rng.below(201) - 100)
+  }
+
   if edit @held is some(held) {
     for box in @layout.tabs {
       expect held.get_or_insert(box.id, box.width()) == box.width()
@@ -212,6 +224,53 @@ fn Session.check_idle_frame(self) {
   var strip = copy @strip
   strip.scroll_by(0)
   expect strip.lay_out(@tabs, @groups, @active, @width) == @layout
+}
+
+// During a run, a scroll moves the row by the distance asked, as far as its limits allow. Nothing
+// goes further than that, or the other way.
+fn Session.check_scroll(self, distance: Int) {
+  var strip = copy @strip
+  strip.scroll_by(distance)
+  scrolled = strip.lay_out(@tabs, @groups, @active, @width)
+  for at, box in scrolled.tabs {
+    was = @layout.tabs[at]
+    var moves: List<Int> = [
+      was.place.visible.start - box.place.visible.start,
+      was.place.visible.end - box.place.visible.end,
+    ]
+
+    if @was_brought(was.id) { moves.push(was.place.frame.end - box.place.frame.end) }
+    expect moves.all(moved => min(distance, 0) <= moved <= max(distance, 0))
+  }
+
+  from = @scroll_position(@layout) else return
+  length =
+    labels_width(@layout) + @layout.tabs.sum(box => if box.is_folded { 0 } else { box.width() })
+  to = (from + distance).clamp(min(from, 0), max(from, max(length - @width, 0)))
+  if @scroll_position(scrolled) is some(position) { expect position == to }
+  if to == from { expect scrolled == @layout }
+}
+
+fn Session.was_brought(self, id: TabId) -> Bool {
+  @click is some(click) and not click.is_scrolled and @layout.hit(click.pointer) == :close(id)
+}
+
+// How far the row is moved toward its start, going by a tab that's in neither pile.
+fn Session.scroll_position(self, layout: Layout) -> Int? {
+  var start = 0
+  for at, box in layout.tabs {
+    section = @tabs[at].section
+    if section is :group(id) and (at == 0 or @tabs[at - 1].section != section) {
+      start += layout.groups.filter(group => group.id == id)[0].label.frame.width()
+    }
+
+    could_be_parked =
+      section is :pinned or box.id == @active or box.width() <= @strip.style.sliver_width
+    if box.place.is_whole() and not could_be_parked { return start - box.place.frame.start }
+    if not box.is_folded { start += box.width() }
+  }
+
+  none
 }
 
 fn Session.is_held(self, id: TabId) -> Bool { @held is some(held) and held.has(id) }
@@ -355,7 +414,7 @@ fn Session.check_neighbors(self) {
 fn labels_width(layout: Layout) -> Int { layout.groups.sum(group => group.label.frame.width()) }
 
 // The next tab's button is where the clicked one was, or else under the pointer, if there's room.
-// No other tab's button is ever there.
+// After a scroll, it's wherever the tab has gone. No other tab's button is ever there.
 fn Session.check_next_button(self, click: Click) {
   button = click.button
   next = @next_to_close(click)
@@ -364,10 +423,28 @@ fn Session.check_next_button(self, click: Click) {
   }
 
   at = next else return
+  @check_button_after_scroll(at)
+  if click.is_scrolled { return }
+
   if @has_room(at, button) { expect @layout.tabs[at].face.close == button }
   for end in click.pointer + 1..=click.pointer + button.width() {
     if @has_room(at, Span { start: end - button.width(), end }) {
       expect @layout.hit(click.pointer) == :close(@tabs[at].id)
+    }
+  }
+}
+
+// Once the row has been scrolled, the next tab shows its button wherever that's uncovered.
+fn Session.check_button_after_scroll(self, next: Size) {
+  var strip = copy @strip
+  for distance in [1, -2, 20, -40] {
+    strip.scroll_by(distance)
+    scrolled = strip.lay_out(@tabs, @groups, @active, @width)
+    box = scrolled.tabs[next]
+    end = box.place.frame.end - strip.style.padding
+    button = Span { start: end - strip.style.close_width, end }
+    if scrolled != @layout and box.place.visible.contains(button) {
+      expect box.face.close == button
     }
   }
 }
