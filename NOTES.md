@@ -1,9 +1,7 @@
 # Notes
 
 ## Open questions about the spec
-- **Should a scroll during a run give up the pointer's place?** It does here, even by one pixel or in
-  a row that fits. Widths stay held, but a row that had slid jumps back, and any tab's button may
-  then be under the pointer. The alternative is to ignore the wheel until the pointer leaves.
+None.
 
 ## Rules that must always hold
 1. I can see all of my active tab whenever the strip can hold it beside the pinned ones. That
@@ -15,11 +13,13 @@
 4. While I close tabs one after another, no other tab changes width until my pointer has left. Held
    widths win even when the window narrows.
 5. When I click a close button, the next one comes under my pointer, unless the active tab needs the
-   room, the strip has narrowed, or newly pinned tabs cover the spot. No other tab's button ever
-   takes its place. One that would is hidden, even if it's the active tab's.
+   room, the strip has narrowed, or newly pinned tabs cover the spot. Another click there closes the
+   next tab or nothing, even if I've scrolled in between. Any other button there is hidden, even the
+   active tab's, until the next close or until my pointer leaves.
 6. Nothing shows outside the strip, and no pixel belongs to two tabs, so a click can't close the
    wrong one.
 7. Outside a run of closes, tabs pile up only when shrinking them isn't enough.
+8. During a run, a scroll never moves the row further than I asked, or the other way.
 
 ## Other rules
 - The widest tabs shrink first, and odd pixels go to the first of them. Pinned tabs and labels don't
@@ -38,7 +38,15 @@
 - The next button goes exactly where the last one was, or else as near as there's room for, if that's
   still under the pointer.
 - Sliding the row to the pointer may leave a gap before the first unpinned tab, until the run ends or
-  the strip is scrolled.
+  it's scrolled away.
+- During a run, a scroll moves the row from where it's drawn, and stops at the usual limits. A row
+  that's past a limit may only move back toward it. A scroll that can't move the row changes nothing.
+- Scrolls between two layouts add up, and count as one. If a close hasn't been drawn yet, they start
+  from where that close puts the row.
+- Once a scroll has moved the row, the next tab isn't brought back to the pointer. It keeps its close
+  button wherever that's uncovered.
+- If the piles' slivers made way for the next button, a scroll doesn't bring them back, since the row
+  would jump. The next close does, or the pointer leaving.
 - A close that isn't on a button, such as a middle click, holds the widths and doesn't slide the row.
 - Held widths survive a new title, pinning and resizing. A tab that opens during a run gets the room
   that's left, and is then held too.

@@ -48,7 +48,7 @@ fn main() {
 | `lay_out(tabs, groups, active, width)` | Returns a `Layout`, and keeps it as `last_layout`. Call it whenever anything changes. `active` may be none. |
 | `hold_for_close(x)` | Starts or continues a run of closes. Call it when the pointer, at `x`, closes a tab. |
 | `pointer_left()` | Ends the run. Nothing else does. |
-| `scroll_by(distance)` | Scrolls through the piles, as a wheel would. A distance of 0 does nothing. |
+| `scroll_by(distance)` | Scrolls through the piles, as a wheel would. A distance of 0 does nothing. During a run, the row moves from where it has slid to. |
 | `layout.hit(x)` | Returns `:tab(id)`, `:close(id)`, `:label(group_id)` or none. |
 | `layout.tab(id)` | Returns one tab's box. |
 
@@ -105,11 +105,11 @@ proved.stet, and rules.stet defines their terms.
 - After a click on a close button, the next tab's button is in the same place if there's room, and
   otherwise elsewhere under the pointer if there's room for that. A place has no room if the active
   tab needs it, or it's now under pinned tabs or past the strip's end. NOTES.md says which tab is
-  next.
+  next. This holds through any number of layouts, until the next `hold_for_close` or `pointer_left`.
+  Only a scroll can end it sooner, and then that tab keeps its button wherever it's uncovered.
 - No other tab's button is ever where the clicked one was, so a second click there can't close the
-  wrong tab, or one that has opened since. A button that would be there is hidden. This rule and the
-  last hold through any number of layouts, until the next `hold_for_close`, `pointer_left`, or
-  `scroll_by` of a distance other than 0.
+  wrong tab, or one that has opened since. A button that would be there is hidden. This holds through
+  any layouts and scrolls, until the next `hold_for_close` or `pointer_left`.
 
 ## What's only tested
 These are checked on every frame of random sessions in random styles, along with most of the above:
@@ -117,6 +117,8 @@ These are checked on every frame of random sessions in random styles, along with
 - A tab that becomes active outside a run has enough of each neighbor showing to click on, if
   there's room.
 - During a run of closes, the only gap in the row is before the first unpinned tab.
+- During a run, a scroll moves the row by the distance asked, as far as its limits allow, and never
+  further or the other way. One that can't move it changes nothing.
 
 These are tested by example:
 - Where the view scrolls to, and which tabs have slivers in a pile.

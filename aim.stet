@@ -2,9 +2,9 @@
 // that, since the next tab may be wider or narrower, or have a label before it, or not exist.
 import ./face { Face }
 import ./layout { Layout, TabBox }
-import ./row { Row, Target, next_is_the_first_closable, room_in_a_layout_is_room_in_the_row }
+import ./row { Row, Target }
 import ./rules
-import ./span { Span }
+import ./span { Pixels, Span }
 import ./style { Style }
 import ./tab { Tab, TabId }
 
@@ -36,40 +36,11 @@ pub fn Aim.forget_closed(edit self, tabs: [Tab]) {
   @candidates.retain(id => open.has(id))
 }
 
-pub data Landing { layout: Layout, scroll: Int }
+pub data Landing { layout: Layout, scroll: Int, pile_width: Pixels }
 
-// Slides the row to bring the next tab's button to the pointer. If that can't be done, the row
-// stays at `scroll`. Any other tab's button that lies there is hidden, or one more click would
+// Hides any button but the next tab's that lies where the clicked one was, or one more click would
 // close the wrong tab.
-pub fn Aim.land(self, row: Row, scroll: Int) -> Landing {
-  claim row.is_drawn_by(result.layout)
-  claim rules.offers_only_the_next(result.layout, row.tabs(), @button, @candidates, row.style) by {
-    next_is_the_first_closable(row, result.layout, @candidates)
-  }
-
-  claim if @is_on_a_button(row.style) {
-    rules.brings_the_next(
-      result.layout,
-      row.tabs(),
-      row.active_id(),
-      row.lane.end,
-      @button,
-      @pointer,
-      @candidates,
-      row.style,
-    )
-  } by {
-    room_in_a_layout_is_room_in_the_row(row, result.layout)
-  }
-
-  next = row.first_closable(@candidates)
-  slid = if next is some(at) { @slide_to(row, at) } else { none }
-  var landing = slid else Landing { layout: row.layout(scroll, row.style.pile_width), scroll }
-  @hide_other_buttons(edit landing.layout.tabs, next)
-  landing
-}
-
-fn Aim.hide_other_buttons(self, edit boxes: [TabBox], next: Size?) {
+pub fn Aim.hide_other_buttons(self, edit boxes: [TabBox], next: Size?) {
   claim every at, was in old boxes {
     is_hidden = at != next and was.face.close is some(button) and button.overlaps(@button)
     boxes[at]
@@ -85,7 +56,7 @@ fn Aim.hide_other_buttons(self, edit boxes: [TabBox], next: Size?) {
 
 // Brings this tab's button as near as there's room for. Returns none if that isn't under the
 // pointer, as when the active tab needs the room.
-fn Aim.slide_to(self, row: Row, at: Size) -> Landing? {
+pub fn Aim.slide_to(self, row: Row, at: Size) -> Landing? {
   spec can_arrive = @is_on_a_button(row.style) and row.can_close(at)
   claim if result is some(landing) { row.is_drawn_by(landing.layout) }
   claim if can_arrive and row.has_room_for(at, @button.end) {
@@ -107,8 +78,8 @@ fn Aim.slide_to(self, row: Row, at: Size) -> Landing? {
 
   // Near an end of the strip, the slivers of a pile may be all that's in the way.
   for pile_width in [row.style.pile_width, 0] {
-    drawn = row.layout(scroll, pile_width, target)
-    if drawn.tabs[at].face.close == button { return Landing { layout: drawn, scroll } }
+    drawn = row.layout(scroll, pile_width, at, target)
+    if drawn.tabs[at].face.close == button { return Landing { layout: drawn, scroll, pile_width } }
   }
 
   none

@@ -133,6 +133,9 @@ pub fn second_click(
       and aimed.button == button
       and aimed.is_on_a_button(strip.style)
       and aimed.candidates == survivors(at_click, between[..at])
+    invariant if has_no_scroll(between[..at]) {
+      strip.is_unscrolled() and not strip.has_pending_scroll()
+    }
 
     if call is :scroll_by(distance) { strip.scroll_by(distance) }
     if call is :lay_out(each) {

@@ -186,6 +186,36 @@ pub fn Row.limit_scroll(self, scroll: Int) -> Int {
   scroll.clamp(0, max(@offset_of(label_piece(@cells.size)) - @lane.width(), 0))
 }
 
+// Goes as far toward `to` as the limits allow. A row that's already past one goes no further out.
+pub fn Row.limit_move(self, from: Int, to: Int) -> Int {
+  claim min(from, to) <= result <= max(from, to)
+  claim if @is_within_limits(to) { result == to }
+  claim if @is_within_limits(from) { @is_within_limits(result) }
+
+  limited = @limit_scroll(to)
+  to.clamp(min(from, limited), max(from, limited))
+}
+
+// Returns the position after a scroll during a run of closes, or none if the row can't move.
+pub fn Row.scroll_by(self, scroll: Int, distance: Int, pile_width: Pixels) -> Int? {
+  if distance == 0 { return none }
+
+  from = @drawn_scroll(scroll, pile_width)
+  to = @limit_move(from, from.saturating_add(distance))
+  if to == from { none } else { to }
+}
+
+// Once the whole row is in one pile, it looks the same however much further out it is. This returns
+// the position at which it got there, or else `scroll`.
+fn Row.drawn_scroll(self, scroll: Int, pile_width: Pixels) -> Int {
+  if scroll == @limit_scroll(scroll) { return scroll }
+
+  places = @arrange(@pinned_count, @cells.size, @lane, scroll, pile_width)
+  if places.is_empty() { return 0 }
+  if scroll < 0 { return @lane.start - places[0].visible.start }
+  @lane.start + @offset_of(label_piece(@cells.size)) - places[places.size - 1].visible.end
+}
+
 // Returns the nearest scroll position that has the active tab between the piles, with enough of
 // each neighbor showing to click on.
 pub fn Row.scroll_to_active(self, scroll: Int) -> Int {
@@ -230,7 +260,12 @@ fn Row.labels_after(self, at: Size) -> Int {
 pub fn Row.scroll_to(self, target: Target) -> Int {
   claim if @can_close(target.at) { @brings(target, result) }
 
-  @lane.start + @offset_of(tab_piece(target.at) + 1) - target.end
+  @end_of(target.at, scroll: 0) - target.end
+}
+
+// Where this tab would end if there were no piles.
+pub fn Row.end_of(self, at: Size, scroll: Int) -> Int {
+  @lane.start + @offset_of(tab_piece(at) + 1) - scroll
 }
 
 // Returns the nearest place to `end` where this tab's close button could end: inside the lane, with
@@ -289,11 +324,20 @@ fn Row.offset_of(self, piece: Size) -> Int {
   offset
 }
 
-pub fn Row.layout(self, scroll: Int, pile_width: Pixels, target: Target? = none) -> Layout {
+// The tab at `next` keeps its close button however narrow it is.
+pub fn Row.layout(
+  self,
+  scroll: Int,
+  pile_width: Pixels,
+  next: Size? = none,
+  target: Target? = none,
+) -> Layout {
   claim @is_drawn_by(result)
   claim rules.shows_active_button(result, @tabs(), @active_id(), @style)
   claim if @is_within_limits(scroll) { rules.wastes_no_room(result, @lane.end) }
+  claim if next is some(at) and @can_close(at) { rules.keeps_button(result.tabs[at], @style) }
   claim if target is some(aimed)
+      and aimed.at == next
       and pile_width == 0
       and @brings(aimed, scroll)
       and @has_room_for(aimed.at, aimed.end - @style.padding) {
@@ -301,7 +345,7 @@ pub fn Row.layout(self, scroll: Int, pile_width: Pixels, target: Target? = none)
   }
 
   places = @place_pieces(scroll, pile_width)
-  tabs = @tab_boxes(places, target)
+  tabs = @tab_boxes(places, next, target)
   proof length_by_boxes(@cells, @widths, tabs, @cells.size)
   drawn = Layout { tabs, groups: @group_boxes(places) }
   proof shows_what_is_covered(drawn, places)
@@ -373,7 +417,7 @@ fn Row.arrange(
   })
 }
 
-fn Row.tab_boxes(self, places: [Placement], target: Target?) -> List<TabBox> {
+fn Row.tab_boxes(self, places: [Placement], next: Size?, target: Target?) -> List<TabBox> {
   proved require @is_placed_by(places)
   claim result.size == @cells.size
   claim every at, box in result {
@@ -384,25 +428,26 @@ fn Row.tab_boxes(self, places: [Placement], target: Target?) -> List<TabBox> {
     if places[2 * at + 1].is_whole() and not box.is_folded { box.place.is_whole() }
   }
 
-  claim if target is some(aimed) and @uncovers_button(aimed, places) {
+  claim if next is some(at) and @can_close(at) { rules.keeps_button(result[at], @style) }
+  claim if target is some(aimed) and aimed.at == next and @uncovers_button(aimed, places) {
     result[aimed.at].face.close is some(button) and button.end == aimed.end - @style.padding
   }
 
-  List.filled_by(@cells.size, at => @tab_box(at, places[tab_piece(at)], target))
+  List.filled_by(@cells.size, at => @tab_box(at, places[tab_piece(at)], next, target))
 }
 
-fn Row.tab_box(self, at: Size, piece: Placement, target: Target?) -> TabBox {
+fn Row.tab_box(self, at: Size, piece: Placement, next: Size?, target: Target?) -> TabBox {
   cell = @cells[at]
   var frame = Span { start: piece.frame.start, end: piece.frame.start + @widths[at] }
 
   // A target that's too wide for its place slides under what's before it, to show its button.
   if target is some(aimed) and aimed.at == at {
-    aimed_frame = Span { start: aimed.end - @widths[at], end: aimed.end }
-    if aimed_frame.contains(piece.visible) { frame = aimed_frame }
+    end = aimed.end.clamp(piece.visible.end, piece.visible.start + @widths[at])
+    frame = Span { start: end - @widths[at], end }
   }
 
   place = Placement { frame, visible: piece.visible }
-  face = face_of(@style, cell.tab, place, keeps_close: at == @active or at == target?.at)
+  face = face_of(@style, cell.tab, place, keeps_close: at == @active or at == next)
   TabBox { id: cell.tab.id, place, face, is_folded: cell.is_folded }
 }
 

@@ -237,6 +237,25 @@ pub spec fn brings_the_next(
   }
 }
 
+// The next tab has its close button wherever that's uncovered, however narrow the tab is.
+pub spec fn keeps_the_next_button(
+  drawn: Layout,
+  tabs: [Tab],
+  candidates: [TabId],
+  style: Style,
+) -> Bool {
+  every at, box in drawn.tabs {
+    if is_next(drawn, tabs, at, candidates, style) { keeps_button(box, style) }
+  }
+}
+
+pub spec fn keeps_button(box: TabBox, style: Style) -> Bool {
+  end = box.place.frame.end - style.padding
+  if box.place.visible.start <= end - style.close_width and end <= box.place.visible.end {
+    box.face.close is not none
+  }
+}
+
 // Whether the tab at `next` could have some part of its button under the pointer.
 pub spec fn has_room_under(
   drawn: Layout,

@@ -9,6 +9,7 @@ import ./hold { Hold }
 import ./layout
 import ./row { Row }
 import ./rules
+import ./run { Run, View }
 import ./span
 import ./style
 import ./tab
@@ -29,12 +30,6 @@ pub type GroupBox = layout.GroupBox
 pub type Layout = layout.Layout
 pub type Hit = layout.Hit
 
-// What decides the scroll position.
-type View =
-  | following   // It follows the active tab.
-  | resting     // It stays where the user left it, until another tab is active.
-  | held(Aim?)  // It moves only to bring a close button to the pointer.
-
 // Keep one of these for each strip on the screen. The tabs themselves stay with the caller.
 pub type Strip {
   pub readonly style: Style,
@@ -47,6 +42,7 @@ pub type Strip {
   // Whether a run of closes is under way.
   pub readonly is_holding: Bool = false,
   hold: Hold = Hold.new(),
+  run: Run? = none,
 }
   claim every pub method {
     if (old self).is_valid() { @is_valid() }
@@ -64,7 +60,7 @@ pub spec fn Strip.is_valid(self) -> Bool {
     and if @is_holding {
       @hold.has_all_of(@last_layout) and @hold.has_only_tabs_of(@last_layout)
     } else {
-      @hold.is_empty() and @view is not :held(_)
+      @hold.is_empty() and @run is none
     }
 }
 
@@ -77,8 +73,13 @@ pub spec fn Strip.keeps_holding(self, earlier: Strip) -> Bool {
 internal spec fn Strip.held_width(self, id: TabId) -> Pixels? { @hold.width_of(id) }
 
 internal spec fn Strip.aim(self) -> Aim? {
-  if @view is :held(aimed) { aimed } else { none }
+  if @run is some(latest) { latest.aim } else { none }
 }
+
+// Whether no scroll has moved the row since the latest close, as of the last layout.
+internal spec fn Strip.is_unscrolled(self) -> Bool { @view is :held }
+
+internal spec fn Strip.has_pending_scroll(self) -> Bool { @pending_scroll != 0 }
 
 pub fn Strip.new(style: Style = Style {}) -> Strip {
   claim result.is_valid() and not result.is_holding and result.style == style
@@ -122,10 +123,21 @@ pub fn Strip.lay_out(
     rules.offers_only_the_next(result, tabs, aimed.button, aimed.candidates, @style)
   }
 
-  claim if succeeds and old_aim is some(aimed) and aimed.is_on_a_button(@style) {
+  claim if succeeds
+      and old_aim is some(aimed)
+      and aimed.is_on_a_button(@style)
+      and @is_unscrolled() {
     rules.brings_the_next(
       result, tabs, active, width, aimed.button, aimed.pointer, aimed.candidates, @style,
     )
+  }
+
+  claim if (old self).is_unscrolled() and not (old self).has_pending_scroll() {
+    @is_unscrolled() and not @has_pending_scroll()
+  }
+
+  claim if succeeds and old_aim is some(aimed) and not @is_unscrolled() {
+    rules.keeps_the_next_button(result, tabs, aimed.candidates, @style)
   }
 
   // Outside a run, nothing that happened before can waste room or hide the active tab.
@@ -148,24 +160,19 @@ pub fn Strip.lay_out(
   sized = Row.new(@style, tabs, groups, active, width, @hold)
   if active != @last_active and @view is :resting { @view = :following }
   @last_active = active
-  @scroll = @scroll.saturating_add(replace(edit @pending_scroll, 0))
+  distance = replace(edit @pending_scroll, 0)
 
-  if @view is :held(some(aimed)) {
-    landing = aimed.land(sized, @scroll)
-    @scroll = landing.scroll
-    @last_layout = landing.layout
+  if edit @run is some(latest) {
+    @last_layout = latest.lay_out(sized, edit @view, edit @scroll, distance)
+    latest.forget_closed(tabs)
   } else {
-    @scroll = match @view {
-      :following => sized.limit_scroll(sized.scroll_to_active(@scroll))
-      :resting => sized.limit_scroll(@scroll)
-      :held(_) => @scroll
-    }
-
+    @scroll = @scroll.saturating_add(distance)
+    if @view is :following { @scroll = sized.scroll_to_active(@scroll) }
+    @scroll = sized.limit_scroll(@scroll)
     @last_layout = sized.layout(@scroll, @style.pile_width)
   }
 
   if @is_holding { @hold = Hold.of(@last_layout) }
-  if edit @view is :held(some(aimed)) { aimed.forget_closed(tabs) }
   @last_layout
 }
 
@@ -176,7 +183,8 @@ pub fn Strip.hold_for_close(edit self, pointer: Int) {
   claim @is_holding and @last_layout == old @last_layout
   claim @aim() == Aim.at(@last_layout, pointer)
 
-  @view = :held(Aim.at(@last_layout, pointer))
+  @run = Run.at(@last_layout, pointer, @style.pile_width)
+  @view = :held
   @pending_scroll = 0  // The click was on what was drawn.
   @is_holding = true
   @hold = Hold.of(@last_layout)
@@ -186,13 +194,15 @@ pub fn Strip.hold_for_close(edit self, pointer: Int) {
 pub fn Strip.pointer_left(edit self) {
   claim not @is_holding
 
-  if @view is :held(_) { @view = :resting }
+  if @view is :held or @pending_scroll != 0 { @view = :resting }
+  @run = none
   @is_holding = false
   @hold = Hold.new()
 }
 
 // Moves the view toward the last tab, or toward the first if the distance is negative, as a mouse
-// wheel would. The active tab stops at a pile and stays in view.
+// wheel would. The active tab stops at a pile and stays in view. During a run of closes, the row
+// moves from wherever it has slid to.
 pub fn Strip.scroll_by(edit self, distance: Int) {
   claim if distance == 0 { identical(self, old self) }
 
@@ -200,5 +210,7 @@ pub fn Strip.scroll_by(edit self, distance: Int) {
 
   // No row is as long as an Int, so a distance that's too large just reaches the end.
   @pending_scroll = @pending_scroll.saturating_add(distance)
-  @view = :resting
+
+  // During a run, the view rests only if the next layout finds that the row can move.
+  if not @is_holding { @view = :resting }
 }

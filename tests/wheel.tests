@@ -103,4 +103,9 @@ test "after a scroll during a run, the view follows the next tab that's activate
   _ = window.scroll(-100)
   window.active = 10
   expect window.draw().tab(10)?.place.visible == span(36, 72)
+
+  // Another scroll stops that, even if the pointer leaves before it's drawn.
+  window.strip.scroll_by(5000)
+  window.strip.pointer_left()
+  expect window.draw().tab(60)?.place.visible == span(564, 600)
 }

@@ -1,0 +1,109 @@
+// Decides where the row is during a run of closes.
+import ./aim { Aim }
+import ./layout { Layout }
+import ./row { Row, Target, next_is_the_first_closable, room_in_a_layout_is_room_in_the_row }
+import ./rules
+import ./span { Pixels }
+import ./tab { Tab }
+
+// What decides the scroll position.
+pub type View =
+  | following  // It follows the active tab.
+  | resting    // It stays where the user left it, until another tab is active.
+  | held       // It's where the latest close left it, and moves to bring a button to the pointer.
+
+// What a run remembers of its latest close.
+pub type Run {
+  // This is none if the close wasn't on a button.
+  pub readonly aim: Aim?,
+  // To uncover the next button, the piles may have given up their room, and its tab may be tucked
+  // under its neighbors. A scroll keeps both as they are, or the row would jump.
+  pile_width: Pixels,
+  is_tucked: Bool = false,
+}
+
+pub fn Run.at(drawn: Layout, pointer: Int, pile_width: Pixels) -> Run {
+  Run { aim: Aim.at(drawn, pointer), pile_width }
+}
+
+pub fn Run.forget_closed(edit self, tabs: [Tab]) {
+  if edit @aim is some(aimed) { aimed.forget_closed(tabs) }
+}
+
+// Puts the row where the view has it, and scrolls it from there by `distance`. So it makes no
+// difference whether a close was drawn before the scroll came.
+pub fn Run.lay_out(
+  edit self,
+  row: Row,
+  edit view: View,
+  edit scroll: Int,
+  distance: Int,
+) -> Layout {
+  claim row.is_drawn_by(result) and @aim == old @aim
+  claim view == old view or (view is :resting and distance != 0)
+  claim if @aim is some(aimed) {
+    rules.offers_only_the_next(result, row.tabs(), aimed.button, aimed.candidates, row.style)
+  }
+
+  claim if view is :held and @aim is some(aimed) and aimed.is_on_a_button(row.style) {
+    rules.brings_the_next(
+      result,
+      row.tabs(),
+      row.active_id(),
+      row.lane.end,
+      aimed.button,
+      aimed.pointer,
+      aimed.candidates,
+      row.style,
+    )
+  } by {
+    room_in_a_layout_is_room_in_the_row(row, result)
+  }
+
+  claim if view is not :held and @aim is some(aimed) {
+    rules.keeps_the_next_button(result, row.tabs(), aimed.candidates, row.style)
+  }
+
+  next = if @aim is some(aimed) { row.first_closable(aimed.candidates) } else { none }
+  var slid: Layout? = none
+  match view {
+    :following => scroll = row.limit_move(scroll, row.scroll_to_active(scroll))
+    :resting => {}
+    :held => slid = @slide(row, next, edit scroll)
+  }
+
+  if row.scroll_by(scroll, distance, @pile_width) is some(moved) {
+    scroll = moved
+    view = :resting
+    slid = none
+  }
+
+  kept = if view is :held { none } else { next }
+  tucked: Target? = if @is_tucked and kept is some(at) {
+    Target { at, end: row.end_of(at, scroll) }
+  } else {
+    none
+  }
+
+  var drawn = slid else row.layout(scroll, @pile_width, kept, tucked)
+  if @aim is some(aimed) {
+    aimed.hide_other_buttons(edit drawn.tabs, next)
+    proof next_is_the_first_closable(row, drawn, aimed.candidates)
+  }
+
+  drawn
+}
+
+// Brings the next tab's button to the pointer. If that can't be done, the row stays where it is,
+// and this returns none.
+fn Run.slide(edit self, row: Row, next: Size?, edit scroll: Int) -> Layout? {
+  @pile_width = row.style.pile_width
+  @is_tucked = false
+  at = try next
+  landing = try (try @aim).slide_to(row, at)
+
+  scroll = landing.scroll
+  @pile_width = landing.pile_width
+  @is_tucked = not landing.layout.tabs[at].place.is_whole()
+  landing.layout
+}
