@@ -2,7 +2,7 @@
 import ./layout
 import ./rules
 import ./tab as input
-import ./tabstrip { Group, Hit, Pixels, Span, Strip, Tab, TabId }
+import ./tabstrip { Group, Hit, Layout, Pixels, Span, Strip, Tab, TabId }
 
 pub data Contents { tabs: List<Tab>, groups: List<Group>, active: TabId?, width: Pixels }
 
@@ -53,6 +53,30 @@ pub fn run_of_closes(edit strip: Strip, pointer: Int, calls: [Call]) {
       :scroll_by(distance) => strip.scroll_by(distance)
     }
   }
+}
+
+// The pointer closes a tab, by its button or not, and stays there while the caller scrolls and lays
+// out whatever it likes. It's left past the row's end only if nothing is piled up.
+pub fn stay_after_a_close(
+  edit strip: Strip,
+  pointer: Int,
+  between: [Call],
+  now: Contents,
+) -> Layout {
+  require every call in between { call is not :hold_for_close(_) }
+  claim if succeeds and rules.is_past_the_row(result, pointer, now.width) {
+    rules.shows_everything(result)
+  }
+
+  strip.hold_for_close(pointer)
+  for call in between {
+    if call is :scroll_by(distance) { strip.scroll_by(distance) }
+    if call is :lay_out(each) {
+      _ = strip.lay_out(each.tabs, each.groups, each.active, each.width) catch _ { continue }
+    }
+  }
+
+  strip.lay_out(now.tabs, now.groups, now.active, now.width)
 }
 
 // Those of `ids` that none of these calls has closed.

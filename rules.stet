@@ -89,10 +89,18 @@ pub spec fn tabs_length(boxes: [TabBox]) -> Int {
 // If the row fits, all of it shows. Either way it starts at 0, and leaves no gap as far as it
 // reaches.
 pub spec fn wastes_no_room(drawn: Layout, width: Int) -> Bool {
-  (if length(drawn) <= width {
-    (every box in drawn.tabs { box.is_folded or box.place.visible == box.place.frame })
-      and every box in drawn.groups { box.label.visible == box.label.frame }
-  }) and every x in 0..min(length(drawn), width) { shows_something(drawn, x) }
+  (if length(drawn) <= width { shows_everything(drawn) })
+    and every x in 0..min(length(drawn), width) { shows_something(drawn, x) }
+}
+
+pub spec fn shows_everything(drawn: Layout) -> Bool {
+  (every box in drawn.tabs { box.is_folded or box.place.visible == box.place.frame })
+    and every box in drawn.groups { box.label.visible == box.label.frame }
+}
+
+// Whether `x` is over empty strip, past the row's end.
+pub spec fn is_past_the_row(drawn: Layout, x: Int, width: Int) -> Bool {
+  x < width and every box in drawn.tabs { box.place.visible.end <= x }
 }
 
 pub spec fn shows_something(drawn: Layout, x: Int) -> Bool {

@@ -17,6 +17,10 @@ data Session {
   held: Map<TabId, Int>? = none,
   // The latest close, if it was on a button and the pointer hasn't left since.
   click: Click? = none,
+  // Where the latest close was, if it wasn't on a button and the strip hasn't been scrolled or
+  // left.
+  middle_clicked: Int? = none,
+  drawn_position: Int? = none,
 }
 
 // `ids` are the tabs that were drawn at the time, and `at` is the one that was clicked. Those in
@@ -40,6 +44,23 @@ test "the rules hold throughout a session" (seed: u32) {
 
     // Several things may happen between two frames.
     if session.rng.below(5) > 0 { session.draw() }
+  }
+}
+
+test "middle clicks in one place run out of tabs only when none is piled up" (seed: u32) {
+  var session = Session.new(seed)
+  for _ in 0..40 { session.open() }
+  session.resize()
+  session.draw()
+  pointer = session.rng.below(session.width + 1)
+  while session.layout.hit(pointer) is some(hit) and hit is not :label(_) {
+    session.middle_click(pointer)
+    session.draw()
+  }
+
+  end = session.layout.tabs.last()?.place.visible.end else return
+  if end <= pointer < session.width {
+    expect session.layout.tabs.all(box => box.is_folded or box.place.is_whole())
   }
 }
 
@@ -76,6 +97,7 @@ fn Session.act(edit self) {
       distance = if @rng.below(3) == 0 { 0 } else { @rng.below(101) - 50 }
       @strip.scroll_by(distance)
       if distance != 0 and edit @click is some(click) { click.is_scrolled = true }
+      if distance != 0 { @middle_clicked = none }
     }
     5 => @groups[@rng.below(3)].is_collapsed = @rng.below(3) > 0
     6 => if edit @tabs.get(@rng.below(@tabs.size + 1)) is some(tab) {
@@ -88,6 +110,7 @@ fn Session.act(edit self) {
       @strip.pointer_left()
       @held = none
       @click = none
+      @middle_clicked = none
     }
     10 => @middle_click(@rng.below(@width + 1))
     11 => if edit @tabs.last_where(tab => tab.section is :pinned) is some(tab) {
@@ -159,6 +182,8 @@ fn Session.close(edit self, drawn_at: Size, pointer: Int) {
     none
   }
 
+  @middle_clicked = if @click is none { pointer } else { none }
+
   // Now and then the caller keeps the tab, as it would to ask about unsaved work.
   if @rng.below(10) == 0 { return }
   at = @tabs.find_where(tab => tab.id == clicked.id) else return
@@ -194,6 +219,7 @@ fn Session.draw(edit self) {
   @check_hits()
   @check_active()
   if @click is some(click) { @check_next_button(click) }
+  if @middle_clicked is some(pointer) { @check_position_after_middle_click(pointer) }
   if @held is not none {
     @check_scroll(@rng.below(7) - 3)
     @check_scroll(@rng.below(201) - 100)
@@ -209,6 +235,7 @@ fn Session.draw(edit self) {
   }
 
   @drawn_active = @active
+  @drawn_position = @scroll_position(@layout)
 }
 
 fn Session.forget_closed_tabs(edit self) {
@@ -244,12 +271,31 @@ fn Session.check_scroll(self, distance: Int) {
   }
 
   from = @scroll_position(@layout) else return
-  length =
-    labels_width(@layout) + @layout.tabs.sum(box => if box.is_folded { 0 } else { box.width() })
-  to = (from + distance).clamp(min(from, 0), max(from, max(length - @width, 0)))
+  to = (from + distance).clamp(min(from, 0), max(from, @scroll_limit()))
   if @scroll_position(scrolled) is some(position) { expect position == to }
   if to == from { expect scrolled == @layout }
 }
+
+// The row stays still, unless it would end at or before the pointer. Then it comes out of its pile,
+// a pixel at a time here, until its last unfolded tab is centered there or it has reached its
+// limit.
+fn Session.check_position_after_middle_click(self, pointer: Int) {
+  var expected = @drawn_position else return
+  position = @scroll_position(@layout) else return
+  last = @layout.tabs.find_last_where(box => not box.is_folded) else panic("one gave the position")
+  middle = @starts()[last] + @layout.tabs[last].width() / 2
+  if @length() - expected <= pointer {
+    while expected > @scroll_limit() and middle - expected != pointer { expected -= 1 }
+  }
+
+  expect position == expected
+}
+
+fn Session.length(self) -> Int {
+  labels_width(@layout) + @layout.tabs.sum(box => if box.is_folded { 0 } else { box.width() })
+}
+
+fn Session.scroll_limit(self) -> Int { max(@length() - @width, 0) }
 
 fn Session.was_brought(self, id: TabId) -> Bool {
   @click is some(click) and not click.is_scrolled and @layout.hit(click.pointer) == :close(id)
@@ -257,20 +303,29 @@ fn Session.was_brought(self, id: TabId) -> Bool {
 
 // How far the row is moved toward its start, going by a tab that's in neither pile.
 fn Session.scroll_position(self, layout: Layout) -> Int? {
-  var start = 0
   for at, box in layout.tabs {
-    section = @tabs[at].section
-    if section is :group(id) and (at == 0 or @tabs[at - 1].section != section) {
-      start += layout.groups.filter(group => group.id == id)[0].label.frame.width()
-    }
-
     could_be_parked =
-      section is :pinned or box.id == @active or box.width() <= @strip.style.sliver_width
-    if box.place.is_whole() and not could_be_parked { return start - box.place.frame.start }
-    if not box.is_folded { start += box.width() }
+      at < @pinned_count() or box.id == @active or box.width() <= @strip.style.sliver_width
+    if box.place.is_whole() and not could_be_parked { return @starts()[at] - box.place.frame.start }
   }
 
   none
+}
+
+// Where each tab would start in an endless strip.
+fn Session.starts(self) -> List<Int> {
+  var starts = List<Int>(), edge = 0
+  for at, box in @layout.tabs {
+    section = @tabs[at].section
+    if section is :group(id) and (at == 0 or @tabs[at - 1].section != section) {
+      edge += @layout.groups.filter(group => group.id == id)[0].label.frame.width()
+    }
+
+    starts.push(edge)
+    if not box.is_folded { edge += box.width() }
+  }
+
+  starts
 }
 
 fn Session.is_held(self, id: TabId) -> Bool { @held is some(held) and held.has(id) }
