@@ -20,6 +20,8 @@ None.
    wrong one.
 7. Outside a run of closes, tabs pile up only when shrinking them isn't enough.
 8. During a run, a scroll never moves the row further than I asked, or the other way.
+9. During a run, my pointer is never left over empty strip past the row's end while tabs are piled at
+   its start.
 
 ## Other rules
 - The widest tabs shrink first, and odd pixels go to the first of them. Pinned tabs and labels don't
@@ -47,7 +49,12 @@ None.
   button wherever that's uncovered.
 - If the piles' slivers made way for the next button, a scroll doesn't bring them back, since the row
   would jump. The next close does, or the pointer leaving.
-- A close that isn't on a button, such as a middle click, holds the widths and doesn't slide the row.
+- During a run, a row that would end at or before the pointer comes out of the pile at its start,
+  until its last unfolded tab starts half its width, rounded down, before the pointer. It stops sooner
+  if that pile is used up, or its end reaches the strip's. The pointer is where the latest close was.
+- The row ends where it's drawn to end. So it stays still under a pointer that's on the pile itself,
+  or on an active tab that has stopped there.
+- Otherwise a close that isn't on a button, such as a middle click, leaves the row still.
 - Held widths survive a new title, pinning and resizing. A tab that opens during a run gets the room
   that's left, and is then held too.
 - A group with no tabs isn't shown.

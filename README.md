@@ -46,7 +46,7 @@ fn main() {
 |-|-|
 | `Strip.new(style)` | Makes a strip. The style is optional, and style.stet lists its measurements. |
 | `lay_out(tabs, groups, active, width)` | Returns a `Layout`, and keeps it as `last_layout`. Call it whenever anything changes. `active` may be none. |
-| `hold_for_close(x)` | Starts or continues a run of closes. Call it when the pointer, at `x`, closes a tab. |
+| `hold_for_close(x)` | Starts or continues a run of closes. Call it when the pointer, at `x`, closes a tab, by its button or a middle click. |
 | `pointer_left()` | Ends the run. Nothing else does. |
 | `scroll_by(distance)` | Scrolls through the piles, as a wheel would. A distance of 0 does nothing. During a run, the row moves from where it has slid to. |
 | `layout.hit(x)` | Returns `:tab(id)`, `:close(id)`, `:label(group_id)` or none. |
@@ -110,6 +110,8 @@ proved.stet, and rules.stet defines their terms.
 - No other tab's button is ever where the clicked one was, so a second click there can't close the
   wrong tab, or one that has opened since. A button that would be there is hidden. This holds through
   any layouts and scrolls, until the next `hold_for_close` or `pointer_left`.
+- The place of the latest close is over empty strip past the row's end only if every label, and every
+  tab that isn't folded, is fully visible. That too holds through any layouts and scrolls.
 
 ## What's only tested
 These are checked on every frame of random sessions in random styles, along with most of the above:
@@ -119,6 +121,8 @@ These are checked on every frame of random sessions in random styles, along with
 - During a run of closes, the only gap in the row is before the first unpinned tab.
 - During a run, a scroll moves the row by the distance asked, as far as its limits allow, and never
   further or the other way. One that can't move it changes nothing.
+- After a close that isn't on a button, the row stays still unless it would end at or before the
+  pointer. Then it comes out of its pile, as far as it can, to center its last tab there.
 
 These are tested by example:
 - Where the view scrolls to, and which tabs have slivers in a pile.

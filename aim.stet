@@ -58,7 +58,12 @@ pub fn Aim.hide_other_buttons(self, edit boxes: [TabBox], next: Size?) {
 // pointer, as when the active tab needs the room.
 pub fn Aim.slide_to(self, row: Row, at: Size) -> Landing? {
   spec can_arrive = @is_on_a_button(row.style) and row.can_close(at)
-  claim if result is some(landing) { row.is_drawn_by(landing.layout) }
+  claim if result is some(landing) {
+    row.is_drawn_by(landing.layout)
+      and layout.covers(landing.layout.tabs[at].face.close, @pointer)
+      and @pointer < row.extent(landing.scroll, landing.pile_width).end
+  }
+
   claim if can_arrive and row.has_room_for(at, @button.end) {
     result is some(landing) and landing.layout.tabs[at].face.close == @button
   }

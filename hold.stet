@@ -3,7 +3,9 @@ import ./layout { Layout }
 import ./span { Pixels }
 import ./tab { TabId }
 
-pub type Hold { widths: Map<TabId, Pixels> }
+type TabWidth = Pixels where it > 0
+
+pub type Hold { widths: Map<TabId, TabWidth> }
 
 pub fn Hold.new() -> Hold { Hold { widths: Map() } }
 
@@ -14,7 +16,7 @@ pub fn Hold.of(layout: Layout) -> Hold {
   claim if layout.has_distinct_ids() { result.has_all_of(layout) }
   claim result.has_only_tabs_of(layout)
 
-  var widths = Map<TabId, Pixels>()
+  var widths = Map<TabId, TabWidth>()
   for box in layout.tabs { widths[box.id] = box.width() }
   Hold { widths }
 }

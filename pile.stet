@@ -27,8 +27,12 @@ pub fn arrange(widths: [Pixels], lane: Lane) -> List<Placement> {
   claim every at in 1..result.size { result[at - 1].visible.end == result[at].visible.start }
   claim is_in_order(result)
   claim if lane.active is some(at) and widths[at] <= lane.span.width() { result[at].is_whole() }
-  claim if lane.scroll == 0 and widths.sum() <= lane.span.end - lane.span.start {
+  claim if lane.scroll <= 0 and widths.sum() - lane.scroll <= lane.span.end - lane.span.start {
     every place in result { place.is_whole() }
+  }
+
+  claim if result.last() is some(last) {
+    last.visible.end >= min(lane.span.start - lane.scroll + widths.sum(), lane.span.end)
   }
 
   claim if lane.pile_width == 0 { are_placed_without_piles(result, widths, lane) }

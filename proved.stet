@@ -70,6 +70,8 @@ pub fn stay_after_a_close(
 
   strip.hold_for_close(pointer)
   for call in between {
+    invariant strip.pointer() == pointer
+
     if call is :scroll_by(distance) { strip.scroll_by(distance) }
     if call is :lay_out(each) {
       _ = strip.lay_out(each.tabs, each.groups, each.active, each.width) catch _ { continue }

@@ -30,6 +30,7 @@ pub type Row {
   claim if @active is some(at) { at < @cells.size and not @cells[at].is_folded }
   claim input.has_distinct_ids(tabs_of(@cells)) and input.has_contiguous_groups(tabs_of(@cells))
   claim every at, cell in @cells { (cell.tab.section is :pinned) == (at < @pinned_count) }
+  claim every width in @widths { width > 0 }
   claim has_labels_only_before_groups(@cells)
   claim @lane.start == min(length_of(@cells, @widths, @pinned_count), @lane.end)
 
@@ -198,6 +199,15 @@ pub fn Row.limit_move(self, from: Int, to: Int) -> Int {
 
 // Returns the position after a scroll during a run of closes, or none if the row can't move.
 pub fn Row.scroll_by(self, scroll: Int, distance: Int, pile_width: Pixels) -> Int? {
+  claim if distance == 0 { result is none }
+
+  // A scroll never undoes what `scroll_to_pointer` has done.
+  claim if result is some(moved) {
+    @needs_no_unpiling(moved, @extent(scroll, pile_width).end - 1) and every x: Int {
+      if @needs_no_unpiling(scroll, x) { @needs_no_unpiling(moved, x) }
+    }
+  }
+
   if distance == 0 { return none }
 
   from = @drawn_scroll(scroll, pile_width)
@@ -210,10 +220,32 @@ pub fn Row.scroll_by(self, scroll: Int, distance: Int, pile_width: Pixels) -> In
 fn Row.drawn_scroll(self, scroll: Int, pile_width: Pixels) -> Int {
   if scroll == @limit_scroll(scroll) { return scroll }
 
-  places = @arrange(@pinned_count, @cells.size, @lane, scroll, pile_width)
-  if places.is_empty() { return 0 }
-  if scroll < 0 { return @lane.start - places[0].visible.start }
-  @lane.start + @offset_of(label_piece(@cells.size)) - places[places.size - 1].visible.end
+  extent = @extent(scroll, pile_width)
+  if scroll < 0 { return @lane.start - extent.start }
+  @lane.start + @offset_of(label_piece(@cells.size)) - extent.end
+}
+
+// If the row would end at or before the pointer, this brings it out of the pile at its start, until
+// its last unfolded tab is centered there or it's back within its limits.
+pub fn Row.scroll_to_pointer(self, scroll: Int, pointer: Int, pile_width: Pixels) -> Int {
+  claim @needs_no_unpiling(result, pointer) or pointer < @extent(result, pile_width).end
+
+  limited = @limit_scroll(scroll)
+  if scroll <= limited or pointer < @extent(scroll, pile_width).end { return scroll }
+
+  last = @cells.find_last_where(cell => not cell.is_folded and not cell.tab.is_pinned())
+    else return limited
+  start = @end_of(last, scroll: 0) - @widths[last]
+  max(start + @widths[last] / 2 - pointer, limited)
+}
+
+// The stretch in which the labels and unpinned tabs show.
+pub fn Row.extent(self, scroll: Int, pile_width: Pixels) -> Span {
+  claim result.start >= @lane.start
+
+  places = @place_pieces(scroll, pile_width)
+  end = places.last()?.visible.end else 0
+  Span { start: places.get(label_piece(@pinned_count))?.visible.start else end, end }
 }
 
 // Returns the nearest scroll position that has the active tab between the piles, with enough of
@@ -335,6 +367,16 @@ pub fn Row.layout(
   claim @is_drawn_by(result)
   claim rules.shows_active_button(result, @tabs(), @active_id(), @style)
   claim if @is_within_limits(scroll) { rules.wastes_no_room(result, @lane.end) }
+  claim every x: Int {
+    if @needs_no_unpiling(scroll, x) and rules.is_past_the_row(result, x, @lane.end) {
+      rules.shows_everything(result)
+    }
+  }
+
+  claim if result.tabs.last() is some(last) {
+    last.place.visible.end == @extent(scroll, pile_width).end
+  }
+
   claim if next is some(at) and @can_close(at) { rules.keeps_button(result.tabs[at], @style) }
   claim if target is some(aimed)
       and aimed.at == next
@@ -355,9 +397,19 @@ pub fn Row.layout(
 fn Row.place_pieces(self, scroll: Int, pile_width: Pixels) -> List<Placement> {
   spec length = length_of(@cells, @widths, @cells.size)
   claim @is_placed_by(result)
+  claim if result.last() is some(last) { last.visible.end >= @lane.start }
+  claim if result.get(2 * @pinned_count) is some(first) { first.visible.start >= @lane.start }
   claim if @is_within_limits(scroll) { pile.are_all_covered(result, 0, min(length, @lane.end)) }
   claim if @is_within_limits(scroll) and length <= @lane.end {
     every place in result { place.is_whole() }
+  }
+
+  claim every x: Int {
+    if @needs_no_unpiling(scroll, x)
+        and result.last() is some(last)
+        and last.visible.end <= x < @lane.end {
+      every place in result { place.is_whole() }
+    }
   }
 
   claim every target: Target {

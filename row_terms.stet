@@ -81,6 +81,12 @@ pub spec fn Row.is_within_limits(self, scroll: Int) -> Bool {
   0 <= scroll <= max(unpinned - (@lane.end - @lane.start), 0)
 }
 
+// Nothing is piled at the row's start, or it's long enough to pass `x` or reach the strip's end.
+pub spec fn Row.needs_no_unpiling(self, scroll: Int, x: Int) -> Bool {
+  end = @lane.start - scroll + @edge(2 * @cells.size) - @edge(2 * @pinned_count)
+  scroll <= 0 or end > x or end >= @lane.end
+}
+
 // Where this piece would start in an endless strip.
 spec fn Row.edge(self, piece: Int) -> Int {
   at = piece / 2

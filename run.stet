@@ -14,6 +14,7 @@ pub type View =
 
 // What a run remembers of its latest close.
 pub type Run {
+  pub readonly pointer: Int,
   // This is none if the close wasn't on a button.
   pub readonly aim: Aim?,
   // To uncover the next button, the piles may have given up their room, and its tab may be tucked
@@ -21,9 +22,10 @@ pub type Run {
   pile_width: Pixels,
   is_tucked: Bool = false,
 }
+  claim if @aim is some(aimed) { aimed.pointer == @pointer }
 
 pub fn Run.at(drawn: Layout, pointer: Int, pile_width: Pixels) -> Run {
-  Run { aim: Aim.at(drawn, pointer), pile_width }
+  Run { pointer, aim: Aim.at(drawn, pointer), pile_width }
 }
 
 pub fn Run.forget_closed(edit self, tabs: [Tab]) {
@@ -39,7 +41,8 @@ pub fn Run.lay_out(
   edit scroll: Int,
   distance: Int,
 ) -> Layout {
-  claim row.is_drawn_by(result) and @aim == old @aim
+  claim row.is_drawn_by(result) and @pointer == old @pointer and @aim == old @aim
+  claim if rules.is_past_the_row(result, @pointer, row.lane.end) { rules.shows_everything(result) }
   claim view == old view or (view is :resting and distance != 0)
   claim if @aim is some(aimed) {
     rules.offers_only_the_next(result, row.tabs(), aimed.button, aimed.candidates, row.style)
@@ -72,6 +75,10 @@ pub fn Run.lay_out(
     :held => slid = @slide(row, next, edit scroll)
   }
 
+  if slid is none {
+    scroll = row.scroll_to_pointer(scroll, @pointer, @pile_width)
+  }
+
   if row.scroll_by(scroll, distance, @pile_width) is some(moved) {
     scroll = moved
     view = :resting
@@ -85,7 +92,16 @@ pub fn Run.lay_out(
     none
   }
 
+  spec has_slid = slid is not none
   var drawn = slid else row.layout(scroll, @pile_width, kept, tucked)
+  prove if has_slid { not rules.is_past_the_row(drawn, @pointer, row.lane.end) }
+  prove if not has_slid
+      and rules.is_past_the_row(drawn, @pointer, row.lane.end)
+      and drawn.tabs.size > 0 {
+    row.needs_no_unpiling(scroll, @pointer)
+  }
+
+  prove if rules.is_past_the_row(drawn, @pointer, row.lane.end) { rules.shows_everything(drawn) }
   if @aim is some(aimed) {
     aimed.hide_other_buttons(edit drawn.tabs, next)
     proof next_is_the_first_closable(row, drawn, aimed.candidates)

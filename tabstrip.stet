@@ -76,6 +76,8 @@ internal spec fn Strip.aim(self) -> Aim? {
   if @run is some(latest) { latest.aim } else { none }
 }
 
+internal spec fn Strip.pointer(self) -> Int? { @run?.pointer }
+
 // Whether no scroll has moved the row since the latest close, as of the last layout.
 internal spec fn Strip.is_unscrolled(self) -> Bool { @view is :held }
 
@@ -140,6 +142,11 @@ pub fn Strip.lay_out(
     rules.keeps_the_next_button(result, tabs, aimed.candidates, @style)
   }
 
+  claim @pointer() == (old self).pointer()
+  claim if succeeds and @pointer() is some(x) and rules.is_past_the_row(result, x, width) {
+    rules.shows_everything(result)
+  }
+
   // Outside a run, nothing that happened before can waste room or hide the active tab.
   spec is_outside_a_run = (old self).is_valid() and not old @is_holding
   claim if succeeds and is_outside_a_run {
@@ -178,7 +185,8 @@ pub fn Strip.lay_out(
 
 // Call this when the pointer closes a tab, before the next `lay_out`. Every tab then keeps its
 // width until `pointer_left`, whatever else changes. If the pointer is on a close button, the row
-// slides so that the next tab's button takes its place.
+// slides so that the next tab's button takes its place. Otherwise it moves only if it would end
+// short of the pointer with tabs piled at its start.
 pub fn Strip.hold_for_close(edit self, pointer: Int) {
   claim @is_holding and @last_layout == old @last_layout
   claim @aim() == Aim.at(@last_layout, pointer)

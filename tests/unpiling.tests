@@ -6,7 +6,7 @@ fn crowded() -> Window { Window.of_titles([100; 60], active: 60, width: 600) }
 
 // Closes whichever tab is there, makes the last one active, and returns the one that was closed.
 fn middle_click(edit window: Window, pointer: Int) -> TabId? {
-  :tab(id) = try window.draw().hit(pointer) else return none
+  id = try window.draw().tabs.first_where(box => box.place.visible.has(pointer))?.id
   window.close(id, pointer)
   window.active = window.tabs.last()?.id
   id
