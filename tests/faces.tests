@@ -44,6 +44,14 @@ test "no part of a face comes back as its tab narrows" {
   }
 }
 
+test "the active tab's title can be read in a crowded strip" {
+  tabs = laid_out(numbered(20), 4, 1280).tabs
+  expect tabs[4].place.visible == span(248, 362) and tabs[4].face.title?.width() == 54
+  for neighbor in [tabs[3], tabs[5]] {
+    expect neighbor.width() == 62 and neighbor.face.title?.width() == 24
+  }
+}
+
 test "a short title doesn't cost a tab its close button" {
   layout = laid_out([Tab { id: 0, title_width: 5, has_icon: false }], none, 500)
   expect layout.tabs[0].face == Face { title: span(8, 13), close: span(19, 35) }
