@@ -52,6 +52,21 @@ test "the active tab's title can be read in a crowded strip" {
   }
 }
 
+test "by default, no tab shows more of the same title than the active one, but for an odd pixel" {
+  has_icon = each(true, false)
+  title_width = each(10, 40, 300)
+  tabs = numbered(each(2, 7), title_width: title_width).map(tab => Tab { ..tab, has_icon })
+  for width in 0..1700 {
+    boxes = laid_out(tabs, 1, width).tabs
+    active = boxes[1]
+    for box in boxes {
+      odd_pixel = if box.width() > active.width() { 1 } else { 0 }
+      readable = min(box.face.title?.width() else 0, title_width)
+      expect readable <= (active.face.title?.width() else 0) + odd_pixel
+    }
+  }
+}
+
 test "a short title doesn't cost a tab its close button" {
   layout = laid_out([Tab { id: 0, title_width: 5, has_icon: false }], none, 500)
   expect layout.tabs[0].face == Face { title: span(8, 13), close: span(19, 35) }
