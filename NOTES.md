@@ -25,7 +25,8 @@ None.
 
 ## Other rules
 - The widest tabs shrink first, and odd pixels go to the first of them. Pinned tabs and labels don't
-  shrink, and the active tab stops at `active_min_width`.
+  shrink, and the active tab stops at `active_min_width`. That's 114 by default, so that the active
+  tab shows as much of its title as its neighbors do.
 - As a tab narrows it loses its close button, then its title, then its icon. The active tab, and the
   one that's brought to the pointer, keep their close buttons however narrow they are.
 - A pinned tab shows its icon, or its title if it has no icon. It has no close button and no group.

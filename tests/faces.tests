@@ -45,7 +45,8 @@ test "no part of a face comes back as its tab narrows" {
 }
 
 test "the active tab's title can be read in a crowded strip" {
-  tabs = laid_out(numbered(20), 4, 1280).tabs
+  var strip = Strip.new()
+  tabs = strip.lay_out(numbered(20), [], 4, 1280).tabs
   expect tabs[4].place.visible == span(248, 362) and tabs[4].face.title?.width() == 54
   for neighbor in [tabs[3], tabs[5]] {
     expect neighbor.width() == 62 and neighbor.face.title?.width() == 24
@@ -56,8 +57,9 @@ test "by default, no tab shows more of the same title than the active one, but f
   has_icon = each(true, false)
   title_width = each(10, 40, 300)
   tabs = numbered(each(2, 7), title_width: title_width).map(tab => Tab { ..tab, has_icon })
+  var strip = Strip.new()
   for width in 0..1700 {
-    boxes = laid_out(tabs, 1, width).tabs
+    boxes = strip.lay_out(tabs, [], 1, width).tabs
     active = boxes[1]
     for box in boxes {
       odd_pixel = if box.width() > active.width() { 1 } else { 0 }

@@ -1,5 +1,8 @@
 import tabstrip { Group, Layout, Span, Strip, Style, Tab, TabId }
 
+// The default style, but for an active tab that shrinks to twice the narrowest width.
+pub const compact = Style { active_min_width: 72 }
+
 // Tabs with the ids 0, 1, 2 and so on. By default each would like to be 160 wide.
 pub fn numbered(count: Int, pinned: Int = 0, title_width: Int = 100) -> List<Tab> {
   List.filled_by(count, id => {
@@ -14,13 +17,13 @@ pub fn shown(layout: Layout) -> List<Int> { layout.tabs.map(box => box.place.vis
 pub fn span(start: Int, end: Int) -> Span { Span { start, end } }
 
 pub fn laid_out(tabs: [Tab], active: TabId?, width: Int, groups: [Group] = []) -> Layout {
-  var strip = Strip.new()
+  var strip = Strip.new(compact)
   strip.lay_out(tabs, groups, active, width)
 }
 
 // A caller, whose tabs are closed by clicking.
 pub data Window {
-  strip: Strip = Strip.new(),
+  strip: Strip = Strip.new(compact),
   tabs: List<Tab>,
   groups: List<Group> = [],
   active: TabId?,
@@ -52,13 +55,10 @@ pub fn with_widths(widths: [Int]) -> List<Tab> {
   List.filled_by(widths.size, id => Tab { id, title_width: widths[id] - 60 })
 }
 
-// The default style, but for an active tab that shrinks to twice the narrowest width.
-pub const compact = Style { active_min_width: 72 }
-
 // A window in the compact style that has been drawn once. Its tabs are numbered from 1.
 pub fn Window.of_titles(titles: [Int], active: TabId?, width: Int) -> Window {
   tabs = List.filled_by(titles.size, at => Tab { id: at + 1, title_width: titles[at] })
-  var window = Window { strip: Strip.new(compact), tabs, active, width }
+  var window = Window { tabs, active, width }
   _ = window.draw()
   window
 }

@@ -1,9 +1,9 @@
 import tabstrip { Group, Strip, Tab }
-import ./helpers { numbered, shown, widths }
+import ./helpers { compact, numbered, shown, widths }
 
 // A strip that had five tabs of 100 each, and whose last is being closed.
 fn holding() -> Strip {
-  var strip = Strip.new()
+  var strip = Strip.new(compact)
   _ = strip.lay_out(numbered(5), [], 0, 500)
   strip.hold_for_close(485)
   strip
@@ -41,7 +41,7 @@ test "a tab that opens with a closed tab's id doesn't get its width" {
 }
 
 test "a folded tab that becomes active during a run has the width of the others" {
-  var strip = Strip.new(), tabs = numbered(4)
+  var strip = Strip.new(compact), tabs = numbered(4)
   tabs[2].section = :group(1)
   groups = [Group { id: 1, label_width: 24, is_collapsed: true }]
   expect shown(strip.lay_out(tabs, groups, 3, 340)) == [100, 100, 0, 100]
