@@ -33,6 +33,8 @@ None.
 - Pinned tabs get their room before an unpinned active tab does. If they overflow the whole strip,
   they pile up too, and don't scroll.
 - A pile shows slivers of its outermost tabs, and hides the rest. It gives way to the active tab.
+- A tab that's wider than the room between the piles shows its end until its start is scrolled into
+  the first pile, and then shows its start.
 - The view follows the active tab, and shows enough of its neighbors to click on if there's room,
   even past a label. After a scroll or a run of closes, it stays put until another tab is active.
 - An active tab that's scrolled away stops at the pile. Clicking its close button scrolls back to it.

@@ -37,6 +37,11 @@ test "a piece in a pile shows its outer end" {
   expect placements[6].frame == Span { start: 22, end: 32 }
 }
 
+test "a piece that's too wide for the lane shows its end as it comes, and its start as it goes" {
+  expect arrange([10, 10], lane_of(8, 0, 1))[1].frame == Span { start: -2, end: 8 }
+  expect arrange([10, 10], lane_of(8, 11, 1))[1].frame == Span { start: 0, end: 10 }
+}
+
 test "scrolling by a pixel moves no edge by more than that" (sizes: [u8], room: u8, scroll: i8) {
   widths = sizes.map(size => Pixels(size % 32))
   active: Size? = if widths.is_empty() { none } else { widths.size / 2 }

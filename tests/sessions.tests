@@ -266,7 +266,7 @@ fn Session.check_scroll(self, distance: Int) {
       was.place.visible.end - box.place.visible.end,
     ]
 
-    if @was_brought(was.id) { moves.push(was.place.frame.end - box.place.frame.end) }
+    if @was_brought(at) { moves.push(was.place.frame.end - box.place.frame.end) }
     expect moves.all(moved => min(distance, 0) <= moved <= max(distance, 0))
   }
 
@@ -297,8 +297,11 @@ fn Session.length(self) -> Int {
 
 fn Session.scroll_limit(self) -> Int { max(@length() - @width, 0) }
 
-fn Session.was_brought(self, id: TabId) -> Bool {
-  @click is some(click) and not click.is_scrolled and @layout.hit(click.pointer) == :close(id)
+// Whether the row has slid to put this tab's button under the pointer.
+fn Session.was_brought(self, at: Size) -> Bool {
+  click = @click else return false
+  button = @layout.tabs[at].face.close else return false
+  not click.is_scrolled and button.has(click.pointer) and @has_room(at, button)
 }
 
 // How far the row is moved toward its start, going by a tab that's in neither pile.
