@@ -58,6 +58,7 @@ pub fn Row.new(
           and rules.keeps_faces_inside(drawn, tabs, style)
           and rules.folds_collapsed(drawn, tabs, groups, active_id)
           and rules.sizes_labels(drawn, groups, style)
+          and rules.keeps_width_limits(drawn, tabs, style, hold)
           and hold.agrees_with(drawn)
           and rules.shows_active(drawn, tabs, active_id, width, style, hold)
       }
