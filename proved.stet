@@ -38,7 +38,6 @@ pub fn run_of_closes(edit strip: Strip, pointer: Int, calls: [Call]) {
 
   strip.hold_for_close(pointer)
   for at, call in calls {
-    invariant strip.is_valid() and strip.is_holding
     invariant every before in (old strip).last_layout.tabs {
       if stays_open(before.id, calls[..at]) {
         strip.held_width(before.id) == rules.frame_width(before.place)

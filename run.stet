@@ -85,6 +85,7 @@ pub fn Run.lay_out(
     slid = none
   }
 
+  // Once the row has been scrolled, the next tab keeps its button wherever it has gone.
   kept = if view is :held { none } else { next }
   tucked: Target? = if @is_tucked and kept is some(at) {
     Target { at, end: row.end_of(at, scroll) }
@@ -94,6 +95,8 @@ pub fn Run.lay_out(
 
   spec has_slid = slid is not none
   var drawn = slid else row.layout(scroll, @pile_width, kept, tucked)
+
+  // The pointer is on the button that slid to it, or else the row has come out as far as it can.
   prove if has_slid { not rules.is_past_the_row(drawn, @pointer, row.lane.end) }
   prove if not has_slid
       and rules.is_past_the_row(drawn, @pointer, row.lane.end)
