@@ -14,14 +14,17 @@ None.
    widths win even when the window narrows.
 5. When I click a close button, the next one comes under my pointer, unless the active tab needs the
    room, the strip has narrowed, or newly pinned tabs cover the spot. Another click there closes the
-   next tab or nothing, even if I've scrolled in between. Any other button there is hidden, even the
-   active tab's, until the next close or until my pointer leaves.
+   next tab or nothing, even if I've scrolled or dragged in between. Any other button there is
+   hidden, even the active tab's, until the next close or until my pointer leaves.
 6. Nothing shows outside the strip, and no pixel belongs to two tabs, so a click can't close the
    wrong one.
 7. Outside a run of closes, tabs pile up only when shrinking them isn't enough.
 8. During a run, a scroll never moves the row further than I asked, or the other way.
 9. During a run, my pointer is never left over empty strip past the row's end while tabs are piled at
    its start.
+10. A drop always gives a list that the strip accepts, with each of my tabs exactly once.
+11. Only what I dragged moves or changes group, and nothing is pinned or unpinned.
+12. A drop lands where the marker last showed.
 
 ## Other rules
 - The widest tabs shrink first, and odd pixels go to the first of them. Pinned tabs and labels don't
@@ -48,8 +51,8 @@ None.
   that's past a limit may only move back toward it. A scroll that can't move the row changes nothing.
 - Scrolls between two layouts add up, and count as one. If a close hasn't been drawn yet, they start
   from where that close puts the row.
-- Once a scroll has moved the row, the next tab isn't brought back to the pointer. It keeps its close
-  button wherever that's uncovered.
+- Once a scroll has moved the row, or a drop has changed the list, the next tab isn't brought back to
+  the pointer. It keeps its close button wherever that's uncovered.
 - If the piles' slivers made way for the next button, a scroll doesn't bring them back, since the row
   would jump. The next close does, or the pointer leaving.
 - During a run, a row that would end at or before the pointer comes out of the pile at its start,
@@ -61,3 +64,33 @@ None.
 - Held widths survive a new title, pinning and resizing. A tab that opens during a run gets the room
   that's left, and is then held too.
 - A group with no tabs isn't shown.
+
+### Dragging
+- Starting a drag ends any earlier one, even if it picks up nothing. The new one has no marker until
+  it's laid out.
+- A drag goes by the latest layout. So a tab that's pinned, unpinned, regrouped or folded meanwhile is
+  dragged as what it now is, and a group takes the tabs that it now has. With none, its drag ends.
+- The ghost's offset is from the start of the whole tab or label, even if only a sliver of it showed,
+  and stays the same if its width changes. A ghost that's wider than the strip starts at 0, and is
+  clipped at the strip's end (rule 6).
+- A tab lands by what shows under the pointer, slivers included. Halves are of the visible part, and
+  an odd middle pixel is in the first.
+  - On itself, it stays as it is.
+  - On another tab, it goes before it in the first half, and else after, in that tab's group or none.
+  - On a label's first half, it goes before the group, ungrouped. On the second, it's first in it.
+  - On a collapsed group's active tab, or its label's second half, it goes after the group, ungrouped.
+  - Before everything unpinned, it goes first among them. At or past the row's end, it goes last.
+    Either way it's ungrouped.
+  - A pinned tab moves only among the pinned. Before them it goes first, and past them last.
+- A group lands like an unpinned tab, and any group under the pointer counts as one tab, as wide as
+  its extent. Its marker names no group.
+- A scroll is asked for toward the nearer end of the unpinned tabs' room, from its outermost
+  `min_width` pixels or beyond, if the row can scroll that way. An odd middle pixel is nearer the
+  start. A pinned tab never asks.
+- The layout after a drop scrolls as little as it must to show all of the dropped tab or label, and
+  not at all if there's no room beside the pinned tabs, the active tab and the piles. The view then
+  stays put. That comes after any scroll that hasn't been drawn, and wins over another tab's becoming
+  active in that layout.
+- A dropped tab that's active in that layout is followed instead. A dropped group shows its label,
+  even if it holds the active tab.
+- A close that comes between a drop and its layout decides where the row goes (rule 5).
