@@ -1,7 +1,7 @@
 // What the caller gets back to draw.
 import ./face { Face }
 import ./span { Placement, Span }
-import ./tab { GroupId, Section, TabId }
+import ./tab { Dragged, GroupId, Section, TabId }
 
 // A tab that `is_folded` is hidden in a collapsed group. Like one that's deep in a pile, it still
 // has a width, but none of it is visible.
@@ -16,10 +16,21 @@ pub fn TabBox.width(self) -> Int {
 // `extent` covers what's visible of the label and the group's tabs, as an underline would.
 pub data GroupBox { id: GroupId, label: Placement, extent: Span }
 
+// A drag that's under way. `ghost` is where to draw the dragged tab or label, above the row.
+pub data DragBox { dragged: Dragged, ghost: Placement }
+
 // There's a box for each tab that was passed in, and for each group that has a tab, in their order.
-pub data Layout { tabs: List<TabBox>, groups: List<GroupBox> }
+pub data Layout { tabs: List<TabBox>, groups: List<GroupBox>, drag: DragBox? = none }
 
 pub fn Layout.tab(self, id: TabId) -> TabBox? { try @tabs.first_where(box => box.id == id) }
+
+// Returns where this tab is, or this group's label.
+internal fn Layout.place_of(self, dragged: Dragged) -> Placement? {
+  match dragged {
+    :tab(id) => @tab(id)?.place
+    :group(id) => @groups.first_where(box => box.id == id)?.label
+  }
+}
 
 pub type Hit = tab(TabId) | close(TabId) | label(GroupId)
 

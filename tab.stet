@@ -20,6 +20,9 @@ pub fn Tab.is_pinned(self) -> Bool { @section is :pinned }
 // A group is drawn as a label before its tabs. Collapsing it hides all of them but the active one.
 pub data Group { id: GroupId, label_width: Pixels, is_collapsed: Bool = false }
 
+// What a drag picks up.
+pub type Dragged = tab(TabId) | group(GroupId)
+
 pub type Problem =
   | duplicate_tab(TabId)
   | unknown_tab(TabId)

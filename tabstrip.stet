@@ -4,6 +4,7 @@
 pub module
 
 import ./aim { Aim }
+import ./drag { Drag }
 import ./face
 import ./hold { Hold }
 import ./layout
@@ -29,6 +30,8 @@ pub type TabBox = layout.TabBox
 pub type GroupBox = layout.GroupBox
 pub type Layout = layout.Layout
 pub type Hit = layout.Hit
+pub type Dragged = tab.Dragged
+pub type DragBox = layout.DragBox
 
 // Keep one of these for each strip on the screen. The tabs themselves stay with the caller.
 pub type Strip {
@@ -43,6 +46,7 @@ pub type Strip {
   pub readonly is_holding: Bool = false,
   hold: Hold = Hold.new(),
   run: Run? = none,
+  drag: Drag? = none,
 }
   claim every pub method {
     if (old self).is_valid() { @is_valid() }
@@ -179,6 +183,11 @@ pub fn Strip.lay_out(
     @last_layout = sized.layout(@scroll, @style.pile_width)
   }
 
+  if edit @drag is some(current) {
+    @last_layout.drag = current.lay_out(@last_layout, width)
+    if @last_layout.drag is none { @drag = none }
+  }
+
   if @is_holding { @hold = Hold.of(@last_layout) }
   @last_layout
 }
@@ -222,3 +231,17 @@ pub fn Strip.scroll_by(edit self, distance: Int) {
   // During a run, the view rests only if the next layout finds that the row can move.
   if not @is_holding { @view = :resting }
 }
+
+// Picks up the tab that the last layout shows under the pointer, or for a label its whole group.
+// Returns none on a close button or on empty strip. Either way, any earlier drag is canceled.
+pub fn Strip.start_drag(edit self, pointer: Int) -> Dragged? {
+  @drag = Drag.at(@last_layout, pointer)
+  @drag?.dragged
+}
+
+// Call this when the pointer moves during a drag, even outside the strip, and then `lay_out`.
+pub fn Strip.drag_to(edit self, pointer: Int) {
+  if edit @drag is some(current) { current.pointer = pointer }
+}
+
+pub fn Strip.cancel_drag(edit self) { @drag = none }

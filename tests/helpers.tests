@@ -1,4 +1,4 @@
-import tabstrip { Group, Layout, Span, Strip, Style, Tab, TabId }
+import tabstrip { DragBox, Dragged, Group, Layout, Span, Strip, Style, Tab, TabId }
 
 // The default style, but for an active tab that shrinks to twice the narrowest width.
 pub const compact = Style { active_min_width: 72 }
@@ -66,4 +66,43 @@ pub fn Window.of_titles(titles: [Int], active: TabId?, width: Int) -> Window {
 pub fn Window.scroll(edit self, distance: Int) -> Layout {
   @strip.scroll_by(distance)
   @draw()
+}
+
+// Like `of_titles`, but in the default style, and with tab 1 active.
+pub fn Window.in_default_style(titles: [Int], width: Int) -> Window {
+  var window = Window { ..Window.of_titles(titles, active: 1, width), strip: Strip.new() }
+  _ = window.draw()
+  window
+}
+
+// Tab 1 is pinned at 0..36, and tab 2 is active at 36..136. Group 7 has its label at 136..186, and
+// its tabs 3 and 4 at 186..286 and 286..386. Tab 5 is at 386..486.
+pub fn row_a() -> Window {
+  var window = Window.in_default_style([40; 5], width: 1000)
+  window.active = 2
+  window.tabs[0].section = :pinned
+  window.group(7, from: 3, to: 4)
+  window
+}
+
+// Puts the tabs with these ids, and those between, in a new group whose label is 50 wide.
+pub fn Window.group(edit self, id: Int, from: TabId, to: TabId) {
+  for edit tab in @tabs {
+    if from <= tab.id <= to { tab.section = :group(id) }
+  }
+
+  @groups.push(Group { id, label_width: 34 })
+  _ = @draw()
+}
+
+pub fn Window.pick_up(edit self, pointer: Int) -> Dragged? {
+  _ = @draw()
+  dragged = @strip.start_drag(pointer)
+  _ = @draw()
+  dragged
+}
+
+pub fn Window.drag_to(edit self, pointer: Int) -> DragBox {
+  @strip.drag_to(pointer)
+  @draw().drag else panic("nothing is being dragged")
 }
