@@ -1,13 +1,17 @@
 // Follows a drag, from picking something up to letting it go.
-import ./layout { DragBox, Layout }
+import ./layout { DragBox, Layout, Marker }
+import ./move { Block, Move }
+import ./slot { Slot }
 import ./span { Pixels, Placement, Span }
-import ./tab { Dragged }
+import ./tab { Dragged, Group, Section, Tab }
 
 pub type Drag {
   pub readonly dragged: Dragged,
   pub pointer: Int,
   // How far the pointer was from the start of the tab or label, when it picked that up.
   grip: Pixels,
+  // The last layout's list, changed as its marker showed. It's none if there was no marker.
+  pub readonly reordered: List<Tab>? = none,
 }
 
 // Returns none if the pointer is on a close button or on empty strip.
@@ -23,9 +27,31 @@ pub fn Drag.at(drawn: Layout, pointer: Int) -> Drag? {
 }
 
 // Returns none if what was picked up has gone.
-pub fn Drag.lay_out(self, drawn: Layout, width: Pixels) -> DragBox? {
+pub fn Drag.lay_out(
+  edit self,
+  drawn: Layout,
+  tabs: [Tab],
+  groups: [Group],
+  width: Pixels,
+) -> DragBox? {
   place = try drawn.place_of(@dragged)
-  DragBox { dragged: @dragged, ghost: @ghost(place.frame.width(), width) }
+  marker = @plan_drop(drawn, tabs, groups)
+  DragBox { dragged: @dragged, ghost: @ghost(place.frame.width(), width), marker }
+}
+
+// Works out the list that a drop would give, and returns the marker that shows it.
+fn Drag.plan_drop(edit self, drawn: Layout, tabs: [Tab], groups: [Group]) -> Marker? {
+  block = Block.of(@dragged, tabs)
+  slot = Slot.under(@pointer, @dragged, block.start, drawn, tabs, groups)
+  section = if @dragged is :group(id) { Section.group(id) } else { slot.section }
+  move = Move { block, to: slot.at, section }
+  if not move.changes(tabs) {
+    @reordered = none
+    return none
+  }
+
+  @reordered = move.apply(tabs)
+  Marker { x: slot.x, group: if slot.section is :group(id) { id } else { none } }
 }
 
 fn Drag.ghost(self, width: Pixels, strip_width: Pixels) -> Placement {

@@ -16,8 +16,17 @@ pub fn TabBox.width(self) -> Int {
 // `extent` covers what's visible of the label and the group's tabs, as an underline would.
 pub data GroupBox { id: GroupId, label: Placement, extent: Span }
 
-// A drag that's under way. `ghost` is where to draw the dragged tab or label, above the row.
-pub data DragBox { dragged: Dragged, ghost: Placement }
+// The visible edge where a drop would land, and the group that a dragged tab would then be in.
+pub data Marker { x: Int, group: GroupId? = none }
+
+// A drag that's under way.
+pub data DragBox {
+  dragged: Dragged,
+  // Where to draw the dragged tab or label, above the row.
+  ghost: Placement,
+  // This is none if dropping would change nothing.
+  marker: Marker?,
+}
 
 // There's a box for each tab that was passed in, and for each group that has a tab, in their order.
 pub data Layout { tabs: List<TabBox>, groups: List<GroupBox>, drag: DragBox? = none }

@@ -3,7 +3,7 @@
 // Some pieces have room reserved: the active one all of its width, and the outermost few a sliver
 // each. Each edge between two pieces goes where scrolling would put it, unless that would take room
 // that's reserved on either side of it. So edges never cross, and move smoothly as the row scrolls.
-import ./span { Pixels, Placement, Span }
+import ./span { Pixels, Placement, Side, Span }
 
 pub data Lane {
   span: Span,
@@ -93,8 +93,6 @@ pub fn arrange(widths: [Pixels], lane: Lane) -> List<Placement> {
 
   placements
 }
-
-type Side = start | end
 
 // Returns how much of each piece shows when it's in the pile at one side.
 fn slivers(widths: [Pixels], lane: Lane, pile_width: Int, side: Side) -> List<Int> {

@@ -17,6 +17,14 @@ pub fn Span.has(self, x: Int) -> Bool { @start <= x < @end }
 
 pub fn Span.contains(self, inner: Span) -> Bool { @start <= inner.start and inner.end <= @end }
 
+pub type Side = start | end
+
+// The end that the pixel at `x` is nearer to, inside the span or not. An odd middle pixel counts as
+// nearer the start.
+internal fn Span.nearer_side(self, x: Int) -> Side {
+  if x < @end - @width() / 2 { :start } else { :end }
+}
+
 internal fn Span.overlaps(self, other: Span) -> Bool {
   max(@start, other.start) < min(@end, other.end)
 }

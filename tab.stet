@@ -23,6 +23,13 @@ pub data Group { id: GroupId, label_width: Pixels, is_collapsed: Bool = false }
 // What a drag picks up.
 pub type Dragged = tab(TabId) | group(GroupId)
 
+internal fn Dragged.includes(self, tab: Tab) -> Bool {
+  match self {
+    :tab(id) => tab.id == id
+    :group(id) => tab.section == :group(id)
+  }
+}
+
 pub type Problem =
   | duplicate_tab(TabId)
   | unknown_tab(TabId)

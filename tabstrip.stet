@@ -32,6 +32,7 @@ pub type Layout = layout.Layout
 pub type Hit = layout.Hit
 pub type Dragged = tab.Dragged
 pub type DragBox = layout.DragBox
+pub type Marker = layout.Marker
 
 // Keep one of these for each strip on the screen. The tabs themselves stay with the caller.
 pub type Strip {
@@ -184,7 +185,7 @@ pub fn Strip.lay_out(
   }
 
   if edit @drag is some(current) {
-    @last_layout.drag = current.lay_out(@last_layout, width)
+    @last_layout.drag = current.lay_out(@last_layout, tabs, groups, width)
     if @last_layout.drag is none { @drag = none }
   }
 
@@ -242,6 +243,13 @@ pub fn Strip.start_drag(edit self, pointer: Int) -> Dragged? {
 // Call this when the pointer moves during a drag, even outside the strip, and then `lay_out`.
 pub fn Strip.drag_to(edit self, pointer: Int) {
   if edit @drag is some(current) { current.pointer = pointer }
+}
+
+// Ends the drag, and returns the last layout's list, changed as its marker showed. Returns none if
+// that changes nothing, because there was no marker or no drag.
+pub fn Strip.drop(edit self) -> List<Tab>? {
+  ended = try @drag.take()
+  ended.reordered
 }
 
 pub fn Strip.cancel_drag(edit self) { @drag = none }

@@ -1,4 +1,4 @@
-import tabstrip { DragBox, Dragged, Group, Layout, Span, Strip, Style, Tab, TabId }
+import tabstrip { DragBox, Dragged, Group, Layout, Marker, Span, Strip, Style, Tab, TabId }
 
 // The default style, but for an active tab that shrinks to twice the narrowest width.
 pub const compact = Style { active_min_width: 72 }
@@ -106,3 +106,12 @@ pub fn Window.drag_to(edit self, pointer: Int) -> DragBox {
   @strip.drag_to(pointer)
   @draw().drag else panic("nothing is being dragged")
 }
+
+// Takes the list that the drop gives, draws it, and returns its ids. That's none if nothing
+// changed.
+pub fn Window.drop(edit self) -> List<TabId>? {
+  @tabs = try @strip.drop()
+  @draw().tabs.map(box => box.id)
+}
+
+pub fn marker(x: Int, group: Int? = none) -> Marker { Marker { x, group } }
