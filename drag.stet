@@ -1,8 +1,9 @@
 // Follows a drag, from picking something up to letting it go.
 import ./layout { DragBox, Layout, Marker }
 import ./move { Block, Move }
+import ./row { Row }
 import ./slot { Slot }
-import ./span { Pixels, Placement, Span }
+import ./span { Pixels, Placement, Side, Span }
 import ./tab { Dragged, Group, Section, Tab }
 
 pub type Drag {
@@ -26,17 +27,25 @@ pub fn Drag.at(drawn: Layout, pointer: Int) -> Drag? {
   Drag { dragged, pointer, grip: pointer - place.frame.start }
 }
 
-// Returns none if what was picked up has gone.
+// `drawn` is the row's layout at this scroll position. Returns none if what was picked up has gone.
 pub fn Drag.lay_out(
   edit self,
   drawn: Layout,
   tabs: [Tab],
   groups: [Group],
-  width: Pixels,
+  row: Row,
+  scroll: Int,
+  pile_width: Pixels,
 ) -> DragBox? {
   place = try drawn.place_of(@dragged)
   marker = @plan_drop(drawn, tabs, groups)
-  DragBox { dragged: @dragged, ghost: @ghost(place.frame.width(), width), marker }
+  is_pinned = tabs.any(tab => @dragged.includes(tab) and tab.is_pinned())
+  DragBox {
+    dragged: @dragged,
+    ghost: @ghost(place.frame.width(), row.lane.end),
+    marker,
+    scroll_toward: if is_pinned { none } else { @scroll_toward(row, scroll, pile_width) },
+  }
 }
 
 // Works out the list that a drop would give, and returns the marker that shows it.
@@ -61,4 +70,13 @@ fn Drag.ghost(self, width: Pixels, strip_width: Pixels) -> Placement {
     frame: Span { start, end: start + width },
     visible: Span { start, end: min(start + width, strip_width) },
   }
+}
+
+fn Drag.scroll_toward(self, row: Row, scroll: Int, pile_width: Pixels) -> Side? {
+  reach = row.style.min_width
+  if row.lane.start + reach <= @pointer < row.lane.end - reach { return none }
+
+  side = row.lane.nearer_side(@pointer)
+  step = if side is :start { -1 } else { 1 }
+  if row.scroll_by(scroll, step, pile_width) is none { none } else { side }
 }

@@ -1,6 +1,6 @@
 // What the caller gets back to draw.
 import ./face { Face }
-import ./span { Placement, Span }
+import ./span { Placement, Side, Span }
 import ./tab { Dragged, GroupId, Section, TabId }
 
 // A tab that `is_folded` is hidden in a collapsed group. Like one that's deep in a pile, it still
@@ -26,6 +26,8 @@ pub data DragBox {
   ghost: Placement,
   // This is none if dropping would change nothing.
   marker: Marker?,
+  // The end that the caller should keep scrolling toward, if the pointer is waiting near one.
+  scroll_toward: Side?,
 }
 
 // There's a box for each tab that was passed in, and for each group that has a tab, in their order.

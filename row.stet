@@ -198,7 +198,8 @@ pub fn Row.limit_move(self, from: Int, to: Int) -> Int {
   to.clamp(min(from, limited), max(from, limited))
 }
 
-// Returns the position after a scroll during a run of closes, or none if the row can't move.
+// Returns the position after a scroll, or none if the row can't move. During a run of closes, it
+// may start from past a limit.
 pub fn Row.scroll_by(self, scroll: Int, distance: Int, pile_width: Pixels) -> Int? {
   claim if distance == 0 { result is none }
 

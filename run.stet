@@ -19,7 +19,7 @@ pub type Run {
   pub readonly aim: Aim?,
   // To uncover the next button, the piles may have given up their room, and its tab may be tucked
   // under its neighbors. A scroll keeps both as they are, or the row would jump.
-  pile_width: Pixels,
+  pub readonly pile_width: Pixels,
   is_tucked: Bool = false,
 }
   claim if @aim is some(aimed) { aimed.pointer == @pointer }

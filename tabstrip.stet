@@ -24,6 +24,7 @@ pub type GroupId = tab.GroupId
 pub type Group = tab.Group
 pub type Problem = tab.Problem
 pub type Span = span.Span
+pub type Side = span.Side
 pub type Placement = span.Placement
 pub type Face = face.Face
 pub type TabBox = layout.TabBox
@@ -185,7 +186,8 @@ pub fn Strip.lay_out(
   }
 
   if edit @drag is some(current) {
-    @last_layout.drag = current.lay_out(@last_layout, tabs, groups, width)
+    pile_width = @run?.pile_width else @style.pile_width
+    @last_layout.drag = current.lay_out(@last_layout, tabs, groups, sized, @scroll, pile_width)
     if @last_layout.drag is none { @drag = none }
   }
 
