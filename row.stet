@@ -9,7 +9,7 @@ import ./rules
 import ./shrink { Need }
 import ./span { Pixels, Placement, Span }
 import ./style { Style }
-import ./tab as input { Group, Problem, Tab, TabId }
+import ./tab as input { Dragged, Group, Problem, Tab, TabId }
 
 // A tab, and the width of the label before it. That's 0 unless the tab is the first of a group.
 data Cell { tab: Tab, label_width: Pixels = 0, is_folded: Bool = false }
@@ -288,6 +288,23 @@ fn Row.labels_after(self, at: Size) -> Int {
   }
 
   width
+}
+
+// Returns the nearest scroll position that shows all of this tab, or of this group's label. If
+// there's none, it returns `scroll`.
+pub fn Row.scroll_to_show(self, dropped: Dragged, scroll: Int, pile_width: Pixels) -> Int {
+  at = @cells.find_where(cell => dropped.includes(cell.tab)) else return scroll
+  piece = if dropped is :group(_) { label_piece(at) } else { tab_piece(at) }
+  if @place_pieces(scroll, pile_width)[piece].is_whole() { return scroll }
+
+  // Its room runs from where it stops in one pile to where it stops in the other.
+  offset = @offset_of(piece)
+  first = @place_pieces(offset, pile_width)[piece].visible.start
+  last = @place_pieces(offset - @lane.width(), pile_width)[piece].visible.end - @piece_width(piece)
+  if last < first { return scroll }
+
+  start = @lane.start + offset
+  scroll.clamp(start - last, start - first)
 }
 
 // Returns the scroll position that has the target end where it should, even if that leaves a gap.

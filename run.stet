@@ -4,7 +4,7 @@ import ./layout { Layout }
 import ./row { Row, Target, next_is_the_first_closable, room_in_a_layout_is_room_in_the_row }
 import ./rules
 import ./span { Pixels }
-import ./tab { Tab }
+import ./tab { Dragged, Tab }
 
 // What decides the scroll position.
 pub type View =
@@ -33,14 +33,16 @@ pub fn Run.forget_closed(edit self, tabs: [Tab]) {
 }
 
 // Puts the row where the view has it, and scrolls it from there by `distance`. So it makes no
-// difference whether a close was drawn before the scroll came.
+// difference whether a close was drawn before the scroll came. Then it shows what was `dropped`.
 pub fn Run.lay_out(
   edit self,
   row: Row,
   edit view: View,
   edit scroll: Int,
   distance: Int,
+  dropped: Dragged?,
 ) -> Layout {
+  proved require dropped is none or view is :resting
   claim row.is_drawn_by(result) and @pointer == old @pointer and @aim == old @aim
   claim if rules.is_past_the_row(result, @pointer, row.lane.end) { rules.shows_everything(result) }
   claim view == old view or (view is :resting and distance != 0)
@@ -83,6 +85,11 @@ pub fn Run.lay_out(
     scroll = moved
     view = :resting
     slid = none
+  }
+
+  if dropped is some(shown) {
+    showing = row.scroll_to_show(shown, scroll, @pile_width)
+    scroll = row.scroll_to_pointer(showing, @pointer, @pile_width)
   }
 
   // Once the row has been scrolled, the next tab keeps its button wherever it has gone.

@@ -49,6 +49,8 @@ pub type Strip {
   hold: Hold = Hold.new(),
   run: Run? = none,
   drag: Drag? = none,
+  // What a drop has moved since the last layout.
+  dropped: Dragged? = none,
 }
   claim every pub method {
     if (old self).is_valid() { @is_valid() }
@@ -87,7 +89,9 @@ internal spec fn Strip.pointer(self) -> Int? { @run?.pointer }
 // Whether no scroll has moved the row since the latest close, as of the last layout.
 internal spec fn Strip.is_unscrolled(self) -> Bool { @view is :held }
 
-internal spec fn Strip.has_pending_scroll(self) -> Bool { @pending_scroll != 0 }
+internal spec fn Strip.has_pending_scroll(self) -> Bool {
+  @pending_scroll != 0 or @dropped is not none
+}
 
 pub fn Strip.new(style: Style = Style {}) -> Strip {
   claim result.is_valid() and not result.is_holding and result.style == style
@@ -175,13 +179,26 @@ pub fn Strip.lay_out(
   @last_active = active
   distance = replace(edit @pending_scroll, 0)
 
+  // A dropped tab that's active is followed. Anything else is shown once, and then the view rests.
+  var dropped = @dropped.take()
+  if dropped is some(:tab(id)) and id == active {
+    @view = :following
+    dropped = none
+  } else if dropped is not none {
+    @view = :resting
+  }
+
   if edit @run is some(latest) {
-    @last_layout = latest.lay_out(sized, edit @view, edit @scroll, distance)
+    @last_layout = latest.lay_out(sized, edit @view, edit @scroll, distance, dropped)
     latest.forget_closed(tabs)
   } else {
     @scroll = @scroll.saturating_add(distance)
     if @view is :following { @scroll = sized.scroll_to_active(@scroll) }
     @scroll = sized.limit_scroll(@scroll)
+    if dropped is some(shown) {
+      @scroll = sized.scroll_to_show(shown, @scroll, @style.pile_width)
+    }
+
     @last_layout = sized.layout(@scroll, @style.pile_width)
   }
 
@@ -206,6 +223,7 @@ pub fn Strip.hold_for_close(edit self, pointer: Int) {
   @run = Run.at(@last_layout, pointer, @style.pile_width)
   @view = :held
   @pending_scroll = 0  // The click was on what was drawn.
+  @dropped = none
   @is_holding = true
   @hold = Hold.of(@last_layout)
 }
@@ -248,9 +266,11 @@ pub fn Strip.drag_to(edit self, pointer: Int) {
 }
 
 // Ends the drag, and returns the last layout's list, changed as its marker showed. Returns none if
-// that changes nothing, because there was no marker or no drag.
+// that changes nothing, because there was no marker or no drag. After a change, the next `lay_out`
+// scrolls to what was dropped.
 pub fn Strip.drop(edit self) -> List<Tab>? {
   ended = try @drag.take()
+  if ended.reordered is not none { @dropped = ended.dragged }
   ended.reordered
 }
 

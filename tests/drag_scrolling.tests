@@ -48,3 +48,112 @@ test "a row that has slid during a run asks only to scroll back" {
   expect drag.scroll_toward is none and drag.marker == marker(100)
   expect window.drag_to(799).scroll_toward == :end
 }
+
+test "a tab that's dropped past the end is scrolled into view" {
+  var window = crowded()
+  _ = window.pick_up(160)
+  _ = window.drag_to(300)
+  scrolled = window.scroll(360)
+  expect scrolled.tab(17)?.place.visible == span(294, 330) and scrolled.drag?.marker == marker(294)
+  drag = window.drag_to(700)
+  expect drag.marker == marker(600) and drag.ghost.visible == span(564, 600)
+  expect window.drop()?.last() == 3
+  layout = window.strip.last_layout
+  expect layout.tab(3)?.place.visible == span(564, 600)
+  expect layout.tab(1)?.place.visible == span(0, 114)
+}
+
+// Tab 3 is being dragged, and would land two from the end.
+fn over_the_pile() -> Window {
+  var window = crowded()
+  _ = window.pick_up(160)
+  _ = window.drag_to(590)
+  window
+}
+
+test "the row scrolls no further than it must, and then stays put" {
+  var window = over_the_pile()
+  _ = window.drop()
+  expect window.draw().tab(3)?.place.visible == span(552, 588)
+  window.width = 590
+  expect window.draw().tab(3)?.place.visible == span(552, 578)
+  window.active = 2
+  expect window.draw().tab(2)?.place.visible == span(36, 150)
+}
+
+test "the drop is shown in spite of a scroll or a new active tab that hasn't been drawn" {
+  var window = over_the_pile()
+  window.strip.scroll_by(each(0, 20))
+  window.tabs = window.strip.drop() else panic("there's a marker")
+  window.strip.scroll_by(each(0, 20))
+  window.active = each(1, 2)
+  expect window.draw().tab(3)?.place.visible == span(552, 588)
+}
+
+test "with no room for the dropped tab, the row stays where it is" {
+  var window = over_the_pile()
+  window.width = each(179, 180)
+  _ = window.drop()
+  expected = if window.width == 180 { span(132, 168) } else { span(161, 167) }
+  expect window.draw().tab(3)?.place.visible == expected
+}
+
+test "a dropped group shows its label, even if it holds the active tab" {
+  var window = crowded()
+  window.group(7, from: 1, to: 5)
+  expect window.pick_up(10) == :group(7)
+  _ = window.drag_to(700)
+  _ = window.drop()
+  expect window.draw().groups[0].label.visible == span(418, 468)
+}
+
+test "a dropped active tab is followed, even after a scroll or during a run" {
+  var window = crowded()
+  if each(false, true) { window.close(3, 160) }
+  expect window.pick_up(10) == :tab(1)
+  _ = window.scroll(100)
+  _ = window.drag_to(700)
+  _ = window.drop()
+  expect window.draw().tab(60)?.place.visible == span(450, 486)
+  window.width = 400
+  expect window.draw().tab(60)?.place.visible == span(250, 286)
+}
+
+test "a drop that changes nothing leaves the view following" {
+  var window = crowded()
+  window.active = 60
+  _ = window.pick_up(300)
+  expect window.drop() is none
+  window.width = 400
+  expect window.draw().tab(59)?.place.visible == span(250, 286)
+}
+
+test "a drop keeps a run's widths, but doesn't bring the next tab back" {
+  var window = Window.in_default_style([100; 5], width: 600)
+  window.close(2, 220)
+  expect window.pick_up(150) == :tab(3)
+  _ = window.drag_to(470)
+  expect window.draw().hit(220) == :close(3)
+  expect window.drop() == [1, 4, 5, 3]
+  layout = window.strip.last_layout
+  expect layout.tabs.map(box => box.place.visible)
+    == List.filled_by(4, at => span(120 * at, 120 * at + 120))
+  expect layout.hit(220) == :tab(4) and layout.tabs[1].face.close is none
+  window.strip.pointer_left()
+  expect window.draw().tabs.all(box => box.width() == 150)
+}
+
+test "a drop during a run is scrolled into view" {
+  var window = over_the_pile()
+  window.close(1, 100)
+  _ = window.draw()
+  _ = window.drop()
+  expect window.draw().tab(3)?.place.visible == span(552, 588)
+}
+
+test "a close that comes before the drop is drawn still brings the next button" {
+  var window = over_the_pile()
+  window.tabs = window.strip.drop() else panic("there's a marker")
+  window.close(1, 100)
+  expect window.draw().hit(100) == :close(2)
+}
