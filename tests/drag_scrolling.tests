@@ -34,6 +34,14 @@ test "in a narrow room, only the nearer end counts" {
   expect window.drag_to(20).scroll_toward == :start
 }
 
+test "a row that moves unseen behind the active tab asks until it reaches its limit" {
+  var window = crowded()
+  _ = window.pick_up(10)
+  window.width = 114
+  expect window.drag_to(113).scroll_toward == :end
+  expect window.scroll(5000).drag is some(drag) and drag.scroll_toward is none
+}
+
 test "a row that fits asks for no scroll" {
   var window = row_a()
   _ = window.pick_up(each(60, 140))

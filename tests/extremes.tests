@@ -99,6 +99,24 @@ test "no mix of tiny and huge measurements makes a call panic" (seed: u32) {
   }
 }
 
+test "nor does dragging them anywhere" (seed: u32) {
+  var rng = random.new(seed), strip = Strip.new(any_style(edit rng)), tabs = any_tabs(edit rng)
+  for _ in 0..60 {
+    group = Group { id: 1, label_width: any_length(edit rng), is_collapsed: rng.below(2) == 0 }
+    layout = strip.lay_out(tabs, [group], tabs.get(rng.below(9))?.id, any_length(edit rng))
+    length = any_length(edit rng)
+    far = [Int.min_value(), -length, length, Int.max_value()][rng.below(4)]
+    if layout.drag is none { _ = strip.start_drag(length) }
+    match rng.below(8) {
+      0 => strip.pointer_left()
+      1 => strip.scroll_by(far)
+      2 => strip.hold_for_close(far)
+      3 | 4 => tabs = strip.drop() else tabs
+      else => strip.drag_to(far)
+    }
+  }
+}
+
 test "a run of closes works in the middle of ten thousand tabs" {
   var strip = Strip.new(), tabs = numbered(10_000, pinned: 5)
   button = strip.lay_out(tabs, [], 5000, 1200).tabs[5000].face.close else panic("it's active")

@@ -1,7 +1,10 @@
 // Plays random sessions in random styles, and checks every rule in NOTES.md on each frame. The
 // checks use only what a caller can see.
 import random
-import tabstrip { Group, Hit, Layout, Section, Span, Strip, Style, Tab, TabId }
+import tabstrip {
+  Dragged, Group, Hit, Layout, Placement, Section, Side, Span, Strip, Style, Tab, TabId,
+}
+import ./drag_model { Frame, is_dragged, is_in_first_half }
 
 data Session {
   rng: random.Rng,
@@ -21,7 +24,13 @@ data Session {
   // left.
   middle_clicked: Int? = none,
   drawn_position: Int? = none,
+  drag: Drag? = none,
+  // What a drop has moved since the last frame.
+  dropped: Dragged? = none,
 }
+
+// `reordered` is the list that the model says a drop would give, as of the last frame.
+data Drag { dragged: Dragged, pointer: Int, grip: Int, reordered: List<Tab>? = none }
 
 // `ids` are the tabs that were drawn at the time, and `at` is the one that was clicked. Those in
 // `closed` have been missing from a frame since.
@@ -43,6 +52,17 @@ test "the rules hold throughout a session" (seed: u32) {
     session.act()
 
     // Several things may happen between two frames.
+    if session.rng.below(5) > 0 { session.draw() }
+  }
+}
+
+test "they hold while tabs are dragged too, and each drop lands as the model says" (seed: u32) {
+  var session = Session.new(seed)
+  for _ in 0..session.rng.below(25) { session.open() }
+  session.resize()
+  session.draw()
+  for _ in 0..80 {
+    if session.rng.below(3) == 0 { session.act() } else { session.act_on_drag() }
     if session.rng.below(5) > 0 { session.draw() }
   }
 }
@@ -174,6 +194,7 @@ fn Session.pass_a_bad_list(edit self) {
 // Closes the tab that was drawn at this position. It may have gone since.
 fn Session.close(edit self, drawn_at: Size, pointer: Int) {
   @strip.hold_for_close(pointer)
+  @dropped = none
   if @held is none { @held = Map.of(@layout.tabs, box => (box.id, box.width())) }
   clicked = @layout.tabs[drawn_at]
   @click = if clicked.face.close is some(button) and button.start <= pointer < button.end {
@@ -218,6 +239,7 @@ fn Session.draw(edit self) {
   @check_faces()
   @check_hits()
   @check_active()
+  @check_drag()
   if @click is some(click) { @check_next_button(click) }
   if @middle_clicked is some(pointer) { @check_position_after_middle_click(pointer) }
   if @held is not none {
@@ -231,11 +253,17 @@ fn Session.draw(edit self) {
     }
   } else {
     @check_crowding()
-    if @active != @drawn_active { @check_neighbors() }
+    if @starts_following() { @check_neighbors() }
   }
 
   @drawn_active = @active
   @drawn_position = @scroll_position(@layout)
+  @dropped = none
+}
+
+fn Session.starts_following(self) -> Bool {
+  dropped = @dropped else return @active != @drawn_active
+  dropped is :tab(id) and id == @active
 }
 
 fn Session.forget_closed_tabs(edit self) {
@@ -256,9 +284,7 @@ fn Session.check_idle_frame(self) {
 // During a run, a scroll moves the row by the distance asked, as far as its limits allow. Nothing
 // goes further than that, or the other way.
 fn Session.check_scroll(self, distance: Int) {
-  var strip = copy @strip
-  strip.scroll_by(distance)
-  scrolled = strip.lay_out(@tabs, @groups, @active, @width)
+  scrolled = @scrolled(distance)
   for at, box in scrolled.tabs {
     was = @layout.tabs[at]
     var moves: List<Int> = [
@@ -542,4 +568,130 @@ fn Session.active_needs_room(self, next: Size, button: Span) -> Bool {
   if active > next { return button.end + active_width > @width }
   end = button.end + @strip.style.padding
   @pinned_width() + active_width > end or end > @width
+}
+
+fn Session.act_on_drag(edit self) {
+  pointer = @rng.below(min(@width, @length()) + 10) - 5
+  if @drag is none and @rng.below(8) > 0 { return @pick_up(pointer) }
+
+  match @rng.below(12) {
+    0 => @pick_up(pointer)
+    1 => {
+      @strip.cancel_drag()
+      @drag = none
+    }
+    2 | 3 => @drop()
+    4 | 5 => @drop_and_check_scroll()
+    else => {
+      @strip.drag_to(pointer)
+      if edit @drag is some(drag) { drag.pointer = pointer }
+    }
+  }
+}
+
+fn Session.pick_up(edit self, pointer: Int) {
+  @drag = none
+  everything =
+    @layout.tabs.map(box => Dragged.tab(box.id)) + @layout.groups.map(box => Dragged.group(box.id))
+  for dragged in everything {
+    if place_in(@layout, dragged) is some(place) and place.visible.has(pointer) {
+      @drag = Drag { dragged, pointer, grip: pointer - place.frame.start }
+    }
+  }
+
+  if @layout.hit(pointer) is some(:close(_)) { @drag = none }
+  expect @strip.start_drag(pointer) == @drag?.dragged
+}
+
+fn place_in(layout: Layout, dragged: Dragged) -> Placement? {
+  match dragged {
+    :tab(id) => layout.tab(id)?.place
+    :group(id) => layout.groups.first_where(box => box.id == id)?.label
+  }
+}
+
+// The new list comes from the last frame's, so it lacks any tab that has opened since.
+fn Session.drop(edit self) {
+  expect @strip.drop() == @drag?.reordered
+  drag = @drag.take() else return
+  @tabs = drag.reordered else return
+  if not @tabs.any(tab => tab.id == @active) { @active = none }
+
+  @dropped = drag.dragged
+  @middle_clicked = none
+  if edit @click is some(click) { click.is_scrolled = true }
+}
+
+fn Session.check_drag(edit self) {
+  if @drag is some(drag) and not @tabs.any(tab => is_dragged(tab, drag.dragged)) { @drag = none }
+  expect @layout.drag?.dragged == @drag?.dragged
+  drag = @drag else return
+  shown = @layout.drag else panic("checked above")
+
+  outcome = Frame { layout: @layout, tabs: @tabs, groups: @groups }.drop(drag.dragged, drag.pointer)
+  expect shown.marker == outcome?.marker
+  expect shown.scroll_toward == @scroll_wanted(drag)
+
+  width = place_in(@layout, drag.dragged)?.frame.width() else panic("it has a tab")
+  start = max(min(drag.pointer - drag.grip, @width - width), 0)
+  expect shown.ghost.frame == Span { start, end: start + width }
+  expect shown.ghost.visible == Span { start, end: start + min(width, @width) }
+
+  @drag = Drag { ..drag, reordered: outcome?.tabs }
+}
+
+fn Session.scroll_wanted(self, drag: Drag) -> Side? {
+  if @tabs.any(tab => is_dragged(tab, drag.dragged) and tab.is_pinned()) { return none }
+
+  room = Span { start: min(@pinned_width(), @width), end: @width }
+  reach = @strip.style.min_width
+  if is_in_first_half(drag.pointer, room) {
+    if drag.pointer < room.start + reach and @can_scroll(Int.min_value()) { return :start }
+  } else if drag.pointer >= room.end - reach and @can_scroll(Int.max_value()) {
+    return :end
+  }
+
+  none
+}
+
+// This compares strips and not layouts, since a row can move unseen if one piece fills its room.
+fn Session.can_scroll(self, distance: Int) -> Bool {
+  var moved = copy @strip, still = copy @strip
+  moved.scroll_by(distance)
+  for step in [1, -1] { still.scroll_by(step) }
+  _ = moved.lay_out(@tabs, @groups, @active, @width)
+  _ = still.lay_out(@tabs, @groups, @active, @width)
+  moved != still
+}
+
+fn Session.scrolled(self, distance: Int) -> Layout {
+  var strip = copy @strip
+  strip.scroll_by(distance)
+  strip.lay_out(@tabs, @groups, @active, @width)
+}
+
+// What's dropped is whole if any scroll would make it so, and the row moves no further than that
+// takes. Fitting in a sliver of a pile doesn't count as having room.
+fn Session.drop_and_check_scroll(edit self) {
+  @draw()
+  before = @drawn_position
+  @drop()
+  dropped = @dropped else return
+  if @starts_following() { return }
+
+  @draw()
+  place = place_in(@layout, dropped) else panic("it was dropped")
+  if not place.is_whole() and place.frame.width() > @strip.style.sliver_width {
+    for distance in -@length()..=@length() { expect not @is_whole_after(distance, dropped) }
+  }
+
+  from = before else return
+  to = @drawn_position else return
+  if to != from and 0 <= from <= @scroll_limit() {
+    expect place.is_whole() and not @is_whole_after((from - to).sign(), dropped)
+  }
+}
+
+fn Session.is_whole_after(self, distance: Int, dropped: Dragged) -> Bool {
+  place_in(@scrolled(distance), dropped) is some(place) and place.is_whole()
 }
