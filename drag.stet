@@ -1,10 +1,11 @@
 // Follows a drag, from picking something up to letting it go.
+import ./drag_rules
 import ./layout { DragBox, Layout, Marker }
 import ./move { Block, Move }
 import ./row { Row }
 import ./slot { Slot }
 import ./span { Pixels, Placement, Side, Span }
-import ./tab { Dragged, Group, Section, Tab }
+import ./tab as input { Dragged, Group, Section, Tab }
 
 pub type Drag {
   pub readonly dragged: Dragged,
@@ -37,6 +38,13 @@ pub fn Drag.lay_out(
   scroll: Int,
   pile_width: Pixels,
 ) -> DragBox? {
+  proved require drag_rules.is_layout_of(drawn, tabs, groups)
+  claim @dragged == old @dragged and result?.dragged == drag_rules.still_dragged(@dragged, tabs)
+  claim if result is some(drag) { drag_rules.shows_ghost(drawn, drag, row.lane.end) }
+  claim if result is not none {
+    drag_rules.shows_drop(drawn.tabs, result, tabs, groups, @reordered)
+  }
+
   place = try drawn.place_of(@dragged)
   marker = @plan_drop(drawn, tabs, groups)
   is_pinned = tabs.any(tab => @dragged.includes(tab) and tab.is_pinned())
@@ -50,6 +58,12 @@ pub fn Drag.lay_out(
 
 // Works out the list that a drop would give, and returns the marker that shows it.
 fn Drag.plan_drop(edit self, drawn: Layout, tabs: [Tab], groups: [Group]) -> Marker? {
+  proved require drag_rules.is_layout_of(drawn, tabs, groups)
+  claim (result is none) == (@reordered is none)
+  claim if result is some(marker) and @reordered is some(after) {
+    drag_rules.is_drop(after, tabs, groups, drawn.tabs, @dragged, marker)
+  }
+
   block = Block.of(@dragged, tabs)
   slot = Slot.under(@pointer, @dragged, block.start, drawn, tabs, groups)
   section = if @dragged is :group(id) { Section.group(id) } else { slot.section }

@@ -1,4 +1,5 @@
 // Laws about several calls, which are only here to be proved. Users can't import this file.
+import ./drag_rules
 import ./layout
 import ./rules
 import ./tab as input
@@ -20,7 +21,28 @@ pub fn click(edit strip: Strip, now: Contents, x: Int) -> Hit? {
 }
 
 // Everything that a caller can do, apart from saying that the pointer has left.
-pub type Call = lay_out(Contents) | hold_for_close(Int) | scroll_by(Int)
+pub type Call =
+  | lay_out(Contents)
+  | hold_for_close(Int)
+  | scroll_by(Int)
+  | start_drag(Int)
+  | drag_to(Int)
+  | drop
+  | cancel_drag
+
+fn Call.make(self, edit strip: Strip) {
+  match self {
+    :lay_out(now) => _ = strip.lay_out(now.tabs, now.groups, now.active, now.width) catch _ {
+      return
+    }
+    :hold_for_close(x) => strip.hold_for_close(x)
+    :scroll_by(distance) => strip.scroll_by(distance)
+    :start_drag(x) => _ = strip.start_drag(x)
+    :drag_to(x) => strip.drag_to(x)
+    :drop => _ = strip.drop()
+    :cancel_drag => strip.cancel_drag()
+  }
+}
 
 spec fn stays_open(id: TabId, calls: [Call]) -> Bool {
   every call in calls { not (call is :lay_out(now) and now.closes(id)) }
@@ -38,24 +60,19 @@ pub fn run_of_closes(edit strip: Strip, pointer: Int, calls: [Call]) {
 
   strip.hold_for_close(pointer)
   for at, call in calls {
+    invariant strip.is_valid() and strip.is_holding
     invariant every before in (old strip).last_layout.tabs {
       if stays_open(before.id, calls[..at]) {
         strip.held_width(before.id) == rules.frame_width(before.place)
       }
     }
 
-    match call {
-      :lay_out(now) => _ = strip.lay_out(now.tabs, now.groups, now.active, now.width) catch _ {
-        continue
-      }
-      :hold_for_close(x) => strip.hold_for_close(x)
-      :scroll_by(distance) => strip.scroll_by(distance)
-    }
+    call.make(edit strip)
   }
 }
 
-// The pointer closes a tab, by its button or not, and stays there while the caller scrolls and lays
-// out whatever it likes. It's left past the row's end only if nothing is piled up.
+// The pointer closes a tab, by its button or not, and stays there while the caller scrolls, drags
+// and lays out whatever it likes. It's left past the row's end only if nothing is piled up.
 pub fn stay_after_a_close(
   edit strip: Strip,
   pointer: Int,
@@ -71,10 +88,7 @@ pub fn stay_after_a_close(
   for call in between {
     invariant strip.pointer() == pointer
 
-    if call is :scroll_by(distance) { strip.scroll_by(distance) }
-    if call is :lay_out(each) {
-      _ = strip.lay_out(each.tabs, each.groups, each.active, each.width) catch _ { continue }
-    }
+    call.make(edit strip)
   }
 
   strip.lay_out(now.tabs, now.groups, now.active, now.width)
@@ -93,14 +107,14 @@ spec fn survivors(ids: [TabId], calls: [Call]) -> [TabId] {
   }
 }
 
-spec fn has_no_scroll(calls: [Call]) -> Bool {
+spec fn has_no_scroll_or_drop(calls: [Call]) -> Bool {
   every call in calls {
-    if call is :scroll_by(distance) { distance == 0 }
+    call is not :drop and if call is :scroll_by(distance) { distance == 0 }
   }
 }
 
-// The pointer clicks a close button at `x`, and stays there while the caller scrolls and lays out
-// whatever it likes. Then it clicks again.
+// The pointer clicks a close button at `x`, and stays there while the caller scrolls, drags and
+// lays out whatever it likes. Then it clicks again.
 pub fn second_click(
   edit strip: Strip,
   before: Contents,
@@ -130,8 +144,9 @@ pub fn second_click(
     rules.is_open(id, before.tabs) and stays_open(id, between)
   }
 
-  // With no scroll, it does close the next one, if there's room for its button under the pointer.
-  claim if succeeds and has_no_scroll(between) {
+  // With no scroll or drop, it does close the next one, if there's room for its button under the
+  // pointer.
+  claim if succeeds and has_no_scroll_or_drop(between) {
     every at, tab in now.tabs {
       if rules.is_next(strip.last_layout, now.tabs, at, order, strip.style)
           and rules.has_room_under(
@@ -143,7 +158,7 @@ pub fn second_click(
   }
 
   // If there's room where the clicked button was, that's exactly where the next one is.
-  claim if succeeds and has_no_scroll(between) {
+  claim if succeeds and has_no_scroll_or_drop(between) {
     rules.brings_the_next(
       strip.last_layout, now.tabs, now.active, now.width, button, x, order, strip.style,
     )
@@ -158,18 +173,15 @@ pub fn second_click(
       and aimed.button == button
       and aimed.is_on_a_button(strip.style)
       and aimed.candidates == survivors(at_click, between[..at])
-    invariant if has_no_scroll(between[..at]) {
+    invariant if has_no_scroll_or_drop(between[..at]) {
       strip.is_unscrolled() and not strip.has_pending_scroll()
     }
 
-    if call is :scroll_by(distance) { strip.scroll_by(distance) }
-    if call is :lay_out(each) {
-      _ = strip.lay_out(each.tabs, each.groups, each.active, each.width) catch _ { continue }
-    }
+    call.make(edit strip)
   }
 
   found = click(edit strip, now, x)
-  prove if has_no_scroll(between) {
+  prove if has_no_scroll_or_drop(between) {
     rules.brings_the_next(
       strip.last_layout, now.tabs, now.active, now.width, button, x, order, strip.style,
     )
@@ -185,3 +197,32 @@ pub fn second_click(
 }
 
 pub type NotOnItsButton {}
+
+// A layout is drawn, and then the caller does anything but draw another or end the drag. The drop
+// that follows is the one that the layout showed.
+pub fn drop_after_a_layout(
+  edit strip: Strip,
+  now: Contents,
+  between: [Call],
+) -> (Layout, List<Tab>?) {
+  proved require every call in between {
+    call is not :start_drag(_) | :drop | :cancel_drag
+      and if call is :lay_out(other) { not other.is_accepted() }
+  }
+
+  claim if succeeds {
+    (drawn, reordered) = result
+    drag_rules.shows_drop(drawn.tabs, drawn.drag, now.tabs, now.groups, reordered)
+      and if reordered is some(tabs) { input.is_consistent(tabs, now.groups, now.active) }
+  }
+
+  shown = strip.lay_out(now.tabs, now.groups, now.active, now.width)
+  spec planned = strip.reordered()
+  for call in between {
+    invariant strip.reordered() == planned
+
+    call.make(edit strip)
+  }
+
+  (shown, strip.drop())
+}

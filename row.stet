@@ -293,6 +293,8 @@ fn Row.labels_after(self, at: Size) -> Int {
 // Returns the nearest scroll position that shows all of this tab, or of this group's label. If
 // there's none, it returns `scroll`.
 pub fn Row.scroll_to_show(self, dropped: Dragged, scroll: Int, pile_width: Pixels) -> Int {
+  claim if @is_within_limits(scroll) { @is_within_limits(result) }
+
   at = @cells.find_where(cell => dropped.includes(cell.tab)) else return scroll
   piece = if dropped is :group(_) { label_piece(at) } else { tab_piece(at) }
   if @place_pieces(scroll, pile_width)[piece].is_whole() { return scroll }
@@ -304,7 +306,7 @@ pub fn Row.scroll_to_show(self, dropped: Dragged, scroll: Int, pile_width: Pixel
   if last < first { return scroll }
 
   start = @lane.start + offset
-  scroll.clamp(start - last, start - first)
+  @limit_move(scroll, scroll.clamp(start - last, start - first))
 }
 
 // Returns the scroll position that has the target end where it should, even if that leaves a gap.

@@ -1,4 +1,5 @@
 // Decides where a drop would land, by what a layout shows under the pointer.
+import ./drag_rules
 import ./layout { Layout }
 import ./move { Block }
 import ./span { Side, Span }
@@ -16,6 +17,27 @@ pub fn Slot.under(
   tabs: [Tab],
   groups: [Group],
 ) -> Slot {
+  proved require drag_rules.is_layout_of(drawn, tabs, groups) and from < tabs.size
+  claim move.can_insert(tabs, result.at, result.section)
+  claim (result.section is :pinned) == (tabs[from].section is :pinned)
+  claim if result.section is :group(_) {
+    dragged is :tab(_) and move.is_next_to(tabs, result.at, result.section)
+  }
+
+  // The only slot in a collapsed group is the one that the dragged tab already has.
+  claim every group in groups {
+    if group.is_collapsed and result.section == :group(group.id) {
+      from <= result.at <= from + 1 and result.section == tabs[from].section
+    }
+  }
+
+  claim every at, box in drawn.tabs {
+    visible = box.place.visible
+    if visible.start < visible.end {
+      if at < result.at { visible.end <= result.x } else { result.x <= visible.start }
+    }
+  }
+
   pinned_count = tabs.find_where(tab => not tab.is_pinned()) else tabs.size
   (first, end, section) = if from < pinned_count {
     (0, pinned_count, Section.pinned)

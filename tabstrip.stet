@@ -5,6 +5,7 @@ pub module
 
 import ./aim { Aim }
 import ./drag { Drag }
+import ./drag_rules
 import ./face
 import ./hold { Hold }
 import ./layout
@@ -60,6 +61,9 @@ pub type Strip {
   claim every pub method except [hold_for_close] {
     if @is_holding { old @is_holding }
   }
+  claim every pub method except [lay_out, start_drag, drop, cancel_drag] {
+    @dragged() == (old self).dragged() and @reordered() == (old self).reordered()
+  }
 
 // Widths are held only during a run, and then they're those of the latest layout.
 pub spec fn Strip.is_valid(self) -> Bool {
@@ -92,6 +96,11 @@ internal spec fn Strip.is_unscrolled(self) -> Bool { @view is :held }
 internal spec fn Strip.has_pending_scroll(self) -> Bool {
   @pending_scroll != 0 or @dropped is not none
 }
+
+internal spec fn Strip.dragged(self) -> Dragged? { @drag?.dragged }
+
+// What a drop would return.
+internal spec fn Strip.reordered(self) -> List<Tab>? { @drag?.reordered }
 
 pub fn Strip.new(style: Style = Style {}) -> Strip {
   claim result.is_valid() and not result.is_holding and result.style == style
@@ -157,6 +166,16 @@ pub fn Strip.lay_out(
     rules.shows_everything(result)
   }
 
+  claim if succeeds {
+    @dragged() == drag_rules.still_dragged((old self).dragged(), tabs)
+      and result.drag?.dragged == @dragged()
+  }
+
+  claim if succeeds and result.drag is some(shown) { drag_rules.shows_ghost(result, shown, width) }
+  claim if succeeds {
+    drag_rules.shows_drop(result.tabs, result.drag, tabs, groups, @reordered())
+  }
+
   // Outside a run, nothing that happened before can waste room or hide the active tab.
   spec is_outside_a_run = (old self).is_valid() and not old @is_holding
   claim if succeeds and is_outside_a_run {
@@ -178,15 +197,7 @@ pub fn Strip.lay_out(
   if active != @last_active and @view is :resting { @view = :following }
   @last_active = active
   distance = replace(edit @pending_scroll, 0)
-
-  // A dropped tab that's active is followed. Anything else is shown once, and then the view rests.
-  var dropped = @dropped.take()
-  if dropped is some(:tab(id)) and id == active {
-    @view = :following
-    dropped = none
-  } else if dropped is not none {
-    @view = :resting
-  }
+  dropped = @take_dropped(active)
 
   if edit @run is some(latest) {
     @last_layout = latest.lay_out(sized, edit @view, edit @scroll, distance, dropped)
@@ -202,14 +213,38 @@ pub fn Strip.lay_out(
     @last_layout = sized.layout(@scroll, @style.pile_width)
   }
 
-  if edit @drag is some(current) {
-    pile_width = @run?.pile_width else @style.pile_width
-    @last_layout.drag = current.lay_out(@last_layout, tabs, groups, sized, @scroll, pile_width)
-    if @last_layout.drag is none { @drag = none }
-  }
-
+  @last_layout.drag = @lay_out_drag(sized, tabs, groups)
+  prove sized.is_drawn_by(@last_layout)
   if @is_holding { @hold = Hold.of(@last_layout) }
   @last_layout
+}
+
+// Sets the view after a drop, and returns what this layout has to show. That's none for a dropped
+// tab that's active, which is followed instead.
+fn Strip.take_dropped(edit self, active: TabId?) -> Dragged? {
+  dropped = try @dropped.take()
+  if dropped is :tab(id) and id == active {
+    @view = :following
+    return none
+  }
+
+  @view = :resting
+  dropped
+}
+
+// Lays out any drag over `last_layout`, or cancels it if what it picked up has gone.
+fn Strip.lay_out_drag(edit self, sized: Row, tabs: [Tab], groups: [Group]) -> DragBox? {
+  proved require drag_rules.is_layout_of(@last_layout, tabs, groups)
+  claim @dragged() == drag_rules.still_dragged((old self).dragged(), tabs)
+  claim result?.dragged == @dragged()
+  claim if result is some(shown) { drag_rules.shows_ghost(@last_layout, shown, sized.lane.end) }
+  claim drag_rules.shows_drop(@last_layout.tabs, result, tabs, groups, @reordered())
+
+  pile_width = @run?.pile_width else @style.pile_width
+  edit current = @drag else return none
+  box = current.lay_out(@last_layout, tabs, groups, sized, @scroll, pile_width)
+  if box is none { @drag = none }
+  box
 }
 
 // Call this when the pointer closes a tab, before the next `lay_out`. Every tab then keeps its
@@ -256,6 +291,13 @@ pub fn Strip.scroll_by(edit self, distance: Int) {
 // Picks up the tab that the last layout shows under the pointer, or for a label its whole group.
 // Returns none on a close button or on empty strip. Either way, any earlier drag is canceled.
 pub fn Strip.start_drag(edit self, pointer: Int) -> Dragged? {
+  claim every id: Int {
+    (result == :tab(id)) == (@last_layout.hit(pointer) == :tab(id))
+      and (result == :group(id)) == (@last_layout.hit(pointer) == :label(id))
+  }
+
+  claim @dragged() == result and @reordered() is none
+
   @drag = Drag.at(@last_layout, pointer)
   @drag?.dragged
 }
@@ -269,9 +311,15 @@ pub fn Strip.drag_to(edit self, pointer: Int) {
 // that changes nothing, because there was no marker or no drag. After a change, the next `lay_out`
 // scrolls to what was dropped.
 pub fn Strip.drop(edit self) -> List<Tab>? {
+  claim result == (old self).reordered() and @dragged() is none
+
   ended = try @drag.take()
   if ended.reordered is not none { @dropped = ended.dragged }
   ended.reordered
 }
 
-pub fn Strip.cancel_drag(edit self) { @drag = none }
+pub fn Strip.cancel_drag(edit self) {
+  claim @dragged() is none
+
+  @drag = none
+}
