@@ -1,5 +1,6 @@
-// Draws an editor's tabs in terminal cells, as its window narrows and as someone closes them.
-import tabstrip { Group, Layout, Span, Strip, Style, Tab, TabId }
+// Draws an editor's tabs in terminal cells, as its window narrows and someone closes and drags
+// them.
+import tabstrip { DragBox, Group, Layout, Span, Strip, Style, Tab, TabId }
 
 // A tab's id is its position here.
 const titles: List<Text> = [
@@ -54,6 +55,26 @@ fn main() {
 
   editor.strip.pointer_left()
   editor.show("The pointer leaves, and the tabs are sized afresh.")
+
+  editor.pick_up(editor.strip.last_layout.groups[0].label.visible.start)
+  editor.strip.drag_to(7)
+  editor.show("The group is dragged by its label. The bar marks where it would land.")
+
+  // A real program would take one of these steps at each tick of a timer.
+  while editor.lay_out().drag?.scroll_toward is some(side) {
+    editor.strip.scroll_by(if side is :start { -1 } else { 1 })
+  }
+
+  editor.show("It waits near the start, so the row scrolls.")
+  editor.drop()
+  editor.group.is_collapsed = false
+  editor.show("It's dropped there, and opened.")
+
+  editor.pick_up(28)
+  editor.strip.drag_to(19)
+  editor.show("A file is dragged between the group's tabs.")
+  editor.drop()
+  editor.show("Dropping it there adds it to the group.")
 }
 
 fn tab_for(id: TabId) -> Tab {
@@ -79,9 +100,19 @@ fn Editor.click(edit self, x: Int) {
   }
 }
 
+fn Editor.pick_up(edit self, x: Int) { _ = @strip.start_drag(x) }
+
+fn Editor.drop(edit self) {
+  if @strip.drop() is some(reordered) { @tabs = reordered }
+}
+
+fn Editor.lay_out(edit self) -> Layout { @strip.lay_out(@tabs, [@group], @active, @width) }
+
 fn Editor.show(edit self, caption: Str, pointer: Int? = none) {
-  layout = @strip.lay_out(@tabs, [@group], @active, @width)
-  Console.print("{caption}\n{draw(layout, @active, @width)}")
+  layout = @lay_out()
+  Console.print(caption)
+  if layout.drag is some(drag) { Console.print(draw_drag(drag, @width)) }
+  Console.print(draw(layout, @active, @width))
   Console.print(if pointer is some(x) { "^".pad_start(x + 1) } else { "" })
 }
 
@@ -101,6 +132,20 @@ fn draw(layout: Layout, active: TabId?, width: Int) -> Text {
   }
 
   line.utf8_lossy().trim_end()
+}
+
+// Draws the ghost on one line, and any marker on the next.
+fn draw_drag(drag: DragBox, width: Int) -> Text {
+  inside = drag.ghost.frame.width() - 2
+  ghost = match drag.dragged {
+    :tab(id) => "/{titles[id].first_bytes(inside).pad_end(inside)}\\"
+    :group(_) => "<{group_name}>"
+  }
+
+  var line = List.filled(width, u8(' '))
+  paint(edit line, ghost, drag.ghost.frame.start, drag.ghost.visible)
+  bar = if drag.marker is some(marker) { "|".pad_start(marker.x + 1) } else { "" }
+  "{line.utf8_lossy().trim_end()}\n{bar}"
 }
 
 fn paint(edit line: [u8], text: Str, start: Int, clip: Span) {

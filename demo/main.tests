@@ -1,11 +1,14 @@
 import system { FakeLog, FakeStdout }
 
-test "each time the demo draws the pointer, it's on a close button" {
+fn run_demo() -> Text {
   var stdout = FakeStdout.new()
   code = with Console = edit stdout, Log = FakeLog.new() { main() }
   expect code == 0
+  stdout.out.utf8_lossy()
+}
 
-  output = stdout.out.utf8_lossy()
+test "each time the demo draws the pointer, it's on a close button" {
+  output = run_demo()
   lines = output.lines()
   var pointed_at = List<u8>()
   for at, line in lines {
@@ -13,4 +16,16 @@ test "each time the demo draws the pointer, it's on a close button" {
   }
 
   expect pointed_at == ['x', 'x', 'x']
+}
+
+test "the demo drags a group to the start, and then a file into it" {
+  output = run_demo()
+  lines = output.lines().filter(line => not line.is_empty())
+  expect lines.last_items(5) == [
+    `               /main\`,
+    `                  |`,
+    `/I\/C\<docs>/guid\/faq.\/main\/pars\/io.h\\\[gc.c x]\`,
+    "Dropping it there adds it to the group.",
+    `/I\/C\<docs>/guid\/main\/faq.\/pars\/io.h\\\[gc.c x]\`,
+  ]
 }
