@@ -53,8 +53,8 @@ None.
   from where that close puts the row.
 - Once a scroll has moved the row, or a drop has changed the list, the next tab isn't brought back to
   the pointer. It keeps its close button wherever that's uncovered.
-- If the piles' slivers made way for the next button, a scroll doesn't bring them back, since the row
-  would jump. The next close does, or the pointer leaving.
+- If the piles' slivers made way for the next button, a scroll or a drop doesn't bring them back,
+  since the row would jump. The next close does, or the pointer leaving.
 - During a run, a row that would end at or before the pointer comes out of the pile at its start,
   until its last unfolded tab starts half its width, rounded down, before the pointer. It stops sooner
   if that pile is used up, or its end reaches the strip's. The pointer is where the latest close was.

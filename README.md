@@ -2,13 +2,18 @@
 A Stet package that lays out a crowded strip of tabs, with pinned tabs and collapsible groups. It
 shrinks the tabs, decides which still show an icon or a close button, and piles up the excess at
 both ends. While someone closes one tab after another, it holds their widths and brings each close
-button to the pointer. You keep the tabs and do the drawing.
+button to the pointer. When they drag a tab or a group, it works out where that lands. You keep the
+tabs and do the drawing.
 
     /I\/C\/main.c x\[parser.c x]/io.h x\<docs>/guide.md x\/faq.md x\     with room
     /I\/C\/main x\[parser.c x]/io.h \<docs>/guide\/faq.m\                shrunk
     /I\/C\/m/pars\/io.h\<docs>/Make\/test\[notes x]le\\\\                piled
 
-Those are from demo/main.stet, which draws a strip in terminal cells and handles clicks on it.
+                   /main\                                                a dragged tab's ghost
+                      |                                                  and its marker
+    /I\/C\<docs>/guid\/faq.\/main\/pars\/io.h\\\[gc.c x]\
+
+Those are from demo/main.stet, which draws a strip in terminal cells and handles clicks and drags.
 
 ## Using it
 Add it to your project with `stet add PATH_TO_THIS_FOLDER local/tabstrip`.
@@ -49,6 +54,10 @@ fn main() {
 | `hold_for_close(x)` | Starts or continues a run of closes. Call it when the pointer, at `x`, closes a tab, by its button or a middle click. |
 | `pointer_left()` | Ends the run. Nothing else does. |
 | `scroll_by(distance)` | Scrolls through the piles, as a wheel would. A distance of 0 does nothing. During a run, the row moves from where it has slid to. |
+| `start_drag(x)` | Picks up what the last layout shows at `x`, and returns `:tab(id)`, or for a label `:group(id)`. It returns none on a close button or empty strip. |
+| `drag_to(x)` | Reports the pointer during a drag, even outside the strip. |
+| `drop()` | Ends the drag, and returns the last layout's list, changed as its marker showed. It returns none if there was no marker or no drag. |
+| `cancel_drag()` | Just ends the drag. |
 | `layout.hit(x)` | Returns `:tab(id)`, `:close(id)`, `:label(group_id)` or none. |
 | `layout.tab(id)` | Returns one tab's box. |
 
@@ -68,11 +77,52 @@ new one. Any sooner, it's taken for the same tab, which you chose not to close.
 tab follows an unpinned one, or a group's tabs aren't next to each other.
 
 A layout of 100 tabs takes about 15 µs, one of 10,000 takes 1.5 ms, and one of a million takes half
-a second.
+a second. During a drag, it takes about a fifth longer.
+
+## Dragging
+```stet
+import local/tabstrip { Group, Strip, Tab }
+
+fn main() {
+  var strip = Strip.new()
+  var tabs: List<Tab> = [
+    Tab { id: 1, title_width: 40 },
+    Tab { id: 2, title_width: 40, section: :group(7) },
+    Tab { id: 3, title_width: 40, section: :group(7) },
+  ]
+  groups = [Group { id: 7, label_width: 34 }]
+  _ = strip.lay_out(tabs, groups, active: 1, width: 600)
+
+  _ = strip.start_drag(20)  // That's on tab 1.
+  strip.drag_to(260)        // That's on the first half of tab 3.
+
+  if strip.lay_out(tabs, groups, active: 1, width: 600).drag is some(drag) {
+    Console.print("ghost at {drag.ghost.frame.start}")                        // 240
+    if drag.marker is some(marker) { Console.print("marker at {marker.x}") }  // 250
+  }
+
+  if strip.drop() is some(reordered) { tabs = reordered }
+  Console.print("{tabs.map(tab => tab.id)}")  // [2, 1, 3], all in group 7
+}
+```
+
+The row isn't rearranged during a drag. Each layout has a `drag`, with these fields:
+
+| Field | What it is |
+|-|-|
+| `dragged` | What was picked up. |
+| `ghost` | Where to draw that tab or label above the row: in `frame`, clipped to `visible`. |
+| `marker` | The `x` where a drop would land, and the `group` that a tab would then be in, if any. It's none if dropping would change nothing. |
+| `scroll_toward` | `:start`, `:end` or none. While it's set, call `scroll_by` on a timer, with a negative distance for `:start`, and lay out again. |
+
+Tabs may open, close or change during a drag, and a layout without what's dragged cancels it. Lay out
+after each such change, since the list from `drop` has only what the last layout had. The layout
+after a drop scrolls to what was dropped. A drag doesn't end a run of closes, and `pointer_left`
+doesn't end a drag. NOTES.md has the rules for where things land.
 
 ## What's proved
 These hold for every style and input, in each call that returns. The claims are on `lay_out` and in
-proved.stet, and rules.stet defines their terms.
+proved.stet. Their terms are in rules.stet and drag_rules.stet.
 
 **In every layout**
 - The active tab is fully visible whenever the strip can hold it beside the pinned tabs. That means
@@ -106,23 +156,40 @@ proved.stet, and rules.stet defines their terms.
   otherwise elsewhere under the pointer if there's room for that. A place has no room if the active
   tab needs it, or it's now under pinned tabs or past the strip's end. NOTES.md says which tab is
   next. This holds through any number of layouts, until the next `hold_for_close` or `pointer_left`.
-  Only a scroll can end it sooner, and then that tab keeps its button wherever it's uncovered.
+  Only a scroll or a drop can end it sooner, and then that tab keeps its button wherever it's
+  uncovered.
 - No other tab's button is ever where the clicked one was, so a second click there can't close the
   wrong tab, or one that has opened since. A button that would be there is hidden. This holds through
-  any layouts and scrolls, until the next `hold_for_close` or `pointer_left`.
+  any layouts, scrolls and drags, until the next `hold_for_close` or `pointer_left`.
 - The place of the latest close is over empty strip past the row's end only if every label, and every
-  tab that isn't folded, is fully visible. That too holds through any layouts and scrolls.
+  tab that isn't folded, is fully visible. That too holds through any layouts, scrolls and drags.
+
+**When dragging**
+- `start_drag` picks up just the tab or label that `hit` finds. A layout ends the drag exactly when
+  it has no tab of what was picked up. Otherwise only `drop`, `cancel_drag` or `start_drag` ends it.
+- The ghost is as wide as its tab or label. It shows only inside the strip, and whole if it fits.
+- `drop` returns a list exactly when the drag's last layout had a marker, and that list differs from
+  the layout's.
+- The strip accepts that list, with the layout's groups and active tab. It has each tab exactly once.
+- The tabs that weren't dragged keep their order, and so do a dragged group's. No tab changes in any
+  other way, except that one that's dragged alone may change its group. None is pinned or unpinned.
+- Each other tab that showed ends up on the side of what's dropped that it was of the marker. A tab
+  that's dragged alone is then in the marker's group, or like it in none. That's never a collapsed one.
 
 ## What's only tested
 These are checked on every frame of random sessions in random styles, along with most of the above:
 - Laying out the same input again gives the same layout.
-- A tab that becomes active outside a run has enough of each neighbor showing to click on, if
-  there's room.
+- Outside a run, a tab that becomes active, or is dropped while active, has enough of each neighbor
+  showing to click on, if there's room and nothing else was just dropped.
 - During a run of closes, the only gap in the row is before the first unpinned tab.
 - During a run, a scroll moves the row by the distance asked, as far as its limits allow, and never
   further or the other way. One that can't move it changes nothing.
 - After a close that isn't on a button, the row stays still unless it would end at or before the
   pointer. Then it comes out of its pile, as far as it can, to center its last tab there.
+- Whether a pointer's place gets a marker, and which, and where a drop goes among tabs that don't
+  show. Those are compared with a slow model.
+- The ghost's offset from the pointer, and when a drag asks for a scroll.
+- The layout after a drop shows all of the tab or label if there's room, and scrolls no further.
 
 These are tested by example:
 - Where the view scrolls to, and which tabs have slivers in a pile.
