@@ -87,6 +87,7 @@ pub fn Run.lay_out(
     slid = none
   }
 
+  // Not even a drop may leave the pointer past the end of a row that's piled at its start.
   if dropped is some(shown) {
     showing = row.scroll_to_show(shown, scroll, @pile_width)
     scroll = row.scroll_to_pointer(showing, @pointer, @pile_width)
@@ -111,6 +112,7 @@ pub fn Run.lay_out(
     row.needs_no_unpiling(scroll, @pointer)
   }
 
+  // Either way, the pointer is past the row's end only if nothing is piled.
   prove if rules.is_past_the_row(drawn, @pointer, row.lane.end) { rules.shows_everything(drawn) }
   if @aim is some(aimed) {
     aimed.hide_other_buttons(edit drawn.tabs, next)
