@@ -1,7 +1,9 @@
 # Notes
 
 ## Open questions about the spec
-None.
+- Does "any other button" in rule 5 include the new-tab button? It's taken to, so that one click too
+  many doesn't open a tab. The cost is that the button can be missing after the last tab is closed,
+  until the pointer leaves.
 
 ## Rules that must always hold
 1. I can see all of my active tab whenever the strip can hold it beside the pinned ones. That
@@ -25,6 +27,9 @@ None.
 10. A drop always gives a list that the strip accepts, with each of my tabs exactly once.
 11. Only what I dragged moves or changes group, and nothing is pinned or unpinned.
 12. A drop lands where the marker last showed.
+13. The new-tab button shows whole or not at all, and never shares a pixel with a tab or a label.
+14. A click finds the new-tab button exactly where it shows.
+15. If I don't ask for a new-tab button, it changes no answer.
 
 ## Other rules
 - The widest tabs shrink first, and odd pixels go to the first of them. Pinned tabs and labels don't
@@ -64,6 +69,19 @@ None.
 - Held widths survive a new title, pinning and resizing. A tab that opens during a run gets the room
   that's left, and is then held too.
 - A group with no tabs isn't shown.
+
+### The new-tab button
+- It starts where the row is drawn to end, or at 0 if there are no tabs, during a run of closes too.
+- Its room is the end of the strip. The tabs shrink, pile up, scroll and slide to the pointer as they
+  would in a strip without that room.
+- A strip that's narrower than the button has none, and the tabs have all of it.
+- So they do if the strip can hold the active tab, but not with the button (rule 1). If it can't hold
+  that tab either way, the button stays.
+- It's hidden while it would overlap the close button that was clicked (rule 5). If that was in the
+  button's room, the tabs have the whole strip, so that the next close button can get there. Otherwise
+  the row ends short of that room, and stays as it is. A middle click doesn't hide it.
+- During a drag, a pointer on it is past the row's end. It's also beyond the end of the unpinned
+  tabs' room, even if the row is short. The ghost may pass over it, as far as the strip's end.
 
 ### Dragging
 - Starting a drag ends any earlier one, even if it picks up nothing. The new one has no marker until
