@@ -16,12 +16,12 @@ pub type Drag {
   pub readonly reordered: List<Tab>? = none,
 }
 
-// Returns none if the pointer is on a close button or on empty strip.
+// Returns none if the pointer is on a button or on empty strip.
 pub fn Drag.at(drawn: Layout, pointer: Int) -> Drag? {
   dragged: Dragged = match try drawn.hit(pointer) {
     :tab(id) => :tab(id)
     :label(id) => :group(id)
-    :close(_) => return none
+    :close(_) | :new_tab => return none
   }
 
   place = drawn.place_of(dragged) else panic("it was hit")

@@ -31,7 +31,13 @@ pub data DragBox {
 }
 
 // There's a box for each tab that was passed in, and for each group that has a tab, in their order.
-pub data Layout { tabs: List<TabBox>, groups: List<GroupBox>, drag: DragBox? = none }
+pub data Layout {
+  tabs: List<TabBox>,
+  groups: List<GroupBox>,
+  drag: DragBox? = none,
+  // Where the new-tab button is, if it shows.
+  new_tab: Span? = none,
+}
 
 pub fn Layout.tab(self, id: TabId) -> TabBox? { try @tabs.first_where(box => box.id == id) }
 
@@ -43,10 +49,11 @@ internal fn Layout.place_of(self, dragged: Dragged) -> Placement? {
   }
 }
 
-pub type Hit = tab(TabId) | close(TabId) | label(GroupId)
+pub type Hit = tab(TabId) | close(TabId) | label(GroupId) | new_tab
 
 // Returns what's under the pointer.
 pub fn Layout.hit(self, x: Int) -> Hit? {
+  if @new_tab is some(button) and button.has(x) { return :new_tab }
   if @groups.first_where(group => group.label.visible.has(x)) is some(group) {
     return :label(group.id)
   }
@@ -58,6 +65,7 @@ pub fn Layout.hit(self, x: Int) -> Hit? {
 // Whether this is what someone sees at `x`.
 pub spec fn Layout.shows(self, hit: Hit, x: Int) -> Bool {
   match hit {
+    :new_tab => covers(@new_tab, x)
     :label(id) => any group in @groups { group.id == id and covers(group.label.visible, x) }
     :close(id) => any box in @tabs { box.id == id and covers(box.face.close, x) }
     :tab(id) => any box in @tabs {

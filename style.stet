@@ -20,6 +20,8 @@ pub data Style {
   close_width: Pixels = 16,
   // A tab that isn't active drops its close button if that would leave less of its title than this.
   min_title_width: Pixels = 32,
+  // The width of the button after the last tab. At 0, there's no button.
+  new_tab_width: Pixels = 0,
 }
   where 0 < pinned_width and 0 < min_width <= max_width,
     0 < close_width <= min_width - 2 * padding  // Any tab may have to show a close button.

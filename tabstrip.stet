@@ -9,6 +9,7 @@ import ./drag_rules
 import ./face
 import ./hold { Hold }
 import ./layout
+import ./new_tab
 import ./row { Row }
 import ./rules
 import ./run { Run, View }
@@ -193,7 +194,8 @@ pub fn Strip.lay_out(
   }
 
   proof if @hold.is_empty() { rules.pinned_room_outside_a_run(tabs, @style, @hold) }
-  sized = Row.new(@style, tabs, groups, active, width, @hold)
+  room = new_tab.room_for_tabs(@style, width)
+  sized = Row.new(@style, tabs, groups, active, room, @hold)
   if active != @last_active and @view is :resting { @view = :following }
   @last_active = active
   distance = replace(edit @pending_scroll, 0)
@@ -213,6 +215,7 @@ pub fn Strip.lay_out(
     @last_layout = sized.layout(@scroll, @style.pile_width)
   }
 
+  @last_layout.new_tab = new_tab.place_after(@last_layout, @style, width)
   @last_layout.drag = @lay_out_drag(sized, tabs, groups)
   prove sized.is_drawn_by(@last_layout)
   if @is_holding { @hold = Hold.of(@last_layout) }
@@ -289,7 +292,7 @@ pub fn Strip.scroll_by(edit self, distance: Int) {
 }
 
 // Picks up the tab that the last layout shows under the pointer, or for a label its whole group.
-// Returns none on a close button or on empty strip. Either way, any earlier drag is canceled.
+// Returns none on a button or on empty strip. Either way, any earlier drag is canceled.
 pub fn Strip.start_drag(edit self, pointer: Int) -> Dragged? {
   claim every id: Int {
     (result == :tab(id)) == (@last_layout.hit(pointer) == :tab(id))

@@ -91,6 +91,7 @@ fn Editor.click(edit self, x: Int) {
   match @strip.last_layout.hit(x) else return {
     :tab(id) => @active = id
     :label(_) => @group.is_collapsed = not @group.is_collapsed
+    :new_tab => {}
     :close(id) => {
       @strip.hold_for_close(x)
       at = @tabs.find_where(tab => tab.id == id) else panic("only open tabs are drawn")

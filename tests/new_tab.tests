@@ -1,0 +1,93 @@
+// The new-tab button: where it goes, what it takes from the tabs, and when it gives way.
+import tabstrip { Strip, Style }
+import ./helpers { Window, shown, span, widths }
+
+// Like `Window.in_default_style`, but with a button that's 32 wide. Tab 1 is active, if it's there.
+fn with_button(titles: [Int], width: Int) -> Window {
+  var window = Window.of_titles(titles, active: if titles.is_empty() { none } else { 1 }, width)
+  window.strip = Strip.new(Style { new_tab_width: 32 })
+  _ = window.draw()
+  window
+}
+
+test "the button comes after the last tab, and a click finds it there" {
+  var window = with_button([40; 3], width: 600)
+  layout = window.draw()
+  expect widths(layout) == [100, 100, 100] and layout.new_tab == span(300, 332)
+  expect layout.hit(299) == :tab(3)
+  expect layout.hit(each(300, 331)) == :new_tab
+  expect layout.hit(332) is none
+}
+
+test "the default style has no button" {
+  var window = Window.in_default_style([40; 3], width: 600)
+  layout = window.draw()
+  expect layout.new_tab is none and layout.hit(300) is none
+}
+
+test "starting a drag on the button picks up nothing, and ends an earlier drag" {
+  var window = with_button([40; 3], width: 600)
+  if each(false, true) { _ = window.pick_up(10) }
+  expect window.pick_up(310) is none
+  expect window.draw().drag is none
+}
+
+test "with no tabs, it's at the start of any strip that can hold it" {
+  var window = with_button([], width: each(600, 32))
+  expect window.draw().new_tab == span(0, 32)
+  window.width = 31
+  expect window.draw().new_tab is none
+}
+
+test "in a strip that's narrower than the button, the tabs have all the room" {
+  var window = with_button([40; 3], width: 31)
+  layout = window.draw()
+  expect layout.new_tab is none and shown(layout) == [31, 0, 0]
+}
+
+test "it follows the row's end when a group folds" {
+  var window = with_button([40; 4], width: 600)
+  window.active = 2
+  window.tabs[0].section = :pinned
+  window.group(7, from: 3, to: 4)
+  expect window.draw().new_tab == span(386, 418)
+  window.groups[0].is_collapsed = true
+  layout = window.draw()
+  expect layout.groups[0].label.visible == span(136, 186) and layout.new_tab == span(186, 218)
+}
+
+test "it follows the row's end during a run of closes, and after it" {
+  var window = with_button([100; 5], width: 632)
+  before = window.draw()
+  expect widths(before) == [120, 120, 120, 120, 120] and before.new_tab == span(600, 632)
+  expect before.hit(220) == :close(2)
+
+  window.close(2, 220)
+  held = window.draw()
+  expect held.tab(5)?.place.visible.end == 480 and held.new_tab == span(480, 512)
+  expect held.hit(220) == :close(3)
+
+  window.strip.pointer_left()
+  after = window.draw()
+  expect widths(after) == [150, 150, 150, 150] and after.new_tab == span(600, 632)
+}
+
+test "it stays put when the row slides to the pointer" {
+  var window = with_button([100; 5], width: 632)
+  window.close(5, 580)
+  layout = window.draw()
+  expect layout.tab(1)?.place.visible.start == 120 and layout.tab(4)?.place.visible.end == 600
+  expect layout.hit(580) == :close(4) and layout.new_tab == span(600, 632)
+}
+
+test "in a crowded strip it comes after the pile, and scrolling doesn't move it" {
+  var window = with_button([100; 60], width: 600)
+  layout = window.draw()
+  expect layout.tab(14)?.place.visible == span(546, 550)
+  expect layout.tabs[57..].map(box => box.place.visible)
+    == [span(550, 556), span(556, 562), span(562, 568)]
+  expect layout.new_tab == span(568, 600)
+
+  scrolled = window.scroll(10_000)
+  expect scrolled.tab(60)?.place.visible == span(532, 568) and scrolled.new_tab == span(568, 600)
+}
