@@ -34,13 +34,14 @@ pub fn Drag.lay_out(
   drawn: Layout,
   tabs: [Tab],
   groups: [Group],
+  width: Pixels,
   row: Row,
   scroll: Int,
   pile_width: Pixels,
 ) -> DragBox? {
   proved require drag_rules.is_layout_of(drawn, tabs, groups)
   claim @dragged == old @dragged and result?.dragged == drag_rules.still_dragged(@dragged, tabs)
-  claim if result is some(drag) { drag_rules.shows_ghost(drawn, drag, row.lane.end) }
+  claim if result is some(drag) { drag_rules.shows_ghost(drawn, drag, width) }
   claim if result is not none {
     drag_rules.shows_drop(drawn.tabs, result, tabs, groups, @reordered)
   }
@@ -50,9 +51,9 @@ pub fn Drag.lay_out(
   is_pinned = tabs.any(tab => @dragged.includes(tab) and tab.is_pinned())
   DragBox {
     dragged: @dragged,
-    ghost: @ghost(place.frame.width(), row.lane.end),
+    ghost: @ghost(place.frame.width(), width),
     marker,
-    scroll_toward: if is_pinned { none } else { @scroll_toward(row, scroll, pile_width) },
+    scroll_toward: if is_pinned { none } else { @scroll_toward(drawn, row, scroll, pile_width) },
   }
 }
 
@@ -86,11 +87,13 @@ fn Drag.ghost(self, width: Pixels, strip_width: Pixels) -> Placement {
   }
 }
 
-fn Drag.scroll_toward(self, row: Row, scroll: Int, pile_width: Pixels) -> Side? {
+fn Drag.scroll_toward(self, drawn: Layout, row: Row, scroll: Int, pile_width: Pixels) -> Side? {
+  // The new-tab button is beyond the tabs' room, however short the row is.
+  x = if drawn.new_tab is some(button) and button.has(@pointer) { row.lane.end } else { @pointer }
   reach = row.style.min_width
-  if row.lane.start + reach <= @pointer < row.lane.end - reach { return none }
+  if row.lane.start + reach <= x < row.lane.end - reach { return none }
 
-  side = row.lane.nearer_side(@pointer)
+  side = row.lane.nearer_side(x)
   step = if side is :start { -1 } else { 1 }
   if row.scroll_by(scroll, step, pile_width) is none { none } else { side }
 }

@@ -216,7 +216,7 @@ pub fn Strip.lay_out(
   }
 
   @last_layout.new_tab = new_tab.place_after(@last_layout, @style, width)
-  @last_layout.drag = @lay_out_drag(sized, tabs, groups)
+  @last_layout.drag = @lay_out_drag(sized, tabs, groups, width)
   prove sized.is_drawn_by(@last_layout)
   if @is_holding { @hold = Hold.of(@last_layout) }
   @last_layout
@@ -236,16 +236,22 @@ fn Strip.take_dropped(edit self, active: TabId?) -> Dragged? {
 }
 
 // Lays out any drag over `last_layout`, or cancels it if what it picked up has gone.
-fn Strip.lay_out_drag(edit self, sized: Row, tabs: [Tab], groups: [Group]) -> DragBox? {
+fn Strip.lay_out_drag(
+  edit self,
+  sized: Row,
+  tabs: [Tab],
+  groups: [Group],
+  width: Pixels,
+) -> DragBox? {
   proved require drag_rules.is_layout_of(@last_layout, tabs, groups)
   claim @dragged() == drag_rules.still_dragged((old self).dragged(), tabs)
   claim result?.dragged == @dragged()
-  claim if result is some(shown) { drag_rules.shows_ghost(@last_layout, shown, sized.lane.end) }
+  claim if result is some(shown) { drag_rules.shows_ghost(@last_layout, shown, width) }
   claim drag_rules.shows_drop(@last_layout.tabs, result, tabs, groups, @reordered())
 
   pile_width = @run?.pile_width else @style.pile_width
   edit current = @drag else return none
-  box = current.lay_out(@last_layout, tabs, groups, sized, @scroll, pile_width)
+  box = current.lay_out(@last_layout, tabs, groups, width, sized, @scroll, pile_width)
   if box is none { @drag = none }
   box
 }

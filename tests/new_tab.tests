@@ -1,6 +1,6 @@
 // The new-tab button: where it goes, what it takes from the tabs, and when it gives way.
 import tabstrip { Strip, Style }
-import ./helpers { Window, shown, span, widths }
+import ./helpers { Window, marker, shown, span, widths }
 
 // Like `Window.in_default_style`, but with a button that's 32 wide. Tab 1 is active, if it's there.
 fn with_button(titles: [Int], width: Int) -> Window {
@@ -90,4 +90,27 @@ test "in a crowded strip it comes after the pile, and scrolling doesn't move it"
 
   scrolled = window.scroll(10_000)
   expect scrolled.tab(60)?.place.visible == span(532, 568) and scrolled.new_tab == span(568, 600)
+}
+
+test "a drag scrolls from the end of the tabs' room, and its ghost passes over the button" {
+  var window = with_button([100; 60], width: 600)
+  expect window.pick_up(160) == :tab(3)
+  expect window.drag_to(531).scroll_toward is none
+  expect window.drag_to(532).scroll_toward == :end
+
+  drag = window.drag_to(580)
+  expect drag.marker == marker(568) and drag.scroll_toward == :end
+  expect drag.ghost.frame == span(564, 600) and drag.ghost.is_whole()
+  expect window.drop() is some(ids) and ids.last() == 3
+  expect window.draw().tab(3)?.place.visible == span(532, 568)
+}
+
+test "after a short row too, a pointer on the button is beyond the tabs' room" {
+  var window = with_button([40; 4], width: 600)
+  window.close(4, 385)  // The row slides to 100..400, so it can scroll toward its end.
+  expect window.pick_up(110) == :tab(1)
+  expect window.drag_to(each(399, 432)).scroll_toward is none
+
+  drag = window.drag_to(each(400, 431))
+  expect drag.marker == marker(400) and drag.scroll_toward == :end
 }
