@@ -1,11 +1,34 @@
 // Makes room for the new-tab button, and puts it after the row.
+import ./hold { Hold }
 import ./layout { Layout }
+import ./row
 import ./span { Pixels, Span }
 import ./style { Style }
+import ./tab { Tab, TabId }
 
 // How much of the strip the tabs get. That's all of it if the button can't have its room.
-pub fn room_for_tabs(style: Style, width: Pixels) -> Pixels {
-  if style.new_tab_width > width { width } else { width - style.new_tab_width }
+pub fn room_for_tabs(
+  style: Style,
+  tabs: [Tab],
+  active: TabId?,
+  width: Pixels,
+  hold: Hold,
+) -> Pixels {
+  if style.new_tab_width == 0 or style.new_tab_width > width { return width }
+
+  room = width - style.new_tab_width
+  if tabs.first_where(tab => tab.id == active) is some(tab)
+      and room < width_to_show(tab, style, tabs, hold) <= width {
+    return width
+  }
+
+  room
+}
+
+// The narrowest strip that shows all of this tab when it's active.
+fn width_to_show(tab: Tab, style: Style, tabs: [Tab], hold: Hold) -> Int {
+  if tab.is_pinned() { return hold.width_of(tab.id) else style.pinned_width }
+  row.pinned_room(style, tabs, hold) + (hold.width_of(tab.id) else style.min_width)
 }
 
 // Returns none if there's no button, or it doesn't fit after this row.

@@ -126,7 +126,7 @@ fn cells_of(style: Style, tabs: [Tab], groups: [Group], active: TabId?) -> List<
   cells
 }
 
-fn pinned_room(style: Style, tabs: [Tab], hold: Hold) -> Int {
+pub fn pinned_room(style: Style, tabs: [Tab], hold: Hold) -> Int {
   claim result == rules.pinned_room(tabs, style, hold)
   claim every tab in tabs {
     if tab.is_pinned() { rules.narrowest(tab, style, hold) <= result }

@@ -194,7 +194,7 @@ pub fn Strip.lay_out(
   }
 
   proof if @hold.is_empty() { rules.pinned_room_outside_a_run(tabs, @style, @hold) }
-  room = new_tab.room_for_tabs(@style, width)
+  room = new_tab.room_for_tabs(@style, tabs, active, width, @hold)
   sized = Row.new(@style, tabs, groups, active, room, @hold)
   if active != @last_active and @view is :resting { @view = :following }
   @last_active = active

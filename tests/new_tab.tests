@@ -114,3 +114,47 @@ test "after a short row too, a pointer on the button is beyond the tabs' room" {
   drag = window.drag_to(each(400, 431))
   expect drag.marker == marker(400) and drag.scroll_toward == :end
 }
+
+test "it gives way to an active tab that fits beside the pinned ones only without it" {
+  var window = with_button([40; 3], width: 104)
+  window.tabs[0].section = :pinned
+  window.active = 2
+  roomy = window.draw()
+  expect shown(roomy) == [36, 36, 0] and roomy.new_tab == span(72, 104)
+
+  window.width = each(103, 72)
+  tight = window.draw()
+  expect tight.new_tab is none and tight.tab(2)?.place.visible == span(36, window.width)
+  expect tight.tabs[1].place.is_whole()
+}
+
+test "it stays if the active tab wouldn't fit anyway, or there's none" {
+  var window = with_button([40; 3], width: 35)
+  expect window.draw().new_tab == span(3, 35)
+  window.active = none
+  window.width = 50
+  expect window.draw().new_tab == span(18, 50)
+}
+
+test "a pinned active tab needs only its own width" {
+  var window = with_button([40; 3], width: 68)
+  for edit tab in window.tabs { tab.section = :pinned }
+  expect window.draw().new_tab == span(36, 68)
+  window.width = each(67, 36)
+  layout = window.draw()
+  expect layout.new_tab is none and layout.tabs[0].place.is_whole()
+}
+
+test "during a run, it gives way to the active tab at its held width" {
+  var window = with_button([100; 3], width: 600)
+  window.close(2, 200)
+  window.width = 192
+  expect window.draw().new_tab == span(160, 192)
+
+  window.width = each(191, 160)
+  layout = window.draw()
+  expect layout.new_tab is none and layout.tab(1)?.place.visible == span(0, 160)
+
+  window.strip.pointer_left()
+  expect window.draw().new_tab == span(window.width - 32, window.width)
+}
