@@ -6,17 +6,20 @@ import ./span { Pixels, Span }
 import ./style { Style }
 import ./tab { Tab, TabId }
 
-// How much of the strip the tabs get. That's all of it if the button can't have its room.
+// How much of the strip the tabs get. That's all of it if the button doesn't fit, or if its room is
+// needed by the active tab, or holds any of the close button that was `clicked`.
 pub fn room_for_tabs(
   style: Style,
   tabs: [Tab],
   active: TabId?,
   width: Pixels,
   hold: Hold,
+  clicked: Span?,
 ) -> Pixels {
   if style.new_tab_width == 0 or style.new_tab_width > width { return width }
 
   room = width - style.new_tab_width
+  if clicked is some(spot) and spot.overlaps(Span { start: room, end: width }) { return width }
   if tabs.first_where(tab => tab.id == active) is some(tab)
       and room < width_to_show(tab, style, tabs, hold) <= width {
     return width
@@ -31,9 +34,11 @@ fn width_to_show(tab: Tab, style: Style, tabs: [Tab], hold: Hold) -> Int {
   row.pinned_room(style, tabs, hold) + (hold.width_of(tab.id) else style.min_width)
 }
 
-// Returns none if there's no button, or it doesn't fit after this row.
-pub fn place_after(drawn: Layout, style: Style, width: Pixels) -> Span? {
+// Returns none if there's no button, or it doesn't fit after this row. It's also hidden where a
+// close button was `clicked`, or one click too many would open a tab.
+pub fn place_after(drawn: Layout, style: Style, width: Pixels, clicked: Span?) -> Span? {
   start = drawn.tabs.last()?.place.visible.end else 0
   button = Span { start, end: start + style.new_tab_width }
-  if button.is_empty() or button.end > width { none } else { button }
+  if button.is_empty() or button.end > width { return none }
+  if clicked is some(spot) and spot.overlaps(button) { none } else { button }
 }

@@ -194,7 +194,8 @@ pub fn Strip.lay_out(
   }
 
   proof if @hold.is_empty() { rules.pinned_room_outside_a_run(tabs, @style, @hold) }
-  room = new_tab.room_for_tabs(@style, tabs, active, width, @hold)
+  clicked = @run?.aim?.button
+  room = new_tab.room_for_tabs(@style, tabs, active, width, @hold, clicked)
   sized = Row.new(@style, tabs, groups, active, room, @hold)
   if active != @last_active and @view is :resting { @view = :following }
   @last_active = active
@@ -215,7 +216,7 @@ pub fn Strip.lay_out(
     @last_layout = sized.layout(@scroll, @style.pile_width)
   }
 
-  @last_layout.new_tab = new_tab.place_after(@last_layout, @style, width)
+  @last_layout.new_tab = new_tab.place_after(@last_layout, @style, width, clicked)
   @last_layout.drag = @lay_out_drag(sized, tabs, groups, width)
   prove sized.is_drawn_by(@last_layout)
   if @is_holding { @hold = Hold.of(@last_layout) }

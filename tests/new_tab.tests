@@ -1,5 +1,5 @@
 // The new-tab button: where it goes, what it takes from the tabs, and when it gives way.
-import tabstrip { Strip, Style }
+import tabstrip { Strip, Style, Tab }
 import ./helpers { Window, marker, shown, span, widths }
 
 // Like `Window.in_default_style`, but with a button that's 32 wide. Tab 1 is active, if it's there.
@@ -157,4 +157,70 @@ test "during a run, it gives way to the active tab at its held width" {
 
   window.strip.pointer_left()
   expect window.draw().new_tab == span(window.width - 32, window.width)
+}
+
+test "it's hidden where a close button was clicked, until the pointer leaves" {
+  var window = with_button([0], width: 600)
+  window.tabs[0].has_icon = false  // Its close button is at 14..30.
+  expect window.click_away(20) == [1]
+  layout = window.draw()
+  expect layout.new_tab is none and layout.hit(20) is none
+
+  window.strip.pointer_left()
+  expect window.draw().new_tab == span(0, 32)
+}
+
+test "it's hidden only for as long as it overlaps that close button" {
+  var window = with_button([140], width: 600)
+  expect window.click_away(180) == [1]  // Its button was at 176..192.
+  expect window.draw().new_tab == span(0, 32)
+
+  end = each(144, 145, 191, 192)
+  window.tabs.push(Tab { id: 2, title_width: end - 60 })
+  expect window.draw().new_tab == if end is 144 | 192 { span(end, end + 32) } else { none }
+  window.tabs.push(Tab { id: 3, title_width: 40 })
+  expect window.draw().new_tab == span(end + 100, end + 132)
+}
+
+test "a scroll doesn't bring it under the click either" {
+  var window = with_button([40; 4], width: 600)
+  window.close(4, 385)
+  expect window.draw().new_tab == span(400, 432)
+  expect window.scroll(20).new_tab is none
+  expect window.scroll(80).new_tab == span(300, 332)
+}
+
+test "a middle click doesn't hide it" {
+  var window = with_button([40; 3], width: 600)
+  window.close(3, 210)
+  expect window.draw().hit(210) == :new_tab
+}
+
+test "it doesn't come back to room where the next close button has to go" {
+  var window = with_button([40; 3], width: 60)
+  expect window.draw().hit(45) == :close(1)
+  window.close(1, 45)
+  window.active = none
+  layout = window.draw()
+  expect layout.hit(45) == :close(2) and layout.new_tab is none
+
+  expect window.click_away(45) == [2, 3]
+  expect window.draw().new_tab == span(0, 32)
+}
+
+test "nor does a narrowing strip push it under the click" {
+  var window = with_button([100; 5], width: 632)
+  window.close(5, 580)
+  window.width = 600
+  layout = window.draw()
+  expect layout.hit(580) == :close(4) and layout.new_tab is none
+}
+
+test "middle clicks bring the row out of its pile as far as the button" {
+  var window = with_button([100; 60], width: 600)
+  window.active = 60
+  _ = window.draw()
+  window.close(60, 565)
+  layout = window.draw()
+  expect layout.tab(59)?.place.visible == span(532, 568) and layout.new_tab == span(568, 600)
 }
