@@ -59,6 +59,7 @@ fn any_style(edit rng: random.Rng) -> Style {
     icon_width: any_length(edit rng),
     close_width,
     min_title_width: any_length(edit rng),
+    new_tab_width: if rng.below(2) == 0 { 0 } else { any_length(edit rng) },
   }
 }
 

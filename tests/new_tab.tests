@@ -1,4 +1,5 @@
 // The new-tab button: where it goes, what it takes from the tabs, and when it gives way.
+import random
 import tabstrip { Strip, Style, Tab }
 import ./helpers { Window, marker, shown, span, widths }
 
@@ -223,4 +224,41 @@ test "middle clicks bring the row out of its pile as far as the button" {
   window.close(60, 565)
   layout = window.draw()
   expect layout.tab(59)?.place.visible == span(532, 568) and layout.new_tab == span(568, 600)
+}
+
+// The tabs' room always holds the active tab, and never changes, so the button keeps its own.
+test "the tabs do just what they would in a strip that's narrower by the button" (seed: u32) {
+  var rng = random.new(seed)
+  room = 200 + rng.below(500)
+  titles = List.filled_by(3 + rng.below(30), _ => rng.below(100))
+  var windows = [with_button(titles, room + 32), Window.in_default_style(titles, room)]
+  for edit window in windows {
+    window.tabs[0].section = :pinned
+    window.group(7, from: 2, to: 3)
+  }
+
+  for _ in 0..60 {
+    kind = rng.below(8)
+    x = rng.below(room)
+    for edit window in windows { act(edit window, kind, x) }
+    wide = windows[0].draw()
+    narrow = windows[1].draw()
+    expect wide.tabs == narrow.tabs and wide.groups == narrow.groups
+    expect wide.drag?.marker == narrow.drag?.marker
+  }
+}
+
+fn act(edit window: Window, kind: Int, x: Int) {
+  drawn = window.draw()
+  box = drawn.tabs.get(x % (drawn.tabs.size + 1)) else return window.strip.pointer_left()
+  match kind {
+    0 => window.strip.pointer_left()
+    1 => window.strip.scroll_by(x - 200)
+    2 => window.active = box.id
+    3 => if drawn.hit(x) is some(:tab(id)) { window.close(id, x) }
+    4 => if box.face.close is some(button) { window.close(box.id, button.start) }
+    5 => window.groups[0].is_collapsed = x % 2 == 0
+    6 => if drawn.drag is none { _ = window.pick_up(x) } else { _ = window.drop() }
+    else => window.strip.drag_to(x)
+  }
 }

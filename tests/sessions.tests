@@ -67,24 +67,35 @@ test "they hold while tabs are dragged too, and each drop lands as the model say
   }
 }
 
+test "they hold with a new-tab button, in the room that it leaves" (seed: u32) {
+  var session = Session.new(seed, has_button: true)
+  for _ in 0..session.rng.below(12) { session.open() }
+  session.resize()
+  session.draw()
+  for _ in 0..80 {
+    if session.rng.below(3) > 0 { session.act() } else { session.act_on_drag() }
+    if session.rng.below(5) > 0 { session.draw() }
+  }
+}
+
 test "middle clicks in one place run out of tabs only when none is piled up" (seed: u32) {
-  var session = Session.new(seed)
+  var session = Session.new(seed, has_button: each(false, true))
   for _ in 0..40 { session.open() }
   session.resize()
   session.draw()
   pointer = session.rng.below(session.width + 1)
-  while session.layout.hit(pointer) is some(hit) and hit is not :label(_) {
+  while session.layout.hit(pointer) is some(hit) and hit is :tab(_) | :close(_) {
     session.middle_click(pointer)
     session.draw()
   }
 
   end = session.layout.tabs.last()?.place.visible.end else return
-  if end <= pointer < session.width {
+  if end <= pointer < session.width and end < session.room() {
     expect session.layout.tabs.all(box => box.is_folded or box.place.is_whole())
   }
 }
 
-fn Session.new(seed: u32) -> Session {
+fn Session.new(seed: u32, has_button: Bool = false) -> Session {
   var rng = random.new(seed)
   padding = rng.below(3)
   close_width = 1 + rng.below(3)
@@ -101,6 +112,7 @@ fn Session.new(seed: u32) -> Session {
     icon_width: rng.below(4),
     close_width,
     min_title_width: rng.below(6),
+    new_tab_width: if has_button { 1 + rng.below(15) } else { 0 },
   }
 
   var groups = List<Group>()
@@ -239,6 +251,7 @@ fn Session.draw(edit self) {
   @check_faces()
   @check_hits()
   @check_active()
+  @check_new_tab()
   @check_drag()
   if @click is some(click) { @check_next_button(click) }
   if @middle_clicked is some(pointer) { @check_position_after_middle_click(pointer) }
@@ -321,7 +334,7 @@ fn Session.length(self) -> Int {
   labels_width(@layout) + @layout.tabs.sum(box => if box.is_folded { 0 } else { box.width() })
 }
 
-fn Session.scroll_limit(self) -> Int { max(@length() - @width, 0) }
+fn Session.scroll_limit(self) -> Int { max(@length() - @room(), 0) }
 
 // Whether the row has slid to put this tab's button under the pointer.
 fn Session.was_brought(self, at: Size) -> Bool {
@@ -398,7 +411,7 @@ fn Session.check_order(self) {
     expect not box.is_folded or box.place.visible.is_empty()
   }
 
-  expect edge <= @width and labels == @layout.groups.size
+  expect edge <= @room() and labels == @layout.groups.size
   for group in @layout.groups {
     for at, box in @layout.tabs {
       if @tabs[at].section != :group(group.id) {
@@ -430,6 +443,11 @@ fn Session.check_hits(self) {
     if box.face.close is some(button) { paint(edit owners, button, :close(box.id)) }
   }
 
+  if @layout.new_tab is some(button) {
+    expect owners[button.start..button.end].all(owner => owner is none)
+    paint(edit owners, button, :new_tab)
+  }
+
   expect List.filled_by(@width, x => @layout.hit(x)) == owners
   expect @layout.hit(-1) is none and @layout.hit(@width) is none
 }
@@ -442,16 +460,49 @@ fn Session.pinned_count(self) -> Size { @tabs.count(tab => tab.section is :pinne
 
 fn Session.pinned_width(self) -> Int { @layout.tabs[..@pinned_count()].sum(box => box.width()) }
 
-fn Session.check_active(self) {
-  at = @tabs.find_where(tab => tab.id == @active) else return
+// The narrowest strip that can hold the active tab.
+fn Session.needed_by_active(self) -> Int? {
+  at = try @tabs.find_where(tab => tab.id == @active)
   box = @layout.tabs[at]
-  needed = if at < @pinned_count() {
+  if at < @pinned_count() {
     box.width()
   } else {
     @pinned_width() + if @is_held(box.id) { box.width() } else { @strip.style.min_width }
   }
+}
 
-  if needed <= @width { expect box.place.is_whole() }
+fn Session.check_active(self) {
+  box = @layout.tabs.first_where(box => box.id == @active) else return
+  if @needed_by_active() is some(needed) and needed <= @width { expect box.place.is_whole() }
+}
+
+// The part of the strip that the new-tab button leaves for the tabs.
+fn Session.room(self) -> Int {
+  room = @width - @strip.style.new_tab_width
+  if @has_no_place_for_button() or @was_clicked(room, @width) { @width } else { room }
+}
+
+fn Session.has_no_place_for_button(self) -> Bool {
+  room = @width - @strip.style.new_tab_width
+  room < 0 or (@needed_by_active() is some(needed) and room < needed <= @width)
+}
+
+// Whether any of these pixels was on the close button that was clicked.
+fn Session.was_clicked(self, start: Int, end: Int) -> Bool {
+  click = @click else return false
+  List.filled_by(end - start, n => start + n).any(x => click.button.has(x))
+}
+
+// The button is after the row, or at the end of a full strip, unless it has to give way.
+fn Session.check_new_tab(self) {
+  wanted = @strip.style.new_tab_width
+  row_end = @layout.tabs.map(box => box.place.visible.end).max() else 0
+  start = min(row_end, @width - wanted)
+  if wanted == 0 or @has_no_place_for_button() or @was_clicked(start, start + wanted) {
+    expect @layout.new_tab is none
+  } else {
+    expect @layout.new_tab == Span { start: row_end, end: row_end + wanted }
+  }
 }
 
 // Outside a run, tabs are covered only when the strip is full and shrinking has done all it can.
@@ -460,8 +511,8 @@ fn Session.check_crowding(self) {
   if showing.all(box => box.place.is_whole()) { return }
 
   labels = @layout.groups.sum(group => group.label.visible.width())
-  expect labels + showing.sum(box => box.place.visible.width()) == @width
-  expect labels_width(@layout) + showing.sum(box => box.width()) > @width
+  expect labels + showing.sum(box => box.place.visible.width()) == @room()
+  expect labels_width(@layout) + showing.sum(box => box.width()) > @room()
   for box in showing[@pinned_count()..] {
     style = @strip.style
     expect box.width()
@@ -489,7 +540,7 @@ fn Session.check_neighbors(self) {
     + @layout.tabs[active].width()
     + labels.sum(group => group.label.frame.width())
     + 2 * (half + @strip.style.pile_width)
-  if needed > @width { return }
+  if needed > @room() { return }
 
   if before is some(at) { expect @layout.tabs[at].place.visible.width() >= half }
   if after is some(at) { expect @layout.tabs[at].place.visible.width() >= half }
@@ -503,6 +554,7 @@ fn Session.check_next_button(self, click: Click) {
   button = click.button
   next = @next_to_close(click)
   for x in button.start..button.end {
+    expect @layout.hit(x) != :new_tab
     if @layout.hit(x) is some(:close(id)) { expect next is some(at) and id == @tabs[at].id }
   }
 
@@ -535,7 +587,7 @@ fn Session.check_button_after_scroll(self, next: Size) {
 
 // Since the click, the strip may have narrowed or more tabs may have been pinned.
 fn Session.has_room(self, next: Size, button: Span) -> Bool {
-  @pinned_width() <= button.start and button.end <= @width and not @active_needs_room(next, button)
+  @pinned_width() <= button.start and button.end <= @room() and not @active_needs_room(next, button)
 }
 
 fn Session.next_to_close(self, click: Click) -> Size? {
@@ -565,13 +617,13 @@ fn Session.active_needs_room(self, next: Size, button: Span) -> Bool {
 
   active_width = @layout.tabs[active].width()
   if active < next { return @pinned_width() + active_width > button.start }
-  if active > next { return button.end + active_width > @width }
+  if active > next { return button.end + active_width > @room() }
   end = button.end + @strip.style.padding
-  @pinned_width() + active_width > end or end > @width
+  @pinned_width() + active_width > end or end > @room()
 }
 
 fn Session.act_on_drag(edit self) {
-  pointer = @rng.below(min(@width, @length()) + 10) - 5
+  pointer = @rng.below(min(@width, @length() + @strip.style.new_tab_width) + 10) - 5
   if @drag is none and @rng.below(8) > 0 { return @pick_up(pointer) }
 
   match @rng.below(12) {
@@ -643,7 +695,11 @@ fn Session.check_drag(edit self) {
 fn Session.scroll_wanted(self, drag: Drag) -> Side? {
   if @tabs.any(tab => is_dragged(tab, drag.dragged) and tab.is_pinned()) { return none }
 
-  room = Span { start: min(@pinned_width(), @width), end: @width }
+  if @layout.hit(drag.pointer) == :new_tab {
+    return if @can_scroll(Int.max_value()) { :end } else { none }
+  }
+
+  room = Span { start: min(@pinned_width(), @room()), end: @room() }
   reach = @strip.style.min_width
   if is_in_first_half(drag.pointer, room) {
     if drag.pointer < room.start + reach and @can_scroll(Int.min_value()) { return :start }
