@@ -1,6 +1,7 @@
 // Laws about several calls, which are only here to be proved. Users can't import this file.
 import ./drag_rules
 import ./layout
+import ./new_tab_rules
 import ./rules
 import ./tab as input
 import ./tabstrip { Group, Hit, Layout, Pixels, Span, Strip, Tab, TabId }
@@ -80,7 +81,7 @@ pub fn stay_after_a_close(
   now: Contents,
 ) -> Layout {
   require every call in between { call is not :hold_for_close(_) }
-  claim if succeeds and rules.is_past_the_row(result, pointer, now.width) {
+  claim if succeeds and new_tab_rules.is_past_a_short_row(result, pointer, now.width) {
     rules.shows_everything(result)
   }
 
@@ -113,6 +114,11 @@ spec fn has_no_scroll_or_drop(calls: [Call]) -> Bool {
   }
 }
 
+// The part of the strip that the tabs have in its last layout, after a click on this close button.
+spec fn room_after(strip: Strip, now: Contents, clicked: Span) -> Int {
+  new_tab_rules.tabs_room(strip.last_layout, now.width, strip.style, clicked)
+}
+
 // The pointer clicks a close button at `x`, and stays there while the caller scrolls, drags and
 // lays out whatever it likes. Then it clicks again.
 pub fn second_click(
@@ -139,6 +145,9 @@ pub fn second_click(
     }
   }
 
+  // Nor does it open one.
+  claim if succeeds { result != :new_tab }
+
   // It never closes a tab that has opened since the first click, whatever id that was given.
   claim if succeeds and result is some(:close(id)) {
     rules.is_open(id, before.tabs) and stays_open(id, between)
@@ -150,7 +159,13 @@ pub fn second_click(
     every at, tab in now.tabs {
       if rules.is_next(strip.last_layout, now.tabs, at, order, strip.style)
           and rules.has_room_under(
-            strip.last_layout, now.tabs, now.active, now.width, at, x, strip.style,
+            strip.last_layout,
+            now.tabs,
+            now.active,
+            room_after(strip, now, button),
+            at,
+            x,
+            strip.style,
           ) {
         result == :close(tab.id)
       }
@@ -160,7 +175,14 @@ pub fn second_click(
   // If there's room where the clicked button was, that's exactly where the next one is.
   claim if succeeds and has_no_scroll_or_drop(between) {
     rules.brings_the_next(
-      strip.last_layout, now.tabs, now.active, now.width, button, x, order, strip.style,
+      strip.last_layout,
+      now.tabs,
+      now.active,
+      room_after(strip, now, button),
+      button,
+      x,
+      order,
+      strip.style,
     )
   }
 
@@ -183,7 +205,14 @@ pub fn second_click(
   found = click(edit strip, now, x)
   prove if has_no_scroll_or_drop(between) {
     rules.brings_the_next(
-      strip.last_layout, now.tabs, now.active, now.width, button, x, order, strip.style,
+      strip.last_layout,
+      now.tabs,
+      now.active,
+      room_after(strip, now, button),
+      button,
+      x,
+      order,
+      strip.style,
     )
   }
 

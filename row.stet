@@ -61,6 +61,7 @@ pub fn Row.new(
           and rules.keeps_width_limits(drawn, tabs, style, hold)
           and hold.agrees_with(drawn)
           and rules.shows_active(drawn, tabs, active_id, width, style, hold)
+          and rules.leaves_room_for_pinned(drawn, tabs, width, style, hold)
       }
     }
   }

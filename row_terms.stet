@@ -22,6 +22,7 @@ spec fn Row.has_box(self, at: Int, box: TabBox) -> Bool {
     and box.id == @cells[at].tab.id
     and rules.frame_width(box.place) == @widths[at]
     and box.is_nested()
+    and (if at >= @pinned_count { box.place.visible.start >= @lane.start })
     and box.face.ends_with_button(box.place.frame, @style)
     and (if @cells[at].tab.section is :pinned { box.face.close is none })
     and box.is_folded == @cells[at].is_folded
@@ -37,6 +38,9 @@ spec fn Row.is_active_and_fits(self, at: Int) -> Bool {
 spec fn Row.is_placed_by(self, places: [Placement]) -> Bool {
   places.size == 2 * @cells.size
     and pile.is_in_order(places)
+    and (every piece in 2 * @pinned_count..places.size {
+      places[piece].visible.start >= @lane.start
+    })
     and (every place in places {
       max(place.frame.start, 0) <= place.visible.start
         and place.visible.end <= min(place.frame.end, @lane.end)

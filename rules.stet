@@ -164,6 +164,21 @@ pub spec fn shows_active(
   }
 }
 
+// Each unpinned tab comes after all the room that the pinned ones take.
+pub spec fn leaves_room_for_pinned(
+  drawn: Layout,
+  tabs: [Tab],
+  width: Int,
+  style: Style,
+  hold: Hold,
+) -> Bool {
+  drawn.tabs.size == tabs.size and every at, tab in tabs {
+    if tab.section is not :pinned {
+      drawn.tabs[at].place.visible.start >= min(pinned_room(tabs, style, hold), width)
+    }
+  }
+}
+
 // If the active tab is whole and can be closed, it has its close button.
 pub spec fn shows_active_button(drawn: Layout, tabs: [Tab], active: TabId?, style: Style) -> Bool {
   every at, box in drawn.tabs {

@@ -44,7 +44,10 @@ pub fn Run.lay_out(
 ) -> Layout {
   proved require dropped is none or view is :resting
   claim row.is_drawn_by(result) and @pointer == old @pointer and @aim == old @aim
-  claim if rules.is_past_the_row(result, @pointer, row.lane.end) { rules.shows_everything(result) }
+
+  // A pointer that's beyond the lane counts as being on its last pixel.
+  spec x = min(old @pointer, row.lane.end - 1)
+  claim if rules.is_past_the_row(result, x, row.lane.end) { rules.shows_everything(result) }
   claim view == old view or (view is :resting and distance != 0)
   claim if @aim is some(aimed) {
     rules.offers_only_the_next(result, row.tabs(), aimed.button, aimed.candidates, row.style)
@@ -105,15 +108,13 @@ pub fn Run.lay_out(
   var drawn = slid else row.layout(scroll, @pile_width, kept, tucked)
 
   // The pointer is on the button that slid to it, or else the row has come out as far as it can.
-  prove if has_slid { not rules.is_past_the_row(drawn, @pointer, row.lane.end) }
-  prove if not has_slid
-      and rules.is_past_the_row(drawn, @pointer, row.lane.end)
-      and drawn.tabs.size > 0 {
-    row.needs_no_unpiling(scroll, @pointer)
+  prove if has_slid { not rules.is_past_the_row(drawn, x, row.lane.end) }
+  prove if not has_slid and rules.is_past_the_row(drawn, x, row.lane.end) and drawn.tabs.size > 0 {
+    row.needs_no_unpiling(scroll, x)
   }
 
   // Either way, the pointer is past the row's end only if nothing is piled.
-  prove if rules.is_past_the_row(drawn, @pointer, row.lane.end) { rules.shows_everything(drawn) }
+  prove if rules.is_past_the_row(drawn, x, row.lane.end) { rules.shows_everything(drawn) }
   if @aim is some(aimed) {
     aimed.hide_other_buttons(edit drawn.tabs, next)
     proof next_is_the_first_closable(row, drawn, aimed.candidates)

@@ -10,6 +10,7 @@ import ./face
 import ./hold { Hold }
 import ./layout
 import ./new_tab
+import ./new_tab_rules
 import ./row { Row }
 import ./rules
 import ./run { Run, View }
@@ -133,6 +134,11 @@ pub fn Strip.lay_out(
   claim if succeeds { (old @hold).agrees_with(result) and result == @last_layout }
 
   spec old_aim = (old self).aim()
+  claim if succeeds {
+    new_tab_rules.shows_button(result, tabs, active, width, @style, old @hold, old_aim?.button)
+  }
+
+  claim if succeeds { new_tab_rules.covers_nothing(result) }
   claim if succeeds and old_aim is some(aimed) {
     @aim() is some(kept)
       and kept.pointer == aimed.pointer
@@ -149,8 +155,9 @@ pub fn Strip.lay_out(
       and old_aim is some(aimed)
       and aimed.is_on_a_button(@style)
       and @is_unscrolled() {
+    left = new_tab_rules.tabs_room(result, width, @style, aimed.button)
     rules.brings_the_next(
-      result, tabs, active, width, aimed.button, aimed.pointer, aimed.candidates, @style,
+      result, tabs, active, left, aimed.button, aimed.pointer, aimed.candidates, @style,
     )
   }
 
@@ -163,7 +170,9 @@ pub fn Strip.lay_out(
   }
 
   claim @pointer() == (old self).pointer()
-  claim if succeeds and @pointer() is some(x) and rules.is_past_the_row(result, x, width) {
+  claim if succeeds
+      and @pointer() is some(x)
+      and new_tab_rules.is_past_a_short_row(result, x, width) {
     rules.shows_everything(result)
   }
 
@@ -180,10 +189,14 @@ pub fn Strip.lay_out(
   // Outside a run, nothing that happened before can waste room or hide the active tab.
   spec is_outside_a_run = (old self).is_valid() and not old @is_holding
   claim if succeeds and is_outside_a_run {
-    rules.shrinks_before_piling(result, tabs, active, width, @style)
+    left = width - (result.new_tab?.width() else 0)
+    rules.shrinks_before_piling(result, tabs, active, left, @style)
   }
 
-  claim if succeeds and is_outside_a_run { rules.wastes_no_room(result, width) }
+  claim if succeeds and is_outside_a_run {
+    rules.wastes_no_room(result, width - (result.new_tab?.width() else 0))
+  }
+
   claim if succeeds and is_outside_a_run { rules.shows_active_button(result, tabs, active, @style) }
 
   spec pinned_room = tabs.count(each => each.section is :pinned) * old @style.pinned_width
@@ -219,6 +232,9 @@ pub fn Strip.lay_out(
   @last_layout.new_tab = new_tab.place_after(@last_layout, @style, width, clicked)
   @last_layout.drag = @lay_out_drag(sized, tabs, groups, width)
   prove sized.is_drawn_by(@last_layout)
+  proof new_tab_rules.from_room_to_strip(
+    @last_layout, tabs, active, room, width, @style, @hold, clicked,
+  )
   if @is_holding { @hold = Hold.of(@last_layout) }
   @last_layout
 }
