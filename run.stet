@@ -107,8 +107,10 @@ pub fn Run.lay_out(
   spec has_slid = slid is not none
   var drawn = slid else row.layout(scroll, @pile_width, kept, tucked)
 
-  // The pointer is on the button that slid to it, or else the row has come out as far as it can.
+  // The pointer is on the button that slid to it.
   prove if has_slid { not rules.is_past_the_row(drawn, x, row.lane.end) }
+
+  // Or else the row has come out as far as it can.
   prove if not has_slid and rules.is_past_the_row(drawn, x, row.lane.end) and drawn.tabs.size > 0 {
     row.needs_no_unpiling(scroll, x)
   }
