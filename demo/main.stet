@@ -1,12 +1,15 @@
-// Draws an editor's tabs in terminal cells, as its window narrows and someone closes and drags
-// them.
+// Draws an editor's tabs in terminal cells, as its window narrows and someone closes, drags and
+// opens them.
 import tabstrip { DragBox, Group, Layout, Span, Strip, Style, Tab, TabId }
 
 // A tab's id is its position here.
 const titles: List<Text> = [
   "Inbox", "Chat", "main.c", "parser.c", "io.h", "guide.md", "faq.md", "Makefile", "test_parser.c",
-  "notes", "lexer.c", "eval.c", "gc.c", "vm.c",
+  "notes", "lexer.c", "eval.c", "gc.c", "vm.c", "untitled",
 ]
+
+// The tab that the new-tab button opens.
+const untitled = titles.size - 1
 
 const group_name = "docs"
 
@@ -22,6 +25,7 @@ const cells = Style {
   icon_width: 1,
   close_width: 1,
   min_title_width: 4,
+  new_tab_width: 3,
 }
 
 // The program owns its tabs, and the Strip only remembers how they were last shown.
@@ -33,15 +37,15 @@ fn main() {
     tabs: List.filled_by(7, tab_for),
     group: Group { id: 1, label_width: group_name.size },
     active: 3,
-    width: 84,
+    width: 87,
   }
 
   editor.show("Two pinned tabs, three files and a group. The active tab is in brackets.")
-  editor.width = 53
+  editor.width = 56
   editor.show("In a narrower window they shrink, and some lose their close buttons.")
   editor.group.is_collapsed = true
   editor.show("The group collapses.")
-  for id in 7..titles.size { editor.tabs.push(tab_for(id)) }
+  for id in 7..untitled { editor.tabs.push(tab_for(id)) }
   editor.active = 9
   editor.show("With more files, the excess piles up.")
   editor.strip.scroll_by(100)
@@ -75,6 +79,9 @@ fn main() {
   editor.show("A file is dragged between the group's tabs.")
   editor.drop()
   editor.show("Dropping it there adds it to the group.")
+
+  editor.click(editor.strip.last_layout.new_tab?.start else panic("there's room for it"))
+  editor.show("A click on the + opens a tab.")
 }
 
 fn tab_for(id: TabId) -> Tab {
@@ -91,7 +98,10 @@ fn Editor.click(edit self, x: Int) {
   match @strip.last_layout.hit(x) else return {
     :tab(id) => @active = id
     :label(_) => @group.is_collapsed = not @group.is_collapsed
-    :new_tab => {}
+    :new_tab => {
+      @tabs.push(tab_for(untitled))
+      @active = untitled
+    }
     :close(id) => {
       @strip.hold_for_close(x)
       at = @tabs.find_where(tab => tab.id == id) else panic("only open tabs are drawn")
@@ -132,6 +142,7 @@ fn draw(layout: Layout, active: TabId?, width: Int) -> Text {
     if box.face.close is some(close) { paint(edit line, "x", close.start, close) }
   }
 
+  if layout.new_tab is some(button) { paint(edit line, "(+)", button.start, button) }
   line.utf8_lossy().trim_end()
 }
 

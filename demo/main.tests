@@ -21,11 +21,17 @@ test "each time the demo draws the pointer, it's on a close button" {
 test "the demo drags a group to the start, and then a file into it" {
   output = run_demo()
   lines = output.lines().filter(line => not line.is_empty())
-  expect lines.last_items(5) == [
+  expect lines.last_items(7)[..5] == [
     `               /main\`,
     `                  |`,
-    `/I\/C\<docs>/guid\/faq.\/main\/pars\/io.h\\\[gc.c x]\`,
+    `/I\/C\<docs>/guid\/faq.\/main\/pars\/io.h\\\[gc.c x]\(+)`,
     "Dropping it there adds it to the group.",
-    `/I\/C\<docs>/guid\/main\/faq.\/pars\/io.h\\\[gc.c x]\`,
+    `/I\/C\<docs>/guid\/main\/faq.\/pars\/io.h\\\[gc.c x]\(+)`,
   ]
+}
+
+test "the demo's new-tab button opens a tab" {
+  output = run_demo()
+  lines = output.lines().filter(line => not line.is_empty())
+  expect lines.last() == `/I\/C\<///p/io.h\/Make\/test\/gc.c\/vm.c\[untitled x](+)`
 }
