@@ -2,16 +2,16 @@
 A Stet package that lays out a crowded strip of tabs, with pinned tabs and collapsible groups. It
 shrinks the tabs, decides which still show an icon or a close button, and piles up the excess at
 both ends. While someone closes one tab after another, it holds their widths and brings each close
-button to the pointer. When they drag a tab or a group, it works out where that lands. You keep the
-tabs and do the drawing.
+button to the pointer. When they drag a tab or a group, it works out where that lands. It can also
+put a new-tab button after the last tab. You keep the tabs and do the drawing.
 
-    /I\/C\/main.c x\[parser.c x]/io.h x\<docs>/guide.md x\/faq.md x\     with room
-    /I\/C\/main x\[parser.c x]/io.h \<docs>/guide\/faq.m\                shrunk
-    /I\/C\/m/pars\/io.h\<docs>/Make\/test\[notes x]le\\\\                piled
+    /I\/C\/main.c x\[parser.c x]/io.h x\<docs>/guide.md x\/faq.md x\(+)   with room
+    /I\/C\/main x\[parser.c x]/io.h \<docs>/guide\/faq.m\(+)              shrunk
+    /I\/C\/m/pars\/io.h\<docs>/Make\/test\[notes x]le\\\\(+)              piled
 
-                   /main\                                                a dragged tab's ghost
-                      |                                                  and its marker
-    /I\/C\<docs>/guid\/faq.\/main\/pars\/io.h\\\[gc.c x]\
+                   /main\                                                 a dragged tab's ghost
+                      |                                                   and its marker
+    /I\/C\<docs>/guid\/faq.\/main\/pars\/io.h\\\[gc.c x]\(+)
 
 Those are from demo/main.stet, which draws a strip in terminal cells and handles clicks and drags.
 
@@ -54,11 +54,11 @@ fn main() {
 | `hold_for_close(x)` | Starts or continues a run of closes. Call it when the pointer, at `x`, closes a tab, by its button or a middle click. |
 | `pointer_left()` | Ends the run. Nothing else does. |
 | `scroll_by(distance)` | Scrolls through the piles, as a wheel would. A distance of 0 does nothing. During a run, the row moves from where it has slid to. |
-| `start_drag(x)` | Picks up what the last layout shows at `x`, and returns `:tab(id)`, or for a label `:group(id)`. It returns none on a close button or empty strip. |
+| `start_drag(x)` | Picks up what the last layout shows at `x`, and returns `:tab(id)`, or for a label `:group(id)`. It returns none on a button or empty strip. |
 | `drag_to(x)` | Reports the pointer during a drag, even outside the strip. |
 | `drop()` | Ends the drag, and returns the last layout's list, changed as its marker showed. It returns none if there was no marker or no drag. |
 | `cancel_drag()` | Just ends the drag. |
-| `layout.hit(x)` | Returns `:tab(id)`, `:close(id)`, `:label(group_id)` or none. |
+| `layout.hit(x)` | Returns `:tab(id)`, `:close(id)`, `:label(group_id)`, `:new_tab` or none. |
 | `layout.tab(id)` | Returns one tab's box. |
 
 **To draw** a box in `layout.tabs`, paint the tab in `place.frame`, clipped to `place.visible`. The
@@ -78,6 +78,33 @@ tab follows an unpinned one, or a group's tabs aren't next to each other.
 
 A layout of 100 tabs takes about 15 µs, one of 10,000 takes 1.5 ms, and one of a million takes half
 a second. During a drag, it takes about a fifth longer.
+
+## The new-tab button
+Give the style a `new_tab_width`. It's 0 by default, which means that there's no button.
+
+```stet
+import local/tabstrip { Strip, Style, Tab }
+
+fn main() {
+  var strip = Strip.new(Style { new_tab_width: 32 })
+  var tabs: List<Tab> = [Tab { id: 1, title_width: 40 }, Tab { id: 2, title_width: 40 }]
+
+  layout = strip.lay_out(tabs, [], active: 1, width: 600)
+  if layout.new_tab is some(button) { Console.print("+ at {button.start}..{button.end}") }  // 200..232
+
+  // Opening the tab is up to you.
+  if layout.hit(210) == :new_tab { tabs.push(Tab { id: 3, title_width: 40 }) }
+}
+```
+
+The button starts where the row ends. The tabs are laid out as in a strip that's narrower by its
+width, so in a crowded strip it's at the very end. It never shrinks, and `layout.new_tab` is none:
+- if the strip is narrower than the button
+- if the strip can hold the active tab, but not with the button
+- during a run of closes, while it would overlap the close button that was last clicked
+
+During a drag, a pointer on the button is past the row's end and beyond the tabs' room, and the ghost
+may pass over it.
 
 ## Dragging
 ```stet
@@ -122,7 +149,7 @@ doesn't end a drag. NOTES.md has the rules for where things land.
 
 ## What's proved
 These hold for every style and input, in each call that returns. The claims are on `lay_out` and in
-proved.stet. Their terms are in rules.stet and drag_rules.stet.
+proved.stet. Their terms are in rules.stet, drag_rules.stet and new_tab_rules.stet.
 
 **In every layout**
 - The active tab is fully visible whenever the strip can hold it beside the pinned tabs. That means
@@ -138,12 +165,16 @@ proved.stet. Their terms are in rules.stet and drag_rules.stet.
   and its padding, up to `max_width`.
 - An icon, title or close button that shows is inside the visible part of its tab, and they don't
   overlap. A pinned tab has no close button.
+- The new-tab button starts where the row is drawn to end, or at 0 with no tabs. It has its full
+  width, is inside the strip, and shares no pixel with a tab or a label. If it was asked for, it's
+  missing in exactly the three cases above.
 - `hit` finds exactly the label, button or tab that shows at that pixel, or none if nothing does.
 - A list is refused for exactly the reasons above, and that changes nothing.
 
 **Outside a run of closes**, which only `hold_for_close` can start
-- If the row fits the strip, every label and every tab that isn't folded is fully visible. Fitting
-  or not, it starts at 0 and leaves no gap, up to its own end or the strip's.
+- If the row fits its room, every label and every tab that isn't folded is fully visible. Fitting
+  or not, it starts at 0 and leaves no gap, up to its own end or its room's. That room is the strip,
+  less the new-tab button if one shows.
 - It fails to fit only when its unpinned tabs are down to `min_width`, or for the active one,
   `active_min_width`. With room to spare, none of them is shrunk. Folded tabs aren't counted.
 - An unpinned active tab that's fully visible has its close button.
@@ -154,13 +185,15 @@ proved.stet. Their terms are in rules.stet and drag_rules.stet.
 - A tab that wasn't in the last layout doesn't get an earlier tab's held width, whatever its id.
 - After a click on a close button, the next tab's button is in the same place if there's room, and
   otherwise elsewhere under the pointer if there's room for that. A place has no room if the active
-  tab needs it, or it's now under pinned tabs or past the strip's end. NOTES.md says which tab is
-  next. This holds through any number of layouts, until the next `hold_for_close` or `pointer_left`.
-  Only a scroll or a drop can end it sooner, and then that tab keeps its button wherever it's
-  uncovered.
+  tab needs it, or it's now under pinned tabs or past the strip's end. The room that's kept for a
+  new-tab button doesn't count as part of the strip here, unless the clicked button reached into it
+  or the active tab needs it to show at all. NOTES.md says which tab is next. This holds through any
+  number of layouts, until the next `hold_for_close` or `pointer_left`. Only a scroll or a drop can
+  end it sooner, and then that tab keeps its button wherever it's uncovered.
 - No other tab's button is ever where the clicked one was, so a second click there can't close the
-  wrong tab, or one that has opened since. A button that would be there is hidden. This holds through
-  any layouts, scrolls and drags, until the next `hold_for_close` or `pointer_left`.
+  wrong tab, or one that has opened since. Nor is the new-tab button. A button that would be there is
+  hidden. This holds through any layouts, scrolls and drags, until the next `hold_for_close` or
+  `pointer_left`.
 - The place of the latest close is over empty strip past the row's end only if every label, and every
   tab that isn't folded, is fully visible. That too holds through any layouts, scrolls and drags.
 
@@ -179,6 +212,8 @@ proved.stet. Their terms are in rules.stet and drag_rules.stet.
 ## What's only tested
 These are checked on every frame of random sessions in random styles, along with most of the above:
 - Laying out the same input again gives the same layout.
+- With a new-tab button, the tabs are placed just as in a strip that's narrower by its width. That's
+  compared with such a strip, in the default style.
 - Outside a run, a tab that becomes active, or is dropped while active, has enough of each neighbor
   showing to click on, if there's room and nothing else was just dropped.
 - During a run of closes, the only gap in the row is before the first unpinned tab.
