@@ -167,35 +167,38 @@ proved.stet. Their terms are in rules.stet, drag_rules.stet and new_tab_rules.st
   overlap. A pinned tab has no close button.
 - The new-tab button starts where the row is drawn to end, or at 0 with no tabs. It has its full
   width, is inside the strip, and shares no pixel with a tab or a label. If it was asked for, it's
-  missing in exactly the three cases above.
+  missing in exactly the three cases under "The new-tab button". That a middle click beside a close
+  button doesn't count as a click on it is only tested.
 - `hit` finds exactly the label, button or tab that shows at that pixel, or none if nothing does.
-- A list is refused for exactly the reasons above, and that changes nothing.
+- A list is refused for exactly the reasons under "`lay_out` fails", and that changes nothing.
 
 **Outside a run of closes**, which only `hold_for_close` can start
-- If the row fits its room, every label and every tab that isn't folded is fully visible. Fitting
-  or not, it starts at 0 and leaves no gap, up to its own end or its room's. That room is the strip,
-  less the new-tab button if one shows.
-- It fails to fit only when its unpinned tabs are down to `min_width`, or for the active one,
-  `active_min_width`. With room to spare, none of them is shrunk. Folded tabs aren't counted.
+- The row's room is the strip, less the new-tab button if one shows. The row starts at 0 and has no
+  gap. If it fits, every label and every tab that isn't folded is fully visible. If not, it fills
+  its room.
+- It fails to fit only when its unpinned tabs are down to `min_width`, and the active one to
+  `active_min_width`. That the active one shrinks no further is only tested. With room to spare, no
+  tab is shrunk. Folded tabs aren't counted.
 - An unpinned active tab that's fully visible has its close button.
 
 **During a run of closes**
 - From `hold_for_close` until `pointer_left`, no tab that stays open changes width, whatever is
-  called in between.
-- A tab that wasn't in the last layout doesn't get an earlier tab's held width, whatever its id.
-- After a click on a close button, the next tab's button is in the same place if there's room, and
-  otherwise elsewhere under the pointer if there's room for that. A place has no room if the active
-  tab needs it, or it's now under pinned tabs or past the strip's end. The room that's kept for a
-  new-tab button doesn't count as part of the strip here, unless the clicked button reached into it
-  or the active tab needs it to show at all. NOTES.md says which tab is next. This holds through any
-  number of layouts, until the next `hold_for_close` or `pointer_left`. Only a scroll or a drop can
-  end it sooner, and then that tab keeps its button wherever it's uncovered.
-- No other tab's button is ever where the clicked one was, so a second click there can't close the
-  wrong tab, or one that has opened since. Nor is the new-tab button. A button that would be there is
-  hidden. This holds through any layouts, scrolls and drags, until the next `hold_for_close` or
-  `pointer_left`.
-- The place of the latest close is over empty strip past the row's end only if every label, and every
-  tab that isn't folded, is fully visible. That too holds through any layouts, scrolls and drags.
+  called in between. That's the width of its frame, and less of it may show.
+- Once a layout has gone without a tab, its held width is forgotten, even if its id is used again.
+
+**After a close**, through any layouts, scrolls and drags, until the next close or `pointer_left`
+- If a close button was clicked, the next tab's button comes to the same place, or failing that,
+  elsewhere under the pointer. The next tab is the clicked one for as long as you keep it, and
+  NOTES.md says which it is after that. There are two exceptions:
+  - The button misses if that place is now under pinned tabs or past the strip's end, or the active tab
+    needs it. Here the strip ends where the new-tab button's room begins, unless the clicked button
+    reached into that room, or the active tab can't be fully visible without it.
+  - After a scroll or a drop, the button may leave the pointer. It still shows wherever it's uncovered.
+- No other tab's button is ever where the clicked one was, and nor is the new-tab button. So a second
+  click there can't open a tab, close the wrong one, or close one that has opened since.
+- The place of the close is over empty strip past the row's end only if every label, and every tab
+  that isn't folded, is fully visible. There's no such rule for empty strip before the row: tabs can
+  be piled up or hidden while there's room for them there (see REVIEWS.md).
 
 **When dragging**
 - `start_drag` picks up just the tab or label that `hit` finds. A layout ends the drag exactly when
@@ -203,11 +206,15 @@ proved.stet. Their terms are in rules.stet, drag_rules.stet and new_tab_rules.st
 - The ghost is as wide as its tab or label. It shows only inside the strip, and whole if it fits.
 - `drop` returns a list exactly when the drag's last layout had a marker, and that list differs from
   the layout's.
-- The strip accepts that list, with the layout's groups and active tab. It has each tab exactly once.
+- The strip accepts that list, with the layout's groups and active tab. It has each of that layout's
+  tabs exactly once, so it lacks any that you've opened since, and has any that you've closed.
 - The tabs that weren't dragged keep their order, and so do a dragged group's. No tab changes in any
   other way, except that one that's dragged alone may change its group. None is pinned or unpinned.
-- Each other tab that showed ends up on the side of what's dropped that it was of the marker. A tab
-  that's dragged alone is then in the marker's group, or like it in none. That's never a collapsed one.
+- What's dropped goes after the tabs that showed before the marker, and before those that showed
+  after it. Its place among hidden tabs, such as a collapsed group's, is only tested. So is whether
+  the marker follows the pointer.
+- A tab that's dragged alone ends up in the marker's group, or in none if the marker names none. The
+  marker never names a collapsed group.
 
 ## What's only tested
 These are checked on every frame of random sessions in random styles, along with most of the above:
@@ -228,6 +235,7 @@ These are checked on every frame of random sessions in random styles, along with
 
 These are tested by example:
 - Where the view scrolls to, and which tabs have slivers in a pile.
+- That pinned tabs stay whole and still while the others pile up and scroll.
 - Whether a tab shows its icon and title, and whether it shows a close button if it's neither active
   nor next. During a run, that goes for the active tab's button too.
 - That no part of a face comes back as its tab narrows.
