@@ -1,0 +1,47 @@
+// A caller that selects a tab and starts a drag on the press, and drops on the release.
+import ./helpers { Window, marker }
+
+// Tab 14 is pressed at 575. Selecting it moves the row, which leaves the pointer on tab 15.
+fn pressed() -> Window {
+  var window = Window.in_default_style([100; 60], width: 600)
+  expect window.strip.start_drag(575) == :tab(14)
+  window.active = 14
+  window
+}
+
+test "a click has no marker and asks for no scroll, though the row moves under it" {
+  var window = pressed()
+  expect window.draw().drag is some(drag) and drag.marker is none and drag.scroll_toward is none
+  expect window.drop() is none
+}
+
+test "it's still a click within half of the padding" {
+  var window = pressed()
+  drag = window.drag_to(each(571, 579))
+  expect drag.marker is none and drag.scroll_toward is none and window.drop() is none
+}
+
+test "any further makes it a drag, even if the pointer comes back" {
+  var window = pressed()
+  expect window.drag_to(580).marker == marker(582)
+  drag = window.drag_to(575)
+  expect drag.marker == marker(582) and drag.scroll_toward == :end
+  expect window.drop() is some(ids) and ids[12..16] == [13, 15, 14, 16]
+}
+
+test "that goes for either direction, and for a move that's never drawn" {
+  var window = pressed()
+  window.strip.drag_to(each(570, 580, Int.min_value(), Int.max_value()))
+  expect window.drag_to(575).marker == marker(582)
+}
+
+test "a click doesn't put a tab in the group that moves under it" {
+  var window = Window.in_default_style([40; 5], width: 1000)
+  window.group(7, from: 1, to: 2)
+  window.groups[0].is_collapsed = true
+  window.group(8, from: 4, to: 5)
+  expect window.pick_up(210) == :tab(3)
+  window.active = 3
+  expect window.draw().drag is some(drag) and drag.marker is none
+  expect window.drop() is none
+}
