@@ -255,3 +255,23 @@ pub fn drop_after_a_layout(
 
   (shown, strip.drop())
 }
+
+// The pointer presses at `x`, and is never reported more than half of the padding from there.
+// Whatever else the caller does meanwhile, letting go changes nothing.
+pub fn release_in_place(edit strip: Strip, x: Int, between: [Call]) -> List<Tab>? {
+  proved require every call in between {
+    call is not :start_drag(_)
+      and if call is :drag_to(to) { -strip.style.padding <= 2 * (to - x) <= strip.style.padding }
+  }
+
+  claim result is none
+
+  _ = strip.start_drag(x)
+  for call in between {
+    invariant strip.style == old strip.style and strip.reordered() is none
+
+    call.make(edit strip)
+  }
+
+  strip.drop()
+}

@@ -29,8 +29,15 @@ data Session {
   dropped: Dragged? = none,
 }
 
-// `reordered` is the list that the model says a drop would give, as of the last frame.
-data Drag { dragged: Dragged, pointer: Int, grip: Int, reordered: List<Tab>? = none }
+data Drag {
+  dragged: Dragged,
+  pointer: Int,
+  grip: Int,
+  // Everywhere that the pointer has been, starting where it pressed.
+  path: List<Int>,
+  // The list that the model says a drop would give, as of the last frame.
+  reordered: List<Tab>? = none,
+}
 
 // `ids` are the tabs that were drawn at the time, and `at` is the one that was clicked. Those in
 // `closed` have been missing from a frame since.
@@ -626,7 +633,7 @@ fn Session.act_on_drag(edit self) {
   pointer = @rng.below(min(@width, @length() + @strip.style.new_tab_width) + 10) - 5
   if @drag is none and @rng.below(8) > 0 { return @pick_up(pointer) }
 
-  match @rng.below(12) {
+  match @rng.below(13) {
     0 => @pick_up(pointer)
     1 => {
       @strip.cancel_drag()
@@ -634,11 +641,16 @@ fn Session.act_on_drag(edit self) {
     }
     2 | 3 => @drop()
     4 | 5 => @drop_and_check_scroll()
-    else => {
-      @strip.drag_to(pointer)
-      if edit @drag is some(drag) { drag.pointer = pointer }
-    }
+    6 => @drag_to((@drag?.path[0] else pointer) + @rng.below(5) - 2)
+    else => @drag_to(pointer)
   }
+}
+
+fn Session.drag_to(edit self, pointer: Int) {
+  @strip.drag_to(pointer)
+  edit drag = @drag else return
+  drag.pointer = pointer
+  drag.path.push(pointer)
 }
 
 fn Session.pick_up(edit self, pointer: Int) {
@@ -647,7 +659,7 @@ fn Session.pick_up(edit self, pointer: Int) {
     @layout.tabs.map(box => Dragged.tab(box.id)) + @layout.groups.map(box => Dragged.group(box.id))
   for dragged in everything {
     if place_in(@layout, dragged) is some(place) and place.visible.has(pointer) {
-      @drag = Drag { dragged, pointer, grip: pointer - place.frame.start }
+      @drag = Drag { dragged, pointer, grip: pointer - place.frame.start, path: [pointer] }
     }
   }
 
@@ -680,9 +692,11 @@ fn Session.check_drag(edit self) {
   drag = @drag else return
   shown = @layout.drag else panic("checked above")
 
-  outcome = Frame { layout: @layout, tabs: @tabs, groups: @groups }.drop(drag.dragged, drag.pointer)
+  is_click = drag.path.all(x => 2 * (x - drag.path[0]).abs() <= @strip.style.padding)
+  frame = Frame { layout: @layout, tabs: @tabs, groups: @groups }
+  outcome = if is_click { none } else { frame.drop(drag.dragged, drag.pointer) }
   expect shown.marker == outcome?.marker
-  expect shown.scroll_toward == @scroll_wanted(drag)
+  expect shown.scroll_toward == if is_click { none } else { @scroll_wanted(drag) }
 
   width = place_in(@layout, drag.dragged)?.frame.width() else panic("it has a tab")
   start = max(min(drag.pointer - drag.grip, @width - width), 0)
