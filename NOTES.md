@@ -30,6 +30,7 @@
 13. The new-tab button shows whole or not at all, and never shares a pixel with a tab or a label.
 14. A click finds the new-tab button exactly where it shows.
 15. If I don't ask for a new-tab button, it changes no answer.
+16. A click that doesn't move never changes my list of tabs.
 
 ## Other rules
 - The widest tabs shrink first, and odd pixels go to the first of them. Pinned tabs and labels don't
@@ -86,6 +87,8 @@
 ### Dragging
 - Starting a drag ends any earlier one, even if it picks up nothing. The new one has no marker until
   it's laid out.
+- Until the pointer has been reported more than half of `padding`, rounded down, from where it pressed,
+  a drag has only its ghost. After that it's an ordinary drag, even if the pointer comes back.
 - A drag goes by the latest layout. So a tab that's pinned, unpinned, regrouped or folded meanwhile is
   dragged as what it now is, and a group takes the tabs that it now has. With none, its drag ends.
 - The ghost's offset is from the start of the whole tab or label, even if only a sliver of it showed,

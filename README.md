@@ -142,6 +142,10 @@ The row isn't rearranged during a drag. Each layout has a `drag`, with these fie
 | `marker` | The `x` where a drop would land, and the `group` that a tab would then be in, if any. It's none if dropping would change nothing. |
 | `scroll_toward` | `:start`, `:end` or none. While it's set, call `scroll_by` on a timer, with a negative distance for `:start`, and lay out again. |
 
+You can start a drag on every press, and drop on every release. Until `drag_to` reports the pointer
+more than half of the style's `padding` from where it pressed, there's no marker and no scroll is
+asked for, however the row moves. So a click changes nothing.
+
 Tabs may open, close or change during a drag, and a layout without what's dragged cancels it. Lay out
 after each such change, since the list from `drop` has only what the last layout had. The layout
 after a drop scrolls to what was dropped. A drag doesn't end a run of closes, and `pointer_left`
@@ -203,6 +207,8 @@ proved.stet. Their terms are in rules.stet, drag_rules.stet and new_tab_rules.st
 **When dragging**
 - `start_drag` picks up just the tab or label that `hit` finds. A layout ends the drag exactly when
   it has no tab of what was picked up. Otherwise only `drop`, `cancel_drag` or `start_drag` ends it.
+- If the pointer is never reported more than half of `padding` from where it pressed, `drop` returns
+  none, whatever else is called in between.
 - The ghost is as wide as its tab or label. It shows only inside the strip, and whole if it fits.
 - `drop` returns a list exactly when the drag's last layout had a marker, and that list differs from
   the layout's.

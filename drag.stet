@@ -5,16 +5,20 @@ import ./move { Block, Move }
 import ./row { Row }
 import ./slot { Slot }
 import ./span { Pixels, Placement, Side, Span }
+import ./style { Style }
 import ./tab as input { Dragged, Group, Section, Tab }
 
 pub type Drag {
   pub readonly dragged: Dragged,
-  pub pointer: Int,
+  pointer: Int,
+  // Where the pointer pressed, until it has moved too far from there for this to be a click.
+  pub readonly press: Int?,
   // How far the pointer was from the start of the tab or label, when it picked that up.
   grip: Pixels,
   // The last layout's list, changed as its marker showed. It's none if there was no marker.
   pub readonly reordered: List<Tab>? = none,
 }
+  claim @press is none or @reordered is none
 
 // Returns none if the pointer is on a button or on empty strip.
 pub fn Drag.at(drawn: Layout, pointer: Int) -> Drag? {
@@ -25,7 +29,13 @@ pub fn Drag.at(drawn: Layout, pointer: Int) -> Drag? {
   }
 
   place = drawn.place_of(dragged) else panic("it was hit")
-  Drag { dragged, pointer, grip: pointer - place.frame.start }
+  Drag { dragged, pointer, press: pointer, grip: pointer - place.frame.start }
+}
+
+pub fn Drag.move_to(edit self, pointer: Int, style: Style) {
+  @pointer = pointer
+  slack = style.padding / 2
+  if @press is some(x) and not (x - slack <= pointer <= x + slack) { @press = none }
 }
 
 // `drawn` is the row's layout at this scroll position. Returns none if what was picked up has gone.
@@ -47,11 +57,18 @@ pub fn Drag.lay_out(
   }
 
   place = try drawn.place_of(@dragged)
+  ghost = @ghost(place.frame.width(), width)
+
+  // Selecting a tab can move the row under the pointer, and that mustn't turn a click into a drag.
+  if @press is not none {
+    return DragBox { dragged: @dragged, ghost, marker: none, scroll_toward: none }
+  }
+
   marker = @plan_drop(drawn, tabs, groups)
   is_pinned = tabs.any(tab => @dragged.includes(tab) and tab.is_pinned())
   DragBox {
     dragged: @dragged,
-    ghost: @ghost(place.frame.width(), width),
+    ghost,
     marker,
     scroll_toward: if is_pinned { none } else { @scroll_toward(drawn, row, scroll, pile_width) },
   }
@@ -59,7 +76,7 @@ pub fn Drag.lay_out(
 
 // Works out the list that a drop would give, and returns the marker that shows it.
 fn Drag.plan_drop(edit self, drawn: Layout, tabs: [Tab], groups: [Group]) -> Marker? {
-  proved require drag_rules.is_layout_of(drawn, tabs, groups)
+  proved require drag_rules.is_layout_of(drawn, tabs, groups) and @press is none
   claim (result is none) == (@reordered is none)
   claim if result is some(marker) and @reordered is some(after) {
     drag_rules.is_drop(after, tabs, groups, drawn.tabs, @dragged, marker)

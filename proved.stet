@@ -268,7 +268,7 @@ pub fn release_in_place(edit strip: Strip, x: Int, between: [Call]) -> List<Tab>
 
   _ = strip.start_drag(x)
   for call in between {
-    invariant strip.style == old strip.style and strip.reordered() is none
+    invariant strip.style == old strip.style and strip.is_only_pressed(x)
 
     call.make(edit strip)
   }

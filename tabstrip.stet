@@ -101,6 +101,11 @@ internal spec fn Strip.has_pending_scroll(self) -> Bool {
 
 internal spec fn Strip.dragged(self) -> Dragged? { @drag?.dragged }
 
+// Whether any drag is still only a click at `x`.
+internal spec fn Strip.is_only_pressed(self, x: Int) -> Bool {
+  if @drag is some(current) { current.press == x }
+}
+
 // What a drop would return.
 internal spec fn Strip.reordered(self) -> List<Tab>? { @drag?.reordered }
 
@@ -329,8 +334,10 @@ pub fn Strip.start_drag(edit self, pointer: Int) -> Dragged? {
 }
 
 // Call this when the pointer moves during a drag, even outside the strip, and then `lay_out`.
+// Until it has been more than half of `padding` from where it pressed, it's only a click, with no
+// marker and no scrolling.
 pub fn Strip.drag_to(edit self, pointer: Int) {
-  if edit @drag is some(current) { current.pointer = pointer }
+  if edit @drag is some(current) { current.move_to(pointer, @style) }
 }
 
 // Ends the drag, and returns the last layout's list, changed as its marker showed. Returns none if
