@@ -192,3 +192,30 @@ test "another tab's button is hidden only if it overlaps the one that was clicke
   window.tabs.push(Tab { id: 9, title_width: width - 60 })
   expect (window.draw().tabs[0].face.close is none) == (width == 115)
 }
+
+test "a button that has missed doesn't arrive later, and move the row under a click" {
+  var window = Window.in_default_style([40, 180, 40, 40], width: 1000)
+  window.close(1, 80)
+  places = [span(0, 240), span(240, 340), span(340, 440)]
+  expect window.draw().tabs.map(box => box.place.frame) == places
+
+  window.active = 3
+  layout = window.draw()
+  expect layout.tabs.map(box => box.place.frame) == places and layout.hit(280) == :tab(3)
+
+  // The next close brings a button again.
+  window.close(2, 220)
+  expect window.draw().hit(220) == :close(3)
+}
+
+test "a narrow tab whose button has missed keeps it" {
+  var window = Window.in_default_style([100; 60], width: 600)
+  window.close(1, 95)
+  window.tabs.insert(0, Tab { id: 61, title_width: 100 })
+  window.active = 61
+  expect window.draw().tab(2)?.face.close == span(126, 142)
+
+  // Selecting a tab at the pile's edge moves nothing either.
+  window.active = 14
+  expect window.draw().tab(2)?.face.close == span(126, 142)
+}
