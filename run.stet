@@ -68,7 +68,7 @@ pub fn Run.lay_out(
     room_in_a_layout_is_room_in_the_row(row, result)
   }
 
-  claim if view is not :held and @aim is some(aimed) {
+  claim if @aim is some(aimed) {
     rules.keeps_the_next_button(result, row.tabs(), aimed.candidates, row.style)
   }
 

@@ -170,7 +170,7 @@ pub fn Strip.lay_out(
     @is_unscrolled() and not @has_pending_scroll()
   }
 
-  claim if succeeds and old_aim is some(aimed) and not @is_unscrolled() {
+  claim if succeeds and old_aim is some(aimed) {
     rules.keeps_the_next_button(result, tabs, aimed.candidates, @style)
   }
 

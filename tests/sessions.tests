@@ -2,7 +2,7 @@
 // checks use only what a caller can see.
 import random
 import tabstrip {
-  Dragged, Group, Hit, Layout, Placement, Section, Side, Span, Strip, Style, Tab, TabId,
+  Dragged, Group, Hit, Layout, Placement, Section, Side, Span, Strip, Style, Tab, TabBox, TabId,
 }
 import ./drag_model { Frame, is_dragged, is_in_first_half }
 
@@ -20,9 +20,9 @@ data Session {
   held: Map<TabId, Int>? = none,
   // The latest close, if it was on a button and the pointer hasn't left since.
   click: Click? = none,
-  // Where the latest close was, if it wasn't on a button and the strip hasn't been scrolled or
-  // left.
-  middle_clicked: Int? = none,
+  // Where the latest close was, if the strip hasn't been scrolled or left, and no button is coming
+  // there. Either the close wasn't on one, or the next has missed.
+  still_for: Int? = none,
   drawn_position: Int? = none,
   drag: Drag? = none,
   // What a drop has moved since the last frame.
@@ -48,6 +48,7 @@ data Click {
   at: Size,
   closed: Set<TabId> = Set(),
   is_scrolled: Bool = false,
+  has_missed: Bool = false,
 }
 
 test "the rules hold throughout a session" (seed: u32) {
@@ -136,7 +137,7 @@ fn Session.act(edit self) {
       distance = if @rng.below(3) == 0 { 0 } else { @rng.below(101) - 50 }
       @strip.scroll_by(distance)
       if distance != 0 and edit @click is some(click) { click.is_scrolled = true }
-      if distance != 0 { @middle_clicked = none }
+      if distance != 0 { @still_for = none }
     }
     5 => @groups[@rng.below(3)].is_collapsed = @rng.below(3) > 0
     6 => if edit @tabs.get(@rng.below(@tabs.size + 1)) is some(tab) {
@@ -149,7 +150,7 @@ fn Session.act(edit self) {
       @strip.pointer_left()
       @held = none
       @click = none
-      @middle_clicked = none
+      @still_for = none
     }
     10 => @middle_click(@rng.below(@width + 1))
     11 => if edit @tabs.last_where(tab => tab.section is :pinned) is some(tab) {
@@ -222,7 +223,7 @@ fn Session.close(edit self, drawn_at: Size, pointer: Int) {
     none
   }
 
-  @middle_clicked = if @click is none { pointer } else { none }
+  @still_for = if @click is none { pointer } else { none }
 
   // Now and then the caller keeps the tab, as it would to ask about unsaved work.
   if @rng.below(10) == 0 { return }
@@ -261,7 +262,7 @@ fn Session.draw(edit self) {
   @check_new_tab()
   @check_drag()
   if @click is some(click) { @check_next_button(click) }
-  if @middle_clicked is some(pointer) { @check_position_after_middle_click(pointer) }
+  if @still_for is some(pointer) { @check_still_row(pointer) }
   if @held is not none {
     @check_scroll(@rng.below(7) - 3)
     @check_scroll(@rng.below(201) - 100)
@@ -325,7 +326,7 @@ fn Session.check_scroll(self, distance: Int) {
 // The row stays still, unless it would end at or before the pointer. Then it comes out of its pile,
 // a pixel at a time here, until its last unfolded tab is centered there or it has reached its
 // limit.
-fn Session.check_position_after_middle_click(self, pointer: Int) {
+fn Session.check_still_row(self, pointer: Int) {
   var expected = @drawn_position else return
   position = @scroll_position(@layout) else return
   last = @layout.tabs.find_last_where(box => not box.is_folded) else panic("one gave the position")
@@ -347,7 +348,10 @@ fn Session.scroll_limit(self) -> Int { max(@length() - @room(), 0) }
 fn Session.was_brought(self, at: Size) -> Bool {
   click = @click else return false
   button = @layout.tabs[at].face.close else return false
-  not click.is_scrolled and button.has(click.pointer) and @has_room(at, button)
+  not click.is_scrolled
+    and not click.has_missed
+    and button.has(click.pointer)
+    and @has_room(at, button)
 }
 
 // How far the row is moved toward its start, going by a tab that's in neither pile.
@@ -556,8 +560,8 @@ fn Session.check_neighbors(self) {
 fn labels_width(layout: Layout) -> Int { layout.groups.sum(group => group.label.frame.width()) }
 
 // The next tab's button is where the clicked one was, or else under the pointer, if there's room.
-// After a scroll, it's wherever the tab has gone. No other tab's button is ever there.
-fn Session.check_next_button(self, click: Click) {
+// After a scroll or a miss, it's wherever the tab has gone. No other tab's button is ever there.
+fn Session.check_next_button(edit self, click: Click) {
   button = click.button
   next = @next_to_close(click)
   for x in button.start..button.end {
@@ -568,6 +572,14 @@ fn Session.check_next_button(self, click: Click) {
   at = next else return
   @check_button_after_scroll(at)
   if click.is_scrolled { return }
+
+  check_kept_button(@layout.tabs[at], @strip.style)
+  if click.has_missed { return }
+
+  if @layout.hit(click.pointer) != :close(@tabs[at].id) {
+    @click = Click { ..click, has_missed: true }
+    @still_for = click.pointer
+  }
 
   if @has_room(at, button) { expect @layout.tabs[at].face.close == button }
   for end in click.pointer + 1..=click.pointer + button.width() {
@@ -583,13 +595,14 @@ fn Session.check_button_after_scroll(self, next: Size) {
   for distance in [1, -2, 20, -40] {
     strip.scroll_by(distance)
     scrolled = strip.lay_out(@tabs, @groups, @active, @width)
-    box = scrolled.tabs[next]
-    end = box.place.frame.end - strip.style.padding
-    button = Span { start: end - strip.style.close_width, end }
-    if scrolled != @layout and box.place.visible.contains(button) {
-      expect box.face.close == button
-    }
+    if scrolled != @layout { check_kept_button(scrolled.tabs[next], strip.style) }
   }
+}
+
+fn check_kept_button(box: TabBox, style: Style) {
+  end = box.place.frame.end - style.padding
+  button = Span { start: end - style.close_width, end }
+  if box.place.visible.contains(button) { expect box.face.close == button }
 }
 
 // Since the click, the strip may have narrowed or more tabs may have been pinned.
@@ -682,7 +695,7 @@ fn Session.drop(edit self) {
   if not @tabs.any(tab => tab.id == @active) { @active = none }
 
   @dropped = drag.dragged
-  @middle_clicked = none
+  @still_for = none
   if edit @click is some(click) { click.is_scrolled = true }
 }
 
