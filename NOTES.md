@@ -1,9 +1,8 @@
 # Notes
 
 ## Open questions about the spec
-- Does "any other button" in rule 5 include the new-tab button? It's taken to, so that one click too
-  many doesn't open a tab. The cost is that the button can be missing after the last tab is closed,
-  until the pointer leaves.
+- After a miss, should the row slide if another tab becomes the next one, as when the one that missed
+  is folded? It doesn't, since it would jump under the click that folded it.
 
 ## Rules that must always hold
 1. I can see all of my active tab whenever the strip can hold it beside the pinned ones. That
@@ -15,9 +14,10 @@
 4. While I close tabs one after another, no other tab changes width until my pointer has left. Held
    widths win even when the window narrows.
 5. When I click a close button, the next one comes under my pointer, unless the active tab needs the
-   room, the strip has narrowed, or newly pinned tabs cover the spot. Another click there closes the
-   next tab or nothing, even if I've scrolled or dragged in between. Any other button there is
-   hidden, even the active tab's, until the next close or until my pointer leaves.
+   room, the strip has narrowed, or newly pinned tabs cover the spot. Once it has missed, it needn't
+   arrive later. Another click there closes the next tab or nothing, even if I've scrolled or dragged
+   in between. Any other button there is hidden, even the active tab's or the new-tab button, until
+   the next close or until my pointer leaves.
 6. Nothing shows outside the strip, and no pixel belongs to two tabs, so a click can't close the
    wrong one.
 7. Outside a run of closes, tabs pile up only when shrinking them isn't enough.
@@ -37,7 +37,7 @@
   shrink, and the active tab stops at `active_min_width`. That's 114 by default, so that the active
   tab shows as much of its title as its neighbors do.
 - As a tab narrows it loses its close button, then its title, then its icon. The active tab, and the
-  one that's brought to the pointer, keep their close buttons however narrow they are.
+  next one to close, keep their close buttons however narrow they are.
 - A pinned tab shows its icon, or its title if it has no icon. It has no close button and no group.
 - Pinned tabs get their room before an unpinned active tab does. If they overflow the whole strip,
   they pile up too, and don't scroll.
@@ -57,8 +57,9 @@
   that's past a limit may only move back toward it. A scroll that can't move the row changes nothing.
 - Scrolls between two layouts add up, and count as one. If a close hasn't been drawn yet, they start
   from where that close puts the row.
-- Once a scroll has moved the row, or a drop has changed the list, the next tab isn't brought back to
-  the pointer. It keeps its close button wherever that's uncovered.
+- Once a layout has failed to bring the next button, a scroll has moved the row, or a drop has changed
+  the list, the row doesn't slide for that button until the next close. The next tab keeps it wherever
+  it's uncovered. A layout with no next tab isn't a miss.
 - If the piles' slivers made way for the next button, a scroll or a drop doesn't bring them back,
   since the row would jump. The next close does, or the pointer leaving.
 - During a run, a row that would end at or before the pointer comes out of the pile at its start,

@@ -197,7 +197,8 @@ proved.stet. Their terms are in rules.stet, drag_rules.stet and new_tab_rules.st
   - The button misses if that place is now under pinned tabs or past the strip's end, or the active tab
     needs it. Here the strip ends where the new-tab button's room begins, unless the clicked button
     reached into that room, or the active tab can't be fully visible without it.
-  - After a scroll or a drop, the button may leave the pointer. It still shows wherever it's uncovered.
+  - After a scroll or a drop, the button may leave the pointer, and after a miss it needn't come.
+- The next tab has its button wherever that's uncovered.
 - No other tab's button is ever where the clicked one was, and nor is the new-tab button. So a second
   click there can't open a tab, close the wrong one, or close one that has opened since.
 - The place of the close is over empty strip past the row's end only if every label, and every tab
@@ -232,8 +233,9 @@ These are checked on every frame of random sessions in random styles, along with
 - During a run of closes, the only gap in the row is before the first unpinned tab.
 - During a run, a scroll moves the row by the distance asked, as far as its limits allow, and never
   further or the other way. One that can't move it changes nothing.
-- After a close that isn't on a button, the row stays still unless it would end at or before the
-  pointer. Then it comes out of its pile, as far as it can, to center its last tab there.
+- After a close that isn't on a button, or once the next button has missed, the row stays still unless
+  it would end at or before the pointer. Then it comes out of its pile, as far as it can, to center its
+  last tab there.
 - Whether a pointer's place gets a marker, and which, and where a drop goes among tabs that don't
   show. Those are compared with a slow model.
 - The ghost's offset from the pointer, and when a drag asks for a scroll.

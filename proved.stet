@@ -153,9 +153,9 @@ pub fn second_click(
     rules.is_open(id, before.tabs) and stays_open(id, between)
   }
 
-  // With no scroll or drop, it does close the next one, if there's room for its button under the
-  // pointer.
-  claim if succeeds and has_no_scroll_or_drop(between) {
+  // With no scroll, drop or miss, it does close the next one, if there's room for its button under
+  // the pointer. `lay_out` claims that a button misses only when there isn't.
+  claim if succeeds and has_no_scroll_or_drop(between) and not strip.has_missed() {
     every at, tab in now.tabs {
       if rules.is_next(strip.last_layout, now.tabs, at, order, strip.style)
           and rules.has_room_under(
@@ -173,7 +173,7 @@ pub fn second_click(
   }
 
   // If there's room where the clicked button was, that's exactly where the next one is.
-  claim if succeeds and has_no_scroll_or_drop(between) {
+  claim if succeeds and has_no_scroll_or_drop(between) and not strip.has_missed() {
     rules.brings_the_next(
       strip.last_layout,
       now.tabs,
@@ -203,7 +203,7 @@ pub fn second_click(
   }
 
   found = click(edit strip, now, x)
-  prove if has_no_scroll_or_drop(between) {
+  prove if has_no_scroll_or_drop(between) and not strip.has_missed() {
     rules.brings_the_next(
       strip.last_layout,
       now.tabs,

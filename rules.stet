@@ -260,6 +260,22 @@ pub spec fn brings_the_next(
   }
 }
 
+// There's a next tab, but no part of its button could be under the pointer.
+pub spec fn has_no_room_for_the_next(
+  drawn: Layout,
+  tabs: [Tab],
+  active: TabId?,
+  width: Int,
+  pointer: Int,
+  candidates: [TabId],
+  style: Style,
+) -> Bool {
+  any at in 0..tabs.size {
+    is_next(drawn, tabs, at, candidates, style)
+      and not has_room_under(drawn, tabs, active, width, at, pointer, style)
+  }
+}
+
 // The next tab has its close button wherever that's uncovered, however narrow the tab is.
 pub spec fn keeps_the_next_button(
   drawn: Layout,

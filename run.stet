@@ -9,8 +9,8 @@ import ./tab { Dragged, Tab }
 // What decides the scroll position.
 pub type View =
   | following  // It follows the active tab.
-  | resting    // It stays where the user left it, until another tab is active.
-  | held       // It's where the latest close left it, and moves to bring a button to the pointer.
+  | resting  // It stays where the user left it, until another tab is active.
+  | held  // It's where the latest close left it, and may move to bring a button to the pointer.
 
 // What a run remembers of its latest close.
 pub type Run {
@@ -21,6 +21,8 @@ pub type Run {
   // under its neighbors. A scroll keeps both as they are, or the row would jump.
   pub readonly pile_width: Pixels,
   is_tucked: Bool = false,
+  // A button that has missed isn't tried again, or the row would jump under some later click.
+  pub readonly has_missed: Bool = false,
 }
   claim if @aim is some(aimed) { aimed.pointer == @pointer }
 
@@ -53,13 +55,33 @@ pub fn Run.lay_out(
     rules.offers_only_the_next(result, row.tabs(), aimed.button, aimed.candidates, row.style)
   }
 
-  claim if view is :held and @aim is some(aimed) and aimed.is_on_a_button(row.style) {
+  claim if view is :held
+      and not old @has_missed
+      and @aim is some(aimed)
+      and aimed.is_on_a_button(row.style) {
     rules.brings_the_next(
       result,
       row.tabs(),
       row.active_id(),
       row.lane.end,
       aimed.button,
+      aimed.pointer,
+      aimed.candidates,
+      row.style,
+    )
+  } by {
+    room_in_a_layout_is_room_in_the_row(row, result)
+  }
+
+  claim if @has_missed
+      and not old @has_missed
+      and @aim is some(aimed)
+      and aimed.is_on_a_button(row.style) {
+    rules.has_no_room_for_the_next(
+      result,
+      row.tabs(),
+      row.active_id(),
+      row.lane.end,
       aimed.pointer,
       aimed.candidates,
       row.style,
@@ -77,7 +99,7 @@ pub fn Run.lay_out(
   match view {
     :following => scroll = row.limit_move(scroll, row.scroll_to_active(scroll))
     :resting => {}
-    :held => slid = @slide(row, next, edit scroll)
+    :held => if not @has_missed { slid = @slide(row, next, edit scroll) }
   }
 
   if slid is none {
@@ -96,16 +118,8 @@ pub fn Run.lay_out(
     scroll = row.scroll_to_pointer(showing, @pointer, @pile_width)
   }
 
-  // Once the row has been scrolled, the next tab keeps its button wherever it has gone.
-  kept = if view is :held { none } else { next }
-  tucked: Target? = if @is_tucked and kept is some(at) {
-    Target { at, end: row.end_of(at, scroll) }
-  } else {
-    none
-  }
-
   spec has_slid = slid is not none
-  var drawn = slid else row.layout(scroll, @pile_width, kept, tucked)
+  var drawn = slid else @draw(row, next, scroll)
 
   // The pointer is on the button that slid to it.
   prove if has_slid { not rules.is_past_the_row(drawn, x, row.lane.end) }
@@ -125,13 +139,32 @@ pub fn Run.lay_out(
   drawn
 }
 
+// The next tab keeps its button wherever it has gone.
+fn Run.draw(self, row: Row, next: Size?, scroll: Int) -> Layout {
+  tucked: Target? = if @is_tucked and next is some(at) {
+    Target { at, end: row.end_of(at, scroll) }
+  } else {
+    none
+  }
+
+  row.layout(scroll, @pile_width, next, tucked)
+}
+
+fn Run.has_button_at_pointer(self, row: Row, next: Size?, scroll: Int) -> Bool {
+  at = next else return false
+  @draw(row, next, scroll).tabs[at].face.close is some(button) and button.has(@pointer)
+}
+
 // Brings the next tab's button to the pointer. If that can't be done, the row stays where it is,
 // and this returns none.
 fn Run.slide(edit self, row: Row, next: Size?, edit scroll: Int) -> Layout? {
   @pile_width = row.style.pile_width
   @is_tucked = false
   at = try next
-  landing = try (try @aim).slide_to(row, at)
+  landing = (try @aim).slide_to(row, at) else {
+    @has_missed = not @has_button_at_pointer(row, at, scroll)
+    return none
+  }
 
   scroll = landing.scroll
   @pile_width = landing.pile_width

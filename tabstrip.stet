@@ -63,6 +63,9 @@ pub type Strip {
   claim every pub method except [hold_for_close] {
     if @is_holding { old @is_holding }
   }
+  claim every pub method except [lay_out] {
+    if @has_missed() { (old self).has_missed() }
+  }
   claim every pub method except [lay_out, start_drag, drop, cancel_drag] {
     @dragged() == (old self).dragged() and @reordered() == (old self).reordered()
   }
@@ -94,6 +97,9 @@ internal spec fn Strip.pointer(self) -> Int? { @run?.pointer }
 
 // Whether no scroll has moved the row since the latest close, as of the last layout.
 internal spec fn Strip.is_unscrolled(self) -> Bool { @view is :held }
+
+// Whether a layout has failed to bring the next button since the latest close.
+internal spec fn Strip.has_missed(self) -> Bool { @run is some(latest) and latest.has_missed }
 
 internal spec fn Strip.has_pending_scroll(self) -> Bool {
   @pending_scroll != 0 or @dropped is not none
@@ -159,10 +165,22 @@ pub fn Strip.lay_out(
   claim if succeeds
       and old_aim is some(aimed)
       and aimed.is_on_a_button(@style)
-      and @is_unscrolled() {
+      and @is_unscrolled()
+      and not (old self).has_missed() {
     left = new_tab_rules.tabs_room(result, width, @style, aimed.button)
     rules.brings_the_next(
       result, tabs, active, left, aimed.button, aimed.pointer, aimed.candidates, @style,
+    )
+  }
+
+  claim if succeeds
+      and old_aim is some(aimed)
+      and aimed.is_on_a_button(@style)
+      and @has_missed()
+      and not (old self).has_missed() {
+    left = new_tab_rules.tabs_room(result, width, @style, aimed.button)
+    rules.has_no_room_for_the_next(
+      result, tabs, active, left, aimed.pointer, aimed.candidates, @style,
     )
   }
 
@@ -284,7 +302,7 @@ fn Strip.lay_out_drag(
 // short of the pointer with tabs piled at its start.
 pub fn Strip.hold_for_close(edit self, pointer: Int) {
   claim @is_holding and @last_layout == old @last_layout
-  claim @aim() == Aim.at(@last_layout, pointer)
+  claim @aim() == Aim.at(@last_layout, pointer) and not @has_missed()
 
   @run = Run.at(@last_layout, pointer, @style.pile_width)
   @view = :held
