@@ -14,6 +14,8 @@ pub fn widths(layout: Layout) -> List<Int> { layout.tabs.map(box => box.width())
 
 pub fn shown(layout: Layout) -> List<Int> { layout.tabs.map(box => box.place.visible.width()) }
 
+pub fn places(layout: Layout) -> List<Span> { layout.tabs.map(box => box.place.visible) }
+
 pub fn span(start: Int, end: Int) -> Span { Span { start, end } }
 
 pub fn laid_out(tabs: [Tab], active: TabId?, width: Int, groups: [Group] = []) -> Layout {
@@ -39,6 +41,9 @@ pub fn Window.close(edit self, id: TabId, pointer: Int) {
   _ = @tabs.remove(at)
   if @active == id { @active = @tabs.get(min(at, @tabs.size - 1))?.id }
 }
+
+// Adds a tab at the end, which would like to be 160 wide.
+pub fn Window.open(edit self, id: TabId) { @tabs.push(Tab { id, title_width: 100 }) }
 
 // Clicks without moving for as long as there's a close button, and returns what was closed.
 pub fn Window.click_away(edit self, pointer: Int) -> List<TabId> {
@@ -71,6 +76,14 @@ pub fn Window.scroll(edit self, distance: Int) -> Layout {
 // Like `of_titles`, but in the default style, and with tab 1 active.
 pub fn Window.in_default_style(titles: [Int], width: Int) -> Window {
   var window = Window { ..Window.of_titles(titles, active: 1, width), strip: Strip.new() }
+  _ = window.draw()
+  window
+}
+
+// Like `Window.in_default_style`, but with a button that's 32 wide. Tab 1 is active, if it's there.
+pub fn with_button(titles: [Int], width: Int) -> Window {
+  var window = Window.of_titles(titles, active: if titles.is_empty() { none } else { 1 }, width)
+  window.strip = Strip.new(Style { new_tab_width: 32 })
   _ = window.draw()
   window
 }

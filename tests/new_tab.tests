@@ -1,15 +1,7 @@
 // The new-tab button: where it goes, what it takes from the tabs, and when it gives way.
 import random
-import tabstrip { Strip, Style, Tab }
-import ./helpers { Window, marker, shown, span, widths }
-
-// Like `Window.in_default_style`, but with a button that's 32 wide. Tab 1 is active, if it's there.
-fn with_button(titles: [Int], width: Int) -> Window {
-  var window = Window.of_titles(titles, active: if titles.is_empty() { none } else { 1 }, width)
-  window.strip = Strip.new(Style { new_tab_width: 32 })
-  _ = window.draw()
-  window
-}
+import tabstrip { Tab }
+import ./helpers { Window, marker, shown, span, widths, with_button }
 
 test "the button comes after the last tab, and a click finds it there" {
   var window = with_button([40; 3], width: 600)
