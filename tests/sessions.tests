@@ -24,6 +24,10 @@ data Session {
   // there. Either the close wasn't on one, or the next has missed.
   still_for: Int? = none,
   drawn_position: Int? = none,
+  drawn_unpinned_length: Int = 0,
+  drawn_unpinned_room: Int = 0,
+  // What the wheel has asked for since the last frame.
+  distance: Int = 0,
   drag: Drag? = none,
   // What a drop has moved since the last frame.
   dropped: Dragged? = none,
@@ -86,6 +90,29 @@ test "they hold with a new-tab button, in the room that it leaves" (seed: u32) {
   }
 }
 
+test "they hold in the gap that's left by closing tabs from the end" (seed: u32) {
+  var session = Session.new(seed, has_button: each(false, true))
+  for _ in 0..12 { session.open() }
+  session.width = 100 + session.rng.below(100)
+  session.draw()
+  for _ in 0..=session.rng.below(6) {
+    at = session.layout.tabs.find_last_where(box => box.face.close is not none) else break
+    session.close(at, session.layout.tabs[at].face.close?.start else panic("found above"))
+    session.draw()
+  }
+
+  for _ in 0..12 {
+    match session.rng.below(5) {
+      0 => session.open()
+      1 => session.width -= session.rng.below(session.width / 4 + 1)
+      2 => session.scroll_by(session.rng.below(9) - 2)
+      else => session.act()
+    }
+
+    if session.rng.below(5) > 0 { session.draw() }
+  }
+}
+
 test "middle clicks in one place run out of tabs only when none is piled up" (seed: u32) {
   var session = Session.new(seed, has_button: each(false, true))
   for _ in 0..40 { session.open() }
@@ -133,12 +160,7 @@ fn Session.act(edit self) {
     0 | 1 => @open()
     2 => @resize()
     3 => @active = @tabs.get(@rng.below(@tabs.size + 1))?.id
-    4 => {
-      distance = if @rng.below(3) == 0 { 0 } else { @rng.below(101) - 50 }
-      @strip.scroll_by(distance)
-      if distance != 0 and edit @click is some(click) { click.is_scrolled = true }
-      if distance != 0 { @still_for = none }
-    }
+    4 => @scroll_by(if @rng.below(3) == 0 { 0 } else { @rng.below(101) - 50 })
     5 => @groups[@rng.below(3)].is_collapsed = @rng.below(3) > 0
     6 => if edit @tabs.get(@rng.below(@tabs.size + 1)) is some(tab) {
       tab.title_width = @rng.below(25)
@@ -160,6 +182,13 @@ fn Session.act(edit self) {
     13 => @pass_a_bad_list()
     else => @click_a_button()
   }
+}
+
+fn Session.scroll_by(edit self, distance: Int) {
+  @strip.scroll_by(distance)
+  @distance += distance
+  if distance != 0 and edit @click is some(click) { click.is_scrolled = true }
+  if distance != 0 { @still_for = none }
 }
 
 fn Session.resize(edit self) {
@@ -214,6 +243,7 @@ fn Session.pass_a_bad_list(edit self) {
 // Closes the tab that was drawn at this position. It may have gone since.
 fn Session.close(edit self, drawn_at: Size, pointer: Int) {
   @strip.hold_for_close(pointer)
+  @distance = 0
   @dropped = none
   if @held is none { @held = Map.of(@layout.tabs, box => (box.id, box.width())) }
   clicked = @layout.tabs[drawn_at]
@@ -261,8 +291,10 @@ fn Session.draw(edit self) {
   @check_active()
   @check_new_tab()
   @check_drag()
+  is_gap_pressed = @is_gap_pressed()
+  if is_gap_pressed { @check_gap() }
   if @click is some(click) { @check_next_button(click) }
-  if @still_for is some(pointer) { @check_still_row(pointer) }
+  if @still_for is some(pointer) { @check_still_row(pointer, is_gap_pressed) }
   if @held is not none {
     @check_scroll(@rng.below(7) - 3)
     @check_scroll(@rng.below(201) - 100)
@@ -279,6 +311,9 @@ fn Session.draw(edit self) {
 
   @drawn_active = @active
   @drawn_position = @scroll_position(@layout)
+  @drawn_unpinned_length = @unpinned_length()
+  @drawn_unpinned_room = @unpinned_room()
+  @distance = 0
   @dropped = none
 }
 
@@ -323,14 +358,44 @@ fn Session.check_scroll(self, distance: Int) {
   if to == from { expect scrolled == @layout }
 }
 
-// The row stays still, unless it would end at or before the pointer. Then it comes out of its pile,
-// a pixel at a time here, until its last unfolded tab is centered there or it has reached its
-// limit.
-fn Session.check_still_row(self, pointer: Int) {
+// Whether the row has grown in this frame, or its room has shrunk, or a button was due and hasn't
+// come.
+fn Session.is_gap_pressed(self) -> Bool {
+  was_due = @click is some(click) and not click.is_scrolled and not click.has_missed
+  @unpinned_length() > @drawn_unpinned_length
+    or @unpinned_room() < @drawn_unpinned_room
+    or (was_due and not @has_button_at_pointer())
+}
+
+fn Session.has_button_at_pointer(self) -> Bool {
+  @click is some(click) and @layout.hit(click.pointer) is some(:close(_))
+}
+
+// Nothing is covered while there's empty strip before the row, unless that keeps a button under the
+// pointer, or did until this frame's scroll or drop.
+fn Session.check_gap(self) {
+  if @has_button_at_pointer() { return }
+  if @click is not none and (@distance != 0 or @dropped is not none) { return }
+
+  if @unpinned_room() > 0 and @layout.hit(@pinned_width()) is none {
+    expect @layout.tabs.all(box => box.is_folded or box.place.is_whole())
+    expect @layout.groups.all(group => group.label.is_whole())
+  }
+}
+
+// The row stays still, with two exceptions, which go a pixel at a time here. A gap that's pressed
+// gives way until the row fits. And a row that would end at or before the pointer comes out of its
+// pile, until its last unfolded tab is centered there or it has reached its limit.
+fn Session.check_still_row(self, pointer: Int, is_gap_pressed: Bool) {
   var expected = @drawn_position else return
   position = @scroll_position(@layout) else return
   last = @layout.tabs.find_last_where(box => not box.is_folded) else panic("one gave the position")
   middle = @starts()[last] + @layout.tabs[last].width() / 2
+  keeps_button = position == expected and @has_button_at_pointer()
+  if is_gap_pressed and not keeps_button {
+    while expected < 0 and @length() - expected > @room() { expected += 1 }
+  }
+
   if @length() - expected <= pointer {
     while expected > @scroll_limit() and middle - expected != pointer { expected -= 1 }
   }
@@ -341,6 +406,10 @@ fn Session.check_still_row(self, pointer: Int) {
 fn Session.length(self) -> Int {
   labels_width(@layout) + @layout.tabs.sum(box => if box.is_folded { 0 } else { box.width() })
 }
+
+fn Session.unpinned_length(self) -> Int { @length() - @pinned_width() }
+
+fn Session.unpinned_room(self) -> Int { max(@room() - @pinned_width(), 0) }
 
 fn Session.scroll_limit(self) -> Int { max(@length() - @room(), 0) }
 
