@@ -53,6 +53,10 @@
   still under the pointer.
 - Sliding the row to the pointer may leave a gap before the first unpinned tab, until the run ends or
   it's scrolled away.
+- That gap gives way, until the row fits or the gap is gone, when the labels and unpinned tabs are
+  longer than in the last layout, or have less room, or the next button misses or has no tab left.
+- It stays if giving way would take the next button from under the pointer, even after a scroll, and
+  even if that hides a tab that opened in the background.
 - During a run, a scroll moves the row from where it's drawn, and stops at the usual limits. A row
   that's past a limit may only move back toward it. A scroll that can't move the row changes nothing.
 - Scrolls between two layouts add up, and count as one. If a close hasn't been drawn yet, they start

@@ -202,8 +202,8 @@ proved.stet. Their terms are in rules.stet, drag_rules.stet and new_tab_rules.st
 - No other tab's button is ever where the clicked one was, and nor is the new-tab button. So a second
   click there can't open a tab, close the wrong one, or close one that has opened since.
 - The place of the close is over empty strip past the row's end only if every label, and every tab
-  that isn't folded, is fully visible. There's no such rule for empty strip before the row: tabs can
-  be piled up or hidden while there's room for them there (see REVIEWS.md).
+  that isn't folded, is fully visible. The rule for empty strip before the row is weaker, and is only
+  tested.
 
 **When dragging**
 - `start_drag` picks up just the tab or label that `hit` finds. A layout ends the drag exactly when
@@ -230,12 +230,15 @@ These are checked on every frame of random sessions in random styles, along with
   compared with such a strip, in the default style.
 - Outside a run, a tab that becomes active, or is dropped while active, has enough of each neighbor
   showing to click on, if there's room and nothing else was just dropped.
-- During a run of closes, the only gap in the row is before the first unpinned tab.
+- During a run of closes, the only gap in the row is before the first unpinned tab. When the row
+  grows, its room shrinks or the next button misses, the gap gives way until the row fits, unless it's
+  keeping that button under the pointer. Tabs that it hides for the button's sake can stay hidden after
+  a scroll, a drop or a middle click.
 - During a run, a scroll moves the row by the distance asked, as far as its limits allow, and never
   further or the other way. One that can't move it changes nothing.
-- After a close that isn't on a button, or once the next button has missed, the row stays still unless
-  it would end at or before the pointer. Then it comes out of its pile, as far as it can, to center its
-  last tab there.
+- After a close that isn't on a button, or once the next button has missed, the row otherwise stays
+  still, unless it would end at or before the pointer. Then it comes out of its pile, as far as it can,
+  to center its last tab there.
 - Whether a pointer's place gets a marker, and which, and where a drop goes among tabs that don't
   show. Those are compared with a slow model.
 - The ghost's offset from the pointer, and when a drag asks for a scroll.

@@ -17,6 +17,14 @@ data Cell { tab: Tab, label_width: Pixels = 0, is_folded: Bool = false }
 // The tab whose close button the pointer is waiting for, and where that tab should end.
 pub data Target { at: Size, end: Int }
 
+// The length of the labels and unpinned tabs, side by side, and the room that they have.
+pub data Crowding { length: Int, room: Int }
+
+// Whether the row has grown, or its room has shrunk.
+pub fn Crowding.is_tighter_than(self, earlier: Crowding) -> Bool {
+  @length > earlier.length or @room < earlier.room
+}
+
 pub type Row {
   pub readonly style: Style,
   cells: List<Cell>,
@@ -180,6 +188,16 @@ fn fit(cells: [Cell], needs: [Need], width: Pixels) -> List<Pixels> {
   } else {
     shares.widths[at]
   })
+}
+
+pub fn Row.crowding(self) -> Crowding {
+  Crowding { length: @offset_of(label_piece(@cells.size)), room: @lane.width() }
+}
+
+// Narrows any gap before the row, until the row fits or the gap is gone.
+pub fn Row.scroll_to_fit(self, scroll: Int) -> Int {
+  Crowding { length, room } = @crowding()
+  max(scroll, min(length - room, 0))
 }
 
 // Returns the nearest scroll position that leaves no needless gap at either end.

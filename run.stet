@@ -36,9 +36,11 @@ pub fn Run.forget_closed(edit self, tabs: [Tab]) {
 
 // Puts the row where the view has it, and scrolls it from there by `distance`. So it makes no
 // difference whether a close was drawn before the scroll came. Then it shows what was `dropped`.
+// `is_tighter` says that the row has grown since the last layout, or its room has shrunk.
 pub fn Run.lay_out(
   edit self,
   row: Row,
+  is_tighter: Bool,
   edit view: View,
   edit scroll: Int,
   distance: Int,
@@ -95,14 +97,16 @@ pub fn Run.lay_out(
   }
 
   next = if @aim is some(aimed) { row.first_closable(aimed.candidates) } else { none }
+  is_button_due = view is :held and @aim is not none and not @has_missed
   var slid: Layout? = none
   match view {
     :following => scroll = row.limit_move(scroll, row.scroll_to_active(scroll))
     :resting => {}
-    :held => if not @has_missed { slid = @slide(row, next, edit scroll) }
+    :held => if is_button_due { slid = @slide(row, next, edit scroll) }
   }
 
   if slid is none {
+    if is_tighter or is_button_due { scroll = @give_up_gap(row, next, scroll) }
     scroll = row.scroll_to_pointer(scroll, @pointer, @pile_width)
   }
 
@@ -137,6 +141,15 @@ pub fn Run.lay_out(
   }
 
   drawn
+}
+
+// A gap before the row gives way to it, unless that would take the next button from the pointer.
+fn Run.give_up_gap(self, row: Row, next: Size?, scroll: Int) -> Int {
+  fitted = row.scroll_to_fit(scroll)
+  is_needed = fitted != scroll
+    and @has_button_at_pointer(row, next, scroll)
+    and not @has_button_at_pointer(row, next, fitted)
+  if is_needed { scroll } else { fitted }
 }
 
 // The next tab keeps its button wherever it has gone.

@@ -11,7 +11,7 @@ import ./hold { Hold }
 import ./layout
 import ./new_tab
 import ./new_tab_rules
-import ./row { Row }
+import ./row { Crowding, Row }
 import ./rules
 import ./run { Run, View }
 import ./span
@@ -46,6 +46,7 @@ pub type Strip {
   pending_scroll: Int = 0,
   view: View = :following,
   last_active: TabId? = none,
+  last_crowding: Crowding = Crowding { length: 0, room: 0 },
   pub readonly last_layout: Layout = Layout { tabs: [], groups: [] },
   // Whether a run of closes is under way.
   pub readonly is_holding: Bool = false,
@@ -235,11 +236,13 @@ pub fn Strip.lay_out(
   sized = Row.new(@style, tabs, groups, active, room, @hold)
   if active != @last_active and @view is :resting { @view = :following }
   @last_active = active
+  earlier = replace(edit @last_crowding, sized.crowding())
   distance = replace(edit @pending_scroll, 0)
   dropped = @take_dropped(active)
 
   if edit @run is some(latest) {
-    @last_layout = latest.lay_out(sized, edit @view, edit @scroll, distance, dropped)
+    is_tighter = @last_crowding.is_tighter_than(earlier)
+    @last_layout = latest.lay_out(sized, is_tighter, edit @view, edit @scroll, distance, dropped)
     latest.forget_closed(tabs)
   } else {
     @scroll = @scroll.saturating_add(distance)

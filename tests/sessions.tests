@@ -377,7 +377,8 @@ fn Session.check_gap(self) {
   if @has_button_at_pointer() { return }
   if @click is not none and (@distance != 0 or @dropped is not none) { return }
 
-  if @unpinned_room() > 0 and @layout.hit(@pinned_width()) is none {
+  row_end = @layout.tabs.last()?.place.visible.end else return
+  if @pinned_width() < row_end and @layout.hit(@pinned_width()) is none {
     expect @layout.tabs.all(box => box.is_folded or box.place.is_whole())
     expect @layout.groups.all(group => group.label.is_whole())
   }

@@ -92,9 +92,18 @@ test "slivers that made way for the button don't jump back over it" {
 test "a row that a narrower strip has pushed back scrolls from where it's drawn" {
   var window = after_a_close()
   _ = window.draw()
-  window.width = 200
-  expect window.draw().tab(1)?.place.visible == span(28, 188)
-  expect window.scroll(1).tab(1)?.place.visible == span(27, 187)
+  window.width = 300
+  if each(true, false) { expect window.draw().tab(3)?.place.visible == span(160, 260) }
+  expect window.scroll(1).tab(3)?.place.visible == span(160, 259)
+}
+
+test "so does one that a pile has pushed back" {
+  var window = Window.of_titles([100, 100], active: 1, width: 320)
+  window.close(2, 300)
+  expect window.scroll(1).tab(1)?.place.visible == span(159, 319)
+  window.open(3)
+  expect window.draw().tab(1)?.place.visible == span(154, 314)
+  expect window.scroll(1).tab(1)?.place.visible == span(153, 313)
 }
 
 test "after a scroll during a run, the view follows the next tab that's activated" {
