@@ -77,7 +77,7 @@ pub fn Row.new(
   claim if succeeds and hold.is_empty() {
     every drawn: Layout {
       if result.is_drawn_by(drawn) {
-        rules.shrinks_before_piling(drawn, tabs, active_id, width, style)
+        rules.shrinks_before_piling(drawn, tabs, active_id, width, style, hold)
       }
     }
   }

@@ -109,17 +109,20 @@ pub spec fn shows_something(drawn: Layout, x: Int) -> Bool {
 }
 
 // The row overflows the strip only if its tabs are at their narrowest. If it has room to spare,
-// none of them is shrunk.
+// none of them is shrunk. The active tab's narrowest leaves `min_width` for the others.
 pub spec fn shrinks_before_piling(
   drawn: Layout,
   tabs: [Tab],
   active: TabId?,
   width: Int,
   style: Style,
+  hold: Hold,
 ) -> Bool {
+  active_least =
+    min(style.active_min_width, width - pinned_room(tabs, style, hold) - style.min_width)
   drawn.tabs.size == tabs.size and every at, tab in tabs {
     tab_width = frame_width(drawn.tabs[at].place)
-    least = max(style.min_width, if tab.id == active { style.active_min_width } else { 0 })
+    least = max(style.min_width, if tab.id == active { active_least } else { 0 })
     if tab.section is not :pinned and not drawn.tabs[at].is_folded {
       (if length(drawn) > width { tab_width <= least })
         and if length(drawn) < width { tab_width == full_width(tab, style) }

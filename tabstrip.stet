@@ -214,7 +214,7 @@ pub fn Strip.lay_out(
   spec is_outside_a_run = (old self).is_valid() and not old @is_holding
   claim if succeeds and is_outside_a_run {
     left = width - (result.new_tab?.width() else 0)
-    rules.shrinks_before_piling(result, tabs, active, left, @style)
+    rules.shrinks_before_piling(result, tabs, active, left, @style, old @hold)
   }
 
   claim if succeeds and is_outside_a_run {

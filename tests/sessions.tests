@@ -130,6 +130,23 @@ test "middle clicks in one place run out of tabs only when none is piled up" (se
   }
 }
 
+test "outside a run, scrolling can show each tab if their room is more than the narrowest" (
+  seed: u32,
+) {
+  var session = Session.new(seed, has_button: each(false, true))
+  for _ in 0..session.rng.below(25) { session.open() }
+  for _ in 0..10 {
+    session.act()
+    session.draw()
+  }
+
+  session.leave()
+  session.draw()
+  session.width = session.pinned_width() + session.strip.style.new_tab_width + session.rng.below(45)
+  session.draw()
+  session.check_reach()
+}
+
 fn Session.new(seed: u32, has_button: Bool = false) -> Session {
   var rng = random.new(seed)
   padding = rng.below(3)
@@ -168,12 +185,7 @@ fn Session.act(edit self) {
     7 => if edit @tabs.first_where(tab => tab.section is not :pinned) is some(tab) {
       tab.section = :pinned
     }
-    8 | 9 => {
-      @strip.pointer_left()
-      @held = none
-      @click = none
-      @still_for = none
-    }
+    8 | 9 => @leave()
     10 => @middle_click(@rng.below(@width + 1))
     11 => if edit @tabs.last_where(tab => tab.section is :pinned) is some(tab) {
       tab.section = :ungrouped
@@ -189,6 +201,13 @@ fn Session.scroll_by(edit self, distance: Int) {
   @distance += distance
   if distance != 0 and edit @click is some(click) { click.is_scrolled = true }
   if distance != 0 { @still_for = none }
+}
+
+fn Session.leave(edit self) {
+  @strip.pointer_left()
+  @held = none
+  @click = none
+  @still_for = none
 }
 
 fn Session.resize(edit self) {
@@ -599,6 +618,23 @@ fn Session.check_crowding(self) {
     expect box.width()
       <= max(style.min_width, if box.id == @active { style.active_min_width } else { 0 })
   }
+}
+
+// Scrolls through the row a pixel at a time. Each unpinned tab has to show `min_width` at some
+// point, or else all the room that's left beside an active tab of that width.
+fn Session.check_reach(self) {
+  var strip = copy @strip, most = List.filled(@tabs.size, 0)
+  strip.scroll_by(Int.min_value())
+  for _ in 0..=@scroll_limit() {
+    for at, box in strip.lay_out(@tabs, @groups, @active, @width).tabs {
+      most[at] = max(most[at], box.place.visible.width())
+    }
+
+    strip.scroll_by(1)
+  }
+
+  wanted = min(strip.style.min_width, @unpinned_room() - strip.style.min_width)
+  for at in @pinned_count()..@tabs.size { expect @layout.tabs[at].is_folded or most[at] >= wanted }
 }
 
 // A tab that has just become active has half of a narrow tab to click on at each side, if the strip
