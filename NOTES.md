@@ -31,6 +31,8 @@
 14. A click finds the new-tab button exactly where it shows.
 15. If I don't ask for a new-tab button, it changes no answer.
 16. A click that doesn't move never changes my list of tabs.
+17. Outside a run, if the unpinned tabs' room is more than `min_width`, scrolling can show part of
+    each one that isn't folded.
 
 ## Other rules
 - The widest tabs shrink first, and odd pixels go to the first of them. Pinned tabs and labels don't
@@ -42,6 +44,9 @@
 - Pinned tabs get their room before an unpinned active tab does. If they overflow the whole strip,
   they pile up too, and don't scroll.
 - A pile shows slivers of its outermost tabs, and hides the rest. It gives way to the active tab.
+- When the unpinned tabs don't fit, `min_width` of their room is kept to scroll them through. Each pile
+  gets at most half, rounded down, of what's left after that and an unpinned active tab. Then the active
+  tab shrinks below `active_min_width`, as far as `min_width`, unless its width is held.
 - A tab that's wider than the room between the piles shows its end until its start is scrolled into
   the first pile, and then shows its start.
 - The view follows the active tab, and shows enough of its neighbors to click on if there's room,

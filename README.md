@@ -70,6 +70,10 @@ way, and an `extent` to underline. For a right-to-left strip, mirror every x.
 browser, give them all the same `title_width`. A length out of range is a panic, and so is a style
 whose `min_width` can't hold a close button or exceeds its `max_width`.
 
+**Pinned tabs** get their room first, so enough of them hide all the others, even the active one. As
+long as the others have more than `min_width`, scrolling can show part of each that isn't folded,
+outside a run of closes. To make room for that, the piles shrink, and then the active tab does.
+
 **A tab's id** may be used again once a layout has gone without it, and the tab that has it then is a
 new one. Any sooner, it's taken for the same tab, which you chose not to close.
 
@@ -181,8 +185,9 @@ proved.stet. Their terms are in rules.stet, drag_rules.stet and new_tab_rules.st
   gap. If it fits, every label and every tab that isn't folded is fully visible. If not, it fills
   its room.
 - It fails to fit only when its unpinned tabs are down to `min_width`, and the active one to
-  `active_min_width`. That the active one shrinks no further is only tested. With room to spare, no
-  tab is shrunk. Folded tabs aren't counted.
+  `active_min_width`, or further toward `min_width` until it leaves that much for the others. That
+  it shrinks no more than that is only tested. With room to spare, no tab is shrunk. Folded tabs aren't
+  counted.
 - An unpinned active tab that's fully visible has its close button.
 
 **During a run of closes**
@@ -244,8 +249,10 @@ These are checked on every frame of random sessions in random styles, along with
 - The ghost's offset from the pointer, and when a drag asks for a scroll.
 - The layout after a drop shows all of the tab or label if there's room, and scrolls no further.
 
+That scrolling can show each unpinned tab is checked on random narrow strips, a pixel at a time.
+
 These are tested by example:
-- Where the view scrolls to, and which tabs have slivers in a pile.
+- Where the view scrolls to, how wide the piles are, and which tabs have slivers in them.
 - That pinned tabs stay whole and still while the others pile up and scroll.
 - Whether a tab shows its icon and title, and whether it shows a close button if it's neither active
   nor next. During a run, that goes for the active tab's button too.

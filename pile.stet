@@ -14,6 +14,8 @@ pub data Lane {
   // The room for each pile, and how much of each piece in it shows.
   pile_width: Pixels,
   sliver_width: Pixels,
+  // The room that the piles leave for scrolling through a row that doesn't fit.
+  passage: Pixels = 0,
 }
 
 pub fn arrange(widths: [Pixels], lane: Lane) -> List<Placement> {
@@ -46,9 +48,10 @@ pub fn arrange(widths: [Pixels], lane: Lane) -> List<Placement> {
     )
   }
 
-  // The active piece comes first, and the piles split what it leaves.
+  // The active piece comes first, then the passage, and the piles split what those leave.
   active_width = if lane.active is some(at) { min(widths[at], lane.span.width()) } else { 0 }
-  pile_width = min(lane.pile_width, (lane.span.width() - active_width) / 2)
+  passage = if widths.sum(width => Int(width)) > lane.span.width() { lane.passage } else { 0 }
+  pile_width = min(lane.pile_width, max(lane.span.width() - active_width - passage, 0) / 2)
   start_slivers = slivers(widths, lane, pile_width, :start)
   end_slivers = slivers(widths, lane, pile_width, :end)
 

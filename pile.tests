@@ -52,3 +52,9 @@ test "scrolling by a pixel moves no edge by more than that" (sizes: [u8], room: 
     expect placement.frame.contains(placement.visible)
   }
 }
+
+test "the piles leave a passage, but only in a row that doesn't fit" {
+  expect shown(Lane { ..lane_of(25, 20, 3), passage: 10 }) == [2, 0, 8, 10, 3, 0, 0, 2]
+  expect shown(Lane { ..lane_of(79, 40), passage: 79 }) == [0, 0, 0, 0, 10, 10, 10, 10]
+  expect shown(Lane { ..lane_of(80, 40), passage: 79 }) == [2, 2, 0, 0, 6, 10, 10, 10]
+}

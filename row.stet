@@ -156,7 +156,8 @@ fn need_of(style: Style, tab: Tab, is_active: Bool, room: Int, hold: Hold) -> Ne
 
   most = min(style.natural_width(tab.title_width, tab.has_icon), max(room, style.min_width))
   least = if is_active {
-    style.active_min_width.clamp(style.min_width, most)
+    // It leaves room to scroll the others through.
+    min(style.active_min_width, room - style.min_width).clamp(style.min_width, most)
   } else {
     style.min_width
   }
@@ -506,6 +507,7 @@ fn Row.arrange(
     scroll,
     pile_width,
     sliver_width: @style.sliver_width,
+    passage: if from < @pinned_count { 0 } else { @style.min_width },
   })
 }
 

@@ -7,8 +7,9 @@ pub data Style {
   // Other tabs shrink as far as `min_width`, and then pile up.
   min_width: Pixels = 36,
   max_width: Pixels = 240,
-  // The active tab stops shrinking here, unless the strip is narrower than that. The default leaves
-  // it as much of its title as any tab that has dropped its close button.
+  // The active tab stops shrinking here, unless the others would have less than `min_width` to
+  // scroll through. The default leaves it as much of its title as any tab that has dropped its
+  // close button.
   active_min_width: Pixels = 114,
   // The most room that the pile at each end takes, and how much of each tab in it shows.
   pile_width: Pixels = 18,

@@ -100,9 +100,9 @@ test "the drop is shown in spite of a scroll or a new active tab that hasn't bee
 
 test "with no room for the dropped tab, the row stays where it is" {
   var window = over_the_pile()
-  window.width = each(179, 180)
+  window.width = each(71, 72)
   _ = window.drop()
-  expected = if window.width == 180 { span(132, 168) } else { span(161, 167) }
+  expected = if window.width == 72 { span(36, 72) } else { span(71, 71) }
   expect window.draw().tab(3)?.place.visible == expected
 }
 

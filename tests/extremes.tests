@@ -27,9 +27,9 @@ test "the largest measurements don't overflow" {
     expect layout.tabs.last()?.place.visible.end == largest
     strip.hold_for_close(layout.tab(4)?.face.close?.start else scroll)
 
-    // Hidden frames may move, since the row scrolls to a clicked tab that had stopped at a pile.
+    // Another tab may show, since the row scrolls to a clicked tab that had stopped at a pile.
     held = strip.lay_out(tabs, groups, 4, largest)
-    expect widths(held) == widths(layout) and shown(held) == shown(layout)
+    expect widths(held) == widths(layout) and shown(held).sorted() == shown(layout).sorted()
     expect held.tab(4) == layout.tab(4)
   }
 }

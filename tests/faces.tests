@@ -58,7 +58,11 @@ test "by default, no tab shows more of the same title than the active one, but f
   title_width = each(10, 40, 300)
   tabs = numbered(each(2, 7), title_width: title_width).map(tab => Tab { ..tab, has_icon })
   var strip = Strip.new()
+  active_least = min(strip.lay_out(tabs, [], 1, 1700).tabs[1].width(), 114)
   for width in 0..1700 {
+    // Here the active tab shrinks further, so that the others can be reached.
+    if 36 < width < active_least + 36 { continue }
+
     boxes = strip.lay_out(tabs, [], 1, width).tabs
     active = boxes[1]
     for box in boxes {

@@ -117,7 +117,7 @@ test "it gives way to an active tab that fits beside the pinned ones only withou
 
   window.width = each(103, 72)
   tight = window.draw()
-  expect tight.new_tab is none and tight.tab(2)?.place.visible == span(36, window.width)
+  expect tight.new_tab is none and shown(tight) == [36, 36, window.width - 72]
   expect tight.tabs[1].place.is_whole()
 }
 
@@ -190,7 +190,9 @@ test "a middle click doesn't hide it" {
 }
 
 test "it doesn't come back to room where the next close button has to go" {
-  var window = with_button([40; 3], width: 60)
+  var window = with_button([0; 4], width: 600)
+  window.close(4, 190)  // The active tab is held at 60.
+  window.width = 60
   expect window.draw().hit(45) == :close(1)
   window.close(1, 45)
   window.active = none

@@ -38,5 +38,5 @@ test "during a run the piles give way, but the active tab keeps its width" {
   window.close(13, 432)
   window.width = 600
   visible = shown(window.draw())[12..].filter(width => width > 0)
-  expect visible == [22, 114]
+  expect visible == [14, 8, 114]
 }
