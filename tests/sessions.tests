@@ -13,6 +13,8 @@ data Session {
   groups: List<Group>,
   active: TabId? = none,
   drawn_active: TabId? = none,
+  // Whether a tab has become active, with no scroll, drop or new run since.
+  is_owed_a_follow: Bool = false,
   width: Int = 0,
   next_id: Int = 0,
   layout: Layout = Layout { tabs: [], groups: [] },
@@ -264,7 +266,11 @@ fn Session.close(edit self, drawn_at: Size, pointer: Int) {
   @strip.hold_for_close(pointer)
   @distance = 0
   @dropped = none
-  if @held is none { @held = Map.of(@layout.tabs, box => (box.id, box.width())) }
+  if @held is none {
+    @held = Map.of(@layout.tabs, box => (box.id, box.width()))
+    @is_owed_a_follow = false
+  }
+
   clicked = @layout.tabs[drawn_at]
   @click = if clicked.face.close is some(button) and button.start <= pointer < button.end {
     Click { pointer, button, ids: @layout.tabs.map(box => box.id), at: drawn_at }
@@ -319,13 +325,16 @@ fn Session.draw(edit self) {
     @check_scroll(@rng.below(201) - 100)
   }
 
+  if @active != @drawn_active { @is_owed_a_follow = true }
+  if @distance != 0 or @dropped is not none { @is_owed_a_follow = false }
   if edit @held is some(held) {
     for box in @layout.tabs {
       expect held.get_or_insert(box.id, box.width()) == box.width()
     }
   } else {
     @check_crowding()
-    if @starts_following() { @check_neighbors() }
+    @check_idle_scrolls()
+    if @starts_following() or @is_owed_a_follow { @check_neighbors() }
   }
 
   @drawn_active = @active
@@ -354,6 +363,21 @@ fn Session.check_idle_frame(self) {
   var strip = copy @strip
   strip.scroll_by(0)
   expect strip.lay_out(@tabs, @groups, @active, @width) == @layout
+}
+
+// A scroll that can't move the row makes no difference, even to a later frame in a narrower strip.
+fn Session.check_idle_scrolls(self) {
+  position = @scroll_position(@layout) else return
+  var still = copy @strip
+  later = still.lay_out(@tabs, @groups, @active, @width / 2)
+  for distance in [-1, 1] {
+    if 0 <= position + distance <= @scroll_limit() { continue }
+
+    var strip = copy @strip
+    strip.scroll_by(distance)
+    expect strip.lay_out(@tabs, @groups, @active, @width) == @layout
+    expect strip.lay_out(@tabs, @groups, @active, @width / 2) == later
+  }
 }
 
 // During a run, a scroll moves the row by the distance asked, as far as its limits allow. Nothing
@@ -801,6 +825,7 @@ fn Session.drop(edit self) {
   if not @tabs.any(tab => tab.id == @active) { @active = none }
 
   @dropped = drag.dragged
+  @is_owed_a_follow = false
   @still_for = none
   if edit @click is some(click) { click.is_scrolled = true }
 }
