@@ -50,7 +50,12 @@
 - A tab that's wider than the room between the piles shows its end until its start is scrolled into
   the first pile, and then shows its start.
 - The view follows the active tab, and shows enough of its neighbors to click on if there's room,
-  even past a label. After a scroll or a run of closes, it stays put until another tab is active.
+  even past a label. After a scroll that moves the row, it stays put until another tab is active.
+- So it does after a run of closes, unless a tab became active during the run, and no scroll has moved
+  the row or drop changed the list since. During a run, a scroll or a drop that's drawn in the same
+  layout as a new active tab counts as coming after it.
+- A scroll that can't move the row changes nothing. Outside a run, if the row was drawn at its end
+  and has changed since, a scroll that way counts only if it goes further than the view would anyway.
 - An active tab that's scrolled away stops at the pile. Clicking its close button scrolls back to it.
 - The next tab to close is the one after, or at the end of the row the one before. Folded and pinned
   tabs are skipped, and so is one that has opened since the click or is held too narrow for a button.
@@ -63,7 +68,7 @@
 - It stays if giving way would take the next button from under the pointer, even after a scroll, and
   even if that hides a tab that opened in the background.
 - During a run, a scroll moves the row from where it's drawn, and stops at the usual limits. A row
-  that's past a limit may only move back toward it. A scroll that can't move the row changes nothing.
+  that's past a limit may only move back toward it.
 - Scrolls between two layouts add up, and count as one. If a close hasn't been drawn yet, they start
   from where that close puts the row.
 - Once a layout has failed to bring the next button, a scroll has moved the row, or a drop has changed

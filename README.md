@@ -52,8 +52,8 @@ fn main() {
 | `Strip.new(style)` | Makes a strip. The style is optional, and style.stet lists its measurements. |
 | `lay_out(tabs, groups, active, width)` | Returns a `Layout`, and keeps it as `last_layout`. Call it whenever anything changes. `active` may be none. |
 | `hold_for_close(x)` | Starts or continues a run of closes. Call it when the pointer, at `x`, closes a tab, by its button or a middle click. |
-| `pointer_left()` | Ends the run. Nothing else does. |
-| `scroll_by(distance)` | Scrolls through the piles, as a wheel would. A distance of 0 does nothing. During a run, the row moves from where it has slid to. |
+| `pointer_left()` | Ends the run. Nothing else does. The view then follows a tab that became active during it, unless a scroll or a drop has changed anything since. |
+| `scroll_by(distance)` | Scrolls through the piles, as a wheel would. One that can't move the row changes nothing. During a run, the row moves from where it has slid to. |
 | `start_drag(x)` | Picks up what the last layout shows at `x`, and returns `:tab(id)`, or for a label `:group(id)`. It returns none on a button or empty strip. |
 | `drag_to(x)` | Reports the pointer during a drag, even outside the strip. |
 | `drop()` | Ends the drag, and returns the last layout's list, changed as its marker showed. It returns none if there was no marker or no drag. |
@@ -234,13 +234,15 @@ These are checked on every frame of random sessions in random styles, along with
 - With a new-tab button, the tabs are placed just as in a strip that's narrower by its width. That's
   compared with such a strip, in the default style.
 - Outside a run, a tab that becomes active, or is dropped while active, has enough of each neighbor
-  showing to click on, if there's room and nothing else was just dropped.
+  showing to click on, if there's room and nothing else was just dropped. One that became active during
+  a run has that once the pointer leaves, if there's been no scroll or drop since.
+- A scroll that can't move the row changes nothing.
 - During a run of closes, the only gap in the row is before the first unpinned tab. When the row
   grows, its room shrinks or the next button misses, the gap gives way until the row fits, unless it's
   keeping that button under the pointer. Tabs that it hides for the button's sake can stay hidden after
   a scroll, a drop or a middle click.
 - During a run, a scroll moves the row by the distance asked, as far as its limits allow, and never
-  further or the other way. One that can't move it changes nothing.
+  further or the other way.
 - After a close that isn't on a button, or once the next button has missed, the row otherwise stays
   still, unless it would end at or before the pointer. Then it comes out of its pile, as far as it can,
   to center its last tab there.

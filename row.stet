@@ -20,6 +20,8 @@ pub data Target { at: Size, end: Int }
 // The length of the labels and unpinned tabs, side by side, and the room that they have.
 pub data Crowding { length: Int, room: Int }
 
+pub fn Crowding.scroll_limit(self) -> Int { max(@length - @room, 0) }
+
 // Whether the row has grown, or its room has shrunk.
 pub fn Crowding.is_tighter_than(self, earlier: Crowding) -> Bool {
   @length > earlier.length or @room < earlier.room
@@ -205,7 +207,7 @@ pub fn Row.scroll_to_fit(self, scroll: Int) -> Int {
 pub fn Row.limit_scroll(self, scroll: Int) -> Int {
   claim @is_within_limits(result)
 
-  scroll.clamp(0, max(@offset_of(label_piece(@cells.size)) - @lane.width(), 0))
+  scroll.clamp(0, @crowding().scroll_limit())
 }
 
 // Goes as far toward `to` as the limits allow. A row that's already past one goes no further out.

@@ -46,6 +46,8 @@ pub type Strip {
   pending_scroll: Int = 0,
   view: View = :following,
   last_active: TabId? = none,
+  // Whether a tab has become active during this run, with no scroll or drop since.
+  follows_on_leaving: Bool = false,
   last_crowding: Crowding = Crowding { length: 0, room: 0 },
   pub readonly last_layout: Layout = Layout { tabs: [], groups: [] },
   // Whether a run of closes is under way.
@@ -234,7 +236,12 @@ pub fn Strip.lay_out(
   clicked = @run?.aim?.button
   room = new_tab.room_for_tabs(@style, tabs, active, width, @hold, clicked)
   sized = Row.new(@style, tabs, groups, active, room, @hold)
-  if active != @last_active and @view is :resting { @view = :following }
+  if not @is_holding and @is_moved_by_scroll(sized) { @view = :resting }
+  if active != @last_active {
+    if @view is :resting { @view = :following }
+    @follows_on_leaving = @is_holding
+  }
+
   @last_active = active
   earlier = replace(edit @last_crowding, sized.crowding())
   distance = replace(edit @pending_scroll, 0)
@@ -244,6 +251,7 @@ pub fn Strip.lay_out(
     is_tighter = @last_crowding.is_tighter_than(earlier)
     @last_layout = latest.lay_out(sized, is_tighter, edit @view, edit @scroll, distance, dropped)
     latest.forget_closed(tabs)
+    if @view is :resting { @follows_on_leaving = false }
   } else {
     @scroll = @scroll.saturating_add(distance)
     if @view is :following { @scroll = sized.scroll_to_active(@scroll) }
@@ -265,10 +273,24 @@ pub fn Strip.lay_out(
   @last_layout
 }
 
+// Whether the scroll that hasn't been drawn yet moves this row, outside a run.
+fn Strip.is_moved_by_scroll(self, sized: Row) -> Bool {
+  if @pending_scroll == 0 { return false }
+
+  from = sized.limit_scroll(@scroll)
+  to = sized.limit_scroll(@scroll.saturating_add(@pending_scroll))
+
+  // A row that was drawn at its end can go on only because it has changed since. So the scroll has
+  // moved nothing unless it goes further than following the active tab would.
+  was_at_end = @scroll >= @last_crowding.scroll_limit()
+  if was_at_end and to > from { to > sized.scroll_to_active(from) } else { to != from }
+}
+
 // Sets the view after a drop, and returns what this layout has to show. That's none for a dropped
 // tab that's active, which is followed instead.
 fn Strip.take_dropped(edit self, active: TabId?) -> Dragged? {
   dropped = try @dropped.take()
+  @follows_on_leaving = false
   if dropped is :tab(id) and id == active {
     @view = :following
     return none
@@ -310,16 +332,21 @@ pub fn Strip.hold_for_close(edit self, pointer: Int) {
   @run = Run.at(@last_layout, pointer, @style.pile_width)
   @view = :held
   @pending_scroll = 0  // The click was on what was drawn.
-  @dropped = none
+  if @dropped.take() is not none { @follows_on_leaving = false }
   @is_holding = true
   @hold = Hold.of(@last_layout)
 }
 
-// Ends a run of closes, so that the next `lay_out` sizes the tabs afresh.
+// Ends a run of closes, so that the next `lay_out` sizes the tabs afresh. The view then follows a
+// tab that became active during the run, unless there has been a scroll or a drop since.
 pub fn Strip.pointer_left(edit self) {
   claim not @is_holding
 
-  if @view is :held or @pending_scroll != 0 { @view = :resting }
+  if @view is :held {
+    @view = if @follows_on_leaving { :following } else { :resting }
+  }
+
+  @follows_on_leaving = false
   @run = none
   @is_holding = false
   @hold = Hold.new()
@@ -327,17 +354,12 @@ pub fn Strip.pointer_left(edit self) {
 
 // Moves the view toward the last tab, or toward the first if the distance is negative, as a mouse
 // wheel would. The active tab stops at a pile and stays in view. During a run of closes, the row
-// moves from wherever it has slid to.
+// moves from wherever it has slid to. A scroll that can't move the row changes nothing.
 pub fn Strip.scroll_by(edit self, distance: Int) {
   claim if distance == 0 { identical(self, old self) }
 
-  if distance == 0 { return }
-
   // No row is as long as an Int, so a distance that's too large just reaches the end.
   @pending_scroll = @pending_scroll.saturating_add(distance)
-
-  // During a run, the view rests only if the next layout finds that the row can move.
-  if not @is_holding { @view = :resting }
 }
 
 // Picks up the tab that the last layout shows under the pointer, or for a label its whole group.

@@ -872,7 +872,6 @@ fn Session.scroll_wanted(self, drag: Drag) -> Side? {
 fn Session.can_scroll(self, distance: Int) -> Bool {
   var moved = copy @strip, still = copy @strip
   moved.scroll_by(distance)
-  for step in [1, -1] { still.scroll_by(step) }
   _ = moved.lay_out(@tabs, @groups, @active, @width)
   _ = still.lay_out(@tabs, @groups, @active, @width)
   moved != still
