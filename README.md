@@ -52,7 +52,7 @@ fn main() {
 | `Strip.new(style)` | Makes a strip. The style is optional, and style.stet lists its measurements. |
 | `lay_out(tabs, groups, active, width)` | Returns a `Layout`, and keeps it as `last_layout`. Call it whenever anything changes. `active` may be none. |
 | `hold_for_close(x)` | Starts or continues a run of closes. Call it when the pointer, at `x`, closes a tab, by its button or a middle click. |
-| `pointer_left()` | Ends the run. Nothing else does. The view then follows a tab that became active during it, unless a scroll or a drop has changed anything since. |
+| `pointer_left()` | Ends the run. Nothing else does. The view then follows a tab that became active during it, unless a scroll has moved the row or a drop has changed the list since. |
 | `scroll_by(distance)` | Scrolls through the piles, as a wheel would. One that can't move the row changes nothing. During a run, the row moves from where it has slid to. |
 | `start_drag(x)` | Picks up what the last layout shows at `x`, and returns `:tab(id)`, or for a label `:group(id)`. It returns none on a button or empty strip. |
 | `drag_to(x)` | Reports the pointer during a drag, even outside the strip. |
@@ -214,7 +214,7 @@ proved.stet. Their terms are in rules.stet, drag_rules.stet and new_tab_rules.st
 - `start_drag` picks up just the tab or label that `hit` finds. A layout ends the drag exactly when
   it has no tab of what was picked up. Otherwise only `drop`, `cancel_drag` or `start_drag` ends it.
 - If the pointer is never reported more than half of `padding` from where it pressed, `drop` returns
-  none, whatever else is called in between.
+  none, whatever layouts, scrolls and closes come in between.
 - The ghost is as wide as its tab or label. It shows only inside the strip, and whole if it fits.
 - `drop` returns a list exactly when the drag's last layout had a marker, and that list differs from
   the layout's.

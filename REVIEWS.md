@@ -1,4 +1,6 @@
 # Reviews
+Each describes the code as it then was. Since these two, the first one's bug and its points 3 and 5 have
+been mended, as have the second's points 1, 3 and 5. Enough pinned tabs still hide all the others.
 
 ## 2027-01-08, after the new-tab button
 Unless a case says otherwise, it has the default style with a button 32 wide, and ungrouped tabs with
