@@ -49,7 +49,8 @@ pub spec fn shows_drop(
   reordered is some(after) and is_drop(after, tabs, groups, boxes, shown.dragged, marker)
 }
 
-// A drop changes something, keeps rules 10 to 12 of NOTES.md, and isn't into a collapsed group.
+// A drop changes something, keeps every tab, moves only what was dragged, and lands where its
+// marker showed, which is never in a collapsed group.
 pub spec fn is_drop(
   after: [Tab],
   tabs: [Tab],
