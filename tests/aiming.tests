@@ -219,3 +219,17 @@ test "a narrow tab whose button has missed keeps it" {
   window.active = 14
   expect window.draw().tab(2)?.face.close == span(126, 142)
 }
+
+test "after a miss the row doesn't slide, even if another tab becomes the next one" {
+  var window = Window.in_default_style([40, 180, 40, 40], width: 1000)
+  window.group(7, from: 2, to: 2)
+  window.close(1, 80)
+  expect window.draw().tab(2)?.place.visible == span(50, 290)
+
+  window.active = 4
+  _ = window.draw()
+  window.groups[0].is_collapsed = true
+  layout = window.draw()
+  expect layout.tab(3)?.place.visible == span(50, 150) and layout.hit(80) == :tab(3)
+  expect layout.tab(4)?.place.visible == span(150, 250)
+}

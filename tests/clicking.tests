@@ -1,5 +1,6 @@
 // A caller that selects a tab and starts a drag on the press, and drops on the release.
-import ./helpers { Window, marker }
+import tabstrip { Tab }
+import ./helpers { Window, marker, with_button }
 
 // Tab 14 is pressed at 575. Selecting it moves the row, which leaves the pointer on tab 15.
 fn pressed() -> Window {
@@ -44,4 +45,20 @@ test "a click doesn't put a tab in the group that moves under it" {
   window.active = 3
   expect window.draw().drag is some(drag) and drag.marker is none
   expect window.drop() is none
+}
+
+// README.md warns callers of these two.
+test "a double click's second half can be on the close button of the tab that the first selected" {
+  var window = Window.in_default_style([100; 60], width: 600)
+  expect window.draw().hit(170) == :tab(3)
+  window.active = 3
+  expect window.draw().hit(170) == :close(3)
+}
+
+test "a double click's second half can be on the close button of the tab that the first opened" {
+  var window = with_button([84; 4], width: 632)
+  expect window.draw().hit(580) == :new_tab
+  window.tabs.push(Tab { id: 5, title_width: 84 })
+  window.active = 5
+  expect window.draw().hit(580) == :close(5)
 }

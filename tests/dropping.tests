@@ -155,3 +155,34 @@ test "a drop doesn't use the marker of a drag that was canceled or replaced" {
   if each(true, false) { window.strip.cancel_drag() } else { _ = window.strip.start_drag(200) }
   expect window.drop() is none
 }
+
+test "a drop returns the last layout's tabs, whatever has opened or closed since" {
+  var window = Window.in_default_style([40; 3], width: 600)
+  _ = window.pick_up(20)
+  _ = window.drag_to(290)
+  window.open(4)
+  window.tabs.retain(tab => tab.id != 2)
+  expect window.drop() == [2, 3, 1]
+}
+
+test "a tab that's pinned during its drag lands among the pinned" {
+  var window = Window.in_default_style([40; 3], width: 600)
+  window.tabs[0].section = :pinned
+  expect window.pick_up(60) == :tab(2)
+  expect window.drag_to(5).marker is none
+  window.tabs[1].section = :pinned
+  drag = window.draw().drag
+  expect drag?.ghost.visible == span(0, 36) and drag?.marker == marker(0)
+  expect window.drop() == [2, 1, 3] and sections(window) == [:pinned, :pinned, :ungrouped]
+}
+
+test "a dragged group takes along a tab that joins it during the drag" {
+  var window = Window.in_default_style([40; 4], width: 600)
+  window.group(7, from: 2, to: 2)
+  expect window.pick_up(110) == :group(7)
+  _ = window.drag_to(10)
+  window.tabs[2].section = :group(7)
+  expect window.draw().drag?.marker == marker(0)
+  expect window.drop() == [2, 3, 1, 4]
+  expect sections(window) == [:group(7), :group(7), :ungrouped, :ungrouped]
+}

@@ -92,3 +92,22 @@ test "it gives way to a row that grows in the same step as a middle click" {
   window.open(6)
   expect places(window.draw()) == [span(440, 600)]
 }
+
+test "the gap stays for the next button, even if that piles up a group that has opened" {
+  var window = Window.in_default_style([40; 11], width: 1400)
+  window.active = 11
+  window.group(7, from: 1, to: 8)
+  window.groups[0].is_collapsed = true
+  _ = window.draw()
+  window.close(9, 130)
+  _ = window.draw()
+  window.groups[0].is_collapsed = false
+  held = window.draw()
+  expect held.hit(130) == :close(10) and held.tab(8)?.place.visible == span(18, 50)
+  expect places(held)[2..7].all(visible => visible.is_empty())
+
+  window.strip.pointer_left()
+  after = window.draw()
+  expect after.tabs.all(box => box.place.is_whole())
+  expect after.tab(11)?.place.visible == span(950, 1050)
+}

@@ -40,3 +40,13 @@ test "during a run the piles give way, but the active tab keeps its width" {
   visible = shown(window.draw())[12..].filter(width => width > 0)
   expect visible == [14, 8, 114]
 }
+
+test "enough pinned tabs hide all the others, even the active one, but not the new-tab button" {
+  var window = with_button([100; 20], width: 600)
+  for edit tab in window.tabs[..17] { tab.section = :pinned }
+  window.active = 20
+  for layout in [window.draw(), window.scroll(500)] {
+    expect places(layout)[15..17] == [span(540, 562), span(562, 568)]
+    expect shown(layout)[17..] == [0, 0, 0] and layout.new_tab == span(568, 600)
+  }
+}
