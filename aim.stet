@@ -8,8 +8,8 @@ import ./span { Pixels, Span }
 import ./style { Style }
 import ./tab { Tab, TabId }
 
+// The close button that was clicked, and the tabs that are in line for its place.
 pub type Aim {
-  pub readonly pointer: Int,
   pub readonly button: Span,
   // The tabs that might take the place, best first. The clicked one leads, since the caller may
   // not remove it at once, or at all.
@@ -23,12 +23,12 @@ pub fn Aim.at(layout: Layout, pointer: Int) -> Aim? {
   if not button.has(pointer) { return none }
 
   ids = layout.tabs.map(box => box.id)
-  Aim { pointer, button, candidates: ids[clicked..] + ids[..clicked].reversed() }
+  Aim { button, candidates: ids[clicked..] + ids[..clicked].reversed() }
 }
 
 // A tab that opens later with the id of one that has closed isn't a candidate.
 pub fn Aim.forget_closed(edit self, tabs: [Tab]) {
-  claim @pointer == old @pointer and @button == old @button
+  claim @button == old @button
   claim @candidates == rules.still_open(old @candidates, tabs)
 
   open = Set.of(tabs.map(tab => tab.id))
@@ -56,27 +56,27 @@ pub fn Aim.hide_other_buttons(self, edit boxes: [TabBox], next: Size?) {
 
 // Brings this tab's button as near as there's room for. Returns none if that isn't under the
 // pointer, as when the active tab needs the room.
-pub fn Aim.slide_to(self, row: Row, at: Size) -> Landing? {
-  spec can_arrive = @is_on_a_button(row.style) and row.can_close(at)
+pub fn Aim.slide_to(self, pointer: Int, row: Row, at: Size) -> Landing? {
+  spec can_arrive = @is_on_a_button(pointer, row.style) and row.can_close(at)
   claim if result is some(landing) {
     row.is_drawn_by(landing.layout)
-      and layout.covers(landing.layout.tabs[at].face.close, @pointer)
-      and @pointer < row.extent(landing.scroll, landing.pile_width).end
+      and layout.covers(landing.layout.tabs[at].face.close, pointer)
+      and pointer < row.extent(landing.scroll, landing.pile_width).end
   }
 
   claim if can_arrive and row.has_room_for(at, @button.end) {
     result is some(landing) and landing.layout.tabs[at].face.close == @button
   }
 
-  claim every end in @pointer + 1..=@pointer + row.style.close_width {
+  claim every end in pointer + 1..=pointer + row.style.close_width {
     if can_arrive and row.has_room_for(at, end) {
-      result is some(landing) and layout.covers(landing.layout.tabs[at].face.close, @pointer)
+      result is some(landing) and layout.covers(landing.layout.tabs[at].face.close, pointer)
     }
   }
 
   end = row.nearest_room(at, @button.end)
   button = Span { start: end - row.style.close_width, end }
-  if not button.has(@pointer) { return none }
+  if not button.has(pointer) { return none }
 
   target = Target { at, end: end + row.style.padding }
   scroll = row.scroll_to(target)
@@ -91,6 +91,6 @@ pub fn Aim.slide_to(self, row: Row, at: Size) -> Landing? {
 }
 
 // Whether `button` is a whole close button in this style, with the pointer on it.
-pub spec fn Aim.is_on_a_button(self, style: Style) -> Bool {
-  @button.start == @button.end - style.close_width and @button.start <= @pointer < @button.end
+pub spec fn Aim.is_on_a_button(self, pointer: Int, style: Style) -> Bool {
+  @button.start == @button.end - style.close_width and @button.start <= pointer < @button.end
 }

@@ -191,9 +191,9 @@ pub fn second_click(
   strip.hold_for_close(x)
   for at, call in between {
     invariant strip.aim() is some(aimed)
-      and aimed.pointer == x
+      and strip.pointer() == x
       and aimed.button == button
-      and aimed.is_on_a_button(strip.style)
+      and aimed.is_on_a_button(x, strip.style)
       and aimed.candidates == survivors(at_click, between[..at])
     invariant if has_no_scroll_or_drop(between[..at]) {
       strip.is_unscrolled() and not strip.has_pending_scroll()

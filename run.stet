@@ -1,5 +1,6 @@
-// Decides where the row is during a run of closes.
+// A run of closes: the widths that it holds, its latest close, and where that puts the row.
 import ./aim { Aim }
+import ./hold { Hold }
 import ./layout { Layout }
 import ./row { Row, Target, next_is_the_first_closable, room_in_a_layout_is_room_in_the_row }
 import ./rules
@@ -12,8 +13,10 @@ pub type View =
   | resting  // It stays where the user left it, until another tab is active.
   | held  // It's where the latest close left it, and may move to bring a button to the pointer.
 
-// What a run remembers of its latest close.
+// Each close starts this afresh.
 pub type Run {
+  pub readonly hold: Hold,
+  // Where the latest close was.
   pub readonly pointer: Int,
   // This is none if the close wasn't on a button.
   pub readonly aim: Aim?,
@@ -24,13 +27,14 @@ pub type Run {
   // A button that has missed isn't tried again, or the row would jump under some later click.
   pub readonly has_missed: Bool = false,
 }
-  claim if @aim is some(aimed) { aimed.pointer == @pointer }
 
 pub fn Run.at(drawn: Layout, pointer: Int, pile_width: Pixels) -> Run {
-  Run { pointer, aim: Aim.at(drawn, pointer), pile_width }
+  Run { hold: Hold.of(drawn), pointer, aim: Aim.at(drawn, pointer), pile_width }
 }
 
-pub fn Run.forget_closed(edit self, tabs: [Tab]) {
+// Holds the tabs that this layout has added, and forgets those that it has gone without.
+pub fn Run.remember(edit self, drawn: Layout, tabs: [Tab]) {
+  @hold = Hold.of(drawn)
   if edit @aim is some(aimed) { aimed.forget_closed(tabs) }
 }
 
@@ -60,14 +64,14 @@ pub fn Run.lay_out(
   claim if view is :held
       and not old @has_missed
       and @aim is some(aimed)
-      and aimed.is_on_a_button(row.style) {
+      and aimed.is_on_a_button(@pointer, row.style) {
     rules.brings_the_next(
       result,
       row.tabs(),
       row.active_id(),
       row.lane.end,
       aimed.button,
-      aimed.pointer,
+      @pointer,
       aimed.candidates,
       row.style,
     )
@@ -78,13 +82,13 @@ pub fn Run.lay_out(
   claim if @has_missed
       and not old @has_missed
       and @aim is some(aimed)
-      and aimed.is_on_a_button(row.style) {
+      and aimed.is_on_a_button(@pointer, row.style) {
     rules.has_no_room_for_the_next(
       result,
       row.tabs(),
       row.active_id(),
       row.lane.end,
-      aimed.pointer,
+      @pointer,
       aimed.candidates,
       row.style,
     )
@@ -174,7 +178,7 @@ fn Run.slide(edit self, row: Row, next: Size?, edit scroll: Int) -> Layout? {
   @pile_width = row.style.pile_width
   @is_tucked = false
   at = try next
-  landing = (try @aim).slide_to(row, at) else {
+  landing = (try @aim).slide_to(@pointer, row, at) else {
     @has_missed = not @has_button_at_pointer(row, at, scroll)
     return none
   }

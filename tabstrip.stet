@@ -50,14 +50,14 @@ pub type Strip {
   follows_on_leaving: Bool = false,
   last_crowding: Crowding = Crowding { length: 0, room: 0 },
   pub readonly last_layout: Layout = Layout { tabs: [], groups: [] },
-  // Whether a run of closes is under way.
+  // Whether a run of closes is under way. It's only here for callers, who can't see `run`.
   pub readonly is_holding: Bool = false,
-  hold: Hold = Hold.new(),
   run: Run? = none,
   drag: Drag? = none,
   // What a drop has moved since the last layout.
   dropped: Dragged? = none,
 }
+  claim @is_holding == (@run is not none)
   claim every pub method {
     if (old self).is_valid() { @is_valid() }
   }
@@ -73,24 +73,22 @@ pub type Strip {
     @dragged() == (old self).dragged() and @reordered() == (old self).reordered()
   }
 
-// Widths are held only during a run, and then they're those of the latest layout.
+// The widths that a run holds are those of the latest layout.
 pub spec fn Strip.is_valid(self) -> Bool {
   @last_layout.has_distinct_ids()
     and rules.has_tab_widths(@last_layout, @style)
-    and if @is_holding {
-      @hold.has_all_of(@last_layout) and @hold.has_only_tabs_of(@last_layout)
-    } else {
-      @hold.is_empty() and @run is none
+    and if @run is some(latest) {
+      latest.hold.has_all_of(@last_layout) and latest.hold.has_only_tabs_of(@last_layout)
     }
 }
 
 pub spec fn Strip.keeps_holding(self, earlier: Strip) -> Bool {
   if earlier.is_valid() and earlier.is_holding {
-    @is_holding and earlier.hold.agrees_with(@last_layout)
+    @is_holding and earlier.hold().agrees_with(@last_layout)
   }
 }
 
-internal spec fn Strip.held_width(self, id: TabId) -> Pixels? { @hold.width_of(id) }
+internal spec fn Strip.held_width(self, id: TabId) -> Pixels? { @hold().width_of(id) }
 
 internal spec fn Strip.aim(self) -> Aim? {
   if @run is some(latest) { latest.aim } else { none }
@@ -132,6 +130,7 @@ pub fn Strip.lay_out(
   active: TabId?,
   width: Pixels,
 ) -> Layout fails Problem {
+  spec held = (old self).hold()
   claim succeeds == tab.is_consistent(tabs, groups, active)
   claim if fails { identical(self, old self) }
   claim if succeeds { rules.keeps_order(result, tabs, width) }
@@ -139,23 +138,22 @@ pub fn Strip.lay_out(
   claim if succeeds { rules.keeps_faces_inside(result, tabs, @style) }
   claim if succeeds { rules.folds_collapsed(result, tabs, groups, active) }
   claim if succeeds {
-    rules.shows_active(result, tabs, active, width, @style, old @hold)
+    rules.shows_active(result, tabs, active, width, @style, held)
   }
 
-  claim if succeeds { rules.keeps_width_limits(result, tabs, @style, old @hold) }
+  claim if succeeds { rules.keeps_width_limits(result, tabs, @style, held) }
   claim if succeeds and (old self).is_valid() { rules.has_tab_widths(result, @style) }
   claim if succeeds { rules.sizes_labels(result, groups, @style) }
-  claim if succeeds { (old @hold).agrees_with(result) and result == @last_layout }
+  claim if succeeds { held.agrees_with(result) and result == @last_layout }
 
   spec old_aim = (old self).aim()
   claim if succeeds {
-    new_tab_rules.shows_button(result, tabs, active, width, @style, old @hold, old_aim?.button)
+    new_tab_rules.shows_button(result, tabs, active, width, @style, held, old_aim?.button)
   }
 
   claim if succeeds { new_tab_rules.covers_nothing(result) }
   claim if succeeds and old_aim is some(aimed) {
     @aim() is some(kept)
-      and kept.pointer == aimed.pointer
       and kept.button == aimed.button
       and kept.candidates == rules.still_open(aimed.candidates, tabs)
   }
@@ -167,24 +165,22 @@ pub fn Strip.lay_out(
 
   claim if succeeds
       and old_aim is some(aimed)
-      and aimed.is_on_a_button(@style)
+      and @pointer() is some(x)
+      and aimed.is_on_a_button(x, @style)
       and @is_unscrolled()
       and not (old self).has_missed() {
     left = new_tab_rules.tabs_room(result, width, @style, aimed.button)
-    rules.brings_the_next(
-      result, tabs, active, left, aimed.button, aimed.pointer, aimed.candidates, @style,
-    )
+    rules.brings_the_next(result, tabs, active, left, aimed.button, x, aimed.candidates, @style)
   }
 
   claim if succeeds
       and old_aim is some(aimed)
-      and aimed.is_on_a_button(@style)
+      and @pointer() is some(x)
+      and aimed.is_on_a_button(x, @style)
       and @has_missed()
       and not (old self).has_missed() {
     left = new_tab_rules.tabs_room(result, width, @style, aimed.button)
-    rules.has_no_room_for_the_next(
-      result, tabs, active, left, aimed.pointer, aimed.candidates, @style,
-    )
+    rules.has_no_room_for_the_next(result, tabs, active, left, x, aimed.candidates, @style)
   }
 
   claim if (old self).is_unscrolled() and not (old self).has_pending_scroll() {
@@ -216,7 +212,7 @@ pub fn Strip.lay_out(
   spec is_outside_a_run = (old self).is_valid() and not old @is_holding
   claim if succeeds and is_outside_a_run {
     left = width - (result.new_tab?.width() else 0)
-    rules.shrinks_before_piling(result, tabs, active, left, @style, old @hold)
+    rules.shrinks_before_piling(result, tabs, active, left, @style, held)
   }
 
   claim if succeeds and is_outside_a_run {
@@ -232,14 +228,14 @@ pub fn Strip.lay_out(
     }
   }
 
-  proof if @hold.is_empty() { rules.pinned_room_outside_a_run(tabs, @style, @hold) }
+  proof if @hold().is_empty() { rules.pinned_room_outside_a_run(tabs, @style, @hold()) }
   clicked = @run?.aim?.button
-  room = new_tab.room_for_tabs(@style, tabs, active, width, @hold, clicked)
-  sized = Row.new(@style, tabs, groups, active, room, @hold)
-  if not @is_holding and @is_moved_by_scroll(sized) { @view = :resting }
+  room = new_tab.room_for_tabs(@style, tabs, active, width, @hold(), clicked)
+  sized = Row.new(@style, tabs, groups, active, room, @hold())
+  if @run is none and @is_moved_by_scroll(sized) { @view = :resting }
   if active != @last_active {
     if @view is :resting { @view = :following }
-    @follows_on_leaving = @is_holding
+    @follows_on_leaving = @run is not none
   }
 
   @last_active = active
@@ -250,7 +246,6 @@ pub fn Strip.lay_out(
   if edit @run is some(latest) {
     is_tighter = @last_crowding.is_tighter_than(earlier)
     @last_layout = latest.lay_out(sized, is_tighter, edit @view, edit @scroll, distance, dropped)
-    latest.forget_closed(tabs)
     if @view is :resting { @follows_on_leaving = false }
   } else {
     @scroll = @scroll.saturating_add(distance)
@@ -267,10 +262,23 @@ pub fn Strip.lay_out(
   @last_layout.drag = @lay_out_drag(sized, tabs, groups, width)
   prove sized.is_drawn_by(@last_layout)
   proof new_tab_rules.from_room_to_strip(
-    @last_layout, tabs, active, room, width, @style, @hold, clicked,
+    @last_layout,
+    tabs,
+    active,
+    room,
+    width,
+    @style,
+    @hold(),
+    clicked,
   )
-  if @is_holding { @hold = Hold.of(@last_layout) }
+  if edit @run is some(latest) { latest.remember(@last_layout, tabs) }
   @last_layout
+}
+
+const nothing_held = Hold.new()
+
+fn Strip.hold(self) -> read Hold {
+  if @run is some(latest) { latest.hold } else { nothing_held }
 }
 
 // Whether the scroll that hasn't been drawn yet moves this row, outside a run.
@@ -327,14 +335,13 @@ fn Strip.lay_out_drag(
 // short of the pointer with tabs piled at its start.
 pub fn Strip.hold_for_close(edit self, pointer: Int) {
   claim @is_holding and @last_layout == old @last_layout
-  claim @aim() == Aim.at(@last_layout, pointer) and not @has_missed()
+  claim @pointer() == pointer and @aim() == Aim.at(@last_layout, pointer) and not @has_missed()
 
   @run = Run.at(@last_layout, pointer, @style.pile_width)
+  @is_holding = true
   @view = :held
   @pending_scroll = 0  // The click was on what was drawn.
   if @dropped.take() is not none { @follows_on_leaving = false }
-  @is_holding = true
-  @hold = Hold.of(@last_layout)
 }
 
 // Ends a run of closes, so that the next `lay_out` sizes the tabs afresh. The view then follows a
@@ -349,7 +356,6 @@ pub fn Strip.pointer_left(edit self) {
   @follows_on_leaving = false
   @run = none
   @is_holding = false
-  @hold = Hold.new()
 }
 
 // Moves the view toward the last tab, or toward the first if the distance is negative, as a mouse
