@@ -196,7 +196,7 @@ pub fn second_click(
       and aimed.is_on_a_button(x, strip.style)
       and aimed.candidates == survivors(at_click, between[..at])
     invariant if has_no_scroll_or_drop(between[..at]) {
-      strip.is_unscrolled() and not strip.has_pending_scroll()
+      strip.is_anchored() and not strip.has_pending_scroll_or_drop()
     }
 
     call.make(edit strip)

@@ -7,11 +7,22 @@ import ./rules
 import ./span { Pixels }
 import ./tab { Dragged, Tab }
 
-// What decides the scroll position.
-pub type View =
-  | following  // It follows the active tab.
-  | resting  // It stays where the user left it, until another tab is active.
-  | held  // It's where the latest close left it, and may move to bring a button to the pointer.
+// What the row moves for, if anything.
+pub type Goal = stay | active_tab | next_button
+
+// What the view asks of one layout.
+pub data Request {
+  goal: Goal,
+  // Whether the row has grown since the last layout, or its room has shrunk.
+  is_tighter: Bool,
+  // How far the caller has scrolled.
+  distance: Int,
+  // What a drop has moved, unless that's the active tab, which is followed instead.
+  to_show: Dragged?,
+}
+
+// `was_scrolled` says that the request's distance moved the row.
+pub data Outcome { layout: Layout, was_scrolled: Bool }
 
 // Each close starts this afresh.
 pub type Run {
@@ -38,35 +49,30 @@ pub fn Run.remember(edit self, drawn: Layout, tabs: [Tab]) {
   if edit @aim is some(aimed) { aimed.forget_closed(tabs) }
 }
 
-// Puts the row where the view has it, and scrolls it from there by `distance`. So it makes no
-// difference whether a close was drawn before the scroll came. Then it shows what was `dropped`.
-// `is_tighter` says that the row has grown since the last layout, or its room has shrunk.
-pub fn Run.lay_out(
-  edit self,
-  row: Row,
-  is_tighter: Bool,
-  edit view: View,
-  edit scroll: Int,
-  distance: Int,
-  dropped: Dragged?,
-) -> Layout {
-  proved require dropped is none or view is :resting
-  claim row.is_drawn_by(result) and @pointer == old @pointer and @aim == old @aim
+// Moves the row for the request's goal, and scrolls it from there. So it makes no difference
+// whether a close was drawn before the scroll came. Then it shows what was dropped.
+pub fn Run.lay_out(edit self, row: Row, request: Request, edit scroll: Int) -> Outcome {
+  proved require request.to_show is none or request.goal is :stay
+  claim row.is_drawn_by(result.layout) and @pointer == old @pointer and @aim == old @aim
 
   // A pointer that's beyond the lane counts as being on its last pixel.
   spec x = min(old @pointer, row.lane.end - 1)
-  claim if rules.is_past_the_row(result, x, row.lane.end) { rules.shows_everything(result) }
-  claim view == old view or (view is :resting and distance != 0)
-  claim if @aim is some(aimed) {
-    rules.offers_only_the_next(result, row.tabs(), aimed.button, aimed.candidates, row.style)
+  claim if rules.is_past_the_row(result.layout, x, row.lane.end) {
+    rules.shows_everything(result.layout)
   }
 
-  claim if view is :held
+  claim if result.was_scrolled { request.distance != 0 }
+  claim if @aim is some(aimed) {
+    rules.offers_only_the_next(result.layout, row.tabs(), aimed.button, aimed.candidates, row.style)
+  }
+
+  claim if request.goal is :next_button
+      and not result.was_scrolled
       and not old @has_missed
       and @aim is some(aimed)
       and aimed.is_on_a_button(@pointer, row.style) {
     rules.brings_the_next(
-      result,
+      result.layout,
       row.tabs(),
       row.active_id(),
       row.lane.end,
@@ -76,7 +82,7 @@ pub fn Run.lay_out(
       row.style,
     )
   } by {
-    room_in_a_layout_is_room_in_the_row(row, result)
+    room_in_a_layout_is_room_in_the_row(row, result.layout)
   }
 
   claim if @has_missed
@@ -84,7 +90,7 @@ pub fn Run.lay_out(
       and @aim is some(aimed)
       and aimed.is_on_a_button(@pointer, row.style) {
     rules.has_no_room_for_the_next(
-      result,
+      result.layout,
       row.tabs(),
       row.active_id(),
       row.lane.end,
@@ -93,36 +99,36 @@ pub fn Run.lay_out(
       row.style,
     )
   } by {
-    room_in_a_layout_is_room_in_the_row(row, result)
+    room_in_a_layout_is_room_in_the_row(row, result.layout)
   }
 
   claim if @aim is some(aimed) {
-    rules.keeps_the_next_button(result, row.tabs(), aimed.candidates, row.style)
+    rules.keeps_the_next_button(result.layout, row.tabs(), aimed.candidates, row.style)
   }
 
   next = if @aim is some(aimed) { row.first_closable(aimed.candidates) } else { none }
-  is_button_due = view is :held and @aim is not none and not @has_missed
+  is_button_due = request.goal is :next_button and @aim is not none and not @has_missed
   var slid: Layout? = none
-  match view {
-    :following => scroll = row.limit_move(scroll, row.scroll_to_active(scroll))
-    :resting => {}
-    :held => if is_button_due { slid = @slide(row, next, edit scroll) }
+  match request.goal {
+    :stay => {}
+    :active_tab => scroll = row.limit_move(scroll, row.scroll_to_active(scroll))
+    :next_button => if is_button_due { slid = @slide(row, next, edit scroll) }
   }
 
   if slid is none {
-    if is_tighter or is_button_due { scroll = @give_up_gap(row, next, scroll) }
+    if request.is_tighter or is_button_due { scroll = @give_up_gap(row, next, scroll) }
     scroll = row.scroll_to_pointer(scroll, @pointer, @pile_width)
   }
 
-  if row.scroll_by(scroll, distance, @pile_width) is some(moved) {
+  scrolled = row.scroll_by(scroll, request.distance, @pile_width)
+  if scrolled is some(moved) {
     scroll = moved
-    view = :resting
     slid = none
   }
 
   // Not even a drop may leave the pointer past the end of a row that's piled at its start.
-  if dropped is some(shown) {
-    showing = row.scroll_to_show(shown, scroll, @pile_width)
+  if request.to_show is some(dropped) {
+    showing = row.scroll_to_show(dropped, scroll, @pile_width)
     scroll = row.scroll_to_pointer(showing, @pointer, @pile_width)
   }
 
@@ -144,7 +150,7 @@ pub fn Run.lay_out(
     proof next_is_the_first_closable(row, drawn, aimed.candidates)
   }
 
-  drawn
+  Outcome { layout: drawn, was_scrolled: scrolled is not none }
 }
 
 // A gap before the row gives way to it, unless that would take the next button from the pointer.

@@ -11,12 +11,13 @@ import ./hold { Hold }
 import ./layout
 import ./new_tab
 import ./new_tab_rules
-import ./row { Crowding, Row }
+import ./row { Row }
 import ./rules
-import ./run { Run, View }
+import ./run { Run }
 import ./span
 import ./style
 import ./tab
+import ./view { View }
 
 pub type Pixels = span.Pixels
 pub type Style = style.Style
@@ -41,21 +42,12 @@ pub type Marker = layout.Marker
 // Keep one of these for each strip on the screen. The tabs themselves stay with the caller.
 pub type Strip {
   pub readonly style: Style,
-  scroll: Int = 0,
-  // What `scroll_by` has asked for since the last layout.
-  pending_scroll: Int = 0,
-  view: View = :following,
-  last_active: TabId? = none,
-  // Whether a tab has become active during this run, with no scroll or drop since.
-  follows_on_leaving: Bool = false,
-  last_crowding: Crowding = Crowding { length: 0, room: 0 },
   pub readonly last_layout: Layout = Layout { tabs: [], groups: [] },
   // Whether a run of closes is under way. It's only here for callers, who can't see `run`.
   pub readonly is_holding: Bool = false,
   run: Run? = none,
+  view: View = View.new(),
   drag: Drag? = none,
-  // What a drop has moved since the last layout.
-  dropped: Dragged? = none,
 }
   claim @is_holding == (@run is not none)
   claim every pub method {
@@ -96,14 +88,15 @@ internal spec fn Strip.aim(self) -> Aim? {
 
 internal spec fn Strip.pointer(self) -> Int? { @run?.pointer }
 
-// Whether no scroll has moved the row since the latest close, as of the last layout.
-internal spec fn Strip.is_unscrolled(self) -> Bool { @view is :held }
+// Whether no scroll has moved the row since the latest close, and no drop has changed the list, as
+// of the last layout.
+internal spec fn Strip.is_anchored(self) -> Bool { @view.is_anchored() }
 
 // Whether a layout has failed to bring the next button since the latest close.
 internal spec fn Strip.has_missed(self) -> Bool { @run is some(latest) and latest.has_missed }
 
-internal spec fn Strip.has_pending_scroll(self) -> Bool {
-  @pending_scroll != 0 or @dropped is not none
+internal spec fn Strip.has_pending_scroll_or_drop(self) -> Bool {
+  @view.has_pending_scroll_or_drop()
 }
 
 internal spec fn Strip.dragged(self) -> Dragged? { @drag?.dragged }
@@ -167,7 +160,7 @@ pub fn Strip.lay_out(
       and old_aim is some(aimed)
       and @pointer() is some(x)
       and aimed.is_on_a_button(x, @style)
-      and @is_unscrolled()
+      and @is_anchored()
       and not (old self).has_missed() {
     left = new_tab_rules.tabs_room(result, width, @style, aimed.button)
     rules.brings_the_next(result, tabs, active, left, aimed.button, x, aimed.candidates, @style)
@@ -183,8 +176,8 @@ pub fn Strip.lay_out(
     rules.has_no_room_for_the_next(result, tabs, active, left, x, aimed.candidates, @style)
   }
 
-  claim if (old self).is_unscrolled() and not (old self).has_pending_scroll() {
-    @is_unscrolled() and not @has_pending_scroll()
+  claim if (old self).is_anchored() and not (old self).has_pending_scroll_or_drop() {
+    @is_anchored() and not @has_pending_scroll_or_drop()
   }
 
   claim if succeeds and old_aim is some(aimed) {
@@ -232,32 +225,7 @@ pub fn Strip.lay_out(
   clicked = @run?.aim?.button
   room = new_tab.room_for_tabs(@style, tabs, active, width, @hold(), clicked)
   sized = Row.new(@style, tabs, groups, active, room, @hold())
-  if @run is none and @is_moved_by_scroll(sized) { @view = :resting }
-  if active != @last_active {
-    if @view is :resting { @view = :following }
-    @follows_on_leaving = @run is not none
-  }
-
-  @last_active = active
-  earlier = replace(edit @last_crowding, sized.crowding())
-  distance = replace(edit @pending_scroll, 0)
-  dropped = @take_dropped(active)
-
-  if edit @run is some(latest) {
-    is_tighter = @last_crowding.is_tighter_than(earlier)
-    @last_layout = latest.lay_out(sized, is_tighter, edit @view, edit @scroll, distance, dropped)
-    if @view is :resting { @follows_on_leaving = false }
-  } else {
-    @scroll = @scroll.saturating_add(distance)
-    if @view is :following { @scroll = sized.scroll_to_active(@scroll) }
-    @scroll = sized.limit_scroll(@scroll)
-    if dropped is some(shown) {
-      @scroll = sized.scroll_to_show(shown, @scroll, @style.pile_width)
-    }
-
-    @last_layout = sized.layout(@scroll, @style.pile_width)
-  }
-
+  @last_layout = @view.lay_out(sized, active, edit @run)
   @last_layout.new_tab = new_tab.place_after(@last_layout, @style, width, clicked)
   @last_layout.drag = @lay_out_drag(sized, tabs, groups, width)
   prove sized.is_drawn_by(@last_layout)
@@ -281,33 +249,6 @@ fn Strip.hold(self) -> read Hold {
   if @run is some(latest) { latest.hold } else { nothing_held }
 }
 
-// Whether the scroll that hasn't been drawn yet moves this row, outside a run.
-fn Strip.is_moved_by_scroll(self, sized: Row) -> Bool {
-  if @pending_scroll == 0 { return false }
-
-  from = sized.limit_scroll(@scroll)
-  to = sized.limit_scroll(@scroll.saturating_add(@pending_scroll))
-
-  // A row that was drawn at its end can go on only because it has changed since. So the scroll has
-  // moved nothing unless it goes further than following the active tab would.
-  was_at_end = @scroll >= @last_crowding.scroll_limit()
-  if was_at_end and to > from { to > sized.scroll_to_active(from) } else { to != from }
-}
-
-// Sets the view after a drop, and returns what this layout has to show. That's none for a dropped
-// tab that's active, which is followed instead.
-fn Strip.take_dropped(edit self, active: TabId?) -> Dragged? {
-  dropped = try @dropped.take()
-  @follows_on_leaving = false
-  if dropped is :tab(id) and id == active {
-    @view = :following
-    return none
-  }
-
-  @view = :resting
-  dropped
-}
-
 // Lays out any drag over `last_layout`, or cancels it if what it picked up has gone.
 fn Strip.lay_out_drag(
   edit self,
@@ -324,7 +265,7 @@ fn Strip.lay_out_drag(
 
   pile_width = @run?.pile_width else @style.pile_width
   edit current = @drag else return none
-  box = current.lay_out(@last_layout, tabs, groups, width, sized, @scroll, pile_width)
+  box = current.lay_out(@last_layout, tabs, groups, width, sized, @view.scroll, pile_width)
   if box is none { @drag = none }
   box
 }
@@ -339,9 +280,7 @@ pub fn Strip.hold_for_close(edit self, pointer: Int) {
 
   @run = Run.at(@last_layout, pointer, @style.pile_width)
   @is_holding = true
-  @view = :held
-  @pending_scroll = 0  // The click was on what was drawn.
-  if @dropped.take() is not none { @follows_on_leaving = false }
+  @view.note_close()
 }
 
 // Ends a run of closes, so that the next `lay_out` sizes the tabs afresh. The view then follows a
@@ -349,13 +288,9 @@ pub fn Strip.hold_for_close(edit self, pointer: Int) {
 pub fn Strip.pointer_left(edit self) {
   claim not @is_holding
 
-  if @view is :held {
-    @view = if @follows_on_leaving { :following } else { :resting }
-  }
-
-  @follows_on_leaving = false
   @run = none
   @is_holding = false
+  @view.note_pointer_left()
 }
 
 // Moves the view toward the last tab, or toward the first if the distance is negative, as a mouse
@@ -364,8 +299,7 @@ pub fn Strip.pointer_left(edit self) {
 pub fn Strip.scroll_by(edit self, distance: Int) {
   claim if distance == 0 { identical(self, old self) }
 
-  // No row is as long as an Int, so a distance that's too large just reaches the end.
-  @pending_scroll = @pending_scroll.saturating_add(distance)
+  @view.note_scroll(distance)
 }
 
 // Picks up the tab that the last layout shows under the pointer, or for a label its whole group.
@@ -396,7 +330,7 @@ pub fn Strip.drop(edit self) -> List<Tab>? {
   claim result == (old self).reordered() and @dragged() is none
 
   ended = try @drag.take()
-  if ended.reordered is not none { @dropped = ended.dragged }
+  if ended.reordered is not none { @view.note_drop(ended.dragged) }
   ended.reordered
 }
 
