@@ -1,0 +1,104 @@
+// Makes the boxes that the caller draws, for a row at one scroll position.
+part of row
+
+// The tab whose close button the pointer is waiting for, and where that tab should end.
+pub data Target { at: Size, end: Int }
+
+// The tab at `next` keeps its close button however narrow it is.
+pub fn Row.layout(
+  self,
+  scroll: Int,
+  pile_width: Pixels,
+  next: Size? = none,
+  target: Target? = none,
+) -> Layout {
+  claim @is_drawn_by(result)
+  claim rules.shows_active_button(result, @tabs(), @active_id(), @style)
+  claim if @is_within_limits(scroll) { rules.wastes_no_room(result, @lane.end) }
+  claim every x: Int {
+    if @needs_no_unpiling(scroll, x) and rules.is_past_the_row(result, x, @lane.end) {
+      rules.shows_everything(result)
+    }
+  }
+
+  claim if result.tabs.last() is some(last) {
+    last.place.visible.end == @extent(scroll, pile_width).end
+  }
+
+  claim if next is some(at) and @can_close(at) { rules.keeps_button(result.tabs[at], @style) }
+  claim if target is some(aimed)
+      and aimed.at == next
+      and pile_width == 0
+      and @brings(aimed, scroll)
+      and @has_room_for(aimed.at, aimed.end - @style.padding) {
+    result.tabs[aimed.at].face.close is some(button) and button.end == aimed.end - @style.padding
+  }
+
+  places = @place_pieces(scroll, pile_width)
+  tabs = @tab_boxes(places, next, target)
+  proof length_by_boxes(@cells, @widths, tabs, @cells.size)
+  drawn = Layout { tabs, groups: @group_boxes(places) }
+  proof shows_what_is_covered(drawn, places)
+  drawn
+}
+
+fn Row.tab_boxes(self, places: [Placement], next: Size?, target: Target?) -> List<TabBox> {
+  proved require @is_placed_by(places)
+  claim result.size == @cells.size
+  claim every at, box in result {
+    box.place.visible == places[2 * at + 1].visible and @has_box(at, box)
+  }
+
+  claim every at, box in result {
+    if places[2 * at + 1].is_whole() and not box.is_folded { box.place.is_whole() }
+  }
+
+  claim if next is some(at) and @can_close(at) { rules.keeps_button(result[at], @style) }
+  claim if target is some(aimed) and aimed.at == next and @uncovers_button(aimed, places) {
+    result[aimed.at].face.close is some(button) and button.end == aimed.end - @style.padding
+  }
+
+  List.filled_by(@cells.size, at => @tab_box(at, places[tab_piece(at)], next, target))
+}
+
+fn Row.tab_box(self, at: Size, piece: Placement, next: Size?, target: Target?) -> TabBox {
+  cell = @cells[at]
+  var frame = Span { start: piece.frame.start, end: piece.frame.start + @widths[at] }
+
+  // A target that's too wide for its place slides under what's before it, to show its button.
+  if target is some(aimed) and aimed.at == at {
+    end = aimed.end.clamp(piece.visible.end, piece.visible.start + @widths[at])
+    frame = Span { start: end - @widths[at], end }
+  }
+
+  place = Placement { frame, visible: piece.visible }
+  face = face_of(@style, cell.tab, place, keeps_close: at == @active or at == next)
+  TabBox { id: cell.tab.id, place, face, is_folded: cell.is_folded }
+}
+
+fn Row.group_boxes(self, places: [Placement]) -> List<GroupBox> {
+  proved require @is_placed_by(places)
+  claim @are_groups_up_to(@cells.size, result, places)
+  claim rules.labels_length(result) == labels_length(@cells)
+
+  var boxes = List<GroupBox>()
+  for at, cell in @cells {
+    invariant @are_groups_up_to(at, boxes, places)
+    invariant rules.labels_length(boxes) == labels_length(@cells[..at])
+    invariant every box in boxes { at > 0 and box.extent.end <= places[2 * at - 1].visible.end }
+    invariant if at > 0 and @cells[at - 1].tab.section is :group(id) {
+      boxes.size > 0 and boxes[boxes.size - 1].id == id
+    }
+
+    :group(id) = cell.tab.section else continue
+    end = places[tab_piece(at)].visible.end
+    if boxes.last()?.id == id {
+      boxes[boxes.size - 1].extent.end = end
+    } else {
+      label = places[label_piece(at)]
+      boxes.push(GroupBox { id, label, extent: Span { start: label.visible.start, end } })
+    }
+  }
+
+  boxes
+}
