@@ -2,9 +2,9 @@
 // that, since the next tab may be wider or narrower, or have a label before it, or not exist.
 import ./face { Face }
 import ./layout { Layout, TabBox }
-import ./row { Row, Target }
+import ./row { Position, Row, Target }
 import ./rules
-import ./span { Pixels, Span }
+import ./span { Span }
 import ./style { Style }
 import ./tab { Tab, TabId }
 
@@ -36,7 +36,7 @@ pub fn Aim.forget_closed(edit self, tabs: [Tab]) {
   @candidates.retain(id => open.has(id))
 }
 
-pub data Landing { layout: Layout, scroll: Int, pile_width: Pixels }
+pub data Landing { layout: Layout, position: Position }
 
 // Hides any button but the next tab's that lies where the clicked one was, or one more click would
 // close the wrong tab.
@@ -61,7 +61,7 @@ pub fn Aim.slide_to(self, pointer: Int, row: Row, at: Size) -> Landing? {
   claim if result is some(landing) {
     row.is_drawn_by(landing.layout)
       and layout.covers(landing.layout.tabs[at].face.close, pointer)
-      and pointer < row.extent(landing.scroll, landing.pile_width).end
+      and pointer < row.extent(landing.position).end
   }
 
   claim if can_arrive and row.has_room_for(at, @button.end) {
@@ -79,12 +79,12 @@ pub fn Aim.slide_to(self, pointer: Int, row: Row, at: Size) -> Landing? {
   if not button.has(pointer) { return none }
 
   target = Target { at, end: end + row.style.padding }
-  scroll = row.scroll_to(target)
+  slid = row.position_bringing(target)
 
   // Near an end of the strip, the slivers of a pile may be all that's in the way.
-  for pile_width in [row.style.pile_width, 0] {
-    drawn = row.layout(scroll, pile_width, at, target)
-    if drawn.tabs[at].face.close == button { return Landing { layout: drawn, scroll, pile_width } }
+  for position in [slid, Position { ..slid, has_slivers: false }] {
+    drawn = row.layout(position, at, target)
+    if drawn.tabs[at].face.close == button { return Landing { layout: drawn, position } }
   }
 
   none

@@ -2,7 +2,7 @@
 import ./drag_rules
 import ./layout { DragBox, Layout, Marker }
 import ./move { Block, Move }
-import ./row { Row }
+import ./row { Position, Row }
 import ./slot { Slot }
 import ./span { Pixels, Placement, Side, Span }
 import ./style { Style }
@@ -38,7 +38,7 @@ pub fn Drag.move_to(edit self, pointer: Int, style: Style) {
   if @press is some(x) and not (x - slack <= pointer <= x + slack) { @press = none }
 }
 
-// `drawn` is the row's layout at this scroll position. Returns none if what was picked up has gone.
+// `drawn` is the row's layout at this position. Returns none if what was picked up has gone.
 pub fn Drag.lay_out(
   edit self,
   drawn: Layout,
@@ -46,8 +46,7 @@ pub fn Drag.lay_out(
   groups: [Group],
   width: Pixels,
   row: Row,
-  scroll: Int,
-  pile_width: Pixels,
+  position: Position,
 ) -> DragBox? {
   proved require drag_rules.is_layout_of(drawn, tabs, groups)
   claim @dragged == old @dragged and result?.dragged == drag_rules.still_dragged(@dragged, tabs)
@@ -70,7 +69,7 @@ pub fn Drag.lay_out(
     dragged: @dragged,
     ghost,
     marker,
-    scroll_toward: if is_pinned { none } else { @scroll_toward(drawn, row, scroll, pile_width) },
+    scroll_toward: if is_pinned { none } else { @scroll_toward(drawn, row, position) },
   }
 }
 
@@ -104,7 +103,7 @@ fn Drag.ghost(self, width: Pixels, strip_width: Pixels) -> Placement {
   }
 }
 
-fn Drag.scroll_toward(self, drawn: Layout, row: Row, scroll: Int, pile_width: Pixels) -> Side? {
+fn Drag.scroll_toward(self, drawn: Layout, row: Row, position: Position) -> Side? {
   // The new-tab button is beyond the tabs' room, however short the row is.
   x = if drawn.new_tab is some(button) and button.has(@pointer) { row.lane.end } else { @pointer }
   reach = row.style.min_width
@@ -112,5 +111,5 @@ fn Drag.scroll_toward(self, drawn: Layout, row: Row, scroll: Int, pile_width: Pi
 
   side = row.lane.nearer_side(x)
   step = if side is :start { -1 } else { 1 }
-  if row.scroll_by(scroll, step, pile_width) is none { none } else { side }
+  if row.position_after_scroll(position, step) is none { none } else { side }
 }

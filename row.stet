@@ -56,10 +56,10 @@ pub fn Row.first_closable(self, ids: [TabId]) -> Size? {
 }
 
 // The stretch in which the labels and unpinned tabs show.
-pub fn Row.extent(self, scroll: Int, pile_width: Pixels) -> Span {
+pub fn Row.extent(self, position: Position) -> Span {
   claim result.start >= @lane.start
 
-  places = @place_pieces(scroll, pile_width)
+  places = @place_pieces(position)
   end = places.last()?.visible.end else 0
   Span { start: places.get(label_piece(@pinned_count))?.visible.start else end, end }
 }
@@ -78,7 +78,8 @@ fn Row.offset_of(self, piece: Size) -> Int {
   offset
 }
 
-fn Row.place_pieces(self, scroll: Int, pile_width: Pixels) -> List<Placement> {
+fn Row.place_pieces(self, position: Position) -> List<Placement> {
+  spec scroll = position.scroll
   spec length = length_of(@cells, @widths, @cells.size)
   claim @is_placed_by(result)
   claim if result.last() is some(last) { last.visible.end >= @lane.start }
@@ -97,7 +98,7 @@ fn Row.place_pieces(self, scroll: Int, pile_width: Pixels) -> List<Placement> {
   }
 
   claim every target: Target {
-    if pile_width == 0
+    if @pile_width(position) == 0
         and @brings(target, scroll)
         and @has_room_for(target.at, target.end - @style.padding) {
       @uncovers_button(target, result)
@@ -109,7 +110,11 @@ fn Row.place_pieces(self, scroll: Int, pile_width: Pixels) -> List<Placement> {
   // The pinned tabs have a lane of their own, which never scrolls. It piles up only if they
   // overflow the whole strip.
   pinned = @arrange(0, @pinned_count, Span { start: 0, end: @lane.start }, 0, @style.pile_width)
-  pinned + @arrange(@pinned_count, @cells.size, @lane, scroll, pile_width)
+  pinned + @arrange(@pinned_count, @cells.size, @lane, position.scroll, @pile_width(position))
+}
+
+fn Row.pile_width(self, position: Position) -> Pixels {
+  if position.has_slivers { @style.pile_width } else { 0 }
 }
 
 // Each cell is two pieces to the lane, its label and then its tab, and either may have no width.

@@ -5,36 +5,28 @@ part of row
 pub data Target { at: Size, end: Int }
 
 // The tab at `next` keeps its close button however narrow it is.
-pub fn Row.layout(
-  self,
-  scroll: Int,
-  pile_width: Pixels,
-  next: Size? = none,
-  target: Target? = none,
-) -> Layout {
+pub fn Row.layout(self, position: Position, next: Size? = none, target: Target? = none) -> Layout {
   claim @is_drawn_by(result)
   claim rules.shows_active_button(result, @tabs(), @active_id(), @style)
-  claim if @is_within_limits(scroll) { rules.wastes_no_room(result, @lane.end) }
+  claim if @is_within_limits(position.scroll) { rules.wastes_no_room(result, @lane.end) }
   claim every x: Int {
-    if @needs_no_unpiling(scroll, x) and rules.is_past_the_row(result, x, @lane.end) {
+    if @needs_no_unpiling(position.scroll, x) and rules.is_past_the_row(result, x, @lane.end) {
       rules.shows_everything(result)
     }
   }
 
-  claim if result.tabs.last() is some(last) {
-    last.place.visible.end == @extent(scroll, pile_width).end
-  }
+  claim if result.tabs.last() is some(last) { last.place.visible.end == @extent(position).end }
 
   claim if next is some(at) and @can_close(at) { rules.keeps_button(result.tabs[at], @style) }
   claim if target is some(aimed)
       and aimed.at == next
-      and pile_width == 0
-      and @brings(aimed, scroll)
+      and @pile_width(position) == 0
+      and @brings(aimed, position.scroll)
       and @has_room_for(aimed.at, aimed.end - @style.padding) {
     result.tabs[aimed.at].face.close is some(button) and button.end == aimed.end - @style.padding
   }
 
-  places = @place_pieces(scroll, pile_width)
+  places = @place_pieces(position)
   tabs = @tab_boxes(places, next, target)
   proof length_by_boxes(@cells, @widths, tabs, @cells.size)
   drawn = Layout { tabs, groups: @group_boxes(places) }

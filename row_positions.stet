@@ -1,6 +1,21 @@
 // Works out scroll positions for a row. Nothing here moves it, since the view keeps its position.
 part of row
 
+// Where a row is drawn.
+pub data Position {
+  // How far it's moved toward its start. If this is negative, there's a gap before it.
+  scroll: Int,
+  // The piles may give up their slivers during a run of closes, to uncover the next button.
+  has_slivers: Bool = true,
+}
+
+fn Position.with_scroll(self, scroll: Int) -> Position { Position { ..self, scroll } }
+
+// No row is as long as an Int, so a distance that's too large is just past its end.
+pub fn Position.plus(self, distance: Int) -> Position {
+  @with_scroll(@scroll.saturating_add(distance))
+}
+
 // The length of the labels and unpinned tabs, side by side, and the room that they have.
 pub data Crowding { length: Int, room: Int }
 
@@ -15,77 +30,78 @@ pub fn Row.crowding(self) -> Crowding {
   Crowding { length: @offset_of(label_piece(@cells.size)), room: @lane.width() }
 }
 
-// Narrows any gap before the row, until the row fits or the gap is gone.
-pub fn Row.scroll_to_fit(self, scroll: Int) -> Int {
-  Crowding { length, room } = @crowding()
-  max(scroll, min(length - room, 0))
+// The nearest position that leaves no needless gap at either end.
+pub fn Row.position_within_limits(self, from: Position) -> Position {
+  claim @is_within_limits(result.scroll)
+
+  from.with_scroll(from.scroll.clamp(0, @crowding().scroll_limit()))
 }
 
-// Returns the nearest scroll position that leaves no needless gap at either end.
-pub fn Row.limit_scroll(self, scroll: Int) -> Int {
-  claim @is_within_limits(result)
+// As far toward `to` as the limits allow. A row that's already past one goes no further out.
+pub fn Row.position_toward(self, from: Position, to: Position) -> Position {
+  claim min(from.scroll, to.scroll) <= result.scroll <= max(from.scroll, to.scroll)
+  claim if @is_within_limits(to.scroll) { result == to }
+  claim if @is_within_limits(from.scroll) { @is_within_limits(result.scroll) }
 
-  scroll.clamp(0, @crowding().scroll_limit())
+  limited = @position_within_limits(to).scroll
+  to.with_scroll(to.scroll.clamp(min(from.scroll, limited), max(from.scroll, limited)))
 }
 
-// Goes as far toward `to` as the limits allow. A row that's already past one goes no further out.
-pub fn Row.limit_move(self, from: Int, to: Int) -> Int {
-  claim min(from, to) <= result <= max(from, to)
-  claim if @is_within_limits(to) { result == to }
-  claim if @is_within_limits(from) { @is_within_limits(result) }
-
-  limited = @limit_scroll(to)
-  to.clamp(min(from, limited), max(from, limited))
-}
-
-// Returns the position after a scroll, or none if the row can't move. During a run of closes, it
-// may start from past a limit.
-pub fn Row.scroll_by(self, scroll: Int, distance: Int, pile_width: Pixels) -> Int? {
+// Where a scroll would take the row, or none if it can't move. During a run of closes, it may start
+// from past a limit.
+pub fn Row.position_after_scroll(self, from: Position, distance: Int) -> Position? {
   claim if distance == 0 { result is none }
 
-  // A scroll never undoes what `scroll_to_pointer` has done.
+  // A scroll never piles up what `position_emptying_pile` has brought out.
   claim if result is some(moved) {
-    @needs_no_unpiling(moved, @extent(scroll, pile_width).end - 1) and every x: Int {
-      if @needs_no_unpiling(scroll, x) { @needs_no_unpiling(moved, x) }
+    @needs_no_unpiling(moved.scroll, @extent(from).end - 1) and every x: Int {
+      if @needs_no_unpiling(from.scroll, x) { @needs_no_unpiling(moved.scroll, x) }
     }
   }
 
   if distance == 0 { return none }
 
-  from = @drawn_scroll(scroll, pile_width)
-  to = @limit_move(from, from.saturating_add(distance))
-  if to == from { none } else { to }
+  drawn = @position_as_drawn(from)
+  to = @position_toward(drawn, drawn.plus(distance))
+  if to == drawn { none } else { to }
 }
 
-// Once the whole row is in one pile, it looks the same however much further out it is. This returns
-// the position at which it got there, or else `scroll`.
-fn Row.drawn_scroll(self, scroll: Int, pile_width: Pixels) -> Int {
-  if scroll == @limit_scroll(scroll) { return scroll }
+// Once the whole row is in one pile, it looks the same however much further out it is. This is the
+// position at which it got there, or else `from`.
+fn Row.position_as_drawn(self, from: Position) -> Position {
+  if from == @position_within_limits(from) { return from }
 
-  extent = @extent(scroll, pile_width)
-  if scroll < 0 { return @lane.start - extent.start }
-  @lane.start + @offset_of(label_piece(@cells.size)) - extent.end
+  extent = @extent(from)
+  if from.scroll < 0 { return from.with_scroll(@lane.start - extent.start) }
+  from.with_scroll(@lane.start + @offset_of(label_piece(@cells.size)) - extent.end)
 }
 
-// If the row would end at or before the pointer, this brings it out of the pile at its start, until
-// its last unfolded tab is centered there or it's back within its limits.
-pub fn Row.scroll_to_pointer(self, scroll: Int, pointer: Int, pile_width: Pixels) -> Int {
-  claim @needs_no_unpiling(result, pointer) or pointer < @extent(result, pile_width).end
+// The nearest position at which the row fits, or there's no gap before it.
+pub fn Row.position_closing_gap(self, from: Position) -> Position {
+  Crowding { length, room } = @crowding()
+  from.with_scroll(max(from.scroll, min(length - room, 0)))
+}
 
-  limited = @limit_scroll(scroll)
-  if scroll <= limited or pointer < @extent(scroll, pile_width).end { return scroll }
+// For a row that would end at or before the pointer, this is as far out of the pile at its start as
+// centers its last unfolded tab there, or puts it back within its limits. For any other it's
+// `from`.
+pub fn Row.position_emptying_pile(self, from: Position, pointer: Int) -> Position {
+  claim @needs_no_unpiling(result.scroll, pointer) or pointer < @extent(result).end
+
+  limited = @position_within_limits(from)
+  if from.scroll <= limited.scroll or pointer < @extent(from).end { return from }
 
   last = @cells.find_last_where(cell => not cell.is_folded and not cell.tab.is_pinned())
     else return limited
   start = @end_of(last, scroll: 0) - @widths[last]
-  max(start + @widths[last] / 2 - pointer, limited)
+  from.with_scroll(max(start + @widths[last] / 2 - pointer, limited.scroll))
 }
 
-// Returns the nearest scroll position that has the active tab between the piles, with enough of
-// each neighbor showing to click on.
-pub fn Row.scroll_to_active(self, scroll: Int) -> Int {
-  active = @active else return scroll
-  if active < @pinned_count { return scroll }
+// The nearest position that has the active tab between the piles, with enough of each neighbor
+// showing to click on.
+pub fn Row.position_showing_active(self, from: Position) -> Position {
+  active = @active else return from
+  if active < @pinned_count { return from }
 
   start = @offset_of(tab_piece(active))
   spare = max(@lane.width() - @widths[active], 0)
@@ -96,7 +112,7 @@ pub fn Row.scroll_to_active(self, scroll: Int) -> Int {
   // If there isn't room for both, each side can count on half.
   before = min(wanted_before, max(spare / 2, spare - wanted_after))
   after = min(wanted_after, max(spare / 2, spare - wanted_before))
-  scroll.clamp(start - spare + after, start - before)
+  from.with_scroll(from.scroll.clamp(start - spare + after, start - before))
 }
 
 // The width of the labels between this tab and the one that shows before it.
@@ -121,30 +137,31 @@ fn Row.labels_after(self, at: Size) -> Int {
   width
 }
 
-// Returns the nearest scroll position that shows all of this tab, or of this group's label. If
-// there's none, it returns `scroll`.
-pub fn Row.scroll_to_show(self, dropped: Dragged, scroll: Int, pile_width: Pixels) -> Int {
-  claim if @is_within_limits(scroll) { @is_within_limits(result) }
+// The nearest position that shows all of this tab, or of this group's label. If there's none, it's
+// `from`.
+pub fn Row.position_showing_dropped(self, from: Position, dropped: Dragged) -> Position {
+  claim if @is_within_limits(from.scroll) { @is_within_limits(result.scroll) }
 
-  at = @cells.find_where(cell => dropped.includes(cell.tab)) else return scroll
+  at = @cells.find_where(cell => dropped.includes(cell.tab)) else return from
   piece = if dropped is :group(_) { label_piece(at) } else { tab_piece(at) }
-  if @place_pieces(scroll, pile_width)[piece].is_whole() { return scroll }
+  if @place_pieces(from)[piece].is_whole() { return from }
 
   // Its room runs from where it stops in one pile to where it stops in the other.
   offset = @offset_of(piece)
-  first = @place_pieces(offset, pile_width)[piece].visible.start
-  last = @place_pieces(offset - @lane.width(), pile_width)[piece].visible.end - @piece_width(piece)
-  if last < first { return scroll }
+  first = @place_pieces(from.with_scroll(offset))[piece].visible.start
+  last =
+    @place_pieces(from.with_scroll(offset - @lane.width()))[piece].visible.end - @piece_width(piece)
+  if last < first { return from }
 
   start = @lane.start + offset
-  @limit_move(scroll, scroll.clamp(start - last, start - first))
+  @position_toward(from, from.with_scroll(from.scroll.clamp(start - last, start - first)))
 }
 
-// Returns the scroll position that has the target end where it should, even if that leaves a gap.
-pub fn Row.scroll_to(self, target: Target) -> Int {
-  claim if @can_close(target.at) { @brings(target, result) }
+// The position that has the target end where it should, even if that leaves a gap.
+pub fn Row.position_bringing(self, target: Target) -> Position {
+  claim if @can_close(target.at) { @brings(target, result.scroll) }
 
-  @end_of(target.at, scroll: 0) - target.end
+  Position { scroll: @end_of(target.at, scroll: 0) - target.end }
 }
 
 // Returns the nearest place to `end` where this tab's close button could end: inside the lane, with

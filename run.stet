@@ -2,9 +2,10 @@
 import ./aim { Aim }
 import ./hold { Hold }
 import ./layout { Layout }
-import ./row { Row, Target, next_is_the_first_closable, room_in_a_layout_is_room_in_the_row }
+import ./row {
+  Position, Row, Target, next_is_the_first_closable, room_in_a_layout_is_room_in_the_row,
+}
 import ./rules
-import ./span { Pixels }
 import ./tab { Dragged, Tab }
 
 // What the row moves for, if anything.
@@ -31,16 +32,15 @@ pub type Run {
   pub readonly pointer: Int,
   // This is none if the close wasn't on a button.
   pub readonly aim: Aim?,
-  // To uncover the next button, the piles may have given up their room, and its tab may be tucked
-  // under its neighbors. A scroll keeps both as they are, or the row would jump.
-  pub readonly pile_width: Pixels,
+  // To uncover the next button, its tab may be tucked under its neighbors. A scroll leaves it so,
+  // or it would jump.
   is_tucked: Bool = false,
   // A button that has missed isn't tried again, or the row would jump under some later click.
   pub readonly has_missed: Bool = false,
 }
 
-pub fn Run.at(drawn: Layout, pointer: Int, pile_width: Pixels) -> Run {
-  Run { hold: Hold.of(drawn), pointer, aim: Aim.at(drawn, pointer), pile_width }
+pub fn Run.at(drawn: Layout, pointer: Int) -> Run {
+  Run { hold: Hold.of(drawn), pointer, aim: Aim.at(drawn, pointer) }
 }
 
 // Holds the tabs that this layout has added, and forgets those that it has gone without.
@@ -51,7 +51,7 @@ pub fn Run.remember(edit self, drawn: Layout, tabs: [Tab]) {
 
 // Moves the row for the request's goal, and scrolls it from there. So it makes no difference
 // whether a close was drawn before the scroll came. Then it shows what was dropped.
-pub fn Run.lay_out(edit self, row: Row, request: Request, edit scroll: Int) -> Outcome {
+pub fn Run.lay_out(edit self, row: Row, request: Request, edit position: Position) -> Outcome {
   proved require request.to_show is none or request.goal is :stay
   claim row.is_drawn_by(result.layout) and @pointer == old @pointer and @aim == old @aim
 
@@ -111,36 +111,39 @@ pub fn Run.lay_out(edit self, row: Row, request: Request, edit scroll: Int) -> O
   var slid: Layout? = none
   match request.goal {
     :stay => {}
-    :active_tab => scroll = row.limit_move(scroll, row.scroll_to_active(scroll))
-    :next_button => if is_button_due { slid = @slide(row, next, edit scroll) }
+    :active_tab => position = row.position_toward(position, row.position_showing_active(position))
+    :next_button => if is_button_due { slid = @slide(row, next, edit position) }
   }
 
   if slid is none {
-    if request.is_tighter or is_button_due { scroll = @give_up_gap(row, next, scroll) }
-    scroll = row.scroll_to_pointer(scroll, @pointer, @pile_width)
+    if request.is_tighter or is_button_due {
+      position = @position_giving_up_gap(row, next, position)
+    }
+
+    position = row.position_emptying_pile(position, @pointer)
   }
 
-  scrolled = row.scroll_by(scroll, request.distance, @pile_width)
+  scrolled = row.position_after_scroll(position, request.distance)
   if scrolled is some(moved) {
-    scroll = moved
+    position = moved
     slid = none
   }
 
   // Not even a drop may leave the pointer past the end of a row that's piled at its start.
   if request.to_show is some(dropped) {
-    showing = row.scroll_to_show(dropped, scroll, @pile_width)
-    scroll = row.scroll_to_pointer(showing, @pointer, @pile_width)
+    showing = row.position_showing_dropped(position, dropped)
+    position = row.position_emptying_pile(showing, @pointer)
   }
 
   spec has_slid = slid is not none
-  var drawn = slid else @draw(row, next, scroll)
+  var drawn = slid else @draw(row, next, position)
 
   // The pointer is on the button that slid to it.
   prove if has_slid { not rules.is_past_the_row(drawn, x, row.lane.end) }
 
   // Or else the row has come out as far as it can.
   prove if not has_slid and rules.is_past_the_row(drawn, x, row.lane.end) and drawn.tabs.size > 0 {
-    row.needs_no_unpiling(scroll, x)
+    row.needs_no_unpiling(position.scroll, x)
   }
 
   // Either way, the pointer is past the row's end only if nothing is piled.
@@ -154,43 +157,43 @@ pub fn Run.lay_out(edit self, row: Row, request: Request, edit scroll: Int) -> O
 }
 
 // A gap before the row gives way to it, unless that would take the next button from the pointer.
-fn Run.give_up_gap(self, row: Row, next: Size?, scroll: Int) -> Int {
-  fitted = row.scroll_to_fit(scroll)
-  is_needed = fitted != scroll
-    and @has_button_at_pointer(row, next, scroll)
+fn Run.position_giving_up_gap(self, row: Row, next: Size?, from: Position) -> Position {
+  fitted = row.position_closing_gap(from)
+  is_needed = fitted != from
+    and @has_button_at_pointer(row, next, from)
     and not @has_button_at_pointer(row, next, fitted)
-  if is_needed { scroll } else { fitted }
+  if is_needed { from } else { fitted }
 }
 
 // The next tab keeps its button wherever it has gone.
-fn Run.draw(self, row: Row, next: Size?, scroll: Int) -> Layout {
+fn Run.draw(self, row: Row, next: Size?, position: Position) -> Layout {
   tucked: Target? = if @is_tucked and next is some(at) {
-    Target { at, end: row.end_of(at, scroll) }
+    Target { at, end: row.end_of(at, position.scroll) }
   } else {
     none
   }
 
-  row.layout(scroll, @pile_width, next, tucked)
+  row.layout(position, next, tucked)
 }
 
-fn Run.has_button_at_pointer(self, row: Row, next: Size?, scroll: Int) -> Bool {
+fn Run.has_button_at_pointer(self, row: Row, next: Size?, position: Position) -> Bool {
   at = next else return false
-  @draw(row, next, scroll).tabs[at].face.close is some(button) and button.has(@pointer)
+  @draw(row, next, position).tabs[at].face.close is some(button) and button.has(@pointer)
 }
 
-// Brings the next tab's button to the pointer. If that can't be done, the row stays where it is,
-// and this returns none.
-fn Run.slide(edit self, row: Row, next: Size?, edit scroll: Int) -> Layout? {
-  @pile_width = row.style.pile_width
+// Brings the next tab's button to the pointer. It starts afresh each time, with the piles' slivers
+// restored and no tab tucked. If there's no next tab, or its button can't be brought, this returns
+// none and doesn't scroll. Such a button is recorded as a miss, unless it's at the pointer anyway.
+fn Run.slide(edit self, row: Row, next: Size?, edit position: Position) -> Layout? {
+  position.has_slivers = true
   @is_tucked = false
   at = try next
   landing = (try @aim).slide_to(@pointer, row, at) else {
-    @has_missed = not @has_button_at_pointer(row, at, scroll)
+    @has_missed = not @has_button_at_pointer(row, at, position)
     return none
   }
 
-  scroll = landing.scroll
-  @pile_width = landing.pile_width
+  position = landing.position
   @is_tucked = not landing.layout.tabs[at].place.is_whole()
   landing.layout
 }

@@ -263,9 +263,8 @@ fn Strip.lay_out_drag(
   claim if result is some(shown) { drag_rules.shows_ghost(@last_layout, shown, width) }
   claim drag_rules.shows_drop(@last_layout.tabs, result, tabs, groups, @reordered())
 
-  pile_width = @run?.pile_width else @style.pile_width
   edit current = @drag else return none
-  box = current.lay_out(@last_layout, tabs, groups, width, sized, @view.scroll, pile_width)
+  box = current.lay_out(@last_layout, tabs, groups, width, sized, @view.position)
   if box is none { @drag = none }
   box
 }
@@ -278,7 +277,7 @@ pub fn Strip.hold_for_close(edit self, pointer: Int) {
   claim @is_holding and @last_layout == old @last_layout
   claim @pointer() == pointer and @aim() == Aim.at(@last_layout, pointer) and not @has_missed()
 
-  @run = Run.at(@last_layout, pointer, @style.pile_width)
+  @run = Run.at(@last_layout, pointer)
   @is_holding = true
   @view.note_close()
 }

@@ -1,18 +1,18 @@
 // Where the row is scrolled to, and what moves it from one layout to the next.
 import ./layout { Layout }
-import ./row { Crowding, Row }
+import ./row { Crowding, Position, Row }
 import ./run { Goal, Request, Run }
 import ./tab { Dragged, TabId }
 
 // A view is anchored from a close until a scroll moves the row, a drop changes the list or the
 // pointer leaves. It's owed to a tab that has become active during the run, with no such scroll or
 // drop since, and so follows that tab once the pointer leaves.
-table Mode           | goal: Goal {
-  resting            | :stay
-  following          | :active_tab
-  following_and_owed | :active_tab
-  anchored           | :next_button
-  anchored_and_owed  | :next_button
+table Mode       | goal: Goal {
+  resting        | :stay
+  following      | :active_tab
+  following_owed | :active_tab
+  anchored       | :next_button
+  anchored_owed  | :next_button
 }
 
 type Event =
@@ -26,18 +26,18 @@ type Event =
 
 // This alone decides when the view follows the active tab. The first row that matches wins.
 table mode_after(event: Event, mode: Mode) -> Mode {
-  :activated or :dropped_active_tab | _                                         => :following
-  :activated_in_a_run               | :anchored or :anchored_and_owed           => :anchored_and_owed
-  :activated_in_a_run               | _                                         => :following_and_owed
-  :scrolled or :dropped             | _                                         => :resting
-  :closed                           | :following_and_owed or :anchored_and_owed => :anchored_and_owed
-  :closed                           | _                                         => :anchored
-  :pointer_left                     | :resting or :anchored                     => :resting
-  :pointer_left                     | _                                         => :following
+  :activated or :dropped_active_tab | _                                 => :following
+  :activated_in_a_run               | :anchored or :anchored_owed       => :anchored_owed
+  :activated_in_a_run               | _                                 => :following_owed
+  :scrolled or :dropped             | _                                 => :resting
+  :closed                           | :following_owed or :anchored_owed => :anchored_owed
+  :closed                           | _                                 => :anchored
+  :pointer_left                     | :resting or :anchored             => :resting
+  :pointer_left                     | _                                 => :following
 }
 
 pub type View {
-  pub readonly scroll: Int = 0,
+  pub readonly position: Position = Position { scroll: 0 },
   mode: Mode = :following,
   // What the caller has scrolled by, and what a drop has moved, since the last layout.
   pending_scroll: Int = 0,
@@ -68,9 +68,13 @@ pub fn View.note_close(edit self) {
   @pending_scroll = 0
   if @pending_drop.take() is not none { @note(:dropped) }
   @note(:closed)
+  @position.has_slivers = true
 }
 
-pub fn View.note_pointer_left(edit self) { @note(:pointer_left) }
+pub fn View.note_pointer_left(edit self) {
+  @note(:pointer_left)
+  @position.has_slivers = true
+}
 
 fn View.note(edit self, event: Event) { @mode = mode_after(event, @mode) }
 
@@ -78,7 +82,7 @@ fn View.note(edit self, event: Event) { @mode = mode_after(event, @mode) }
 pub fn View.lay_out(edit self, row: Row, active: TabId?, edit run: Run?) -> Layout {
   request = @catch_up(row, active, is_in_a_run: run is not none)
   edit current = run else return @lay_out_within_limits(row, request)
-  outcome = current.lay_out(row, request, edit @scroll)
+  outcome = current.lay_out(row, request, edit @position)
   if outcome.was_scrolled { @note(:scrolled) }
   take outcome.layout
 }
@@ -110,23 +114,27 @@ fn View.catch_up(edit self, row: Row, active: TabId?, is_in_a_run: Bool) -> Requ
 fn View.is_moved_by_scroll(self, row: Row) -> Bool {
   if @pending_scroll == 0 { return false }
 
-  from = row.limit_scroll(@scroll)
-  to = row.limit_scroll(@scroll.saturating_add(@pending_scroll))
+  from = row.position_within_limits(@position)
+  to = row.position_within_limits(@position.plus(@pending_scroll))
 
   // A row that was drawn at its end can go on only because it has changed since. So the scroll has
   // moved nothing unless it goes further than following the active tab would.
-  was_at_end = @scroll >= @last_crowding.scroll_limit()
-  if was_at_end and to > from { to > row.scroll_to_active(from) } else { to != from }
+  was_at_end = @position.scroll >= @last_crowding.scroll_limit()
+  if was_at_end and to.scroll > from.scroll {
+    to.scroll > row.position_showing_active(from).scroll
+  } else {
+    to != from
+  }
 }
 
-// Outside a run, the row never leaves a gap at either end.
+// Outside a run, the row never leaves a needless gap at either end.
 fn View.lay_out_within_limits(edit self, row: Row, request: Request) -> Layout {
-  @scroll = @scroll.saturating_add(request.distance)
-  if request.goal is :active_tab { @scroll = row.scroll_to_active(@scroll) }
-  @scroll = row.limit_scroll(@scroll)
+  @position = @position.plus(request.distance)
+  if request.goal is :active_tab { @position = row.position_showing_active(@position) }
+  @position = row.position_within_limits(@position)
   if request.to_show is some(dropped) {
-    @scroll = row.scroll_to_show(dropped, @scroll, row.style.pile_width)
+    @position = row.position_showing_dropped(@position, dropped)
   }
 
-  row.layout(@scroll, row.style.pile_width)
+  row.layout(@position)
 }
