@@ -2,7 +2,7 @@
 // that, since the next tab may be wider or narrower, or have a label before it, or not exist.
 import ./face { Face }
 import ./layout { Layout, TabBox }
-import ./row { Position, Row, Target }
+import ./row { NextTab, Position, Row }
 import ./rules
 import ./span { Span }
 import ./style { Style }
@@ -78,12 +78,11 @@ pub fn Aim.slide_to(self, pointer: Int, row: Row, at: Size) -> Landing? {
   button = Span { start: end - row.style.close_width, end }
   if not button.has(pointer) { return none }
 
-  target = Target { at, end: end + row.style.padding }
-  slid = row.position_bringing(target)
+  slid = row.position_bringing(at, end + row.style.padding)
 
   // Near an end of the strip, the slivers of a pile may be all that's in the way.
   for position in [slid, Position { ..slid, has_slivers: false }] {
-    drawn = row.layout(position, at, target)
+    drawn = row.layout(position, NextTab { at, is_tucked: true })
     if drawn.tabs[at].face.close == button { return Landing { layout: drawn, position } }
   }
 

@@ -65,7 +65,7 @@ pub fn Row.extent(self, position: Position) -> Span {
 }
 
 // Where this tab would end if there were no piles.
-pub fn Row.end_of(self, at: Size, scroll: Int) -> Int {
+fn Row.end_of(self, at: Size, scroll: Int) -> Int {
   @lane.start + @offset_of(tab_piece(at) + 1) - scroll
 }
 
@@ -97,11 +97,9 @@ fn Row.place_pieces(self, position: Position) -> List<Placement> {
     }
   }
 
-  claim every target: Target {
-    if @pile_width(position) == 0
-        and @brings(target, scroll)
-        and @has_room_for(target.at, target.end - @style.padding) {
-      @uncovers_button(target, result)
+  claim every at: Int {
+    if @pile_width(position) == 0 and @has_room_as_scrolled(at, scroll) {
+      @uncovers_button(at, scroll, result)
     }
   }
 

@@ -1,11 +1,11 @@
 // Makes the boxes that the caller draws, for a row at one scroll position.
 part of row
 
-// The tab whose close button the pointer is waiting for, and where that tab should end.
-pub data Target { at: Size, end: Int }
+// The next tab to close, which keeps its button however narrow it is. One that `is_tucked` ends as
+// near as it can to where it's scrolled to, even if that puts its start under what's before it.
+pub data NextTab { at: Size, is_tucked: Bool }
 
-// The tab at `next` keeps its close button however narrow it is.
-pub fn Row.layout(self, position: Position, next: Size? = none, target: Target? = none) -> Layout {
+pub fn Row.layout(self, position: Position, next: NextTab? = none) -> Layout {
   claim @is_drawn_by(result)
   claim rules.shows_active_button(result, @tabs(), @active_id(), @style)
   claim if @is_within_limits(position.scroll) { rules.wastes_no_room(result, @lane.end) }
@@ -17,24 +17,23 @@ pub fn Row.layout(self, position: Position, next: Size? = none, target: Target? 
 
   claim if result.tabs.last() is some(last) { last.place.visible.end == @extent(position).end }
 
-  claim if next is some(at) and @can_close(at) { rules.keeps_button(result.tabs[at], @style) }
-  claim if target is some(aimed)
-      and aimed.at == next
+  claim if next?.at is some(at) and @can_close(at) { rules.keeps_button(result.tabs[at], @style) }
+  claim if next is some(NextTab { at, is_tucked: true })
       and @pile_width(position) == 0
-      and @brings(aimed, position.scroll)
-      and @has_room_for(aimed.at, aimed.end - @style.padding) {
-    result.tabs[aimed.at].face.close is some(button) and button.end == aimed.end - @style.padding
+      and @has_room_as_scrolled(at, position.scroll) {
+    result.tabs[at].face.close is some(button)
+      and button.end == @scrolled_end(at, position.scroll) - @style.padding
   }
 
   places = @place_pieces(position)
-  tabs = @tab_boxes(places, next, target)
+  tabs = @tab_boxes(places, position.scroll, next)
   proof length_by_boxes(@cells, @widths, tabs, @cells.size)
   drawn = Layout { tabs, groups: @group_boxes(places) }
   proof shows_what_is_covered(drawn, places)
   drawn
 }
 
-fn Row.tab_boxes(self, places: [Placement], next: Size?, target: Target?) -> List<TabBox> {
+fn Row.tab_boxes(self, places: [Placement], scroll: Int, next: NextTab?) -> List<TabBox> {
   proved require @is_placed_by(places)
   claim result.size == @cells.size
   claim every at, box in result {
@@ -45,26 +44,25 @@ fn Row.tab_boxes(self, places: [Placement], next: Size?, target: Target?) -> Lis
     if places[2 * at + 1].is_whole() and not box.is_folded { box.place.is_whole() }
   }
 
-  claim if next is some(at) and @can_close(at) { rules.keeps_button(result[at], @style) }
-  claim if target is some(aimed) and aimed.at == next and @uncovers_button(aimed, places) {
-    result[aimed.at].face.close is some(button) and button.end == aimed.end - @style.padding
+  claim if next?.at is some(at) and @can_close(at) { rules.keeps_button(result[at], @style) }
+  claim if next is some(NextTab { at, is_tucked: true }) and @uncovers_button(at, scroll, places) {
+    result[at].face.close is some(button)
+      and button.end == @scrolled_end(at, scroll) - @style.padding
   }
 
-  List.filled_by(@cells.size, at => @tab_box(at, places[tab_piece(at)], next, target))
+  List.filled_by(@cells.size, at => @tab_box(at, places[tab_piece(at)], scroll, next))
 }
 
-fn Row.tab_box(self, at: Size, piece: Placement, next: Size?, target: Target?) -> TabBox {
+fn Row.tab_box(self, at: Size, piece: Placement, scroll: Int, next: NextTab?) -> TabBox {
   cell = @cells[at]
   var frame = Span { start: piece.frame.start, end: piece.frame.start + @widths[at] }
-
-  // A target that's too wide for its place slides under what's before it, to show its button.
-  if target is some(aimed) and aimed.at == at {
-    end = aimed.end.clamp(piece.visible.end, piece.visible.start + @widths[at])
+  if next is some(tab) and tab.at == at and tab.is_tucked {
+    end = @end_of(at, scroll).clamp(piece.visible.end, piece.visible.start + @widths[at])
     frame = Span { start: end - @widths[at], end }
   }
 
   place = Placement { frame, visible: piece.visible }
-  face = face_of(@style, cell.tab, place, keeps_close: at == @active or at == next)
+  face = face_of(@style, cell.tab, place, keeps_close: at == @active or at == next?.at)
   TabBox { id: cell.tab.id, place, face, is_folded: cell.is_folded }
 }
 

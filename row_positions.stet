@@ -157,11 +157,11 @@ pub fn Row.position_showing_dropped(self, from: Position, dropped: Dragged) -> P
   @position_toward(from, from.with_scroll(from.scroll.clamp(start - last, start - first)))
 }
 
-// The position that has the target end where it should, even if that leaves a gap.
-pub fn Row.position_bringing(self, target: Target) -> Position {
-  claim if @can_close(target.at) { @brings(target, result.scroll) }
+// The position that has this tab end at `end`, even if that leaves a gap.
+pub fn Row.position_bringing(self, at: Size, end: Int) -> Position {
+  claim if @can_close(at) { @scrolled_end(at, result.scroll) == end }
 
-  Position { scroll: @end_of(target.at, scroll: 0) - target.end }
+  Position { scroll: @end_of(at, scroll: 0) - end }
 }
 
 // Returns the nearest place to `end` where this tab's close button could end: inside the lane, with

@@ -114,10 +114,14 @@ pub spec fn Row.can_close(self, at: Int) -> Bool {
     and @widths[at] - 2 * @style.padding >= @style.close_width
 }
 
-// Whether this scroll position has the target end where it should.
-pub spec fn Row.brings(self, target: Target, scroll: Int) -> Bool {
-  @can_close(target.at)
-    and @lane.start - scroll + @edge(2 * target.at + 2) - @edge(2 * @pinned_count) == target.end
+// Where this unpinned tab would end if there were no piles.
+pub spec fn Row.scrolled_end(self, at: Int, scroll: Int) -> Int {
+  @lane.start - scroll + @edge(2 * at + 2) - @edge(2 * @pinned_count)
+}
+
+// Whether this tab's close button could be where it's scrolled to.
+pub spec fn Row.has_room_as_scrolled(self, at: Int, scroll: Int) -> Bool {
+  @can_close(at) and @has_room_for(at, @scrolled_end(at, scroll) - @style.padding)
 }
 
 // Whether the close button of the tab at `at` could end at `end`.
@@ -136,13 +140,14 @@ pub spec fn Row.has_room_for(self, at: Int, end: Int) -> Bool {
     }
 }
 
-spec fn Row.uncovers_button(self, target: Target, places: [Placement]) -> Bool {
-  if not @can_close(target.at) or places.size != 2 * @cells.size { return false }
+spec fn Row.uncovers_button(self, at: Int, scroll: Int, places: [Placement]) -> Bool {
+  if not @can_close(at) or places.size != 2 * @cells.size { return false }
 
-  visible = places[2 * target.at + 1].visible
-  end = target.end - @style.padding
-  target.end - @widths[target.at] <= visible.start <= end - @style.close_width
-    and end <= visible.end <= target.end
+  visible = places[2 * at + 1].visible
+  tab_end = @scrolled_end(at, scroll)
+  end = tab_end - @style.padding
+  tab_end - @widths[at] <= visible.start <= end - @style.close_width
+    and end <= visible.end <= tab_end
 }
 
 pub spec fn Row.active_id(self) -> TabId? { @cells[try @active].tab.id }

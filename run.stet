@@ -3,7 +3,7 @@ import ./aim { Aim }
 import ./hold { Hold }
 import ./layout { Layout }
 import ./row {
-  Position, Row, Target, next_is_the_first_closable, room_in_a_layout_is_room_in_the_row,
+  NextTab, Position, Row, next_is_the_first_closable, room_in_a_layout_is_room_in_the_row,
 }
 import ./rules
 import ./tab { Dragged, Tab }
@@ -167,13 +167,7 @@ fn Run.position_giving_up_gap(self, row: Row, next: Size?, from: Position) -> Po
 
 // The next tab keeps its button wherever it has gone.
 fn Run.draw(self, row: Row, next: Size?, position: Position) -> Layout {
-  tucked: Target? = if @is_tucked and next is some(at) {
-    Target { at, end: row.end_of(at, position.scroll) }
-  } else {
-    none
-  }
-
-  row.layout(position, next, tucked)
+  row.layout(position, next.map(at => NextTab { at, is_tucked: @is_tucked }))
 }
 
 fn Run.has_button_at_pointer(self, row: Row, next: Size?, position: Position) -> Bool {
