@@ -190,8 +190,8 @@ pub fn second_click(
   if first.tabs[clicked].face.close != button or not button.has(x) { fail NotOnItsButton {} }
   strip.hold_for_close(x)
   for at, call in between {
+    invariant strip.pointer() == x
     invariant strip.aim() is some(aimed)
-      and strip.pointer() == x
       and aimed.button == button
       and aimed.is_on_a_button(x, strip.style)
       and aimed.candidates == survivors(at_click, between[..at])

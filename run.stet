@@ -53,7 +53,8 @@ pub fn Run.remember(edit self, drawn: Layout, tabs: [Tab]) {
 // whether a close was drawn before the scroll came. Then it shows what was dropped.
 pub fn Run.lay_out(edit self, row: Row, request: Request, edit position: Position) -> Outcome {
   proved require request.to_show is none or request.goal is :stay
-  claim row.is_drawn_by(result.layout) and @pointer == old @pointer and @aim == old @aim
+  claim row.is_drawn_by(result.layout)
+  claim identical(@hold, old @hold) and @pointer == old @pointer and @aim == old @aim
 
   // A pointer that's beyond the lane counts as being on its last pixel.
   spec x = min(old @pointer, row.lane.end - 1)

@@ -50,6 +50,7 @@ pub type Strip {
   drag: Drag? = none,
 }
   claim @is_holding == (@run is not none)
+  claim if @view.is_anchored() { @run is not none }
   claim every pub method {
     if (old self).is_valid() { @is_valid() }
   }
@@ -86,6 +87,11 @@ internal spec fn Strip.aim(self) -> Aim? {
   if @run is some(latest) { latest.aim } else { none }
 }
 
+// The part of a strip of this width that the tabs have in the last layout.
+internal spec fn Strip.tabs_room(self, width: Int) -> Int {
+  new_tab_rules.tabs_room(@last_layout, width, @style, @aim()?.button)
+}
+
 internal spec fn Strip.pointer(self) -> Int? { @run?.pointer }
 
 // Whether no scroll has moved the row since the latest close, and no drop has changed the list, as
@@ -94,6 +100,12 @@ internal spec fn Strip.is_anchored(self) -> Bool { @view.is_anchored() }
 
 // Whether a layout has failed to bring the next button since the latest close.
 internal spec fn Strip.has_missed(self) -> Bool { @run is some(latest) and latest.has_missed }
+
+// The aim of the latest close, if that was on a button and the next one hasn't missed.
+internal spec fn Strip.awaited(self) -> Aim? {
+  aimed = try @aim()
+  if aimed.is_on_a_button(try @pointer(), @style) and not @has_missed() { aimed } else { none }
+}
 
 internal spec fn Strip.has_pending_scroll_or_drop(self) -> Bool {
   @view.has_pending_scroll_or_drop()
@@ -123,74 +135,102 @@ pub fn Strip.lay_out(
   active: TabId?,
   width: Pixels,
 ) -> Layout fails Problem {
-  spec held = (old self).hold()
+  // Only input that contradicts itself is refused, and that changes nothing.
   claim succeeds == tab.is_consistent(tabs, groups, active)
   claim if fails { identical(self, old self) }
-  claim if succeeds { rules.keeps_order(result, tabs, width) }
-  claim if succeeds { rules.keeps_groups_together(result, tabs, width) }
-  claim if succeeds { rules.keeps_faces_inside(result, tabs, @style) }
-  claim if succeeds { rules.folds_collapsed(result, tabs, groups, active) }
+  claim if succeeds { result == @last_layout }
+
+  // These are SPEC.md's rules. Nothing is `held` outside a run.
+  spec held = (old self).hold()
   claim if succeeds {
     rules.shows_active(result, tabs, active, width, @style, held)
   }
 
+  claim if succeeds { rules.keeps_order(result, tabs, width) }
+  claim if succeeds { rules.keeps_groups_together(result, tabs, width) }
+  claim if succeeds { held.agrees_with(result) }
+
+  // Each tab and label has a proper width, and shows only what it should.
   claim if succeeds { rules.keeps_width_limits(result, tabs, @style, held) }
   claim if succeeds and (old self).is_valid() { rules.has_tab_widths(result, @style) }
   claim if succeeds { rules.sizes_labels(result, groups, @style) }
-  claim if succeeds { held.agrees_with(result) and result == @last_layout }
+  claim if succeeds { rules.keeps_faces_inside(result, tabs, @style) }
+  claim if succeeds { rules.folds_collapsed(result, tabs, groups, active) }
 
+  // The new-tab button comes after the row, unless it has to give way.
   spec old_aim = (old self).aim()
+  claim if succeeds { new_tab_rules.covers_nothing(result) }
   claim if succeeds {
     new_tab_rules.shows_button(result, tabs, active, width, @style, held, old_aim?.button)
   }
 
-  claim if succeeds { new_tab_rules.covers_nothing(result) }
-  claim if succeeds and old_aim is some(aimed) {
-    @aim() is some(kept)
-      and kept.button == aimed.button
-      and kept.candidates == rules.still_open(aimed.candidates, tabs)
+  // Outside a run, the tabs get all that the button doesn't cover. Nothing that happened before can
+  // waste any of it, or hide the active tab's close button.
+  spec is_outside_a_run = (old self).is_valid() and not old @is_holding
+  claim if succeeds and is_outside_a_run {
+    @tabs_room(width) + (result.new_tab?.width() else 0) == width
   }
 
-  claim if old_aim is none { @aim() is none }
-  claim if succeeds and old_aim is some(aimed) {
-    rules.offers_only_the_next(result, tabs, aimed.button, aimed.candidates, @style)
+  claim if succeeds and is_outside_a_run { rules.wastes_no_room(result, @tabs_room(width)) }
+  claim if succeeds and is_outside_a_run { rules.shows_active_button(result, tabs, active, @style) }
+  claim if succeeds and is_outside_a_run {
+    rules.shrinks_before_piling(result, tabs, active, @tabs_room(width), @style, held)
   }
 
-  claim if succeeds
-      and old_aim is some(aimed)
-      and @pointer() is some(x)
-      and aimed.is_on_a_button(x, @style)
-      and @is_anchored()
-      and not (old self).has_missed() {
-    left = new_tab_rules.tabs_room(result, width, @style, aimed.button)
-    rules.brings_the_next(result, tabs, active, left, aimed.button, x, aimed.candidates, @style)
+  // A caller needs this to prove that its own active tab shows. It follows from `shows_active`, but
+  // only by a lemma that callers can't import.
+  spec pinned_room = tabs.count(each => each.section is :pinned) * old @style.pinned_width
+  claim if succeeds and is_outside_a_run and pinned_room + @style.min_width <= width {
+    every box in result.tabs {
+      if box.id == active { box.place.is_whole() }
+    }
+  } by {
+    rules.pinned_room_outside_a_run(tabs, @style, held)
   }
 
-  claim if succeeds
-      and old_aim is some(aimed)
-      and @pointer() is some(x)
-      and aimed.is_on_a_button(x, @style)
-      and @has_missed()
-      and not (old self).has_missed() {
-    left = new_tab_rules.tabs_room(result, width, @style, aimed.button)
-    rules.has_no_room_for_the_next(result, tabs, active, left, x, aimed.candidates, @style)
-  }
-
+  // A run stays with its latest close, and leaves the pointer past the row only if nothing is
+  // piled.
+  claim @pointer() == (old self).pointer()
   claim if (old self).is_anchored() and not (old self).has_pending_scroll_or_drop() {
     @is_anchored() and not @has_pending_scroll_or_drop()
   }
 
-  claim if succeeds and old_aim is some(aimed) {
-    rules.keeps_the_next_button(result, tabs, aimed.candidates, @style)
-  }
-
-  claim @pointer() == (old self).pointer()
   claim if succeeds
       and @pointer() is some(x)
       and new_tab_rules.is_past_a_short_row(result, x, width) {
     rules.shows_everything(result)
   }
 
+  // After a click on a close button, the tabs that stay open stay in line for its place.
+  claim if old_aim is none { @aim() is none }
+  claim if succeeds and old_aim is some(aimed) {
+    @aim() is some(kept)
+      and kept.button == aimed.button
+      and kept.candidates == rules.still_open(aimed.candidates, tabs)
+  }
+
+  // The next of them keeps its button, and no other button is in that place.
+  claim if succeeds and old_aim is some(aimed) {
+    rules.keeps_the_next_button(result, tabs, aimed.candidates, @style)
+  }
+
+  claim if succeeds and old_aim is some(aimed) {
+    rules.offers_only_the_next(result, tabs, aimed.button, aimed.candidates, @style)
+  }
+
+  // The next button comes while the view is anchored, and misses only if there's no room for it.
+  spec awaited = (old self).awaited()
+  claim if succeeds and awaited is some(aimed) and @pointer() is some(x) and @is_anchored() {
+    room = @tabs_room(width)
+    rules.brings_the_next(result, tabs, active, room, aimed.button, x, aimed.candidates, @style)
+  }
+
+  claim if succeeds and awaited is some(aimed) and @pointer() is some(x) and @has_missed() {
+    room = @tabs_room(width)
+    rules.has_no_room_for_the_next(result, tabs, active, room, x, aimed.candidates, @style)
+  }
+
+  // A drag lasts as long as what it picked up, and shows its ghost and the drop that it would make.
   claim if succeeds {
     @dragged() == drag_rules.still_dragged((old self).dragged(), tabs)
       and result.drag?.dragged == @dragged()
@@ -201,27 +241,6 @@ pub fn Strip.lay_out(
     drag_rules.shows_drop(result.tabs, result.drag, tabs, groups, @reordered())
   }
 
-  // Outside a run, nothing that happened before can waste room or hide the active tab.
-  spec is_outside_a_run = (old self).is_valid() and not old @is_holding
-  claim if succeeds and is_outside_a_run {
-    left = width - (result.new_tab?.width() else 0)
-    rules.shrinks_before_piling(result, tabs, active, left, @style, held)
-  }
-
-  claim if succeeds and is_outside_a_run {
-    rules.wastes_no_room(result, width - (result.new_tab?.width() else 0))
-  }
-
-  claim if succeeds and is_outside_a_run { rules.shows_active_button(result, tabs, active, @style) }
-
-  spec pinned_room = tabs.count(each => each.section is :pinned) * old @style.pinned_width
-  claim if succeeds and is_outside_a_run and pinned_room + @style.min_width <= width {
-    every box in result.tabs {
-      if box.id == active { box.place.is_whole() }
-    }
-  }
-
-  proof if @hold().is_empty() { rules.pinned_room_outside_a_run(tabs, @style, @hold()) }
   clicked = @run?.aim?.button
   room = new_tab.room_for_tabs(@style, tabs, active, width, @hold(), clicked)
   sized = Row.new(@style, tabs, groups, active, room, @hold())
@@ -230,14 +249,7 @@ pub fn Strip.lay_out(
   @last_layout.drag = @lay_out_drag(sized, tabs, groups, width)
   prove sized.is_drawn_by(@last_layout)
   proof new_tab_rules.from_room_to_strip(
-    @last_layout,
-    tabs,
-    active,
-    room,
-    width,
-    @style,
-    @hold(),
-    clicked,
+    @last_layout, tabs, active, room, width, @style, held, clicked,
   )
   if edit @run is some(latest) { latest.remember(@last_layout, tabs) }
   @last_layout
