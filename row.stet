@@ -73,9 +73,15 @@ fn Row.end_of(self, at: Size, scroll: Int) -> Int {
 fn Row.offset_of(self, piece: Size) -> Int {
   claim if piece >= 2 * @pinned_count { result == @edge(piece) - @edge(2 * @pinned_count) }
 
+  at = piece / 2
   var offset = 0
-  for earlier in label_piece(@pinned_count)..piece { offset += @piece_width(earlier) }
-  offset
+  for earlier in @pinned_count..at {
+    invariant offset == @edge(2 * earlier) - @edge(2 * @pinned_count)
+
+    offset += @cells[earlier].label_width + @room_taken(earlier)
+  }
+
+  if piece == tab_piece(at) { offset + @cells[at].label_width } else { offset }
 }
 
 fn Row.place_pieces(self, position: Position) -> List<Placement> {
@@ -122,13 +128,11 @@ fn tab_piece(at: Int) -> Int { 2 * at + 1 }
 
 fn Row.piece_width(self, piece: Size) -> Pixels {
   at = piece / 2
-  if piece == label_piece(at) {
-    @cells[at].label_width
-  } else if @cells[at].is_folded {
-    0
-  } else {
-    @widths[at]
-  }
+  if piece == label_piece(at) { @cells[at].label_width } else { @room_taken(at) }
+}
+
+fn Row.room_taken(self, at: Size) -> Pixels {
+  if @cells[at].is_folded { 0 } else { @widths[at] }
 }
 
 fn Row.arrange(
