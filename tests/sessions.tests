@@ -59,40 +59,20 @@ data Click {
 
 test "the rules hold throughout a session" (seed: u32) {
   var session = Session.new(seed)
-  for _ in 0..session.rng.below(25) { session.open() }
-  session.resize()
-  session.draw()
-  for _ in 0..60 {
-    session.act()
-
-    // Several things may happen between two frames.
-    if session.rng.below(5) > 0 { session.draw() }
-  }
+  session.play(most_tabs: 24, steps: 60, mix: :no_drags)
 }
 
-test "they hold while tabs are dragged too, and each drop lands as the model says" (seed: u32) {
+test "the rules hold while tabs are dragged, and each drop lands as the model says" (seed: u32) {
   var session = Session.new(seed)
-  for _ in 0..session.rng.below(25) { session.open() }
-  session.resize()
-  session.draw()
-  for _ in 0..80 {
-    if session.rng.below(3) == 0 { session.act() } else { session.act_on_drag() }
-    if session.rng.below(5) > 0 { session.draw() }
-  }
+  session.play(most_tabs: 24, steps: 80, mix: :mostly_drags)
 }
 
-test "they hold with a new-tab button, in the room that it leaves" (seed: u32) {
+test "the rules hold with a new-tab button, in the room that it leaves" (seed: u32) {
   var session = Session.new(seed, has_button: true)
-  for _ in 0..session.rng.below(12) { session.open() }
-  session.resize()
-  session.draw()
-  for _ in 0..80 {
-    if session.rng.below(3) > 0 { session.act() } else { session.act_on_drag() }
-    if session.rng.below(5) > 0 { session.draw() }
-  }
+  session.play(most_tabs: 11, steps: 80, mix: :some_drags)
 }
 
-test "they hold in the gap that's left by closing tabs from the end" (seed: u32) {
+test "the rules hold in the gap that's left by closing tabs from the end" (seed: u32) {
   var session = Session.new(seed, has_button: each(false, true))
   for _ in 0..12 { session.open() }
   session.width = 100 + session.rng.below(100)
@@ -172,6 +152,26 @@ fn Session.new(seed: u32, has_button: Bool = false) -> Session {
   var groups = List<Group>()
   for id in 0..3 { groups.push(Group { id, label_width: rng.below(12) }) }
   Session { rng, strip: Strip.new(style), groups }
+}
+
+type Mix = no_drags | some_drags | mostly_drags
+
+fn Session.play(edit self, most_tabs: Int, steps: Int, mix: Mix) {
+  for _ in 0..@rng.below(most_tabs + 1) { @open() }
+  @resize()
+  @draw()
+  for _ in 0..steps {
+    is_drag_step = match mix {
+      :no_drags => false
+      :some_drags => @rng.below(3) == 0
+      :mostly_drags => @rng.below(3) > 0
+    }
+
+    if is_drag_step { @act_on_drag() } else { @act() }
+
+    // Several things may happen between two frames.
+    if @rng.below(5) > 0 { @draw() }
+  }
 }
 
 fn Session.act(edit self) {
