@@ -1,10 +1,11 @@
 // Plays random sessions in random styles, and checks every rule in NOTES.md on each frame. The
 // checks use only what a caller can see.
 import random
-import tabstrip {
-  Dragged, Group, Hit, Layout, Placement, Section, Side, Span, Strip, Style, Tab, TabBox, TabId,
-}
-import ./drag_model { Frame, is_dragged, is_in_first_half }
+import tabstrip { Dragged, Group, Section, Side, Span, Strip, Style, Tab, TabBox, TabId }
+import ./session/drag_model { is_dragged, is_in_first_half, outcome_of_drop }
+import ./session/frame { Frame, place_in }
+import ./session/layout_checks { check_layout, check_neighbors, check_reach }
+import ./session/new_tab_checks { check_new_tab }
 
 data Session {
   rng: random.Rng,
@@ -17,7 +18,8 @@ data Session {
   is_owed_a_follow: Bool = false,
   width: Int = 0,
   next_id: Int = 0,
-  layout: Layout = Layout { tabs: [], groups: [] },
+  // The last one that was drawn.
+  frame: Frame,
   // The widths that the open tabs have had since a run of closes began.
   held: Map<TabId, Int>? = none,
   // The latest close, if it was on a button and the pointer hasn't left since.
@@ -78,8 +80,8 @@ test "the rules hold in the gap that's left by closing tabs from the end" (seed:
   session.width = 100 + session.rng.below(100)
   session.draw()
   for _ in 0..=session.rng.below(6) {
-    at = session.layout.tabs.find_last_where(box => box.face.close is not none) else break
-    session.close(at, session.layout.tabs[at].face.close?.start else panic("found above"))
+    at = session.frame.layout.tabs.find_last_where(box => box.face.close is not none) else break
+    session.close(at, session.frame.layout.tabs[at].face.close?.start else panic("found above"))
     session.draw()
   }
 
@@ -101,14 +103,14 @@ test "middle clicks in one place run out of tabs only when none is piled up" (se
   session.resize()
   session.draw()
   pointer = session.rng.below(session.width + 1)
-  while session.layout.hit(pointer) is some(hit) and hit is :tab(_) | :close(_) {
+  while session.frame.layout.hit(pointer) is some(hit) and hit is :tab(_) | :close(_) {
     session.middle_click(pointer)
     session.draw()
   }
 
-  end = session.layout.tabs.last()?.place.visible.end else return
-  if end <= pointer < session.width and end < session.room() {
-    expect session.layout.tabs.all(box => box.is_folded or box.place.is_whole())
+  end = session.frame.layout.tabs.last()?.place.visible.end else return
+  if end <= pointer < session.width and end < session.frame.room() {
+    expect session.frame.layout.tabs.all(box => box.is_folded or box.place.is_whole())
   }
 }
 
@@ -124,9 +126,10 @@ test "outside a run, scrolling can show each tab if their room is more than the 
 
   session.leave()
   session.draw()
-  session.width = session.pinned_width() + session.strip.style.new_tab_width + session.rng.below(45)
+  session.width =
+    session.frame.pinned_width() + session.strip.style.new_tab_width + session.rng.below(45)
   session.draw()
-  session.check_reach()
+  check_reach(session.frame)
 }
 
 fn Session.new(seed: u32, has_button: Bool = false) -> Session {
@@ -151,7 +154,8 @@ fn Session.new(seed: u32, has_button: Bool = false) -> Session {
 
   var groups = List<Group>()
   for id in 0..3 { groups.push(Group { id, label_width: rng.below(12) }) }
-  Session { rng, strip: Strip.new(style), groups }
+  strip = Strip.new(style)
+  Session { rng, strip, groups, frame: Frame { strip } }
 }
 
 type Mix = no_drags | some_drags | mostly_drags
@@ -238,7 +242,8 @@ fn Session.open(edit self) {
 // Half of the time it's one that a closed tab had, if there is one that's no longer drawn.
 fn Session.free_id(edit self) -> TabId {
   used_before = List.filled_by(@next_id, id => id)
-  free = used_before.filter(id => @layout.tab(id) is none and not @tabs.any(tab => tab.id == id))
+  free =
+    used_before.filter(id => @frame.layout.tab(id) is none and not @tabs.any(tab => tab.id == id))
   if @rng.below(2) == 0 and @rng.choice(free) is some(id) { return id }
 
   @next_id += 1
@@ -258,7 +263,7 @@ fn Session.swap_two(edit self) {
 
 fn Session.pass_a_bad_list(edit self) {
   expect @strip.lay_out(@tabs, @groups, @next_id, @rng.below(250)) fails :unknown_tab(_)
-  expect @strip.last_layout == @layout
+  expect @strip.last_layout == @frame.layout
 }
 
 // Closes the tab that was drawn at this position. It may have gone since.
@@ -267,13 +272,13 @@ fn Session.close(edit self, drawn_at: Size, pointer: Int) {
   @distance = 0
   @dropped = none
   if @held is none {
-    @held = Map.of(@layout.tabs, box => (box.id, box.width()))
+    @held = Map.of(@frame.layout.tabs, box => (box.id, box.width()))
     @is_owed_a_follow = false
   }
 
-  clicked = @layout.tabs[drawn_at]
+  clicked = @frame.layout.tabs[drawn_at]
   @click = if clicked.face.close is some(button) and button.start <= pointer < button.end {
-    Click { pointer, button, ids: @layout.tabs.map(box => box.id), at: drawn_at }
+    Click { pointer, button, ids: @frame.layout.tabs.map(box => box.id), at: drawn_at }
   } else {
     none
   }
@@ -289,32 +294,37 @@ fn Session.close(edit self, drawn_at: Size, pointer: Int) {
 }
 
 fn Session.middle_click(edit self, pointer: Int) {
-  if @layout.tabs.find_where(box => box.place.visible.has(pointer)) is some(at) {
+  if @frame.layout.tabs.find_where(box => box.place.visible.has(pointer)) is some(at) {
     @close(at, pointer)
   }
 }
 
 fn Session.click_a_button(edit self) {
-  boxes = @layout.tabs.filter(box => box.face.close is not none)
+  boxes = @frame.layout.tabs.filter(box => box.face.close is not none)
   box = @rng.choice(boxes) else return
   button = box.face.close else panic("filtered above")
   pointer = button.start + @rng.below(button.width())
-  expect @layout.hit(pointer) == :close(box.id)
+  expect @frame.layout.hit(pointer) == :close(box.id)
 
-  @close(@layout.tabs.find(box) else panic("it came from there"), pointer)
+  @close(@frame.layout.tabs.find(box) else panic("it came from there"), pointer)
 }
 
 fn Session.draw(edit self) {
-  @layout = @strip.lay_out(@tabs, @groups, @active, @width)
-  expect @layout.tabs.map(box => box.id) == @tabs.map(tab => tab.id)
+  layout = @strip.lay_out(@tabs, @groups, @active, @width)
+  @frame = Frame {
+    strip: @strip,
+    tabs: @tabs,
+    groups: @groups,
+    active: @active,
+    width: @width,
+    layout,
+    held: @held,
+    clicked: @click?.button,
+  }
+
   @forget_closed_tabs()
-  @check_idle_frame()
-  @check_order()
-  @check_widths()
-  @check_faces()
-  @check_hits()
-  @check_active()
-  @check_new_tab()
+  check_layout(@frame)
+  check_new_tab(@frame)
   @check_drag()
   is_gap_pressed = @is_gap_pressed()
   if is_gap_pressed { @check_gap() }
@@ -328,19 +338,17 @@ fn Session.draw(edit self) {
   if @active != @drawn_active { @is_owed_a_follow = true }
   if @distance != 0 or @dropped is not none { @is_owed_a_follow = false }
   if edit @held is some(held) {
-    for box in @layout.tabs {
+    for box in @frame.layout.tabs {
       expect held.get_or_insert(box.id, box.width()) == box.width()
     }
   } else {
-    @check_crowding()
-    @check_idle_scrolls()
-    if @starts_following() or @is_owed_a_follow { @check_neighbors() }
+    if @starts_following() or @is_owed_a_follow { check_neighbors(@frame) }
   }
 
   @drawn_active = @active
-  @drawn_position = @scroll_position(@layout)
-  @drawn_unpinned_length = @unpinned_length()
-  @drawn_unpinned_room = @unpinned_room()
+  @drawn_position = @frame.scroll_position(@frame.layout)
+  @drawn_unpinned_length = @frame.unpinned_length()
+  @drawn_unpinned_room = @frame.unpinned_room()
   @distance = 0
   @dropped = none
 }
@@ -358,34 +366,12 @@ fn Session.forget_closed_tabs(edit self) {
   }
 }
 
-// A frame in which the user has done nothing looks just like the last one.
-fn Session.check_idle_frame(self) {
-  var strip = copy @strip
-  strip.scroll_by(0)
-  expect strip.lay_out(@tabs, @groups, @active, @width) == @layout
-}
-
-// A scroll that can't move the row makes no difference, even to a later frame in a narrower strip.
-fn Session.check_idle_scrolls(self) {
-  position = @scroll_position(@layout) else return
-  var still = copy @strip
-  later = still.lay_out(@tabs, @groups, @active, @width / 2)
-  for distance in [-1, 1] {
-    if 0 <= position + distance <= @scroll_limit() { continue }
-
-    var strip = copy @strip
-    strip.scroll_by(distance)
-    expect strip.lay_out(@tabs, @groups, @active, @width) == @layout
-    expect strip.lay_out(@tabs, @groups, @active, @width / 2) == later
-  }
-}
-
 // During a run, a scroll moves the row by the distance asked, as far as its limits allow. Nothing
 // goes further than that, or the other way.
 fn Session.check_scroll(self, distance: Int) {
-  scrolled = @scrolled(distance)
+  scrolled = @frame.scrolled(distance)
   for at, box in scrolled.tabs {
-    was = @layout.tabs[at]
+    was = @frame.layout.tabs[at]
     var moves: List<Int> = [
       was.place.visible.start - box.place.visible.start,
       was.place.visible.end - box.place.visible.end,
@@ -395,23 +381,23 @@ fn Session.check_scroll(self, distance: Int) {
     expect moves.all(moved => min(distance, 0) <= moved <= max(distance, 0))
   }
 
-  from = @scroll_position(@layout) else return
-  to = (from + distance).clamp(min(from, 0), max(from, @scroll_limit()))
-  if @scroll_position(scrolled) is some(position) { expect position == to }
-  if to == from { expect scrolled == @layout }
+  from = @frame.scroll_position(@frame.layout) else return
+  to = (from + distance).clamp(min(from, 0), max(from, @frame.scroll_limit()))
+  if @frame.scroll_position(scrolled) is some(position) { expect position == to }
+  if to == from { expect scrolled == @frame.layout }
 }
 
 // Whether the row has grown in this frame, or its room has shrunk, or a button was due and hasn't
 // come.
 fn Session.is_gap_pressed(self) -> Bool {
   was_due = @click is some(click) and not click.is_scrolled and not click.has_missed
-  @unpinned_length() > @drawn_unpinned_length
-    or @unpinned_room() < @drawn_unpinned_room
+  @frame.unpinned_length() > @drawn_unpinned_length
+    or @frame.unpinned_room() < @drawn_unpinned_room
     or (was_due and not @has_button_at_pointer())
 }
 
 fn Session.has_button_at_pointer(self) -> Bool {
-  @click is some(click) and @layout.hit(click.pointer) is some(:close(_))
+  @click is some(click) and @frame.layout.hit(click.pointer) is some(:close(_))
 }
 
 // Nothing is covered while there's empty strip before the row, unless that keeps a button under the
@@ -420,10 +406,10 @@ fn Session.check_gap(self) {
   if @has_button_at_pointer() { return }
   if @click is not none and (@distance != 0 or @dropped is not none) { return }
 
-  row_end = @layout.tabs.last()?.place.visible.end else return
-  if @pinned_width() < row_end and @layout.hit(@pinned_width()) is none {
-    expect @layout.tabs.all(box => box.is_folded or box.place.is_whole())
-    expect @layout.groups.all(group => group.label.is_whole())
+  row_end = @frame.layout.tabs.last()?.place.visible.end else return
+  if @frame.pinned_width() < row_end and @frame.layout.hit(@frame.pinned_width()) is none {
+    expect @frame.layout.tabs.all(box => box.is_folded or box.place.is_whole())
+    expect @frame.layout.groups.all(group => group.label.is_whole())
   }
 }
 
@@ -432,262 +418,31 @@ fn Session.check_gap(self) {
 // pile, until its last unfolded tab is centered there or it has reached its limit.
 fn Session.check_still_row(self, pointer: Int, is_gap_pressed: Bool) {
   var expected = @drawn_position else return
-  position = @scroll_position(@layout) else return
-  last = @layout.tabs.find_last_where(box => not box.is_folded) else panic("one gave the position")
-  middle = @starts()[last] + @layout.tabs[last].width() / 2
+  position = @frame.scroll_position(@frame.layout) else return
+  last =
+    @frame.layout.tabs.find_last_where(box => not box.is_folded) else panic("one gave the position")
+  middle = @frame.starts()[last] + @frame.layout.tabs[last].width() / 2
   keeps_button = position == expected and @has_button_at_pointer()
   if is_gap_pressed and not keeps_button {
-    while expected < 0 and @length() - expected > @room() { expected += 1 }
+    while expected < 0 and @frame.length() - expected > @frame.room() { expected += 1 }
   }
 
-  if @length() - expected <= pointer {
-    while expected > @scroll_limit() and middle - expected != pointer { expected -= 1 }
+  if @frame.length() - expected <= pointer {
+    while expected > @frame.scroll_limit() and middle - expected != pointer { expected -= 1 }
   }
 
   expect position == expected
 }
 
-fn Session.length(self) -> Int {
-  labels_width(@layout) + @layout.tabs.sum(box => if box.is_folded { 0 } else { box.width() })
-}
-
-fn Session.unpinned_length(self) -> Int { @length() - @pinned_width() }
-
-fn Session.unpinned_room(self) -> Int { max(@room() - @pinned_width(), 0) }
-
-fn Session.scroll_limit(self) -> Int { max(@length() - @room(), 0) }
-
 // Whether the row has slid to put this tab's button under the pointer.
 fn Session.was_brought(self, at: Size) -> Bool {
   click = @click else return false
-  button = @layout.tabs[at].face.close else return false
+  button = @frame.layout.tabs[at].face.close else return false
   not click.is_scrolled
     and not click.has_missed
     and button.has(click.pointer)
-    and @has_room(at, button)
+    and @frame.has_room(at, button)
 }
-
-// How far the row is moved toward its start, going by a tab that's in neither pile.
-fn Session.scroll_position(self, layout: Layout) -> Int? {
-  for at, box in layout.tabs {
-    could_be_parked =
-      at < @pinned_count() or box.id == @active or box.width() <= @strip.style.sliver_width
-    if box.place.is_whole() and not could_be_parked { return @starts()[at] - box.place.frame.start }
-  }
-
-  none
-}
-
-// Where each tab would start in an endless strip.
-fn Session.starts(self) -> List<Int> {
-  var starts = List<Int>(), edge = 0
-  for at, box in @layout.tabs {
-    section = @tabs[at].section
-    if section is :group(id) and (at == 0 or @tabs[at - 1].section != section) {
-      edge += @layout.groups.filter(group => group.id == id)[0].label.frame.width()
-    }
-
-    starts.push(edge)
-    if not box.is_folded { edge += box.width() }
-  }
-
-  starts
-}
-
-fn Session.is_held(self, id: TabId) -> Bool { @held is some(held) and held.has(id) }
-
-fn Session.check_widths(self) {
-  style = @strip.style
-  for at, box in @layout.tabs {
-    if @is_held(box.id) { continue }
-
-    if @tabs[at].section is :pinned {
-      expect box.width() == style.pinned_width
-    } else {
-      expect style.min_width <= box.width() <= style.max_width
-    }
-  }
-}
-
-// Labels and tabs follow one another with no overlap, and with no gap after the first unpinned one.
-fn Session.check_order(self) {
-  var edge = 0, labels = 0
-  for at, box in @layout.tabs {
-    section = @tabs[at].section
-    is_first = at == 0 or @tabs[at - 1].section != section
-    var spans: List<Span> = [box.place.visible]
-    if section is :group(id) {
-      if is_first { labels += 1 }
-      group = @layout.groups[labels - 1]
-      if is_first { spans.insert(0, group.label.visible) }
-      expect group.id == id and spans.all(span => group.extent.contains(span))
-      expect box.is_folded == (@groups[id].is_collapsed and box.id != @active)
-    } else {
-      expect not box.is_folded
-    }
-
-    may_have_gap = @held is not none and at == @pinned_count()
-    for n, span in spans {
-      expect if may_have_gap and n == 0 { span.start >= edge } else { span.start == edge }
-      edge = span.end
-    }
-
-    expect not box.is_folded or box.place.visible.is_empty()
-  }
-
-  expect edge <= @room() and labels == @layout.groups.size
-  for group in @layout.groups {
-    for at, box in @layout.tabs {
-      if @tabs[at].section != :group(group.id) {
-        expect box.place.visible.end <= group.extent.start
-          or group.extent.end <= box.place.visible.start
-      }
-    }
-  }
-}
-
-fn Session.check_faces(self) {
-  for box in @layout.tabs {
-    expect box.place.frame.contains(box.place.visible)
-    var edge = box.place.visible.start
-    for part in [box.face.icon, box.face.title, box.face.close] {
-      span = part else continue
-      expect edge <= span.start < span.end <= box.place.visible.end
-      edge = span.end
-    }
-  }
-}
-
-// Paints each pixel with its owner, and expects a click there to find the same one.
-fn Session.check_hits(self) {
-  var owners: List<Hit?> = List.filled(@width, none)
-  for group in @layout.groups { paint(edit owners, group.label.visible, :label(group.id)) }
-  for box in @layout.tabs {
-    paint(edit owners, box.place.visible, :tab(box.id))
-    if box.face.close is some(button) { paint(edit owners, button, :close(box.id)) }
-  }
-
-  if @layout.new_tab is some(button) {
-    expect owners[button.start..button.end].all(owner => owner is none)
-    paint(edit owners, button, :new_tab)
-  }
-
-  expect List.filled_by(@width, x => @layout.hit(x)) == owners
-  expect @layout.hit(-1) is none and @layout.hit(@width) is none
-}
-
-fn paint(edit owners: [Hit?], span: Span, owner: Hit) {
-  for x in span.start..span.end { owners[x] = owner }
-}
-
-fn Session.pinned_count(self) -> Size { @tabs.count(tab => tab.section is :pinned) }
-
-fn Session.pinned_width(self) -> Int { @layout.tabs[..@pinned_count()].sum(box => box.width()) }
-
-// The narrowest strip that can hold the active tab.
-fn Session.needed_by_active(self) -> Int? {
-  at = try @tabs.find_where(tab => tab.id == @active)
-  box = @layout.tabs[at]
-  if at < @pinned_count() {
-    box.width()
-  } else {
-    @pinned_width() + if @is_held(box.id) { box.width() } else { @strip.style.min_width }
-  }
-}
-
-fn Session.check_active(self) {
-  box = @layout.tabs.first_where(box => box.id == @active) else return
-  if @needed_by_active() is some(needed) and needed <= @width { expect box.place.is_whole() }
-}
-
-// The part of the strip that the new-tab button leaves for the tabs.
-fn Session.room(self) -> Int {
-  room = @width - @strip.style.new_tab_width
-  if @has_no_place_for_button() or @was_clicked(room, @width) { @width } else { room }
-}
-
-fn Session.has_no_place_for_button(self) -> Bool {
-  room = @width - @strip.style.new_tab_width
-  room < 0 or (@needed_by_active() is some(needed) and room < needed <= @width)
-}
-
-// Whether any of these pixels was on the close button that was clicked.
-fn Session.was_clicked(self, start: Int, end: Int) -> Bool {
-  click = @click else return false
-  List.filled_by(end - start, n => start + n).any(x => click.button.has(x))
-}
-
-// The button is after the row, or at the end of a full strip, unless it has to give way.
-fn Session.check_new_tab(self) {
-  wanted = @strip.style.new_tab_width
-  row_end = @layout.tabs.map(box => box.place.visible.end).max() else 0
-  start = min(row_end, @width - wanted)
-  if wanted == 0 or @has_no_place_for_button() or @was_clicked(start, start + wanted) {
-    expect @layout.new_tab is none
-  } else {
-    expect @layout.new_tab == Span { start: row_end, end: row_end + wanted }
-  }
-}
-
-// Outside a run, tabs are covered only when the strip is full and shrinking has done all it can.
-fn Session.check_crowding(self) {
-  showing = @layout.tabs.filter(box => not box.is_folded)
-  if showing.all(box => box.place.is_whole()) { return }
-
-  labels = @layout.groups.sum(group => group.label.visible.width())
-  expect labels + showing.sum(box => box.place.visible.width()) == @room()
-  expect labels_width(@layout) + showing.sum(box => box.width()) > @room()
-  for box in showing[@pinned_count()..] {
-    style = @strip.style
-    expect box.width()
-      <= max(style.min_width, if box.id == @active { style.active_min_width } else { 0 })
-  }
-}
-
-// Scrolls through the row a pixel at a time. Each unpinned tab has to show `min_width` at some
-// point, or else all the room that's left beside an active tab of that width.
-fn Session.check_reach(self) {
-  var strip = copy @strip, most = List.filled(@tabs.size, 0)
-  strip.scroll_by(Int.min_value())
-  for _ in 0..=@scroll_limit() {
-    for at, box in strip.lay_out(@tabs, @groups, @active, @width).tabs {
-      most[at] = max(most[at], box.place.visible.width())
-    }
-
-    strip.scroll_by(1)
-  }
-
-  wanted = min(strip.style.min_width, @unpinned_room() - strip.style.min_width)
-  for at in @pinned_count()..@tabs.size { expect @layout.tabs[at].is_folded or most[at] >= wanted }
-}
-
-// A tab that has just become active has half of a narrow tab to click on at each side, if the strip
-// can hold those, the piles and the labels in between.
-fn Session.check_neighbors(self) {
-  active = @tabs.find_where(tab => tab.id == @active and tab.section is not :pinned) else return
-  showing = List
-    .filled_by(@tabs.size, at => at)
-    .filter(at => { at >= @pinned_count() and not @layout.tabs[at].is_folded })
-
-  before = showing.last_where(at => at < active)
-  after = showing.first_where(at => at > active)
-  labels = @layout.groups.filter(group => {
-    first = @tabs.find_where(tab => tab.section == :group(group.id)) else panic("it has a tab")
-    (before else -1) < first <= (after else @tabs.size)
-  })
-
-  half = @strip.style.min_width.ceil_div(2)
-  needed = @pinned_width()
-    + @layout.tabs[active].width()
-    + labels.sum(group => group.label.frame.width())
-    + 2 * (half + @strip.style.pile_width)
-  if needed > @room() { return }
-
-  if before is some(at) { expect @layout.tabs[at].place.visible.width() >= half }
-  if after is some(at) { expect @layout.tabs[at].place.visible.width() >= half }
-}
-
-fn labels_width(layout: Layout) -> Int { layout.groups.sum(group => group.label.frame.width()) }
 
 // The next tab's button is where the clicked one was, or else under the pointer, if there's room.
 // After a scroll or a miss, it's wherever the tab has gone. No other tab's button is ever there.
@@ -695,26 +450,26 @@ fn Session.check_next_button(edit self, click: Click) {
   button = click.button
   next = @next_to_close(click)
   for x in button.start..button.end {
-    expect @layout.hit(x) != :new_tab
-    if @layout.hit(x) is some(:close(id)) { expect next is some(at) and id == @tabs[at].id }
+    expect @frame.layout.hit(x) != :new_tab
+    if @frame.layout.hit(x) is some(:close(id)) { expect next is some(at) and id == @tabs[at].id }
   }
 
   at = next else return
   @check_button_after_scroll(at)
   if click.is_scrolled { return }
 
-  check_kept_button(@layout.tabs[at], @strip.style)
+  check_kept_button(@frame.layout.tabs[at], @strip.style)
   if click.has_missed { return }
 
-  if @layout.hit(click.pointer) != :close(@tabs[at].id) {
+  if @frame.layout.hit(click.pointer) != :close(@tabs[at].id) {
     @click = Click { ..click, has_missed: true }
     @still_for = click.pointer
   }
 
-  if @has_room(at, button) { expect @layout.tabs[at].face.close == button }
+  if @frame.has_room(at, button) { expect @frame.layout.tabs[at].face.close == button }
   for end in click.pointer + 1..=click.pointer + button.width() {
-    if @has_room(at, Span { start: end - button.width(), end }) {
-      expect @layout.hit(click.pointer) == :close(@tabs[at].id)
+    if @frame.has_room(at, Span { start: end - button.width(), end }) {
+      expect @frame.layout.hit(click.pointer) == :close(@tabs[at].id)
     }
   }
 }
@@ -725,7 +480,7 @@ fn Session.check_button_after_scroll(self, next: Size) {
   for distance in [1, -2, 20, -40] {
     strip.scroll_by(distance)
     scrolled = strip.lay_out(@tabs, @groups, @active, @width)
-    if scrolled != @layout { check_kept_button(scrolled.tabs[next], strip.style) }
+    if scrolled != @frame.layout { check_kept_button(scrolled.tabs[next], strip.style) }
   }
 }
 
@@ -733,11 +488,6 @@ fn check_kept_button(box: TabBox, style: Style) {
   end = box.place.frame.end - style.padding
   button = Span { start: end - style.close_width, end }
   if box.place.visible.contains(button) { expect box.face.close == button }
-}
-
-// Since the click, the strip may have narrowed or more tabs may have been pinned.
-fn Session.has_room(self, next: Size, button: Span) -> Bool {
-  @pinned_width() <= button.start and button.end <= @room() and not @active_needs_room(next, button)
 }
 
 fn Session.next_to_close(self, click: Click) -> Size? {
@@ -756,24 +506,13 @@ fn Session.find_closable(self, click: Click, id: TabId) -> Size? {
   if click.closed.has(id) { return none }
 
   at = try @tabs.find_where(tab => tab.id == id and tab.section is not :pinned)
-  box = @layout.tabs[at]
+  box = @frame.layout.tabs[at]
   is_too_narrow = box.width() - 2 * @strip.style.padding < @strip.style.close_width
   if box.is_folded or is_too_narrow { none } else { at }
 }
 
-fn Session.active_needs_room(self, next: Size, button: Span) -> Bool {
-  active = @tabs.find_where(tab => tab.id == @active) else return false
-  if active < @pinned_count() { return false }
-
-  active_width = @layout.tabs[active].width()
-  if active < next { return @pinned_width() + active_width > button.start }
-  if active > next { return button.end + active_width > @room() }
-  end = button.end + @strip.style.padding
-  @pinned_width() + active_width > end or end > @room()
-}
-
 fn Session.act_on_drag(edit self) {
-  pointer = @rng.below(min(@width, @length() + @strip.style.new_tab_width) + 10) - 5
+  pointer = @rng.below(min(@width, @frame.length() + @strip.style.new_tab_width) + 10) - 5
   if @drag is none and @rng.below(8) > 0 { return @pick_up(pointer) }
 
   match @rng.below(13) {
@@ -798,23 +537,16 @@ fn Session.drag_to(edit self, pointer: Int) {
 
 fn Session.pick_up(edit self, pointer: Int) {
   @drag = none
-  everything =
-    @layout.tabs.map(box => Dragged.tab(box.id)) + @layout.groups.map(box => Dragged.group(box.id))
+  everything = @frame.layout.tabs.map(box => Dragged.tab(box.id))
+    + @frame.layout.groups.map(box => Dragged.group(box.id))
   for dragged in everything {
-    if place_in(@layout, dragged) is some(place) and place.visible.has(pointer) {
+    if place_in(@frame.layout, dragged) is some(place) and place.visible.has(pointer) {
       @drag = Drag { dragged, pointer, grip: pointer - place.frame.start, path: [pointer] }
     }
   }
 
-  if @layout.hit(pointer) is some(:close(_)) { @drag = none }
+  if @frame.layout.hit(pointer) is some(:close(_)) { @drag = none }
   expect @strip.start_drag(pointer) == @drag?.dragged
-}
-
-fn place_in(layout: Layout, dragged: Dragged) -> Placement? {
-  match dragged {
-    :tab(id) => layout.tab(id)?.place
-    :group(id) => layout.groups.first_where(box => box.id == id)?.label
-  }
 }
 
 // The new list comes from the last frame's, so it lacks any tab that has opened since.
@@ -832,17 +564,16 @@ fn Session.drop(edit self) {
 
 fn Session.check_drag(edit self) {
   if @drag is some(drag) and not @tabs.any(tab => is_dragged(tab, drag.dragged)) { @drag = none }
-  expect @layout.drag?.dragged == @drag?.dragged
+  expect @frame.layout.drag?.dragged == @drag?.dragged
   drag = @drag else return
-  shown = @layout.drag else panic("checked above")
+  shown = @frame.layout.drag else panic("checked above")
 
   is_click = drag.path.all(x => 2 * (x - drag.path[0]).abs() <= @strip.style.padding)
-  frame = Frame { layout: @layout, tabs: @tabs, groups: @groups }
-  outcome = if is_click { none } else { frame.drop(drag.dragged, drag.pointer) }
+  outcome = if is_click { none } else { outcome_of_drop(@frame, drag.dragged, drag.pointer) }
   expect shown.marker == outcome?.marker
   expect shown.scroll_toward == if is_click { none } else { @scroll_wanted(drag) }
 
-  width = place_in(@layout, drag.dragged)?.frame.width() else panic("it has a tab")
+  width = place_in(@frame.layout, drag.dragged)?.frame.width() else panic("it has a tab")
   start = max(min(drag.pointer - drag.grip, @width - width), 0)
   expect shown.ghost.frame == Span { start, end: start + width }
   expect shown.ghost.visible == Span { start, end: start + min(width, @width) }
@@ -853,11 +584,11 @@ fn Session.check_drag(edit self) {
 fn Session.scroll_wanted(self, drag: Drag) -> Side? {
   if @tabs.any(tab => is_dragged(tab, drag.dragged) and tab.is_pinned()) { return none }
 
-  if @layout.hit(drag.pointer) == :new_tab {
+  if @frame.layout.hit(drag.pointer) == :new_tab {
     return if @can_scroll(Int.max_value()) { :end } else { none }
   }
 
-  room = Span { start: min(@pinned_width(), @room()), end: @room() }
+  room = Span { start: min(@frame.pinned_width(), @frame.room()), end: @frame.room() }
   reach = @strip.style.min_width
   if is_in_first_half(drag.pointer, room) {
     if drag.pointer < room.start + reach and @can_scroll(Int.min_value()) { return :start }
@@ -877,12 +608,6 @@ fn Session.can_scroll(self, distance: Int) -> Bool {
   moved != still
 }
 
-fn Session.scrolled(self, distance: Int) -> Layout {
-  var strip = copy @strip
-  strip.scroll_by(distance)
-  strip.lay_out(@tabs, @groups, @active, @width)
-}
-
 // What's dropped is whole if any scroll would make it so, and the row moves no further than that
 // takes. Fitting in a sliver of a pile doesn't count as having room.
 fn Session.drop_and_check_scroll(edit self) {
@@ -893,18 +618,20 @@ fn Session.drop_and_check_scroll(edit self) {
   if @starts_following() { return }
 
   @draw()
-  place = place_in(@layout, dropped) else panic("it was dropped")
+  place = place_in(@frame.layout, dropped) else panic("it was dropped")
   if not place.is_whole() and place.frame.width() > @strip.style.sliver_width {
-    for distance in -@length()..=@length() { expect not @is_whole_after(distance, dropped) }
+    for distance in -@frame.length()..=@frame.length() {
+      expect not @is_whole_after(distance, dropped)
+    }
   }
 
   from = before else return
   to = @drawn_position else return
-  if to != from and 0 <= from <= @scroll_limit() {
+  if to != from and 0 <= from <= @frame.scroll_limit() {
     expect place.is_whole() and not @is_whole_after((from - to).sign(), dropped)
   }
 }
 
 fn Session.is_whole_after(self, distance: Int, dropped: Dragged) -> Bool {
-  place_in(@scrolled(distance), dropped) is some(place) and place.is_whole()
+  place_in(@frame.scrolled(distance), dropped) is some(place) and place.is_whole()
 }

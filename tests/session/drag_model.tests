@@ -1,7 +1,6 @@
-// A slow model of where a drop lands, with a branch for each rule in NOTES.md.
-import tabstrip { Dragged, Group, GroupBox, Layout, Marker, Section, Span, Tab }
-
-pub data Frame { layout: Layout, tabs: List<Tab>, groups: List<Group> }
+// A slow model of where a drop lands, with a branch for each of NOTES.md's rules for that.
+import tabstrip { Dragged, GroupBox, Marker, Section, Span, Tab }
+import ./frame { Frame }
 
 pub data Outcome { tabs: List<Tab>, marker: Marker }
 
@@ -13,19 +12,24 @@ pub fn is_dragged(tab: Tab, dragged: Dragged) -> Bool {
 }
 
 // Returns none if the drop would change nothing.
-pub fn Frame.drop(self, dragged: Dragged, x: Int) -> Outcome? {
-  moved = @tabs.filter(tab => is_dragged(tab, dragged))
-  if @tab_at(x) is some(at) and is_dragged(@tabs[at], dragged) { return none }
+pub fn outcome_of_drop(frame: Frame, dragged: Dragged, x: Int) -> Outcome? {
+  moved = frame.tabs.filter(tab => is_dragged(tab, dragged))
+  if frame.tab_at(x) is some(at) and is_dragged(frame.tabs[at], dragged) { return none }
 
-  landing = if moved[0].is_pinned() { @land_pinned(x) } else { @land_unpinned(dragged, x) }
-  tabs = @tabs[..landing.count].filter(tab => not is_dragged(tab, dragged))
+  landing = if moved[0].is_pinned() {
+    frame.land_pinned(x)
+  } else {
+    frame.land_unpinned(dragged, x)
+  }
+
+  tabs = frame.tabs[..landing.count].filter(tab => not is_dragged(tab, dragged))
     + moved.map(tab => if dragged is :tab(_) {
       Tab { ..tab, section: landing.section }
     } else {
       tab
     })
-    + @tabs[landing.count..].filter(tab => not is_dragged(tab, dragged))
-  if tabs == @tabs { return none }
+    + frame.tabs[landing.count..].filter(tab => not is_dragged(tab, dragged))
+  if tabs == frame.tabs { return none }
 
   group: Int? = if landing.section is :group(id) { id } else { none }
   Outcome { tabs, marker: Marker { x: landing.x, group } }
