@@ -25,8 +25,10 @@ pub fn Frame.unpinned_room(self) -> Int { max(@room() - @pinned_width(), 0) }
 
 pub fn Frame.scroll_limit(self) -> Int { max(@length() - @room(), 0) }
 
+pub fn Frame.position(self) -> Int? { @position_in(@layout) }
+
 // How far the row is moved toward its start, going by a tab that's in neither pile.
-pub fn Frame.scroll_position(self, layout: Layout) -> Int? {
+pub fn Frame.position_in(self, layout: Layout) -> Int? {
   for at, box in layout.tabs {
     could_be_parked =
       at < @pinned_count() or box.id == @active or box.width() <= @strip.style.sliver_width

@@ -1,8 +1,9 @@
 // Checks the order, widths and faces in a frame, and outside a run, how it uses the strip.
 import tabstrip { Hit, Span }
 import ./frame { Frame, labels_width }
+import ./history { History }
 
-pub fn check_layout(frame: Frame) {
+pub fn check_layout(frame: Frame, history: History) {
   expect frame.layout.tabs.map(box => box.id) == frame.tabs.map(tab => tab.id)
   frame.check_idle_frame()
   frame.check_order()
@@ -13,6 +14,7 @@ pub fn check_layout(frame: Frame) {
   if frame.held is none {
     frame.check_crowding()
     frame.check_idle_scrolls()
+    if history.is_following_in(frame) { frame.check_neighbors() }
   }
 }
 
@@ -129,7 +131,7 @@ fn Frame.check_crowding(self) {
 
 // A scroll that can't move the row makes no difference, even to a later frame in a narrower strip.
 fn Frame.check_idle_scrolls(self) {
-  position = @scroll_position(@layout) else return
+  position = @position() else return
   var still = copy @strip
   later = still.lay_out(@tabs, @groups, @active, @width / 2)
   for distance in [-1, 1] {
@@ -144,29 +146,28 @@ fn Frame.check_idle_scrolls(self) {
 
 // An active tab that the view follows has half of a narrow tab to click on at each side, if the
 // strip can hold those, the piles and the labels in between.
-pub fn check_neighbors(frame: Frame) {
-  active =
-    frame.tabs.find_where(tab => tab.id == frame.active and tab.section is not :pinned) else return
-  showing = List.filled_by(frame.tabs.size, at => at).filter(at => {
-    at >= frame.pinned_count() and not frame.layout.tabs[at].is_folded
-  })
+fn Frame.check_neighbors(self) {
+  active = @tabs.find_where(tab => tab.id == @active and tab.section is not :pinned) else return
+  showing = List
+    .filled_by(@tabs.size, at => at)
+    .filter(at => { at >= @pinned_count() and not @layout.tabs[at].is_folded })
 
   before = showing.last_where(at => at < active)
   after = showing.first_where(at => at > active)
-  labels = frame.layout.groups.filter(group => {
-    first = frame.tabs.find_where(tab => tab.section == :group(group.id)) else panic("it has a tab")
-    (before else -1) < first <= (after else frame.tabs.size)
+  labels = @layout.groups.filter(group => {
+    first = @tabs.find_where(tab => tab.section == :group(group.id)) else panic("it has a tab")
+    (before else -1) < first <= (after else @tabs.size)
   })
 
-  half = frame.strip.style.min_width.ceil_div(2)
-  needed = frame.pinned_width()
-    + frame.layout.tabs[active].width()
+  half = @strip.style.min_width.ceil_div(2)
+  needed = @pinned_width()
+    + @layout.tabs[active].width()
     + labels.sum(group => group.label.frame.width())
-    + 2 * (half + frame.strip.style.pile_width)
-  if needed > frame.room() { return }
+    + 2 * (half + @strip.style.pile_width)
+  if needed > @room() { return }
 
-  if before is some(at) { expect frame.layout.tabs[at].place.visible.width() >= half }
-  if after is some(at) { expect frame.layout.tabs[at].place.visible.width() >= half }
+  if before is some(at) { expect @layout.tabs[at].place.visible.width() >= half }
+  if after is some(at) { expect @layout.tabs[at].place.visible.width() >= half }
 }
 
 // Scrolls through the row a pixel at a time. Each unpinned tab has to show `min_width` at some
