@@ -1,78 +1,78 @@
 import tabstrip { Group, Strip, Style, Tab, TabId }
-import ./helpers { Window, numbered, shown, span, with_widths }
+import ./helpers { Window, beside_title, numbered, shown, span, with_widths }
 
 test "clicks in one place close the tabs after it, then those before, and no pinned one" {
-  var window = Window { tabs: numbered(7, pinned: 1), active: each(1, 3, 6), width: 636 }
-  expect window.click_away(320) == [3, 4, 5, 6, 2, 1]
+  var window = Window { tabs: numbered(7, pinned: 1), active: each(2, 4, 7), width: 636 }
+  expect window.click_away(320) == [4, 5, 6, 7, 3, 2]
 }
 
 test "that works for tabs of different widths" {
   var window = Window {
     tabs: with_widths([100, 200, 70, 240, 130]),
-    active: each(0, 1),
+    active: each(1, 2),
     width: 900,
   }
 
-  expect window.click_away(285) == [1, 2, 3, 4, 0]
+  expect window.click_away(285) == [2, 3, 4, 5, 1]
 }
 
 test "it works through both piles, where tabs are too narrow to have shown a button" {
-  var window = Window { tabs: numbered(60), active: 30, width: 400 }
+  var window = Window { tabs: numbered(60), active: 31, width: 400 }
   button = window.draw().tabs[30].face.close else panic("the active tab has a button")
   expect window.click_away(button.start)
-    == List.filled_by(60, n => if n < 30 { 30 + n } else { 59 - n })
+    == List.filled_by(60, n => if n < 30 { 31 + n } else { 60 - n })
 }
 
 test "it steps over labels and collapsed groups" {
   var tabs = numbered(6)
   for at in 2..6 { tabs[at].section = :group(at / 2) }
   groups = [Group { id: 1, label_width: 30, is_collapsed: true }, Group { id: 2, label_width: 50 }]
-  var window = Window { tabs, groups, active: 0, width: 900 }
+  var window = Window { tabs, groups, active: 1, width: 900 }
 
   // The folded tabs come last, when each in turn becomes active and so shows.
-  expect window.click_away(305) == [1, 4, 5, 0, 2, 3]
+  expect window.click_away(305) == [2, 5, 6, 1, 3, 4]
 }
 
 test "it steps over a tab that was unpinned during the run, if that's too narrow for a button" {
   strip = Strip.new(Style { pinned_width: each(31, 32) })
   var window = Window { strip, tabs: numbered(4, pinned: 1), active: none, width: 900 }
   _ = window.draw()
-  window.close(1, 175)
+  window.close(2, 175)
   window.tabs[0].section = :ungrouped
   window.tabs.swap(0, 1)
-  expected: List<TabId> = if strip.style.pinned_width == 31 { [2, 3] } else { [2, 0, 3] }
+  expected: List<TabId> = if strip.style.pinned_width == 31 { [3, 4] } else { [3, 1, 4] }
   expect window.click_away(175) == expected
 }
 
 test "a wider tab slides under the pinned ones to show its button" {
-  var window = Window { tabs: with_widths([100, 100, 200, 100]), active: 0, width: 900 }
+  var window = Window { tabs: with_widths([100, 100, 200, 100]), active: 1, width: 900 }
   window.tabs[0].section = :pinned
   _ = window.draw()
-  window.close(1, 120)
+  window.close(2, 120)
   layout = window.draw()
-  expect layout.hit(120) == :close(2) and layout.tabs[1].place.frame == span(-64, 136)
+  expect layout.hit(120) == :close(3) and layout.tabs[1].place.frame == span(-64, 136)
   expect shown(layout) == [36, 100, 100]
 }
 
 test "but if it's active it stays whole, and the button misses the pointer" {
-  var window = Window { tabs: with_widths([100, 200, 100]), active: 0, width: 900 }
-  expect window.click_away(85) == [0]
+  var window = Window { tabs: with_widths([100, 200, 100]), active: 1, width: 900 }
+  expect window.click_away(85) == [1]
   expect shown(window.draw()) == [200, 100]
 }
 
 test "if the active tab leaves no room in exactly that place, the button still reaches the pointer" {
-  var window = Window { tabs: with_widths([200, 100, 202]), active: 0, width: 900 }
+  var window = Window { tabs: with_widths([200, 100, 202]), active: 1, width: 900 }
 
   // The first button is from 176 to 192, and the last can't start before 178.
   pointer = each(177, 178, 191)
-  expected: List<TabId> = if pointer == 177 { [0, 1] } else { [0, 1, 2] }
+  expected: List<TabId> = if pointer == 177 { [1, 2] } else { [1, 2, 3] }
   expect window.click_away(pointer) == expected
 }
 
 test "so it does if the strip has narrowed past the end of the button, but not past the pointer" {
   var window = Window { tabs: with_widths([100, 100, 70]), active: none, width: 900 }
   _ = window.draw()
-  window.close(1, 180)
+  window.close(2, 180)
   window.width = 185
   expect window.draw().tabs[1].face.close == span(169, 185)
 }
@@ -93,19 +93,19 @@ test "when the next button misses the pointer, no other tab's takes its place" {
 }
 
 test "a tab that opens in place of the last one isn't closed by a second click" {
-  var window = Window { tabs: numbered(1), active: 0, width: 900 }
-  expect window.click_away(145) == [0]
-  window.tabs.push(Tab { id: 9, title_width: 100 })
+  var window = Window { tabs: numbered(1), active: 1, width: 900 }
+  expect window.click_away(145) == [1]
+  window.open(9)
   expect window.draw().hit(145) == :tab(9)
 }
 
 test "nor is one that opens with the id of the tab that was closed" {
-  var window = Window { tabs: numbered(3), active: 0, width: 900 }
+  var window = Window { tabs: numbered(3), active: 1, width: 900 }
   _ = window.draw()
-  window.close(1, 305)
+  window.close(2, 305)
   _ = window.draw()
-  window.tabs.push(Tab { id: 1, title_width: 100 })
-  expect window.draw().hit(305) == :close(2)
+  window.open(2)
+  expect window.draw().hit(305) == :close(3)
 }
 
 test "a pile's slivers make way for the button" {
@@ -116,80 +116,80 @@ test "a pile's slivers make way for the button" {
     window.groups.push(Group { id: at, label_width: 20, is_collapsed: true })
   }
 
-  expect window.click_away(20) == [0, 4]
+  expect window.click_away(20) == [1, 5]
 }
 
 test "nothing moves if the caller doesn't close the tab after all" {
-  var window = Window { tabs: with_widths([100, 200, 70]), active: 0, width: 900 }
+  var window = Window { tabs: with_widths([100, 200, 70]), active: 1, width: 900 }
   before = window.draw()
   window.strip.hold_for_close(285)
   expect window.draw() == before
 }
 
 test "after a middle click, the next tab slides in even at the end of the row" {
-  var window = Window { tabs: numbered(30), active: 29, width: 400 }
-  expect window.draw().hit(200) == :tab(25)
-  window.close(25, 200)
+  var window = Window { tabs: numbered(30), active: 30, width: 400 }
   expect window.draw().hit(200) == :tab(26)
+  window.close(26, 200)
+  expect window.draw().hit(200) == :tab(27)
 }
 
 test "the gap closes when the pointer leaves" {
-  var window = Window { tabs: numbered(3), active: 0, width: 900 }
+  var window = Window { tabs: numbered(3), active: 1, width: 900 }
   _ = window.draw()
-  window.close(2, 465)
+  window.close(3, 465)
   expect window.draw().tabs[0].place.visible == span(160, 320)
   window.strip.pointer_left()
   expect window.draw().tabs[0].place.visible == span(0, 160)
 }
 
 test "a scroll that hasn't been drawn yet is dropped by a click on what was" {
-  var window = Window { tabs: numbered(30), active: 29, width: 400 }
+  var window = Window { tabs: numbered(30), active: 30, width: 400 }
   _ = window.draw()
   window.strip.scroll_by(each(5000, Int.max_value(), Int.min_value()))
-  window.close(25, 200)
-  expect window.draw().hit(200) == :tab(26)
+  window.close(26, 200)
+  expect window.draw().hit(200) == :tab(27)
 }
 
 test "a scroll of no distance doesn't put another tab's button under the pointer" {
-  var window = Window { tabs: with_widths([200, 100, 100]), active: 0, width: 900 }
+  var window = Window { tabs: with_widths([200, 100, 100]), active: 1, width: 900 }
   _ = window.draw()
-  window.close(0, 185)
+  window.close(1, 185)
   window.strip.scroll_by(0)
-  expect window.draw().hit(185) == :close(1)
+  expect window.draw().hit(185) == :close(2)
 }
 
 test "a middle click beside the button doesn't slide the row" {
-  var window = Window { tabs: with_widths([100, 200, 70]), active: 0, width: 900 }
+  var window = Window { tabs: with_widths([100, 200, 70]), active: 1, width: 900 }
   _ = window.draw()
-  window.close(1, each(275, 292))  // The button is between those two.
+  window.close(2, each(275, 292))  // The button is between those two.
   expect window.draw().tabs.map(box => box.place.visible) == [span(0, 100), span(100, 170)]
 }
 
 test "closing an active tab that had stopped at a pile scrolls back to it, for good" {
-  var window = Window { tabs: numbered(30), active: 10, width: 400 }
+  var window = Window { tabs: numbered(30), active: 11, width: 400 }
   _ = window.draw()
   window.strip.scroll_by(5000)
-  expect window.draw().hit(70) == :close(10)
-  window.close(10, 70)
-  expect window.draw().hit(100) == :tab(12)
+  expect window.draw().hit(70) == :close(11)
+  window.close(11, 70)
+  expect window.draw().hit(100) == :tab(13)
   window.strip.pointer_left()
-  expect window.draw().tab(12)?.place.visible == span(126, 162)
+  expect window.draw().tab(13)?.place.visible == span(126, 162)
 }
 
 test "the piles keep their slivers during a run, whether the button arrives or misses" {
-  var window = Window { tabs: numbered(30), active: 15, width: 400 }
-  expect window.draw().hit(345) == :close(15)
-  window.close(15, 345)
+  var window = Window { tabs: numbered(30), active: 16, width: 400 }
+  expect window.draw().hit(345) == :close(16)
+  window.close(16, 345)
   window.width = each(400, 300)
   visible = shown(window.draw())
   expect visible.first_items(3) == [6, 6, 6] and visible.last_items(3) == [6, 6, 6]
 }
 
 test "another tab's button is hidden only if it overlaps the one that was clicked" {
-  var window = Window { tabs: with_widths([100]), active: 0, width: 900 }
-  expect window.click_away(80) == [0]  // Its button ended at 92.
+  var window = Window { tabs: with_widths([100]), active: 1, width: 900 }
+  expect window.click_away(80) == [1]  // Its button ended at 92.
   width = each(115, 116)
-  window.tabs.push(Tab { id: 9, title_width: width - 60 })
+  window.tabs.push(Tab { id: 9, title_width: width - beside_title })
   expect (window.draw().tabs[0].face.close is none) == (width == 115)
 }
 

@@ -23,14 +23,14 @@ test "the largest measurements don't overflow" {
   for scroll in [Int.max_value(), Int.min_value()] {
     strip.scroll_by(scroll)
     strip.scroll_by(scroll)
-    layout = strip.lay_out(tabs, groups, 4, largest)
+    layout = strip.lay_out(tabs, groups, 5, largest)
     expect layout.tabs.last()?.place.visible.end == largest
-    strip.hold_for_close(layout.tab(4)?.face.close?.start else scroll)
+    strip.hold_for_close(layout.tab(5)?.face.close?.start else scroll)
 
     // Another tab may show, since the row scrolls to a clicked tab that had stopped at a pile.
-    held = strip.lay_out(tabs, groups, 4, largest)
+    held = strip.lay_out(tabs, groups, 5, largest)
     expect widths(held) == widths(layout) and shown(held).sorted() == shown(layout).sorted()
-    expect held.tab(4) == layout.tab(4)
+    expect held.tab(5) == layout.tab(5)
   }
 }
 
@@ -120,8 +120,8 @@ test "nor does dragging them anywhere" (seed: u32) {
 
 test "a run of closes works in the middle of ten thousand tabs" {
   var strip = Strip.new(), tabs = numbered(10_000, pinned: 5)
-  button = strip.lay_out(tabs, [], 5000, 1200).tabs[5000].face.close else panic("it's active")
-  for id in 5000..5003 {
+  button = strip.lay_out(tabs, [], 5001, 1200).tabs[5000].face.close else panic("it's active")
+  for id in 5001..5004 {
     expect strip.last_layout.hit(button.start) == :close(id)
     strip.hold_for_close(button.start)
     _ = tabs.remove(5000)

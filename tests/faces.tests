@@ -3,7 +3,7 @@ import ./helpers { laid_out, numbered, span }
 
 // The face of a tab that has a strip of this width to itself.
 fn face_at(width: Int, is_active: Bool) -> Face {
-  laid_out(numbered(1), if is_active { 0 } else { none }, width).tabs[0].face
+  laid_out(numbered(1), if is_active { 1 } else { none }, width).tabs[0].face
 }
 
 test "a tab loses its close button first, and then its title" {
@@ -32,8 +32,8 @@ test "no part of a face comes back as its tab narrows" {
     min_title_width: each(1, 32),
   }
 
-  tab = Tab { id: 0, title_width: each(1, 100), has_icon: each(false, true) }
-  active = each(none, some(0))
+  tab = Tab { id: 1, title_width: each(1, 100), has_icon: each(false, true) }
+  active = each(none, some(1))
   var strip = Strip.new(style), wider = strip.lay_out([tab], [], active, 240).tabs[0].face
   for width in reverse style.min_width..240 {
     face = strip.lay_out([tab], [], active, width).tabs[0].face
@@ -46,7 +46,7 @@ test "no part of a face comes back as its tab narrows" {
 
 test "the active tab's title can be read in a crowded strip" {
   var strip = Strip.new()
-  tabs = strip.lay_out(numbered(20), [], 4, 1280).tabs
+  tabs = strip.lay_out(numbered(20), [], 5, 1280).tabs
   expect tabs[4].place.visible == span(248, 362) and tabs[4].face.title?.width() == 54
   for neighbor in [tabs[3], tabs[5]] {
     expect neighbor.width() == 62 and neighbor.face.title?.width() == 24
@@ -58,12 +58,12 @@ test "by default, no tab shows more of the same title than the active one, but f
   title_width = each(10, 40, 300)
   tabs = numbered(each(2, 7), title_width: title_width).map(tab => Tab { ..tab, has_icon })
   var strip = Strip.new()
-  active_least = min(strip.lay_out(tabs, [], 1, 1700).tabs[1].width(), 114)
+  active_least = min(strip.lay_out(tabs, [], 2, 1700).tabs[1].width(), 114)
   for width in 0..1700 {
     // Here the active tab shrinks further, so that the others can be reached.
     if 36 < width < active_least + 36 { continue }
 
-    boxes = strip.lay_out(tabs, [], 1, width).tabs
+    boxes = strip.lay_out(tabs, [], 2, width).tabs
     active = boxes[1]
     for box in boxes {
       odd_pixel = if box.width() > active.width() { 1 } else { 0 }
@@ -74,26 +74,26 @@ test "by default, no tab shows more of the same title than the active one, but f
 }
 
 test "a short title doesn't cost a tab its close button" {
-  layout = laid_out([Tab { id: 0, title_width: 5, has_icon: false }], none, 500)
+  layout = laid_out([Tab { id: 1, title_width: 5, has_icon: false }], none, 500)
   expect layout.tabs[0].face == Face { title: span(8, 13), close: span(19, 35) }
 }
 
 test "a pinned tab shows its icon, or its title if it has none, and never a close button" {
   var tabs = numbered(2, pinned: 2)
   tabs[1].has_icon = false
-  layout = laid_out(tabs, each(0, 1), 500)
+  layout = laid_out(tabs, each(1, 2), 500)
   expect layout.tabs.map(box => box.face)
     == [Face { icon: span(10, 26) }, Face { title: span(44, 64) }]
 }
 
 test "a pinned tab's icon needs no padding" {
   var strip = Strip.new(Style { pinned_width: 16 })
-  expect strip.lay_out(numbered(1, pinned: 1), [], 0, 500).tabs[0].face
+  expect strip.lay_out(numbered(1, pinned: 1), [], 1, 500).tabs[0].face
     == Face { icon: span(0, 16) }
 }
 
 test "a title that's partly covered is cut short" {
-  layout = laid_out([Tab { id: 0, title_width: 100, has_icon: false }], none, 20)
+  layout = laid_out([Tab { id: 1, title_width: 100, has_icon: false }], none, 20)
   expect layout.tabs[0].face == Face { title: span(0, 12) }
 }
 
@@ -104,9 +104,9 @@ test "an icon or a button that's partly covered isn't shown" {
 }
 
 test "a click finds the tab or the button that shows there" {
-  layout = laid_out(numbered(2), 0, 500)
+  layout = laid_out(numbered(2), 1, 500)
   expect layout.hit(-1) is none and layout.hit(320) is none
-  expect layout.hit(135) == :tab(0) and layout.hit(152) == :tab(0) and layout.hit(160) == :tab(1)
-  expect layout.hit(136) == :close(0) and layout.hit(151) == :close(0)
-  expect laid_out(numbered(20), 0, 200).hit(195) == :tab(19)
+  expect layout.hit(135) == :tab(1) and layout.hit(152) == :tab(1) and layout.hit(160) == :tab(2)
+  expect layout.hit(136) == :close(1) and layout.hit(151) == :close(1)
+  expect laid_out(numbered(20), 1, 200).hit(195) == :tab(20)
 }

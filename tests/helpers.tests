@@ -3,11 +3,22 @@ import tabstrip { DragBox, Dragged, Group, Layout, Marker, Span, Strip, Style, T
 // The default style, but for an active tab that shrinks to twice the narrowest width.
 pub const compact = Style { active_min_width: 72 }
 
-// Tabs with the ids 0, 1, 2 and so on. By default each would like to be 160 wide.
+// What a tab takes beside its title in these styles: its padding, an icon, a button and two gaps.
+pub const beside_title = 2 * 8 + 16 + 16 + 2 * 6
+
+// Tabs with titles of these widths. All of these helpers number their tabs from 1.
+pub fn titled(titles: [Int]) -> List<Tab> {
+  List.filled_by(titles.size, at => Tab { id: at + 1, title_width: titles[at] })
+}
+
+// Tabs that would like to be this wide.
+pub fn with_widths(widths: [Int]) -> List<Tab> { titled(widths.map(width => width - beside_title)) }
+
+// Equal tabs, of which the first few are pinned. By default each would like to be 160 wide.
 pub fn numbered(count: Int, pinned: Int = 0, title_width: Int = 100) -> List<Tab> {
-  List.filled_by(count, id => {
-    Tab { id, title_width, section: if id < pinned { :pinned } else { :ungrouped } }
-  })
+  var tabs = titled(List.filled(count, title_width))
+  for edit tab in tabs[..pinned] { tab.section = :pinned }
+  tabs
 }
 
 pub fn widths(layout: Layout) -> List<Int> { layout.tabs.map(box => box.width()) }
@@ -56,13 +67,9 @@ pub fn Window.click_away(edit self, pointer: Int) -> List<TabId> {
   closed
 }
 
-pub fn with_widths(widths: [Int]) -> List<Tab> {
-  List.filled_by(widths.size, id => Tab { id, title_width: widths[id] - 60 })
-}
-
 // A window in the compact style that has been drawn once. Its tabs are numbered from 1.
 pub fn Window.of_titles(titles: [Int], active: TabId?, width: Int) -> Window {
-  tabs = List.filled_by(titles.size, at => Tab { id: at + 1, title_width: titles[at] })
+  tabs = titled(titles)
   var window = Window { tabs, active, width }
   _ = window.draw()
   window

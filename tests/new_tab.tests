@@ -1,7 +1,7 @@
 // The new-tab button: where it goes, what it takes from the tabs, and when it gives way.
 import random
 import tabstrip { Tab }
-import ./helpers { Window, marker, shown, span, widths, with_button }
+import ./helpers { Window, beside_title, marker, shown, span, widths, with_button }
 
 test "the button comes after the last tab, and a click finds it there" {
   var window = with_button([40; 3], width: 600)
@@ -169,7 +169,7 @@ test "it's hidden only for as long as it overlaps that close button" {
   expect window.draw().new_tab == span(0, 32)
 
   end = each(144, 145, 191, 192)
-  window.tabs.push(Tab { id: 2, title_width: end - 60 })
+  window.tabs.push(Tab { id: 2, title_width: end - beside_title })
   expect window.draw().new_tab == if end is 144 | 192 { span(end, end + 32) } else { none }
   window.tabs.push(Tab { id: 3, title_width: 40 })
   expect window.draw().new_tab == span(end + 100, end + 132)

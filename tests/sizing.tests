@@ -3,7 +3,7 @@ import ./helpers { laid_out, numbered, shown, span, widths }
 
 test "a strip may have no tabs, or no width" {
   expect laid_out([], none, 500).tabs.is_empty()
-  expect shown(laid_out(numbered(3, pinned: 1), 2, 0)) == [0, 0, 0]
+  expect shown(laid_out(numbered(3, pinned: 1), 3, 0)) == [0, 0, 0]
 }
 
 test "with room to spare, a tab fits its title, up to the widest allowed" {
@@ -21,35 +21,35 @@ test "with room to spare, a tab fits its title, up to the widest allowed" {
 }
 
 test "crowded tabs fill the strip, and the active one stops shrinking first" {
-  expect widths(laid_out(numbered(4, pinned: 1), 2, 337)) == [36, 101, 100, 100]
-  expect widths(laid_out(numbered(4, pinned: 1), 2, 188)) == [36, 40, 72, 40]
+  expect widths(laid_out(numbered(4, pinned: 1), 3, 337)) == [36, 101, 100, 100]
+  expect widths(laid_out(numbered(4, pinned: 1), 3, 188)) == [36, 40, 72, 40]
 }
 
 test "tabs pile up once they're at their narrowest" {
-  layout = laid_out(numbered(9, pinned: 1), 1, 180)
+  layout = laid_out(numbered(9, pinned: 1), 2, 180)
   expect widths(layout) == [36, 72, 36, 36, 36, 36, 36, 36, 36]
   expect shown(layout) == [36, 72, 36, 18, 0, 0, 6, 6, 6]
 }
 
 test "the active tab is whole in any strip that can hold it beside the pinned ones" {
-  active = each(2..12)
+  active = each(3..=12)
   layout = laid_out(numbered(12, pinned: 2), active, each(108, 109, 143, 144, 145, 300))
-  expect layout.tabs[active].place.is_whole()
+  expect layout.tabs[active - 1].place.is_whole()
   expect shown(layout)[..2] == [36, 36]
 }
 
 test "in a strip that's narrower still, the active tab has all that the pinned ones leave" {
-  expect shown(laid_out(numbered(5, pinned: 2), 3, 100)) == [36, 36, 0, 28, 0]
+  expect shown(laid_out(numbered(5, pinned: 2), 4, 100)) == [36, 36, 0, 28, 0]
 }
 
 test "pinned tabs pile up if they overflow the strip, and an active one stays whole" {
-  expect shown(laid_out(numbered(7, pinned: 6), 4, 80)) == [26, 0, 6, 6, 36, 6, 0]
+  expect shown(laid_out(numbered(7, pinned: 6), 5, 80)) == [26, 0, 6, 6, 36, 6, 0]
 }
 
 test "a list that contradicts itself is refused" {
-  expect laid_out(numbered(2) + numbered(1), none, 500) fails :duplicate_tab(0)
-  expect laid_out(numbered(2), 5, 500) fails :unknown_tab(5)
-  expect laid_out(numbered(2, pinned: 1).reversed(), 1, 500) fails :pinned_after_unpinned(0)
+  expect laid_out(numbered(2) + numbered(1), none, 500) fails :duplicate_tab(1)
+  expect laid_out(numbered(2), 6, 500) fails :unknown_tab(6)
+  expect laid_out(numbered(2, pinned: 1).reversed(), 2, 500) fails :pinned_after_unpinned(1)
 }
 
 test "a refusal says what's wrong, and with which id" {

@@ -66,13 +66,13 @@ test "after a middle click, a row that's past its far limit scrolls only back" {
 }
 
 test "a next tab that has slid under the pinned ones comes out by the distance asked" {
-  var window = Window { tabs: with_widths([100, 100, 200, 100]), active: 0, width: 900 }
+  var window = Window { tabs: with_widths([100, 100, 200, 100]), active: 1, width: 900 }
   window.tabs[0].section = :pinned
   _ = window.draw()
-  window.close(1, 120)
-  expect window.draw().tab(2)?.place.frame == span(-64, 136)
+  window.close(2, 120)
+  expect window.draw().tab(3)?.place.frame == span(-64, 136)
   layout = window.scroll(-1)
-  expect layout.tab(2)?.place.frame == span(-63, 137) and layout.hit(120) == :close(2)
+  expect layout.tab(3)?.place.frame == span(-63, 137) and layout.hit(120) == :close(3)
 }
 
 test "slivers that made way for the button don't jump back over it" {
@@ -84,9 +84,9 @@ test "slivers that made way for the button don't jump back over it" {
   }
 
   _ = window.draw()
-  window.close(0, 20)
-  expect window.draw().tab(4)?.face.close == span(14, 30)
-  expect window.scroll(-1).tab(4)?.face.close == span(15, 31)
+  window.close(1, 20)
+  expect window.draw().tab(5)?.face.close == span(14, 30)
+  expect window.scroll(-1).tab(5)?.face.close == span(15, 31)
 }
 
 test "a row that a narrower strip has pushed back scrolls from where it's drawn" {
