@@ -1,10 +1,10 @@
 // A caller that selects a tab and starts a drag on the press, and drops on the release.
 import tabstrip { Tab }
-import ./helpers { Window, marker, with_button }
+import ./helpers { Window, crowded, marker, titled, with_button }
 
 // Tab 14 is pressed at 575. Selecting it moves the row, which leaves the pointer on tab 15.
 fn pressed() -> Window {
-  var window = Window.in_default_style([100; 60], width: 600)
+  var window = crowded()
   expect window.strip.start_drag(575) == :tab(14)
   window.active = 14
   window
@@ -37,7 +37,7 @@ test "that goes for either direction, and for a move that's never drawn" {
 }
 
 test "a click doesn't put a tab in the group that moves under it" {
-  var window = Window.in_default_style([40; 5], width: 1000)
+  var window = Window.new(titled([40; 5]), width: 1000)
   window.group(7, from: 1, to: 2)
   window.groups[0].is_collapsed = true
   window.group(8, from: 4, to: 5)
@@ -49,14 +49,14 @@ test "a click doesn't put a tab in the group that moves under it" {
 
 // README.md warns callers of these two.
 test "a double click's second half can be on the close button of the tab that the first selected" {
-  var window = Window.in_default_style([100; 60], width: 600)
+  var window = crowded()
   expect window.draw().hit(170) == :tab(3)
   window.active = 3
   expect window.draw().hit(170) == :close(3)
 }
 
 test "a double click's second half can be on the close button of the tab that the first opened" {
-  var window = with_button([84; 4], width: 632)
+  var window = Window.new(titled([84; 4]), width: 632, style: with_button)
   expect window.draw().hit(580) == :new_tab
   window.tabs.push(Tab { id: 5, title_width: 84 })
   window.active = 5

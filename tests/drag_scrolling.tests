@@ -1,7 +1,5 @@
 // Scrolling during a drag, and after a drop.
-import ./helpers { Window, marker, row_a, span }
-
-fn crowded() -> Window { Window.in_default_style([100; 60], width: 600) }
+import ./helpers { Window, crowded, marker, numbered, places, row_a, span, titled }
 
 test "a drag asks to scroll from the end of the strip, for as long as the row can" {
   var window = crowded()
@@ -49,7 +47,7 @@ test "a row that fits asks for no scroll" {
 }
 
 test "a row that has slid during a run asks only to scroll back" {
-  var window = Window.in_default_style([100, 140, 40, 40], width: 800)
+  var window = Window.new(titled([100, 140, 40, 40]), width: 800)
   window.close(2, 344)
   expect window.pick_up(270) == :tab(3)
   drag = window.drag_to(0)
@@ -137,15 +135,14 @@ test "a drop that changes nothing leaves the view following" {
 }
 
 test "a drop keeps a run's widths, but doesn't bring the next tab back" {
-  var window = Window.in_default_style([100; 5], width: 600)
+  var window = Window.new(numbered(5), width: 600)
   window.close(2, 220)
   expect window.pick_up(150) == :tab(3)
   _ = window.drag_to(470)
   expect window.draw().hit(220) == :close(3)
   expect window.drop() == [1, 4, 5, 3]
   layout = window.strip.last_layout
-  expect layout.tabs.map(box => box.place.visible)
-    == List.filled_by(4, at => span(120 * at, 120 * at + 120))
+  expect places(layout) == List.filled_by(4, at => span(120 * at, 120 * at + 120))
   expect layout.hit(220) == :tab(4) and layout.tabs[1].face.close is none
   window.strip.pointer_left()
   expect window.draw().tabs.all(box => box.width() == 150)

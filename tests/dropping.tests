@@ -1,6 +1,6 @@
 // Where a drop lands.
 import tabstrip { Section, Tab }
-import ./helpers { Window, marker, row_a, span }
+import ./helpers { Window, crowded, marker, row_a, span, titled }
 
 fn sections(window: Window) -> List<Section> { window.tabs.map(tab => tab.section) }
 
@@ -58,7 +58,7 @@ test "the only pinned tab has nowhere to go" {
 }
 
 test "a pinned tab moves among the pinned" {
-  var window = Window.in_default_style([40; 5], width: 1000)
+  var window = Window.new(titled([40; 5]), width: 1000)
   for at in 0..3 { window.tabs[at].section = :pinned }
   expect window.pick_up(40) == :tab(2)
   expect window.drag_to(each(Int.min_value(), 17)).marker == marker(0)
@@ -107,7 +107,7 @@ test "a collapsed group's active tab stays on itself, and leaves by its label" {
 }
 
 test "a sliver has halves too" {
-  var window = Window.in_default_style([100; 60], width: 600)
+  var window = crowded()
   _ = window.pick_up(160)
   expect window.drag_to(590).marker == marker(588)
   expect window.drag_to(591).marker == marker(594)
@@ -115,7 +115,7 @@ test "a sliver has halves too" {
 }
 
 test "an odd middle pixel is in the first half" {
-  var window = Window.in_default_style([40, 41], width: 600)
+  var window = Window.new(titled([40, 41]), width: 600)
   _ = window.pick_up(10)
   expect window.drag_to(150).marker is none
   expect window.drag_to(151).marker == marker(201)
@@ -157,7 +157,7 @@ test "a drop doesn't use the marker of a drag that was canceled or replaced" {
 }
 
 test "a drop returns the last layout's tabs, whatever has opened or closed since" {
-  var window = Window.in_default_style([40; 3], width: 600)
+  var window = Window.new(titled([40; 3]), width: 600)
   _ = window.pick_up(20)
   _ = window.drag_to(290)
   window.open(4)
@@ -166,7 +166,7 @@ test "a drop returns the last layout's tabs, whatever has opened or closed since
 }
 
 test "a tab that's pinned during its drag lands among the pinned" {
-  var window = Window.in_default_style([40; 3], width: 600)
+  var window = Window.new(titled([40; 3]), width: 600)
   window.tabs[0].section = :pinned
   expect window.pick_up(60) == :tab(2)
   expect window.drag_to(5).marker is none
@@ -177,7 +177,7 @@ test "a tab that's pinned during its drag lands among the pinned" {
 }
 
 test "a dragged group takes along a tab that joins it during the drag" {
-  var window = Window.in_default_style([40; 4], width: 600)
+  var window = Window.new(titled([40; 4]), width: 600)
   window.group(7, from: 2, to: 2)
   expect window.pick_up(110) == :group(7)
   _ = window.drag_to(10)

@@ -1,9 +1,9 @@
 // When the view goes back to following the active tab, and what stops it.
-import ./helpers { Window, places, span, with_button }
+import ./helpers { Window, crowded, numbered, places, span, with_button }
 
 // Tab 1 has been closed, and then tab 61 has opened as the active tab. The view is still on tab 2.
 fn opened_during_a_run() -> Window {
-  var window = with_button([100; 60], width: 600)
+  var window = crowded(style: with_button)
   window.close(1, 95)
   _ = window.draw()
   window.open(61)
@@ -25,7 +25,7 @@ test "when the pointer leaves, the view follows a tab that became active during 
 }
 
 test "so it does for the tab before a last one that was closed" {
-  var window = Window.in_default_style([100; 60], width: 600)
+  var window = crowded()
   window.active = 60
   _ = window.draw()
   window.close(60, 580)
@@ -74,7 +74,7 @@ test "nor after a drop that changed the list, whether or not that's been drawn" 
 }
 
 test "a scroll that can't move the row doesn't stop the view from following" {
-  var window = Window.in_default_style([100; 30], width: 1200)
+  var window = Window.new(numbered(30), width: 1200)
   window.active = 30
   _ = window.draw()
   window.strip.scroll_by(each(1, -1))
@@ -85,7 +85,7 @@ test "a scroll that can't move the row doesn't stop the view from following" {
 }
 
 test "nor do scrolls that add up to nothing" {
-  var window = Window.in_default_style([100; 30], width: 600)
+  var window = Window.new(numbered(30), width: 600)
   window.active = 30
   _ = window.draw()
   for distance in [-20, 20] { window.strip.scroll_by(distance) }
@@ -94,7 +94,7 @@ test "nor do scrolls that add up to nothing" {
 }
 
 test "a scroll still reaches tabs that open in the same step" {
-  var window = Window.in_default_style([100; 3], width: 600)
+  var window = Window.new(numbered(3), width: 600)
   for id in 4..=60 { window.open(id) }
   expect window.scroll(5000).tab(60)?.place.visible == span(564, 600)
 }

@@ -1,5 +1,5 @@
 // The gap that a run of closes leaves before the row, and when it gives way.
-import ./helpers { Window, places, span, with_button }
+import ./helpers { Window, numbered, places, span, titled, with_button }
 
 // Closes the last tab this many times, by clicks in one place.
 fn close_from_the_end(edit window: Window, count: Int, pointer: Int) {
@@ -14,7 +14,7 @@ fn close_from_the_end(edit window: Window, count: Int, pointer: Int) {
 
 // Only tab 1 is left, at 480..600, with its close button under the pointer at 580.
 fn down_to_one() -> Window {
-  var window = with_button([100; 5], width: 632)
+  var window = Window.new(numbered(5), width: 632, style: with_button)
   close_from_the_end(edit window, 4, 580)
   window
 }
@@ -28,7 +28,7 @@ test "the gap gives way to a tab that opens as the active one, until the row fit
 }
 
 test "or until it's gone" {
-  var window = with_button([100; 5], width: 632)
+  var window = Window.new(numbered(5), width: 632, style: with_button)
   close_from_the_end(edit window, 1, 580)
   window.open(6)
   window.active = 6
@@ -68,7 +68,7 @@ test "a scroll alone doesn't make it give way" {
 }
 
 test "it gives way to a narrower strip, and doesn't come back" {
-  var window = Window.in_default_style([100; 6], width: 636)
+  var window = Window.new(numbered(6), width: 636)
   window.tabs[0].section = :pinned
   close_from_the_end(edit window, 3, 616)
   expect places(window.draw())[1..] == [span(396, 516), span(516, 636)]
@@ -94,7 +94,7 @@ test "it gives way to a row that grows in the same step as a middle click" {
 }
 
 test "the gap stays for the next button, even if that piles up a group that has opened" {
-  var window = Window.in_default_style([40; 11], width: 1400)
+  var window = Window.new(titled([40; 11]), width: 1400)
   window.active = 11
   window.group(7, from: 1, to: 8)
   window.groups[0].is_collapsed = true

@@ -3,6 +3,8 @@ import tabstrip { DragBox, Dragged, Group, Layout, Marker, Span, Strip, Style, T
 // The default style, but for an active tab that shrinks to twice the narrowest width.
 pub const compact = Style { active_min_width: 72 }
 
+pub const with_button = Style { new_tab_width: 32 }
+
 // What a tab takes beside its title in these styles: its padding, an icon, a button and two gaps.
 pub const beside_title = 2 * 8 + 16 + 16 + 2 * 6
 
@@ -35,12 +37,19 @@ pub fn laid_out(tabs: [Tab], active: TabId?, width: Int, groups: [Group] = []) -
 }
 
 // A caller, whose tabs are closed by clicking.
-pub data Window {
-  strip: Strip = Strip.new(compact),
-  tabs: List<Tab>,
-  groups: List<Group> = [],
-  active: TabId?,
+pub data Window { strip: Strip, tabs: List<Tab>, groups: List<Group>, active: TabId?, width: Int }
+
+// Makes a window, and draws it once.
+pub fn Window.new(
+  tabs: [Tab],
   width: Int,
+  active: TabId? = 1,
+  style: Style = Style {},
+  groups: [Group] = [],
+) -> Window {
+  var window = Window { strip: Strip.new(style), tabs, groups, active, width }
+  _ = window.draw()
+  window
 }
 
 pub fn Window.draw(edit self) -> Layout { @strip.lay_out(@tabs, @groups, @active, @width) }
@@ -67,38 +76,20 @@ pub fn Window.click_away(edit self, pointer: Int) -> List<TabId> {
   closed
 }
 
-// A window in the compact style that has been drawn once. Its tabs are numbered from 1.
-pub fn Window.of_titles(titles: [Int], active: TabId?, width: Int) -> Window {
-  tabs = titled(titles)
-  var window = Window { tabs, active, width }
-  _ = window.draw()
-  window
-}
-
 pub fn Window.scroll(edit self, distance: Int) -> Layout {
   @strip.scroll_by(distance)
   @draw()
 }
 
-// Like `of_titles`, but in the default style, and with tab 1 active.
-pub fn Window.in_default_style(titles: [Int], width: Int) -> Window {
-  var window = Window { ..Window.of_titles(titles, active: 1, width), strip: Strip.new() }
-  _ = window.draw()
-  window
-}
-
-// Like `Window.in_default_style`, but with a button that's 32 wide. Tab 1 is active, if it's there.
-pub fn with_button(titles: [Int], width: Int) -> Window {
-  var window = Window.of_titles(titles, active: if titles.is_empty() { none } else { 1 }, width)
-  window.strip = Strip.new(Style { new_tab_width: 32 })
-  _ = window.draw()
-  window
+// 60 tabs in a strip that's 600 wide, so that most of them are piled up.
+pub fn crowded(active: TabId = 1, style: Style = Style {}) -> Window {
+  Window.new(numbered(60), width: 600, active, style)
 }
 
 // Tab 1 is pinned at 0..36, and tab 2 is active at 36..136. Group 7 has its label at 136..186, and
 // its tabs 3 and 4 at 186..286 and 286..386. Tab 5 is at 386..486.
 pub fn row_a() -> Window {
-  var window = Window.in_default_style([40; 5], width: 1000)
+  var window = Window.new(titled([40; 5]), width: 1000)
   window.active = 2
   window.tabs[0].section = :pinned
   window.group(7, from: 3, to: 4)

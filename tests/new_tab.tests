@@ -1,10 +1,12 @@
 // The new-tab button: where it goes, what it takes from the tabs, and when it gives way.
 import random
 import tabstrip { Tab }
-import ./helpers { Window, beside_title, marker, shown, span, widths, with_button }
+import ./helpers {
+  Window, beside_title, crowded, marker, numbered, places, shown, span, titled, widths, with_button,
+}
 
 test "the button comes after the last tab, and a click finds it there" {
-  var window = with_button([40; 3], width: 600)
+  var window = Window.new(titled([40; 3]), width: 600, style: with_button)
   layout = window.draw()
   expect widths(layout) == [100, 100, 100] and layout.new_tab == span(300, 332)
   expect layout.hit(299) == :tab(3)
@@ -13,33 +15,33 @@ test "the button comes after the last tab, and a click finds it there" {
 }
 
 test "the default style has no button" {
-  var window = Window.in_default_style([40; 3], width: 600)
+  var window = Window.new(titled([40; 3]), width: 600)
   layout = window.draw()
   expect layout.new_tab is none and layout.hit(300) is none
 }
 
 test "starting a drag on the button picks up nothing, and ends an earlier drag" {
-  var window = with_button([40; 3], width: 600)
+  var window = Window.new(titled([40; 3]), width: 600, style: with_button)
   if each(false, true) { _ = window.pick_up(10) }
   expect window.pick_up(310) is none
   expect window.draw().drag is none
 }
 
 test "with no tabs, it's at the start of any strip that can hold it" {
-  var window = with_button([], width: each(600, 32))
+  var window = Window.new([], width: each(600, 32), active: none, style: with_button)
   expect window.draw().new_tab == span(0, 32)
   window.width = 31
   expect window.draw().new_tab is none
 }
 
 test "in a strip that's narrower than the button, the tabs have all the room" {
-  var window = with_button([40; 3], width: 31)
+  var window = Window.new(titled([40; 3]), width: 31, style: with_button)
   layout = window.draw()
   expect layout.new_tab is none and shown(layout) == [31, 0, 0]
 }
 
 test "it follows the row's end when a group folds" {
-  var window = with_button([40; 4], width: 600)
+  var window = Window.new(titled([40; 4]), width: 600, style: with_button)
   window.active = 2
   window.tabs[0].section = :pinned
   window.group(7, from: 3, to: 4)
@@ -50,7 +52,7 @@ test "it follows the row's end when a group folds" {
 }
 
 test "it follows the row's end during a run of closes, and after it" {
-  var window = with_button([100; 5], width: 632)
+  var window = Window.new(numbered(5), width: 632, style: with_button)
   before = window.draw()
   expect widths(before) == [120, 120, 120, 120, 120] and before.new_tab == span(600, 632)
   expect before.hit(220) == :close(2)
@@ -66,7 +68,7 @@ test "it follows the row's end during a run of closes, and after it" {
 }
 
 test "it stays put when the row slides to the pointer" {
-  var window = with_button([100; 5], width: 632)
+  var window = Window.new(numbered(5), width: 632, style: with_button)
   window.close(5, 580)
   layout = window.draw()
   expect layout.tab(1)?.place.visible.start == 120 and layout.tab(4)?.place.visible.end == 600
@@ -74,11 +76,10 @@ test "it stays put when the row slides to the pointer" {
 }
 
 test "in a crowded strip it comes after the pile, and scrolling doesn't move it" {
-  var window = with_button([100; 60], width: 600)
+  var window = crowded(style: with_button)
   layout = window.draw()
   expect layout.tab(14)?.place.visible == span(546, 550)
-  expect layout.tabs[57..].map(box => box.place.visible)
-    == [span(550, 556), span(556, 562), span(562, 568)]
+  expect places(layout)[57..] == [span(550, 556), span(556, 562), span(562, 568)]
   expect layout.new_tab == span(568, 600)
 
   scrolled = window.scroll(10_000)
@@ -86,7 +87,7 @@ test "in a crowded strip it comes after the pile, and scrolling doesn't move it"
 }
 
 test "a drag scrolls from the end of the tabs' room, and its ghost passes over the button" {
-  var window = with_button([100; 60], width: 600)
+  var window = crowded(style: with_button)
   expect window.pick_up(160) == :tab(3)
   expect window.drag_to(531).scroll_toward is none
   expect window.drag_to(532).scroll_toward == :end
@@ -99,7 +100,7 @@ test "a drag scrolls from the end of the tabs' room, and its ghost passes over t
 }
 
 test "after a short row too, a pointer on the button is beyond the tabs' room" {
-  var window = with_button([40; 4], width: 600)
+  var window = Window.new(titled([40; 4]), width: 600, style: with_button)
   window.close(4, 385)  // The row slides to 100..400, so it can scroll toward its end.
   expect window.pick_up(110) == :tab(1)
   expect window.drag_to(each(399, 432)).scroll_toward is none
@@ -109,7 +110,7 @@ test "after a short row too, a pointer on the button is beyond the tabs' room" {
 }
 
 test "it gives way to an active tab that fits beside the pinned ones only without it" {
-  var window = with_button([40; 3], width: 104)
+  var window = Window.new(titled([40; 3]), width: 104, style: with_button)
   window.tabs[0].section = :pinned
   window.active = 2
   roomy = window.draw()
@@ -122,7 +123,7 @@ test "it gives way to an active tab that fits beside the pinned ones only withou
 }
 
 test "it stays if the active tab wouldn't fit anyway, or there's none" {
-  var window = with_button([40; 3], width: 35)
+  var window = Window.new(titled([40; 3]), width: 35, style: with_button)
   expect window.draw().new_tab == span(3, 35)
   window.active = none
   window.width = 50
@@ -130,7 +131,7 @@ test "it stays if the active tab wouldn't fit anyway, or there's none" {
 }
 
 test "a pinned active tab needs only its own width" {
-  var window = with_button([40; 3], width: 68)
+  var window = Window.new(titled([40; 3]), width: 68, style: with_button)
   for edit tab in window.tabs { tab.section = :pinned }
   expect window.draw().new_tab == span(36, 68)
   window.width = each(67, 36)
@@ -139,7 +140,7 @@ test "a pinned active tab needs only its own width" {
 }
 
 test "during a run, it gives way to the active tab at its held width" {
-  var window = with_button([100; 3], width: 600)
+  var window = Window.new(numbered(3), width: 600, style: with_button)
   window.close(2, 200)
   window.width = 192
   expect window.draw().new_tab == span(160, 192)
@@ -153,7 +154,7 @@ test "during a run, it gives way to the active tab at its held width" {
 }
 
 test "it's hidden where a close button was clicked, until the pointer leaves" {
-  var window = with_button([0], width: 600)
+  var window = Window.new(titled([0]), width: 600, style: with_button)
   window.tabs[0].has_icon = false  // Its close button is at 14..30.
   expect window.click_away(20) == [1]
   layout = window.draw()
@@ -164,7 +165,7 @@ test "it's hidden where a close button was clicked, until the pointer leaves" {
 }
 
 test "it's hidden only for as long as it overlaps that close button" {
-  var window = with_button([140], width: 600)
+  var window = Window.new(titled([140]), width: 600, style: with_button)
   expect window.click_away(180) == [1]  // Its button was at 176..192.
   expect window.draw().new_tab == span(0, 32)
 
@@ -176,7 +177,7 @@ test "it's hidden only for as long as it overlaps that close button" {
 }
 
 test "a scroll doesn't bring it under the click either" {
-  var window = with_button([40; 4], width: 600)
+  var window = Window.new(titled([40; 4]), width: 600, style: with_button)
   window.close(4, 385)
   expect window.draw().new_tab == span(400, 432)
   expect window.scroll(20).new_tab is none
@@ -184,13 +185,13 @@ test "a scroll doesn't bring it under the click either" {
 }
 
 test "a middle click doesn't hide it" {
-  var window = with_button([40; 3], width: 600)
+  var window = Window.new(titled([40; 3]), width: 600, style: with_button)
   window.close(3, 210)
   expect window.draw().hit(210) == :new_tab
 }
 
 test "it doesn't come back to room where the next close button has to go" {
-  var window = with_button([0; 4], width: 600)
+  var window = Window.new(titled([0; 4]), width: 600, style: with_button)
   window.close(4, 190)  // The active tab is held at 60.
   window.width = 60
   expect window.draw().hit(45) == :close(1)
@@ -204,7 +205,7 @@ test "it doesn't come back to room where the next close button has to go" {
 }
 
 test "nor does a narrowing strip push it under the click" {
-  var window = with_button([100; 5], width: 632)
+  var window = Window.new(numbered(5), width: 632, style: with_button)
   window.close(5, 580)
   window.width = 600
   layout = window.draw()
@@ -212,7 +213,7 @@ test "nor does a narrowing strip push it under the click" {
 }
 
 test "middle clicks bring the row out of its pile as far as the button" {
-  var window = with_button([100; 60], width: 600)
+  var window = crowded(style: with_button)
   window.active = 60
   _ = window.draw()
   window.close(60, 565)
@@ -225,7 +226,10 @@ test "the tabs do just what they would in a strip that's narrower by the button"
   var rng = random.new(seed)
   room = 200 + rng.below(500)
   titles = List.filled_by(3 + rng.below(30), _ => rng.below(100))
-  var windows = [with_button(titles, room + 32), Window.in_default_style(titles, room)]
+  var windows = [
+    Window.new(titled(titles), room + 32, style: with_button),
+    Window.new(titled(titles), room),
+  ]
   for edit window in windows {
     window.tabs[0].section = :pinned
     window.group(7, from: 2, to: 3)

@@ -1,6 +1,6 @@
 // What a drag picks up, where its ghost goes, and what ends it.
 import tabstrip { Placement, Strip }
-import ./helpers { Window, row_a, span }
+import ./helpers { crowded, row_a, span }
 
 test "a tab or a label is picked up" {
   var window = row_a()
@@ -35,7 +35,7 @@ test "the ghost keeps its offset inside the strip, and the row stays as it is" {
 }
 
 test "a sliver's ghost is the whole tab" {
-  var window = Window.in_default_style([100; 60], width: 600)
+  var window = crowded()
   expect window.pick_up(590) == :tab(59)
   expect window.draw().drag?.ghost.visible == span(558, 594)
 }

@@ -1,9 +1,9 @@
 // The room that's kept for scrolling the unpinned tabs through.
-import ./helpers { Window, places, shown, span, with_button }
+import ./helpers { Window, numbered, places, shown, span, with_button }
 
 // A new strip with 32 tabs, of which the first 12 are pinned at 0..432. Tab 22 is active.
 fn mostly_pinned(width: Int) -> Window {
-  var window = with_button([100; 32], width)
+  var window = Window.new(numbered(32), width, style: with_button)
   for edit tab in window.tabs[..12] { tab.section = :pinned }
   window.active = 22
   window
@@ -42,7 +42,7 @@ test "during a run the piles give way, but the active tab keeps its width" {
 }
 
 test "enough pinned tabs hide all the others, even the active one, but not the new-tab button" {
-  var window = with_button([100; 20], width: 600)
+  var window = Window.new(numbered(20), width: 600, style: with_button)
   for edit tab in window.tabs[..17] { tab.section = :pinned }
   window.active = 20
   for layout in [window.draw(), window.scroll(500)] {

@@ -1,5 +1,5 @@
 import tabstrip { Problem, Tab }
-import ./helpers { laid_out, numbered, shown, span, widths }
+import ./helpers { laid_out, numbered, places, shown, span, widths }
 
 test "a strip may have no tabs, or no width" {
   expect laid_out([], none, 500).tabs.is_empty()
@@ -16,8 +16,7 @@ test "with room to spare, a tab fits its title, up to the widest allowed" {
 
   layout = laid_out(tabs, 3, 1000)
   expect layout.tabs.map(box => box.id) == [7, 3, 9, 1]
-  expect layout.tabs.map(box => box.place.visible)
-    == [span(0, 36), span(36, 136), span(136, 214), span(214, 454)]
+  expect places(layout) == [span(0, 36), span(36, 136), span(136, 214), span(214, 454)]
 }
 
 test "crowded tabs fill the strip, and the active one stops shrinking first" {

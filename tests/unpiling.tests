@@ -1,8 +1,8 @@
 // A row that runs out during a run of closes, while its start is piled up.
 import tabstrip { Group, Layout, TabId }
-import ./helpers { Window, shown, span }
+import ./helpers { Window, compact, crowded, numbered, places, shown, span }
 
-fn crowded() -> Window { Window.of_titles([100; 60], active: 60, width: 600) }
+fn at_the_end() -> Window { crowded(active: 60, style: compact) }
 
 // Closes whichever tab is there, makes the last one active, and returns the one that was closed.
 fn middle_click(edit window: Window, pointer: Int) -> TabId? {
@@ -21,7 +21,7 @@ fn keep_only(edit window: Window, count: Size, pointer: Int) -> Layout {
 }
 
 test "when middle clicks reach the row's end, the tabs before come out of the pile" {
-  var window = crowded()
+  var window = at_the_end()
   for id in 53..=60 { expect middle_click(edit window, 300) == id }
   for id in [52, 51] {
     expect window.draw().tab(id)?.place.visible == span(282, 318)
@@ -30,33 +30,33 @@ test "when middle clicks reach the row's end, the tabs before come out of the pi
 }
 
 test "the row stops when nothing is left in the pile" {
-  var window = crowded()
-  expect keep_only(edit window, 8, 300).tabs.map(box => box.place.visible)
+  var window = at_the_end()
+  expect places(keep_only(edit window, 8, 300))
     == List.filled_by(8, at => span(36 * at, 36 * at + 36))
 }
 
 test "a row with no pile stays still" {
-  var window = Window.of_titles([100; 4], active: 1, width: 800)
+  var window = Window.new(numbered(4), width: 800, style: compact)
   window.close(4, 500)
   layout = window.draw()
-  expect layout.tabs.map(box => box.place.visible) == [span(0, 160), span(160, 320), span(320, 480)]
+  expect places(layout) == [span(0, 160), span(160, 320), span(320, 480)]
   expect layout.hit(500) is none
 }
 
 test "a row that ends at the pointer moves, and one that ends a pixel later doesn't" {
-  var window = crowded()
+  var window = at_the_end()
   pointer = each(275, 276)
   expected = if pointer == 275 { span(240, 276) } else { span(258, 294) }
   expect keep_only(edit window, 52, pointer).tab(52)?.place.visible == expected
 }
 
 test "the row stops when its end reaches the strip's" {
-  var window = crowded()
+  var window = at_the_end()
   expect keep_only(edit window, 59, 595).tab(59)?.place.visible == span(564, 600)
 }
 
 test "it's the last unfolded tab that's centered, and not a label after it" {
-  var window = crowded()
+  var window = at_the_end()
   window.tabs[40].section = :group(1)
   window.groups.push(Group { id: 1, label_width: 24, is_collapsed: true })
   window.strip.hold_for_close(300)
@@ -67,7 +67,7 @@ test "it's the last unfolded tab that's centered, and not a label after it" {
 }
 
 test "the row comes out after a scroll too" {
-  var window = crowded()
+  var window = at_the_end()
   window.close(53, 300)
   _ = window.scroll(-1)
   window.tabs.truncate(40)
@@ -78,14 +78,14 @@ test "the row comes out after a scroll too" {
 }
 
 test "and after a click on a button, if the next one misses" {
-  var window = crowded()
+  var window = at_the_end()
   expect window.draw().hit(580) == :close(60)
   window.width = 500
   expect keep_only(edit window, 40, 580).tab(40)?.place.visible == span(464, 500)
 }
 
 test "with the pointer on the pile, the row stays still, and the wheel brings it straight out" {
-  var window = crowded()
+  var window = at_the_end()
   expect shown(keep_only(edit window, 8, 30)) == [6, 6, 6, 0, 0, 0, 0, 36]
   expect shown(window.scroll(-10)) == [6, 6, 6, 0, 0, 0, 10, 36]
 }

@@ -1,10 +1,10 @@
 // Scrolling during a run of closes.
 import tabstrip { Group }
-import ./helpers { Window, span, with_widths }
+import ./helpers { Window, compact, crowded, numbered, span, titled, with_widths }
 
 // Tab 2 has been closed by its button, and the row is about to slide 100 to bring tab 3's there.
 fn after_a_close() -> Window {
-  var window = Window.of_titles([100, 140, 40, 40], active: 1, width: 800)
+  var window = Window.new(titled([100, 140, 40, 40]), width: 800, style: compact)
   window.close(2, 344)
   window
 }
@@ -34,7 +34,7 @@ test "a row that has slid scrolls only toward its limit, and no other button tak
 }
 
 test "a narrow next tab keeps its button when it's scrolled" {
-  var window = Window.of_titles([100; 20], active: 5, width: 1280)
+  var window = Window.new(numbered(20), width: 1280, active: 5, style: compact)
   window.close(5, 312)
   window.active = 4
   _ = window.draw()
@@ -55,7 +55,7 @@ test "only a scroll that moves the row stops the next tab from being brought to 
 }
 
 test "after a middle click, a row that's past its far limit scrolls only back" {
-  var window = Window.of_titles([100; 60], active: 60, width: 600)
+  var window = crowded(active: 60, style: compact)
   window.close(53, 300)
   before = window.draw()
   expect before.tab(60)?.place.visible == span(492, 564)
@@ -66,7 +66,7 @@ test "after a middle click, a row that's past its far limit scrolls only back" {
 }
 
 test "a next tab that has slid under the pinned ones comes out by the distance asked" {
-  var window = Window { tabs: with_widths([100, 100, 200, 100]), active: 1, width: 900 }
+  var window = Window.new(with_widths([100, 100, 200, 100]), width: 900, style: compact)
   window.tabs[0].section = :pinned
   _ = window.draw()
   window.close(2, 120)
@@ -76,7 +76,8 @@ test "a next tab that has slid under the pinned ones comes out by the distance a
 }
 
 test "slivers that made way for the button don't jump back over it" {
-  var window = Window { tabs: with_widths([60, 100, 100, 100, 100]), active: none, width: 900 }
+  var window =
+    Window.new(with_widths([60, 100, 100, 100, 100]), width: 900, active: none, style: compact)
   window.tabs[0].has_icon = false
   for at in 1..4 {
     window.tabs[at].section = :group(at)
@@ -98,7 +99,7 @@ test "a row that a narrower strip has pushed back scrolls from where it's drawn"
 }
 
 test "so does one that a pile has pushed back" {
-  var window = Window.of_titles([100, 100], active: 1, width: 320)
+  var window = Window.new(titled([100, 100]), width: 320, style: compact)
   window.close(2, 300)
   expect window.scroll(1).tab(1)?.place.visible == span(159, 319)
   window.open(3)
@@ -107,7 +108,7 @@ test "so does one that a pile has pushed back" {
 }
 
 test "after a scroll during a run, the view follows the next tab that's activated" {
-  var window = Window.of_titles([100; 60], active: 60, width: 600)
+  var window = crowded(active: 60, style: compact)
   window.close(53, 300)
   _ = window.scroll(-100)
   window.active = 10
