@@ -15,7 +15,7 @@ test "no tab goes below its least width" {
   expect share(needs_of([(40, 90), (10, 90)]), -5).widths == [40, 10]
 }
 
-test "it matches taking one pixel at a time from the widest tab" (sizes: [(u8, u8)], room: u16) {
+test "sharing matches taking one pixel at a time from the widest" (sizes: [(u8, u8)], room: u16) {
   needs = needs_of(sizes.first_items(12).map(((a, b)) => (Int(min(a, b)), Int(max(a, b)))))
   limit = Int(room) % (needs.sum(need => Int(need.most)) + 10)
 

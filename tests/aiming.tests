@@ -8,7 +8,7 @@ test "clicks in one place close the tabs after it, then those before, and no pin
   expect window.click_away(320) == [4, 5, 6, 7, 3, 2]
 }
 
-test "that works for tabs of different widths" {
+test "clicks in one place close tabs of different widths" {
   var window = Window.new(
     with_widths([100, 200, 70, 240, 130]),
     width: 900,
@@ -18,14 +18,14 @@ test "that works for tabs of different widths" {
   expect window.click_away(285) == [2, 3, 4, 5, 1]
 }
 
-test "it works through both piles, where tabs are too narrow to have shown a button" {
+test "clicks in one place go through both piles, whose tabs were too narrow to show a button" {
   var window = Window.new(numbered(60), width: 400, active: 31, style: compact)
   button = window.draw().tabs[30].face.close else panic("the active tab has a button")
   expect window.click_away(button.start)
     == List.filled_by(60, n => if n < 30 { 31 + n } else { 60 - n })
 }
 
-test "it steps over labels and collapsed groups" {
+test "clicks in one place step over labels and collapsed groups" {
   var tabs = numbered(6)
   for at in 2..6 { tabs[at].section = :group(at / 2) }
   groups = [Group { id: 1, label_width: 30, is_collapsed: true }, Group { id: 2, label_width: 50 }]
@@ -35,7 +35,7 @@ test "it steps over labels and collapsed groups" {
   expect window.click_away(305) == [2, 5, 6, 1, 3, 4]
 }
 
-test "it steps over a tab that was unpinned during the run, if that's too narrow for a button" {
+test "clicks in one place skip a tab that's unpinned during the run, if it can't hold a button" {
   style = Style { pinned_width: each(31, 32) }
   var window = Window.new(numbered(4, pinned: 1), width: 900, active: none, style)
   window.close(2, 175)
@@ -55,7 +55,7 @@ test "a wider tab slides under the pinned ones to show its button" {
   expect shown(layout) == [36, 100, 100]
 }
 
-test "but if it's active it stays whole, and the button misses the pointer" {
+test "a wider next tab that's active stays whole, and its button misses the pointer" {
   var window = Window.new(with_widths([100, 200, 100]), width: 900, style: compact)
   expect window.click_away(85) == [1]
   expect shown(window.draw()) == [200, 100]
@@ -70,7 +70,7 @@ test "if the active tab leaves no room in exactly that place, the button still r
   expect window.click_away(pointer) == expected
 }
 
-test "so it does if the strip has narrowed past the end of the button, but not past the pointer" {
+test "the next button reaches the pointer in a strip that has narrowed into the clicked one" {
   var window = Window.new(with_widths([100, 100, 70]), width: 900, active: none, style: compact)
   window.close(2, 180)
   window.width = 185
@@ -97,7 +97,7 @@ test "a tab that opens in place of the last one isn't closed by a second click" 
   expect window.draw().hit(145) == :tab(9)
 }
 
-test "nor is one that opens with the id of the tab that was closed" {
+test "a tab that opens with the id of the one that was closed isn't closed by a second click" {
   var window = Window.new(numbered(3), width: 900, style: compact)
   window.close(2, 305)
   _ = window.draw()

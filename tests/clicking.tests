@@ -16,13 +16,13 @@ test "a click has no marker and asks for no scroll, though the row moves under i
   expect window.drop() is none
 }
 
-test "it's still a click within half of the padding" {
+test "a press is still a click within half of the padding" {
   var window = pressed()
   drag = window.drag_to(each(571, 579))
   expect drag.marker is none and drag.scroll_toward is none and window.drop() is none
 }
 
-test "any further makes it a drag, even if the pointer comes back" {
+test "a press that moves more than half of the padding is a drag, even if the pointer comes back" {
   var window = pressed()
   expect window.drag_to(580).marker == marker(582)
   drag = window.drag_to(575)
@@ -30,7 +30,7 @@ test "any further makes it a drag, even if the pointer comes back" {
   expect window.drop() is some(ids) and ids[12..16] == [13, 15, 14, 16]
 }
 
-test "that goes for either direction, and for a move that's never drawn" {
+test "a move in either direction turns a press into a drag, even if it's never drawn" {
   var window = pressed()
   window.strip.drag_to(each(570, 580, Int.min_value(), Int.max_value()))
   expect window.drag_to(575).marker == marker(582)

@@ -10,7 +10,7 @@ test "a drag asks to scroll from the end of the strip, for as long as the row ca
   expect window.scroll(1).drag is some(drag) and drag.scroll_toward is none
 }
 
-test "the start of the room is after the pinned tabs, which never ask to scroll" {
+test "a drag asks to scroll from just after the pinned tabs, unless it's one of them" {
   var window = crowded()
   window.tabs[0].section = :pinned
   _ = window.scroll(100)
@@ -21,7 +21,7 @@ test "the start of the room is after the pinned tabs, which never ask to scroll"
   expect window.drag_to(each(10, 590)).scroll_toward is none
 }
 
-test "in a narrow room, only the nearer end counts" {
+test "in a narrow room, a drag asks to scroll only toward the nearer end" {
   var window = crowded()
   window.active = none
   _ = window.pick_up(160)
@@ -32,7 +32,7 @@ test "in a narrow room, only the nearer end counts" {
   expect window.drag_to(20).scroll_toward == :start
 }
 
-test "a row that moves unseen behind the active tab asks until it reaches its limit" {
+test "a drag asks to scroll until the limit, even if the row moves unseen behind the active tab" {
   var window = crowded()
   _ = window.pick_up(10)
   window.width = 114
@@ -40,13 +40,13 @@ test "a row that moves unseen behind the active tab asks until it reaches its li
   expect window.scroll(5000).drag is some(drag) and drag.scroll_toward is none
 }
 
-test "a row that fits asks for no scroll" {
+test "a drag asks for no scroll in a row that fits" {
   var window = row_a()
   _ = window.pick_up(each(60, 140))
   expect window.drag_to(each(0, 999)).scroll_toward is none
 }
 
-test "a row that has slid during a run asks only to scroll back" {
+test "a drag asks only to scroll back in a row that has slid during a run" {
   var window = Window.new(titled([100, 140, 40, 40]), width: 800)
   window.close(2, 344)
   expect window.pick_up(270) == :tab(3)
@@ -77,7 +77,7 @@ fn over_the_pile() -> Window {
   window
 }
 
-test "the row scrolls no further than it must, and then stays put" {
+test "after a drop, the row scrolls no further than it must, and then stays put" {
   var window = over_the_pile()
   _ = window.drop()
   expect window.draw().tab(3)?.place.visible == span(552, 588)

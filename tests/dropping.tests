@@ -106,7 +106,7 @@ test "a collapsed group's active tab stays on itself, and leaves by its label" {
   expect window.drop() == [1, 2, 4, 3, 5] and window.tabs[3].section == :ungrouped
 }
 
-test "a sliver has halves too" {
+test "a drop on a sliver goes by the sliver's halves" {
   var window = crowded()
   _ = window.pick_up(160)
   expect window.drag_to(590).marker == marker(588)
@@ -114,7 +114,7 @@ test "a sliver has halves too" {
   expect window.drop() is some(ids) and ids[57..] == [59, 3, 60]
 }
 
-test "an odd middle pixel is in the first half" {
+test "a drop on a tab's odd middle pixel is in its first half" {
   var window = Window.new(titled([40, 41]), width: 600)
   _ = window.pick_up(10)
   expect window.drag_to(150).marker is none

@@ -100,7 +100,7 @@ test "no mix of tiny and huge measurements makes a call panic" (seed: u32) {
   }
 }
 
-test "nor does dragging them anywhere" (seed: u32) {
+test "no drag among tiny and huge measurements makes a call panic" (seed: u32) {
   var rng = random.new(seed), strip = Strip.new(any_style(edit rng)), tabs = any_tabs(edit rng)
   for _ in 0..60 {
     group = Group { id: 1, label_width: any_length(edit rng), is_collapsed: rng.below(2) == 0 }

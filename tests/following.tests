@@ -24,7 +24,7 @@ test "when the pointer leaves, the view follows a tab that became active during 
   expect places(window.draw()).last_items(2) == [span(418, 454), span(454, 568)]
 }
 
-test "so it does for the tab before a last one that was closed" {
+test "when the pointer leaves, the view follows the tab before a last one that was closed" {
   var window = crowded()
   window.active = 60
   _ = window.draw()
@@ -35,14 +35,14 @@ test "so it does for the tab before a last one that was closed" {
   expect places(window.draw()).last_items(2) == [span(450, 486), span(486, 600)]
 }
 
-test "a later close doesn't stop that" {
+test "a later close doesn't stop the view from following a tab that became active during the run" {
   var window = opened_during_a_run()
   window.close(2, 95)
   if each(false, true) { _ = window.draw() }
   expect leave(edit window) == 36
 }
 
-test "a scroll stops it only if it moves the row, whether or not that's been drawn" {
+test "a scroll stops the view from following after a run only if it moves the row, drawn or not" {
   var window = opened_during_a_run()
   _ = window.scroll(78)  // That's the gap.
   window.close(3, 40)
@@ -55,14 +55,14 @@ test "a scroll stops it only if it moves the row, whether or not that's been dra
   expect leave(edit window) == if distance < 0 { 30 } else { 6 }
 }
 
-test "after a scroll that moved the row, another close doesn't bring it back" {
+test "after a scroll that moved the row, another close doesn't make the view follow again" {
   var window = opened_during_a_run()
   _ = window.scroll(1)
   window.close(2, 95)
   expect leave(edit window) == 6
 }
 
-test "nor after a drop that changed the list, whether or not that's been drawn" {
+test "after a drop that changed the list, drawn or not, a close doesn't make the view follow again" {
   var window = opened_during_a_run()
   _ = window.pick_up(160)
   to = each(160, 300)
@@ -84,7 +84,7 @@ test "a scroll that can't move the row doesn't stop the view from following" {
   expect visible[16] == span(18, 54) and visible[28..] == [span(450, 486), span(486, 600)]
 }
 
-test "nor do scrolls that add up to nothing" {
+test "scrolls that add up to nothing don't stop the view from following" {
   var window = Window.new(numbered(30), width: 600)
   window.active = 30
   _ = window.draw()

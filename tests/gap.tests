@@ -27,7 +27,7 @@ test "the gap gives way to a tab that opens as the active one, until the row fit
   expect places(layout) == [span(320, 440), span(440, 600)] and layout.hit(580) == :tab(6)
 }
 
-test "or until it's gone" {
+test "the gap gives way until it's gone, if the row still doesn't fit" {
   var window = Window.new(numbered(5), width: 632, style: with_button)
   close_from_the_end(edit window, 1, 580)
   window.open(6)
@@ -37,14 +37,14 @@ test "or until it's gone" {
   expect window.draw().tab(2)?.place.visible == span(120, 240)
 }
 
-test "it stays while it keeps the next button under the pointer" {
+test "the gap stays while it keeps the next button under the pointer" {
   var window = down_to_one()
   window.open(6)
   layout = window.draw()
   expect layout.tab(1)?.place.frame == span(480, 600) and layout.hit(580) == :close(1)
 }
 
-test "that's so after a brush of the wheel too" {
+test "the gap stays for the next button, even after a brush of the wheel" {
   var window = down_to_one()
   _ = window.scroll(1)
   window.open(6)
@@ -52,14 +52,14 @@ test "that's so after a brush of the wheel too" {
   expect places(layout) == [span(474, 594), span(594, 600)] and layout.hit(580) == :close(1)
 }
 
-test "once that button is scrolled away, it gives way to a tab in the background too" {
+test "once the next button is scrolled away, the gap gives way to a tab in the background" {
   var window = down_to_one()
   _ = window.scroll(100)
   window.open(6)
   expect places(window.draw()) == [span(320, 440), span(440, 600)]
 }
 
-test "a scroll alone doesn't make it give way" {
+test "a scroll alone doesn't make the gap give way" {
   var window = down_to_one()
   window.open(6)
   if each(false, true) { _ = window.draw() }
@@ -67,7 +67,7 @@ test "a scroll alone doesn't make it give way" {
   expect places(window.draw()) == [span(380, 500), span(500, 600)]
 }
 
-test "it gives way to a narrower strip, and doesn't come back" {
+test "the gap gives way to a narrower strip, and doesn't come back" {
   var window = Window.new(numbered(6), width: 636)
   window.tabs[0].section = :pinned
   close_from_the_end(edit window, 3, 616)
@@ -78,7 +78,7 @@ test "it gives way to a narrower strip, and doesn't come back" {
   }
 }
 
-test "it gives way when the button misses because a hidden tab is selected" {
+test "the gap gives way when the next button misses because a hidden tab is selected" {
   var window = down_to_one()
   window.open(6)
   _ = window.draw()
@@ -86,7 +86,7 @@ test "it gives way when the button misses because a hidden tab is selected" {
   expect places(window.draw()) == [span(320, 440), span(440, 600)]
 }
 
-test "it gives way to a row that grows in the same step as a middle click" {
+test "the gap gives way to a row that grows in the same step as a middle click" {
   var window = down_to_one()
   window.close(1, 500)
   window.open(6)

@@ -18,7 +18,7 @@ test "widths are held through a run of closes, until the pointer leaves" {
   expect widths(strip.lay_out(numbered(3), [], 1, 500)) == [160, 160, 160] and not strip.is_holding
 }
 
-test "they're held even if titles, pins, the active tab or the strip's width change" {
+test "widths are held even if titles, pins, the active tab or the strip's width change" {
   var strip = holding()
   tabs = numbered(4, pinned: each(0, 2), title_width: each(0, 900))
   layout = strip.lay_out(tabs, [], 4, each(300, 5000))

@@ -5,7 +5,7 @@ import ./helpers {
   Window, beside_title, crowded, marker, numbered, places, shown, span, titled, widths, with_button,
 }
 
-test "the button comes after the last tab, and a click finds it there" {
+test "the new-tab button comes after the last tab, and a click finds it there" {
   var window = Window.new(titled([40; 3]), width: 600, style: with_button)
   layout = window.draw()
   expect widths(layout) == [100, 100, 100] and layout.new_tab == span(300, 332)
@@ -14,33 +14,33 @@ test "the button comes after the last tab, and a click finds it there" {
   expect layout.hit(332) is none
 }
 
-test "the default style has no button" {
+test "the default style has no new-tab button" {
   var window = Window.new(titled([40; 3]), width: 600)
   layout = window.draw()
   expect layout.new_tab is none and layout.hit(300) is none
 }
 
-test "starting a drag on the button picks up nothing, and ends an earlier drag" {
+test "starting a drag on the new-tab button picks up nothing, and ends an earlier drag" {
   var window = Window.new(titled([40; 3]), width: 600, style: with_button)
   if each(false, true) { _ = window.pick_up(10) }
   expect window.pick_up(310) is none
   expect window.draw().drag is none
 }
 
-test "with no tabs, it's at the start of any strip that can hold it" {
+test "with no tabs, the new-tab button is at the start of any strip that can hold it" {
   var window = Window.new([], width: each(600, 32), active: none, style: with_button)
   expect window.draw().new_tab == span(0, 32)
   window.width = 31
   expect window.draw().new_tab is none
 }
 
-test "in a strip that's narrower than the button, the tabs have all the room" {
+test "in a strip that's narrower than the new-tab button, the tabs have all the room" {
   var window = Window.new(titled([40; 3]), width: 31, style: with_button)
   layout = window.draw()
   expect layout.new_tab is none and shown(layout) == [31, 0, 0]
 }
 
-test "it follows the row's end when a group folds" {
+test "the new-tab button follows the row's end when a group folds" {
   var window = Window.new(titled([40; 4]), width: 600, style: with_button)
   window.active = 2
   window.tabs[0].section = :pinned
@@ -51,7 +51,7 @@ test "it follows the row's end when a group folds" {
   expect layout.groups[0].label.visible == span(136, 186) and layout.new_tab == span(186, 218)
 }
 
-test "it follows the row's end during a run of closes, and after it" {
+test "the new-tab button follows the row's end during a run of closes, and after it" {
   var window = Window.new(numbered(5), width: 632, style: with_button)
   before = window.draw()
   expect widths(before) == [120, 120, 120, 120, 120] and before.new_tab == span(600, 632)
@@ -67,7 +67,7 @@ test "it follows the row's end during a run of closes, and after it" {
   expect widths(after) == [150, 150, 150, 150] and after.new_tab == span(600, 632)
 }
 
-test "it stays put when the row slides to the pointer" {
+test "the new-tab button stays put when the row slides to the pointer" {
   var window = Window.new(numbered(5), width: 632, style: with_button)
   window.close(5, 580)
   layout = window.draw()
@@ -75,7 +75,7 @@ test "it stays put when the row slides to the pointer" {
   expect layout.hit(580) == :close(4) and layout.new_tab == span(600, 632)
 }
 
-test "in a crowded strip it comes after the pile, and scrolling doesn't move it" {
+test "in a crowded strip the new-tab button comes after the pile, and scrolling doesn't move it" {
   var window = crowded(style: with_button)
   layout = window.draw()
   expect layout.tab(14)?.place.visible == span(546, 550)
@@ -86,7 +86,7 @@ test "in a crowded strip it comes after the pile, and scrolling doesn't move it"
   expect scrolled.tab(60)?.place.visible == span(532, 568) and scrolled.new_tab == span(568, 600)
 }
 
-test "a drag scrolls from the end of the tabs' room, and its ghost passes over the button" {
+test "a drag scrolls from the end of the tabs' room, and its ghost passes over the new-tab button" {
   var window = crowded(style: with_button)
   expect window.pick_up(160) == :tab(3)
   expect window.drag_to(531).scroll_toward is none
@@ -99,7 +99,7 @@ test "a drag scrolls from the end of the tabs' room, and its ghost passes over t
   expect window.draw().tab(3)?.place.visible == span(532, 568)
 }
 
-test "after a short row too, a pointer on the button is beyond the tabs' room" {
+test "even after a short row, a pointer on the new-tab button is beyond the tabs' room" {
   var window = Window.new(titled([40; 4]), width: 600, style: with_button)
   window.close(4, 385)  // The row slides to 100..400, so it can scroll toward its end.
   expect window.pick_up(110) == :tab(1)
@@ -109,7 +109,7 @@ test "after a short row too, a pointer on the button is beyond the tabs' room" {
   expect drag.marker == marker(400) and drag.scroll_toward == :end
 }
 
-test "it gives way to an active tab that fits beside the pinned ones only without it" {
+test "the new-tab button gives way to an active tab that otherwise wouldn't fit beside the pinned" {
   var window = Window.new(titled([40; 3]), width: 104, style: with_button)
   window.tabs[0].section = :pinned
   window.active = 2
@@ -122,7 +122,7 @@ test "it gives way to an active tab that fits beside the pinned ones only withou
   expect tight.tabs[1].place.is_whole()
 }
 
-test "it stays if the active tab wouldn't fit anyway, or there's none" {
+test "the new-tab button stays if the active tab wouldn't fit anyway, or there's none" {
   var window = Window.new(titled([40; 3]), width: 35, style: with_button)
   expect window.draw().new_tab == span(3, 35)
   window.active = none
@@ -130,7 +130,7 @@ test "it stays if the active tab wouldn't fit anyway, or there's none" {
   expect window.draw().new_tab == span(18, 50)
 }
 
-test "a pinned active tab needs only its own width" {
+test "a pinned active tab needs only its own width beside the new-tab button" {
   var window = Window.new(titled([40; 3]), width: 68, style: with_button)
   for edit tab in window.tabs { tab.section = :pinned }
   expect window.draw().new_tab == span(36, 68)
@@ -139,7 +139,7 @@ test "a pinned active tab needs only its own width" {
   expect layout.new_tab is none and layout.tabs[0].place.is_whole()
 }
 
-test "during a run, it gives way to the active tab at its held width" {
+test "during a run, the new-tab button gives way to the active tab at its held width" {
   var window = Window.new(numbered(3), width: 600, style: with_button)
   window.close(2, 200)
   window.width = 192
@@ -153,7 +153,7 @@ test "during a run, it gives way to the active tab at its held width" {
   expect window.draw().new_tab == span(window.width - 32, window.width)
 }
 
-test "it's hidden where a close button was clicked, until the pointer leaves" {
+test "the new-tab button is hidden where a close button was clicked, until the pointer leaves" {
   var window = Window.new(titled([0]), width: 600, style: with_button)
   window.tabs[0].has_icon = false  // Its close button is at 14..30.
   expect window.click_away(20) == [1]
@@ -164,7 +164,7 @@ test "it's hidden where a close button was clicked, until the pointer leaves" {
   expect window.draw().new_tab == span(0, 32)
 }
 
-test "it's hidden only for as long as it overlaps that close button" {
+test "the new-tab button is hidden only for as long as it overlaps the clicked close button" {
   var window = Window.new(titled([140]), width: 600, style: with_button)
   expect window.click_away(180) == [1]  // Its button was at 176..192.
   expect window.draw().new_tab == span(0, 32)
@@ -176,7 +176,7 @@ test "it's hidden only for as long as it overlaps that close button" {
   expect window.draw().new_tab == span(end + 100, end + 132)
 }
 
-test "a scroll doesn't bring it under the click either" {
+test "a scroll doesn't bring the new-tab button to where a close button was clicked" {
   var window = Window.new(titled([40; 4]), width: 600, style: with_button)
   window.close(4, 385)
   expect window.draw().new_tab == span(400, 432)
@@ -184,13 +184,13 @@ test "a scroll doesn't bring it under the click either" {
   expect window.scroll(80).new_tab == span(300, 332)
 }
 
-test "a middle click doesn't hide it" {
+test "a middle click doesn't hide the new-tab button" {
   var window = Window.new(titled([40; 3]), width: 600, style: with_button)
   window.close(3, 210)
   expect window.draw().hit(210) == :new_tab
 }
 
-test "it doesn't come back to room where the next close button has to go" {
+test "the new-tab button doesn't come back to room where the next close button has to go" {
   var window = Window.new(titled([0; 4]), width: 600, style: with_button)
   window.close(4, 190)  // The active tab is held at 60.
   window.width = 60
@@ -204,7 +204,7 @@ test "it doesn't come back to room where the next close button has to go" {
   expect window.draw().new_tab == span(0, 32)
 }
 
-test "nor does a narrowing strip push it under the click" {
+test "a narrowing strip doesn't push the new-tab button to where a close button was clicked" {
   var window = Window.new(numbered(5), width: 632, style: with_button)
   window.close(5, 580)
   window.width = 600
@@ -212,7 +212,7 @@ test "nor does a narrowing strip push it under the click" {
   expect layout.hit(580) == :close(4) and layout.new_tab is none
 }
 
-test "middle clicks bring the row out of its pile as far as the button" {
+test "middle clicks bring the row out of its pile as far as the new-tab button" {
   var window = crowded(style: with_button)
   window.active = 60
   _ = window.draw()
@@ -222,7 +222,7 @@ test "middle clicks bring the row out of its pile as far as the button" {
 }
 
 // The tabs' room always holds the active tab, and never changes, so the button keeps its own.
-test "the tabs do just what they would in a strip that's narrower by the button" (seed: u32) {
+test "tabs do just what they would in a strip that's narrower by the new-tab button" (seed: u32) {
   var rng = random.new(seed)
   room = 200 + rng.below(500)
   titles = List.filled_by(3 + rng.below(30), _ => rng.below(100))

@@ -49,7 +49,7 @@ test "the ghost takes its tab's new width, and is clipped by a strip that's narr
   expect window.drag_to(335).ghost == Placement { frame: span(0, 36), visible: span(0, 20) }
 }
 
-test "canceling leaves the strip as it was" {
+test "canceling a drag leaves the strip as it was" {
   var window = row_a()
   before = window.draw()
   _ = window.pick_up(60)

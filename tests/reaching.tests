@@ -27,7 +27,7 @@ test "the active tab doesn't shrink while the piles have room to give" {
   expect layout.tab(22)?.place.visible == span(458, 572)
 }
 
-test "it shrinks no further than any other tab" {
+test "the active tab shrinks no further than any other tab" {
   var window = mostly_pinned(each(501, 536))
   expect window.draw().tabs[21].width() == 36
 }

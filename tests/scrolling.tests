@@ -31,7 +31,7 @@ test "a neighbor shows even if there's a label in between" {
   expect shown(strip.lay_out(tabs, groups, 16, 400))[14] == 18
 }
 
-test "a side with a label gets the room that the other side doesn't need" {
+test "the active tab's side with a label gets the room that its other side doesn't need" {
   var tabs = numbered(30)
   for at in 15..20 { tabs[at].section = :group(1) }
   layout = laid_out(tabs, 15, 260, [Group { id: 1, label_width: 100 }])
@@ -107,7 +107,7 @@ test "a pointer that leaves without closing anything doesn't stop the view from 
   expect strip.lay_out(numbered(30), [], 30, 200).tabs[28].place.visible == span(92, 128)
 }
 
-test "nor does a scroll of no distance" {
+test "a scroll of no distance doesn't stop the view from following" {
   var strip = Strip.new(compact)
   _ = strip.lay_out(numbered(30), [], 30, 400)
   strip.scroll_by(0)

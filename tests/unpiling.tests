@@ -29,13 +29,13 @@ test "when middle clicks reach the row's end, the tabs before come out of the pi
   }
 }
 
-test "the row stops when nothing is left in the pile" {
+test "a row that comes out of its pile stops when nothing is left there" {
   var window = at_the_end()
   expect places(keep_only(edit window, 8, 300))
     == List.filled_by(8, at => span(36 * at, 36 * at + 36))
 }
 
-test "a row with no pile stays still" {
+test "a row with no pile stays still when it ends short of the pointer" {
   var window = Window.new(numbered(4), width: 800, style: compact)
   window.close(4, 500)
   layout = window.draw()
@@ -50,12 +50,12 @@ test "a row that ends at the pointer moves, and one that ends a pixel later does
   expect keep_only(edit window, 52, pointer).tab(52)?.place.visible == expected
 }
 
-test "the row stops when its end reaches the strip's" {
+test "a row that comes out of its pile stops when its end reaches the strip's" {
   var window = at_the_end()
   expect keep_only(edit window, 59, 595).tab(59)?.place.visible == span(564, 600)
 }
 
-test "it's the last unfolded tab that's centered, and not a label after it" {
+test "a row that comes out of its pile centers its last unfolded tab, and not a label after it" {
   var window = at_the_end()
   window.tabs[40].section = :group(1)
   window.groups.push(Group { id: 1, label_width: 24, is_collapsed: true })
@@ -66,7 +66,7 @@ test "it's the last unfolded tab that's centered, and not a label after it" {
   expect layout.tab(40)?.place.visible == span(282, 318) and layout.hit(318) == :label(1)
 }
 
-test "the row comes out after a scroll too" {
+test "a row comes out of its pile even after a scroll" {
   var window = at_the_end()
   window.close(53, 300)
   _ = window.scroll(-1)
@@ -77,7 +77,7 @@ test "the row comes out after a scroll too" {
   expect window.scroll(-5).tab(40)?.place.visible == span(287, 323)
 }
 
-test "and after a click on a button, if the next one misses" {
+test "a row comes out of its pile after a click on a button, if the next one misses" {
   var window = at_the_end()
   expect window.draw().hit(580) == :close(60)
   window.width = 500

@@ -98,7 +98,7 @@ test "a row that a narrower strip has pushed back scrolls from where it's drawn"
   expect window.scroll(1).tab(3)?.place.visible == span(160, 259)
 }
 
-test "so does one that a pile has pushed back" {
+test "a row that a pile has pushed back scrolls from where it's drawn" {
   var window = Window.new(titled([100, 100]), width: 320, style: compact)
   window.close(2, 300)
   expect window.scroll(1).tab(1)?.place.visible == span(159, 319)
