@@ -62,7 +62,7 @@ test "after a scroll that moved the row, another close doesn't make the view fol
   expect leave(edit window) == 6
 }
 
-test "after a drop that changed the list, drawn or not, a close doesn't make the view follow again" {
+test "after a drop that changed the list, drawn or not, no close makes the view follow again" {
   var window = opened_during_a_run()
   _ = window.pick_up(160)
   to = each(160, 300)
